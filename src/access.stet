@@ -1,12 +1,15 @@
 // Who is calling, and which rows they may reach. A statement takes each table from one of these
 // functions, so a handler can't forget whose rows it may see.
 
+import error
 import json { Json }
 import keys
 import sql { Row }
 import server/auth
-import server/http { Staff }
+import server/db { Tx }
+import server/http { SignedIn, Staff }
 import server/tables
+import server/verbs
 
 // ## Callers
 
@@ -19,13 +22,48 @@ pub Role is Row
 pub type Operator = Staff<Text>
 pub const operator_rank = 1
 
-// The operator's token is a setting.
+// Everyone else has this rank, since no Role includes another's rights.
+const member_rank = 0
+
+data TokenOwner is Row { id: Int }
+
+// The operator's token is a setting. Every other is stored, as its hash.
 pub fn sign_in(request: http.SignInRequest, operator_token: keys.Key) -> auth.SignIn<Text> {
   proof = auth.verify_key("OPERATOR_TOKEN", request.bearer(), operator_token) catch e {
     return auth.key_unavailable(e)
   }
 
-  auth.by_proof_lookup(proof, _ => :found("operator", operator_rank))
+  if proof is not none {
+    return auth.by_proof_lookup(proof, _ => :found("operator", operator_rank))
+  }
+
+  auth.by_hash(request.bearer(), hash => {
+    owner = People.whole().find_by_token<TokenOwner>("token_hash", hash) else return :unknown
+    :found("{owner.id}", member_rank)
+  })
+}
+
+// A person at the company, in any role.
+pub check Member { pub readonly id: Int, pub readonly role: Role }
+
+pub Member is verbs.Caller<Text> {
+  checks = ["member"]
+  fn admit(take by: SignedIn<Text>, _given: (), edit tx: Tx) -> Member { member(edit tx, by) }
+}
+
+// The role is read in the request's own transaction, so a change of role applies at once.
+fn member(edit tx: Tx, by: SignedIn<Text>) -> Member {
+  id = by.id.to_int() else fail error.forbidden("The operator has no access to options.")
+  role =
+    tx.one<Role>("select role from {People.rows()} where id = {id}") else fail error.forbidden()
+  Member { id, role }
+}
+
+fn Member.sees_everyone(self) -> Bool {
+  match @role {
+    :employee => false
+    :administrator | :director => true
+  }
 }
 
 // ## Tables
@@ -34,3 +72,8 @@ pub type People {}
 People is tables.Shared { name = "person" }
 
 pub fn people_to_manage(_: Operator) -> sql.Writable<People, sql.Everyone> { People.rows() }
+
+pub fn people(me: Member) -> sql.Rows<People> {
+  if me.sees_everyone() { return People.rows().read_only() }
+  People.rows().where("id = {me.id}").read_only()
+}

@@ -1,13 +1,35 @@
-// The operator adds people.
+// The operator adds people, sets their roles and hands out their tokens.
+import error
 import json { Json }
 import sql { Row }
-import server/db { Tx }
+import server/auth
+import server/db { Page, Tx }
 import server/http { Created }
+import server/owned
 import server/row
 import server/verbs { Verbs }
-import ./access { Operator, Role }
+import ./access { Member, Operator, Role }
 
-pub fn add_routes(edit router: http.Router<Text>) { router.change("POST /people", add_person) }
+pub fn add_routes(edit router: http.Router<Text>) {
+  router.query("GET /me", show_self)
+  router.query("GET /people", list_people)
+  router.change("POST /people", add_person)
+  router.change("PUT /people/:id", change_person)
+
+  // A token is never stored, so a retry can't be sent the same one. It gets a new one.
+  router.change("POST /people/:id/token", replace_token, key: :ignored)
+  router.change("DELETE /people/:id/token", revoke_token)
+}
+
+data Person is Json, Row { id: Int, name: Text, role: Role }
+
+fn show_self(me: Member, edit tx: Tx) -> Person {
+  error.found(tx.find<Person>(access.people(me), me.id))
+}
+
+fn list_people(me: Member, edit tx: Tx, paging: owned.Wanted<100>) -> Page<Person> {
+  tx.page<Person>(access.people(me), "id", paging.page())
+}
 
 type Name = Text where 1 <= it.char_count() <= 200
 
@@ -19,4 +41,20 @@ fn add_person(operator: Operator, edit tx: Tx, new: Details) -> Created<Added> {
     insert into {access.people_to_manage(operator)} (name, role) values ({new.name}, {new.role})
     returning id
     """)))
+}
+
+fn change_person(operator: Operator, edit tx: Tx, id: Int, new: Details) {
+  people = access.people_to_manage(operator)
+  tx.must_change("update {people} set name = {new.name}, role = {new.role} where id = {id}")
+}
+
+// The person's last token stops working.
+fn replace_token(operator: Operator, edit tx: Tx, id: Int) -> http.Response {
+  (people, token) = (access.people_to_manage(operator), auth.new_token())
+  tx.must_change("update {people} set token_hash = {token.hash} where id = {id}")
+  http.json_with_token(201, "token", token)
+}
+
+fn revoke_token(operator: Operator, edit tx: Tx, id: Int) {
+  tx.must_change("update {access.people_to_manage(operator)} set token_hash = null where id = {id}")
 }

@@ -1,9 +1,11 @@
 // Helpers for the tests that run the real server beside an empty database, on a simulated network
 // and clock. The clock starts on 2027-03-01.
+import json
 import keys { FakeKeys }
 import server/db { Schema }
 import server/scenarios { TestClient, as_user }
 import server/test_db
+import ./access { Role }
 import ./database
 import ./main
 
@@ -21,3 +23,12 @@ pub fn with_token(name: Str, token: Str) -> TestClient {
 }
 
 pub fn operator() -> TestClient { with_token("operator", operator_token) }
+
+pub data Someone { id: Int, client: TestClient }
+
+pub fn join(name: Str, role: Role = :employee) -> Someone {
+  body = json.object().put("name", name).put("role", role).finish()
+  id = operator().post("/people", body).int_at("id")
+  token = operator().post("/people/{id}/token", "").text_at("token")
+  Someone { id, client: with_token(name, token) }
+}
