@@ -1,0 +1,148 @@
+// How much a person worked between two days, given their unpaid leave and part-time spells.
+import time { DayNumber }
+
+pub const first_day: DayNumber = -719_528  // 0000-01-01
+pub const last_day: DayNumber = 2_932_896  // 9999-12-31
+
+// A share of full time. Unpaid leave is 0.
+pub type Percent = Int where 0 <= it <= 100
+
+// Both days are included. A spell with no end runs to `last_day`.
+pub data Spell { first: DayNumber, last: DayNumber, percent: Percent }
+
+fn Spell.covers(self, day: Int) -> Bool { @first <= day <= @last }
+
+// A day is full time unless a spell covers it. If several do, the lowest applies, so leave may be
+// taken in the middle of a part-time spell.
+pub spec fn percent_on(spells: [Spell], day: Int) -> Int {
+  claim 0 <= result <= 100
+  claim every spell in spells {
+    if spell.first <= day <= spell.last { result <= spell.percent }
+  }
+
+  claim result == 100
+    or any spell in spells { spell.first <= day <= spell.last and result == spell.percent }
+
+  spell = spells.last() else return 100
+  others = percent_on(spells[..spells.size - 1], day)
+  if spell.first <= day <= spell.last { min(others, spell.percent) } else { others }
+}
+
+// The number of days in `from..to` that are unpaid leave.
+pub spec fn leave_days(spells: [Spell], from: Int, to: Int) -> Int {
+  decreases to - from
+  claim 0 <= result <= max(to - from, 0)
+
+  if to <= from { return 0 }
+  leave_days(spells, from, to - 1) + if percent_on(spells, to - 1) == 0 { 1 } else { 0 }
+}
+
+// The sum of each day's percent in `from..to`.
+pub spec fn percent_worked(spells: [Spell], from: Int, to: Int) -> Int {
+  decreases to - from
+  claim 0 <= result <= 100 * (max(to - from, 0) - leave_days(spells, from, to))
+
+  if to <= from {
+    0
+  } else {
+    percent_worked(spells, from, to - 1) + percent_on(spells, to - 1)
+  }
+}
+
+// The days in `from..to`, which all have one percent.
+data Stretch { from: Int, to: Int, percent: Percent }
+
+// The spells, flattened into stretches that cover the whole calendar in order.
+pub type Timeline { pub readonly spells: List<Spell>, stretches: List<Stretch> }
+  claim covers_up_to(@stretches, last_day + 1)
+  claim every stretch in @stretches { is_steady(@spells, stretch) }
+
+spec fn covers_up_to(stretches: [Stretch], end: Int) -> Bool {
+  end == end_of(stretches, stretches.size)
+    and every at in 0..stretches.size { stretches[at].from == end_of(stretches, at) }
+}
+
+spec fn end_of(stretches: [Stretch], count: Int) -> Int {
+  if 0 < count <= stretches.size { stretches[count - 1].to } else { first_day }
+}
+
+spec fn is_steady(spells: [Spell], stretch: Stretch) -> Bool {
+  every day in stretch.from..stretch.to { percent_on(spells, day) == stretch.percent }
+}
+
+pub fn Timeline.new(take spells: List<Spell>) -> Timeline {
+  claim result.spells == old spells
+
+  var stretches = List<Stretch>(), from: Int = first_day
+  while from <= last_day {
+    invariant from <= last_day + 1 and covers_up_to(stretches, from)
+    invariant every stretch in stretches { is_steady(spells, stretch) }
+
+    stretch = stretch_from(spells, from)
+    stretches.push(stretch)
+    from = stretch.to
+  }
+
+  Timeline { spells, stretches }
+}
+
+// Returns the stretch that runs until a spell next begins or ends.
+fn stretch_from(spells: [Spell], from: DayNumber) -> Stretch {
+  claim result.from == from < result.to <= last_day + 1
+  claim is_steady(spells, result)
+
+  var to = last_day + 1, percent: Percent = 100
+  for at, spell in spells {
+    invariant from < to <= last_day + 1
+    invariant every day in from..to { percent_on(spells[..at], day) == percent }
+
+    if spell.covers(from) {
+      percent = min(percent, spell.percent)
+      to = min(to, spell.last + 1)
+    } else if spell.first > from {
+      to = min(to, spell.first)
+    }
+  }
+
+  Stretch { from, to, percent }
+}
+
+// `days` counts every day that isn't unpaid leave. In `full_time_days`, a part-time day counts as
+// its share, and the total is rounded down.
+pub data Service { days: Size, full_time_days: Size }
+
+// Returns the service in `from..to`, so a day counts once it's over.
+pub fn Timeline.service(self, from: DayNumber, to: DayNumber) -> Service {
+  require from <= to
+  claim result.days == to - from - leave_days(@spells, from, to)
+  claim result.full_time_days == percent_worked(@spells, from, to) / 100
+
+  var day = from, days = 0, worked = 0
+  for at, stretch in @stretches {
+    invariant from <= day <= to and day >= min(end_of(@stretches, at), to)
+    invariant days == day - from - leave_days(@spells, from, day)
+    invariant worked == percent_worked(@spells, from, day)
+
+    end = min(stretch.to, to)
+    if end <= day { continue }
+
+    proof steady_days_add_up(@spells, from, day, end, stretch.percent)
+    if stretch.percent > 0 { days += end - day }
+    worked += (end - day) * stretch.percent
+    day = end
+  }
+
+  Service { days, full_time_days: worked / 100 }
+}
+
+proof fn steady_days_add_up(spells: [Spell], from: Int, middle: Int, to: Int, percent: Int) {
+  require from <= middle <= to
+  require every day in middle..to { percent_on(spells, day) == percent }
+  decreases to - middle
+  claim leave_days(spells, from, to)
+    == leave_days(spells, from, middle) + if percent == 0 { to - middle } else { 0 }
+  claim percent_worked(spells, from, to)
+    == percent_worked(spells, from, middle) + (to - middle) * percent
+
+  if middle < to { steady_days_add_up(spells, from, middle, to - 1, percent) }
+}
