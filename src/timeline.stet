@@ -146,3 +146,20 @@ proof fn steady_days_add_up(spells: [Spell], from: Int, middle: Int, to: Int, pe
 
   if middle < to { steady_days_add_up(spells, from, middle, to - 1, percent) }
 }
+
+pub proof fn service_never_falls(spells: [Spell], from: Int, earlier: Int, later: Int) {
+  require from <= earlier <= later
+  decreases later - earlier
+  claim earlier - leave_days(spells, from, earlier) <= later - leave_days(spells, from, later)
+  claim percent_worked(spells, from, earlier) <= percent_worked(spells, from, later)
+
+  if earlier < later { service_never_falls(spells, from, earlier, later - 1) }
+}
+
+pub proof fn full_time_by_default(spells: [Spell], from: Int, to: Int) {
+  require spells.is_empty()
+  claim leave_days(spells, from, to) == 0
+    and percent_worked(spells, from, to) == 100 * max(to - from, 0)
+
+  if from <= to { steady_days_add_up(spells, from, from, to, 100) }
+}

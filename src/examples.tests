@@ -1,0 +1,26 @@
+// Grants for the tests of the calculations.
+import time { Date, DayNumber }
+import ./timeline { Percent, Spell, Timeline }
+import ./vesting { Grant, Terms }
+
+pub fn date(text: Str) -> Date { Date.parse(text) else panic("a bad date") }
+pub fn day(text: Str) -> DayNumber { date(text).day_number() }
+
+// 100 options a month for four years, after a wait of one.
+pub fn usual_terms() -> Terms {
+  Terms {
+    options: 4800,
+    starts_on: date("2025-01-01"),
+    waiting_months: 12,
+    vesting_months: 48,
+    installment_months: 1,
+  }
+}
+
+pub fn usual_grant(spells: List<Spell> = []) -> Grant {
+  Grant { terms: usual_terms(), timeline: Frozen.of(Timeline(spells)) }
+}
+
+pub fn spell(first: Str, last: Str, percent: Percent) -> Spell {
+  Spell { first: day(first), last: day(last), percent }
+}

@@ -1,0 +1,159 @@
+// How many of a grant's options are earned on a given day.
+import time { Date, DayNumber }
+import ./months
+import ./timeline { Timeline }
+
+// A trillion, so that a person's total is exact in any reader of JSON.
+pub type Options = Int where 1 <= it <= 1_000_000_000_000
+pub type Months = Int where 0 <= it <= 600
+pub type PositiveMonths = Int where 1 <= it <= 600
+
+pub data Terms {
+  options: Options,
+  starts_on: Date,
+  waiting_months: Months,
+  vesting_months: PositiveMonths,  // These include the waiting period.
+  installment_months: PositiveMonths,
+}
+
+// A certified milestone, and the options that it brings forward.
+pub data Acceleration { day: DayNumber, options: Options }
+
+// All that decides what a grant has earned. A holder's grants share one timeline.
+pub data Grant {
+  terms: Terms,
+  timeline: Frozen<Timeline>,
+  accelerations: List<Acceleration> = [],
+  left_on: DayNumber? = none,
+}
+
+pub fn Grant.earned(self, day: DayNumber) -> Size {
+  claim result == earned_by(self, day)
+
+  start = @terms.starts_on.day_number()
+  cutoff = if @left_on is some(left_on) { min(day, left_on) } else { day }
+  if cutoff < start { return 0 }
+
+  service = @timeline.service(start, cutoff)
+  if months.completed(@terms.starts_on, start + service.days) < @terms.waiting_months { return 0 }
+
+  worked = months.completed(@terms.starts_on, start + service.full_time_days)
+  accelerated = @accelerations.sum(each => if each.day <= cutoff { each.options } else { 0 })
+  min(@terms.installments_after(worked) + accelerated, @terms.options)
+}
+
+// The running total is rounded down, and not each installment, so the fractions aren't lost.
+fn Terms.installments_after(self, worked: Size) -> Size {
+  claim result == share_after(self, worked)
+
+  if worked >= @vesting_months { return @options }
+  @options * (worked - worked % @installment_months) / @vesting_months
+}
+
+// ## The rule
+
+pub spec fn earned_by(grant: Grant, day: Int) -> Int {
+  claim 0 <= result <= grant.terms.options
+
+  earned_while_employed(grant, min(day, grant.left_on else day))
+}
+
+spec fn earned_while_employed(grant: Grant, day: Int) -> Int {
+  if not has_waited(grant, day) { return 0 }
+  min(
+    share_after(grant.terms, months_worked(grant, day)) + accelerated_by(grant, day),
+    grant.terms.options,
+  )
+}
+
+spec fn has_waited(grant: Grant, day: Int) -> Bool {
+  start = time.epoch_day(grant.terms.starts_on)
+  leave = timeline.leave_days(grant.timeline.spells, start, day)
+  start <= day
+    and months.anniversaries(grant.terms.starts_on, day - leave) >= grant.terms.waiting_months
+}
+
+spec fn months_worked(grant: Grant, day: Int) -> Int {
+  start = time.epoch_day(grant.terms.starts_on)
+  full_time_days = timeline.percent_worked(grant.timeline.spells, start, day) / 100
+  months.anniversaries(grant.terms.starts_on, start + full_time_days)
+}
+
+spec fn share_after(terms: Terms, worked: Int) -> Int {
+  claim 0 <= result <= terms.options
+
+  if worked >= terms.vesting_months { return terms.options }
+  installments = max(worked, 0) / terms.installment_months
+  terms.options * (installments * terms.installment_months) / terms.vesting_months
+}
+
+spec fn accelerated_by(grant: Grant, day: Int) -> Int {
+  claim result >= 0
+
+  grant.accelerations.sum(each => if each.day <= day { each.options } else { 0 })
+}
+
+// ## What follows from it
+
+// The waiting period ends on its calendar date, plus one day for each day of unpaid leave.
+pub proof fn nothing_is_earned_while_waiting(grant: Grant, day: DayNumber) {
+  spec terms = grant.terms
+  spec leave = timeline.leave_days(grant.timeline.spells, terms.starts_on.day_number(), day)
+  claim if terms.starts_on.plus_months(terms.waiting_months) is some(end) {
+    if day < end.day_number() + leave { grant.earned(day) == 0 }
+  }
+
+  start = terms.starts_on.day_number()
+  cutoff = min(day, grant.left_on else day)
+  if start <= cutoff {
+    served = cutoff - timeline.leave_days(grant.timeline.spells, start, cutoff)
+    timeline.service_never_falls(grant.timeline.spells, start, cutoff, day)
+    months.agrees_with_calendar(terms.starts_on, served, terms.waiting_months)
+  }
+
+  months.agrees_with_calendar(terms.starts_on, start, terms.waiting_months)
+}
+
+pub proof fn earnings_never_fall(grant: Grant, earlier: DayNumber, later: DayNumber) {
+  require earlier <= later
+  claim earned_by(grant, earlier) <= earned_by(grant, later)
+
+  (starts_on, spells) = (grant.terms.starts_on, grant.timeline.spells)
+  start = time.epoch_day(starts_on)
+  (a, b) = (min(earlier, grant.left_on else earlier), min(later, grant.left_on else later))
+  if start <= a {
+    timeline.service_never_falls(spells, start, a, b)
+    months.never_fall(
+      starts_on,
+      a - timeline.leave_days(spells, start, a),
+      b - timeline.leave_days(spells, start, b),
+    )
+    months.never_fall(
+      starts_on,
+      start + timeline.percent_worked(spells, start, a) / 100,
+      start + timeline.percent_worked(spells, start, b) / 100,
+    )
+    shares_never_fall(grant.terms, months_worked(grant, a), months_worked(grant, b))
+    prove accelerated_by(grant, a) <= accelerated_by(grant, b)
+  }
+}
+
+proof fn shares_never_fall(terms: Terms, fewer: Int, more: Int) {
+  require fewer <= more
+  claim share_after(terms, fewer) <= share_after(terms, more)
+}
+
+// Someone who stays, and works full time, has earned the whole grant by the end of its term.
+pub proof fn full_time_earns_everything(grant: Grant, day: DayNumber) {
+  spec terms = grant.terms
+
+  require grant.timeline.spells.is_empty(), grant.left_on is none
+  require terms.waiting_months <= terms.vesting_months
+
+  claim if terms.starts_on.plus_months(terms.vesting_months) is some(end) {
+    if end.day_number() <= day { grant.earned(day) == terms.options }
+  }
+
+  timeline.full_time_by_default(grant.timeline.spells, terms.starts_on.day_number(), day)
+  months.agrees_with_calendar(terms.starts_on, day, terms.vesting_months)
+}

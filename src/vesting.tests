@@ -1,0 +1,57 @@
+import ./examples { day, spell, usual_grant, usual_terms }
+
+fn Grant.on(self, date: Str) -> Int { @earned(day(date)) }
+
+test "a year's options arrive when the wait is over, and the rest monthly" {
+  grant = usual_grant()
+  expect grant.on("2024-06-01") == 0 and grant.on("2025-12-31") == 0
+  expect grant.on("2026-01-01") == 1200 and grant.on("2026-02-01") == 1300
+  expect grant.on("2028-12-31") == 4700 and grant.on("2029-01-01") == 4800
+  expect grant.on("9999-12-31") == 4800
+}
+
+test "30 days of unpaid leave extend the wait by 30 days" {
+  grant = usual_grant([spell("2025-06-01", "2025-06-30", 0)])
+  expect grant.on("2026-01-30") == 0 and grant.on("2026-01-31") == 1200
+}
+
+test "leave from before the grant's start only counts from then" {
+  grant = usual_grant([spell("2024-06-01", "2025-01-02", 0)])
+  expect grant.on("2026-01-02") == 0 and grant.on("2026-01-03") == 1200
+}
+
+test "half time serves the wait as usual, and earns half as fast" {
+  grant = usual_grant([spell("2025-01-01", "9999-12-31", 50)])
+  expect grant.on("2025-12-31") == 0 and grant.on("2026-01-01") == 600
+  expect grant.on("2027-01-01") == 1200 and grant.on("2033-01-01") == 4800
+}
+
+test "installments round down, and a short last one brings the rest" {
+  terms = Terms {
+    ..usual_terms(),
+    options: 10,
+    waiting_months: 0,
+    vesting_months: 7,
+    installment_months: 3,
+  }
+
+  grant = Grant { ..usual_grant(), terms }
+  expect grant.on("2025-03-31") == 0 and grant.on("2025-04-01") == 4
+  expect grant.on("2025-07-31") == 8 and grant.on("2025-08-01") == 10
+}
+
+test "a milestone waits for the waiting period, and shortens the schedule" {
+  grant = Grant {
+    ..usual_grant(),
+    accelerations: [Acceleration { day: day("2025-06-01"), options: 1000 }],
+  }
+
+  expect grant.on("2025-12-31") == 0 and grant.on("2026-01-01") == 2200
+  expect grant.on("2028-03-01") == 4800 and grant.on("2028-04-01") == 4800
+}
+
+test "nothing is earned after leaving, even by a milestone" {
+  accelerations = [Acceleration { day: day("2026-03-02"), options: 1000 }]
+  grant = Grant { ..usual_grant(), accelerations, left_on: day("2026-03-01") }
+  expect grant.on("2026-03-01") == 1400 and grant.on("2030-01-01") == 1400
+}
