@@ -51,6 +51,17 @@ pub Member is verbs.Caller<Text> {
   fn admit(take by: SignedIn<Text>, _given: (), edit tx: Tx) -> Member { member(edit tx, by) }
 }
 
+pub check Administrator { pub readonly member: Member }
+
+pub Administrator is verbs.Caller<Text> {
+  checks = ["member", "administrator"]
+  fn admit(take by: SignedIn<Text>, _given: (), edit tx: Tx) -> Administrator {
+    me = member(edit tx, by)
+    if me.role != :administrator { fail error.forbidden("Only an administrator may do that.") }
+    Administrator { member: me }
+  }
+}
+
 // The role is read in the request's own transaction, so a change of role applies at once.
 fn member(edit tx: Tx, by: SignedIn<Text>) -> Member {
   id = by.id.to_int() else fail error.forbidden("The operator has no access to options.")
@@ -71,9 +82,33 @@ fn Member.sees_everyone(self) -> Bool {
 pub type People {}
 People is tables.Shared { name = "person" }
 
+pub type Grants {}
+
+Grants is tables.Shared {
+  name = "option_grant"
+  fixed = ["person_id"]
+}
+
 pub fn people_to_manage(_: Operator) -> sql.Writable<People, sql.Everyone> { People.rows() }
 
 pub fn people(me: Member) -> sql.Rows<People> {
   if me.sees_everyone() { return People.rows().read_only() }
   People.rows().where("id = {me.id}").read_only()
 }
+
+// Someone whom the caller can't see gets 404, as if they didn't exist.
+pub fn check_person(edit tx: Tx, me: Member, id: Int) {
+  _ = error.found(tx.one<Int>("select id from {people(me)} where id = {id}"))
+}
+
+pub fn grants(me: Member) -> sql.Rows<Grants> {
+  if me.sees_everyone() { return Grants.rows().read_only() }
+  Grants.rows().where("person_id = {me.id}").read_only()
+}
+
+// The right to change what people's options are worked out from.
+pub check Editable {}
+
+pub fn editable() -> Editable { Editable {} }
+
+pub fn Editable.grants(self) -> sql.Writable<Grants, sql.Everyone> { Grants.rows() }

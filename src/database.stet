@@ -20,5 +20,19 @@ pub Migrations is db.Schema {
           token_hash bytea unique)
         """,
     ),
+    db.step(
+      "create_grant",
+      """
+        create table option_grant (
+          id bigserial primary key,
+          person_id bigint not null references person,
+          options bigint not null check (options > 0),
+          starts_on date not null,
+          waiting_months int not null check (waiting_months between 0 and vesting_months),
+          vesting_months int not null check (vesting_months > 0),
+          installment_months int not null check (installment_months > 0));
+        create index grant_by_person on option_grant (person_id)
+        """,
+    ),
   ]
 }

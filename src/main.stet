@@ -10,10 +10,12 @@ import server/db { Db, Tx }
 import server/http
 import ./access
 import ./database
+import ./grants
 import ./people
 
 fn add_routes(edit router: http.Router<Text>) {
   people.add_routes(edit router)
+  grants.add_routes(edit router)
   router.health("/healthz", () => true)
 }
 

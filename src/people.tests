@@ -1,8 +1,8 @@
-import keys
+import keys { KeyChecks }
 import server/scenarios { anonymous }
 import ./scenes { join, operator, with_server }
 
-with scenarios, Keys, keys.KeyChecks = scenes.server_keys()
+with scenarios, Keys, KeyChecks = scenes.server_keys()
 
 test "the operator adds a person, and a stranger can't" {
   with_server(() => {

@@ -32,3 +32,27 @@ pub fn join(name: Str, role: Role = :employee) -> Someone {
   token = operator().post("/people/{id}/token", "").text_at("token")
   Someone { id, client: with_token(name, token) }
 }
+
+// 100 options a month for four years, after a wait of one.
+pub fn grant_body(
+  options: Int = 4800,
+  starts_on: Str = "2025-01-01",
+  waiting_months: Int = 12,
+) -> Text {
+  terms = json.object()
+    .put("options", options)
+    .put("starts_on", starts_on)
+    .put("waiting_months", waiting_months)
+    .put("vesting_months", 48)
+    .put("installment_months", 1)
+  json.object().object("terms", terms).finish()
+}
+
+// Ann holds the usual grant, which has earned 2,600 options when a scene begins.
+pub data Company { admin: Someone, director: Someone, ann: Someone, grant_id: Int }
+
+pub fn company() -> Company {
+  (admin, director, ann) = (join("admin", :administrator), join("director", :director), join("ann"))
+  grant_id = admin.client.post("/people/{ann.id}/grants", grant_body()).int_at("id")
+  Company { admin, director, ann, grant_id }
+}

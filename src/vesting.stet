@@ -1,4 +1,6 @@
 // How many of a grant's options are earned on a given day.
+import json { Json }
+import sql { Row }
 import time { Date, DayNumber }
 import ./months
 import ./timeline { Timeline }
@@ -14,7 +16,10 @@ pub data Terms {
   waiting_months: Months,
   vesting_months: PositiveMonths,  // These include the waiting period.
   installment_months: PositiveMonths,
-}
+} where waiting_months <= vesting_months, "can't have more waiting_months than vesting_months"
+
+pub Terms is Json
+pub Terms is Row
 
 // A certified milestone, and the options that it brings forward.
 pub data Acceleration { day: DayNumber, options: Options }
@@ -148,7 +153,6 @@ pub proof fn full_time_earns_everything(grant: Grant, day: DayNumber) {
   spec terms = grant.terms
 
   require grant.timeline.spells.is_empty(), grant.left_on is none
-  require terms.waiting_months <= terms.vesting_months
 
   claim if terms.starts_on.plus_months(terms.vesting_months) is some(end) {
     if end.day_number() <= day { grant.earned(day) == terms.options }

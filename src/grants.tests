@@ -1,0 +1,42 @@
+import keys { KeyChecks }
+import server/scenarios
+import ./scenes { Company, company, grant_body, join, with_server }
+
+with scenarios, Keys, KeyChecks = scenes.server_keys()
+
+test "a grant is seen by its holder and the officers, and not by a colleague" {
+  with_server(() => {
+    Company { admin, director, ann, .. } = company()
+    path = "/people/{ann.id}/grants"
+    for person in [admin, director, ann] {
+      expect person.client.get(path).int_at("0.terms.options") == 4800
+    }
+
+    expect join("bo").client.get(path).status() == 404
+  })
+}
+
+test "only an administrator enters a grant" {
+  with_server(() => {
+    Company { admin, director, ann, .. } = company()
+    path = "/people/{ann.id}/grants"
+    expect ann.client.post(path, grant_body()).status() == 403
+    expect director.client.post(path, grant_body()).status() == 403
+    expect admin.client.post("/people/99/grants", grant_body()).status() == 404
+  })
+}
+
+test "terms that make no sense are refused" {
+  with_server(() => {
+    Company { admin, ann, .. } = company()
+    for body in [
+      grant_body(options: 0),
+      grant_body().replace("4800", "4800.5"),
+      grant_body(waiting_months: 49),
+      grant_body(starts_on: "2025-02-30"),
+      grant_body(starts_on: "0000-01-01"),
+    ] {
+      expect admin.client.post("/people/{ann.id}/grants", body).status() == 400
+    }
+  })
+}
