@@ -12,10 +12,12 @@ import ./access
 import ./database
 import ./grants
 import ./people
+import ./statements
 
 fn add_routes(edit router: http.Router<Text>) {
   people.add_routes(edit router)
   grants.add_routes(edit router)
+  statements.add_routes(edit router)
   router.health("/healthz", () => true)
 }
 

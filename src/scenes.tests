@@ -3,7 +3,7 @@
 import json
 import keys { FakeKeys }
 import server/db { Schema }
-import server/scenarios { TestClient, as_user }
+import server/scenarios { Reply, TestClient, as_user }
 import server/test_db
 import ./access { Role }
 import ./database
@@ -55,4 +55,19 @@ pub fn company() -> Company {
   (admin, director, ann) = (join("admin", :administrator), join("director", :director), join("ann"))
   grant_id = admin.client.post("/people/{ann.id}/grants", grant_body()).int_at("id")
   Company { admin, director, ann, grant_id }
+}
+
+// Returns the person's total earned, unearned and forfeited options, as they see them.
+pub fn Someone.position(self, on: Str = "") -> (Int, Int, Int) {
+  parts(@client.get("/people/{@id}/position?on={on}"))
+}
+
+pub fn Someone.earned(self, on: Str = "") -> Int { @position(on).0 }
+
+pub fn parts(statement: Reply) -> (Int, Int, Int) {
+  (
+    statement.int_at("total.earned"),
+    statement.int_at("total.unearned"),
+    statement.int_at("total.forfeited"),
+  )
 }

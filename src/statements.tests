@@ -1,0 +1,54 @@
+import keys { KeyChecks }
+import server/scenarios
+import ./scenes { Company, company, grant_body, join, parts, with_server }
+
+with scenarios, Keys, KeyChecks = scenes.server_keys()
+
+test "an employee sees what they've earned today, or on any date" {
+  with_server(() => {
+    ann = company().ann
+    expect ann.position() == (2600, 2200, 0)
+    expect ann.position("0000-01-01") == (0, 4800, 0)
+    expect ann.position("2026-01-01") == (1200, 3600, 0)
+    expect ann.position("9999-12-31") == (4800, 0, 0)
+    expect ann.client.get("/people/{ann.id}/position?on=soon").status() == 400
+  })
+}
+
+test "each grant has its own waiting period" {
+  with_server(() => {
+    Company { admin, ann, .. } = company()
+    _ = admin.client.post("/people/{ann.id}/grants", grant_body(480, "2026-03-02"))
+    today = ann.client.get("/people/{ann.id}/if-left")
+    expect parts(today) == (2600, 0, 2680) and today.int_at("grants.1.forfeited") == 480
+    expect parts(ann.client.get("/people/{ann.id}/if-left?on=2027-03-02")) == (2720, 0, 2560)
+    expect ann.position() == (2600, 2680, 0)
+  })
+}
+
+test "a schedule marks the installments that are still to come" {
+  with_server(() => {
+    Company { ann, grant_id, .. } = company()
+    reply = ann.client.get("/grants/{grant_id}/schedule")
+    expect reply.int_at("installments.size") == 37 and reply.int_at("unscheduled") == 0
+    expect reply.json_at("installments.14")
+      == `{"on":"2027-03-01","options":100,"total":2600,"is_projected":false}`
+    expect reply.json_at("installments.15")
+      == `{"on":"2027-04-01","options":100,"total":2700,"is_projected":true}`
+  })
+}
+
+test "a colleague sees none of it" {
+  with_server(() => {
+    (Company { ann, grant_id, .. }, bo) = (company(), join("bo"))
+    for path in [
+      "/people/{ann.id}/position",
+      "/people/{ann.id}/if-left",
+      "/grants/{grant_id}/schedule",
+    ] {
+      expect bo.client.get(path).status() == 404
+    }
+
+    expect bo.position() == (0, 0, 0)
+  })
+}
