@@ -8,3 +8,7 @@ limits src/main.stet
   // One file says which rows a statement can reach.
   only src/access may use server/tables
   nobody may use db.unchecked
+
+  // No route can change options without going through review.submit.
+  only src/changes may use src/access.editable
+  only src/review may use src/changes.Change.apply, src/access.changes_to_log

@@ -89,6 +89,13 @@ Grants is tables.Shared {
   fixed = ["person_id"]
 }
 
+pub type Changes {}
+
+Changes is tables.Shared {
+  name = "change_log"
+  fixed = ["person_id", "change", "made_by", "made_at"]
+}
+
 pub fn people_to_manage(_: Operator) -> sql.Writable<People, sql.Everyone> { People.rows() }
 
 pub fn people(me: Member) -> sql.Rows<People> {
@@ -101,12 +108,18 @@ pub fn check_person(edit tx: Tx, me: Member, id: Int) {
   _ = error.found(tx.one<Int>("select id from {people(me)} where id = {id}"))
 }
 
-pub fn grants(me: Member) -> sql.Rows<Grants> {
-  if me.sees_everyone() { return Grants.rows().read_only() }
-  Grants.rows().where("person_id = {me.id}").read_only()
+pub fn grants(me: Member) -> sql.Rows<Grants> { seen_by(me, Grants.rows()) }
+pub fn changes(me: Member) -> sql.Rows<Changes> { seen_by(me, Changes.rows()) }
+
+fn seen_by<T: sql.Named>(me: Member, take rows: sql.Writable<T, sql.Everyone>) -> sql.Rows<T> {
+  if me.sees_everyone() { rows.read_only() } else { rows.where("person_id = {me.id}").read_only() }
 }
 
-// The right to change what people's options are worked out from.
+// package.stet lets only review.stet call this.
+pub fn changes_to_log() -> sql.Writable<Changes, sql.Everyone> { Changes.rows() }
+
+// The right to change what people's options are worked out from. package.stet keeps it to
+// changes.stet.
 pub check Editable {}
 
 pub fn editable() -> Editable { Editable {} }

@@ -34,5 +34,18 @@ pub Migrations is db.Schema {
         create index grant_by_person on option_grant (person_id)
         """,
     ),
+    db.step(
+      "create_change_log",
+      """
+        create table change_log (
+          id bigserial primary key,
+          person_id bigint references person,
+          change jsonb not null,
+          added_id bigint,
+          made_by bigint not null references person,
+          made_at timestamptz not null default now());
+        create index change_by_person on change_log (person_id, id)
+        """,
+    ),
   ]
 }

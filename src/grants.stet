@@ -2,15 +2,18 @@
 import json { Json }
 import sql { Row }
 import server/db { Tx }
-import server/http { Created }
-import server/row
+import server/http
 import server/verbs { Verbs }
 import ./access { Administrator, Member }
+import ./changes { AmendedGrant, GrantDetails, NewGrant, Removal }
+import ./review { Receipt }
 import ./vesting { Terms }
 
 pub fn add_routes(edit router: http.Router<Text>) {
   router.query("GET /people/:id/grants", list_grants)
   router.change("POST /people/:id/grants", add_grant)
+  router.change("PUT /grants/:id", amend_grant)
+  router.change("DELETE /grants/:id", remove_grant)
 }
 
 data GrantView is Json, Row { id: Int, terms: Terms }
@@ -20,17 +23,14 @@ fn list_grants(me: Member, edit tx: Tx, id: Int) -> List<GrantView> {
   tx.all<GrantView>("select * from {access.grants(me)} where person_id = {id} order by id")
 }
 
-data GrantDetails is Json { terms: Terms }
-data Added is Json, Row { id: Int }
+fn add_grant(admin: Administrator, edit tx: Tx, id: Int, take grant: GrantDetails) -> Receipt {
+  review.submit(edit tx, admin.member, :add_grant(NewGrant { person_id: id, grant }))
+}
 
-fn add_grant(admin: Administrator, edit tx: Tx, id: Int, details: GrantDetails) -> Created<Added> {
-  access.check_person(edit tx, admin.member, id)
-  terms = details.terms
-  Created(row.required(tx.execute_one<Added>("""
-    insert into {access.editable().grants()}
-      (person_id, options, starts_on, waiting_months, vesting_months, installment_months)
-    values ({id}, {terms.options}, {terms.starts_on}, {terms.waiting_months},
-      {terms.vesting_months}, {terms.installment_months})
-    returning id
-    """)))
+fn amend_grant(admin: Administrator, edit tx: Tx, id: Int, take grant: GrantDetails) -> Receipt {
+  review.submit(edit tx, admin.member, :amend_grant(AmendedGrant { id, grant }))
+}
+
+fn remove_grant(admin: Administrator, edit tx: Tx, id: Int) -> Receipt {
+  review.submit(edit tx, admin.member, :remove_grant(Removal { id }))
 }

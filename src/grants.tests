@@ -40,3 +40,15 @@ test "terms that make no sense are refused" {
     }
   })
 }
+
+test "an administrator corrects a grant, or removes it" {
+  with_server(() => {
+    Company { admin, ann, grant_id, .. } = company()
+    path = "/grants/{grant_id}"
+    expect ann.client.put(path, grant_body(9600)).status() == 403
+    expect admin.client.put(path, grant_body(480)).status() == 200
+    expect ann.position() == (260, 220, 0)
+    expect admin.client.delete(path).status() == 200 and ann.position() == (0, 0, 0)
+    expect admin.client.delete(path).status() == 404
+  })
+}

@@ -12,12 +12,14 @@ import ./access
 import ./database
 import ./grants
 import ./people
+import ./review
 import ./statements
 
 fn add_routes(edit router: http.Router<Text>) {
   people.add_routes(edit router)
   grants.add_routes(edit router)
   statements.add_routes(edit router)
+  review.add_routes(edit router)
   router.health("/healthz", () => true)
 }
 
