@@ -89,6 +89,13 @@ Grants is tables.Shared {
   fixed = ["person_id"]
 }
 
+pub type Arrangements {}
+
+Arrangements is tables.Shared {
+  name = "arrangement"
+  fixed = ["person_id"]
+}
+
 pub type Changes {}
 
 Changes is tables.Shared {
@@ -109,6 +116,7 @@ pub fn check_person(edit tx: Tx, me: Member, id: Int) {
 }
 
 pub fn grants(me: Member) -> sql.Rows<Grants> { seen_by(me, Grants.rows()) }
+pub fn arrangements(me: Member) -> sql.Rows<Arrangements> { seen_by(me, Arrangements.rows()) }
 pub fn changes(me: Member) -> sql.Rows<Changes> { seen_by(me, Changes.rows()) }
 
 fn seen_by<T: sql.Named>(me: Member, take rows: sql.Writable<T, sql.Everyone>) -> sql.Rows<T> {
@@ -125,3 +133,7 @@ pub check Editable {}
 pub fn editable() -> Editable { Editable {} }
 
 pub fn Editable.grants(self) -> sql.Writable<Grants, sql.Everyone> { Grants.rows() }
+
+pub fn Editable.arrangements(self) -> sql.Writable<Arrangements, sql.Everyone> {
+  Arrangements.rows()
+}

@@ -5,9 +5,16 @@ import json { Json }
 import server/db { Tx }
 import server/row
 import ./access { Member }
+import ./arrangements { Arrangement }
 import ./vesting { Terms }
 
-pub type Change = add_grant(NewGrant) | amend_grant(AmendedGrant) | remove_grant(Removal)
+pub type Change =
+  | add_grant(NewGrant)
+  | amend_grant(AmendedGrant)
+  | remove_grant(Removal)
+  | add_arrangement(NewArrangement)
+  | amend_arrangement(AmendedArrangement)
+  | remove_arrangement(Removal)
 
 pub Change is Json {
   tag = :member("type")
@@ -19,43 +26,55 @@ pub GrantDetails is Json
 
 pub data NewGrant { person_id: Int, grant: GrantDetails }
 pub data AmendedGrant { id: Int, grant: GrantDetails }
+pub data NewArrangement { person_id: Int, arrangement: Arrangement }
+pub data AmendedArrangement { id: Int, arrangement: Arrangement }
 pub data Removal { id: Int }
 
 // Returns the person whose options this affects, or fails with 404 if what it names isn't there.
 pub fn Change.person_id(self, edit tx: Tx, me: Member) -> Int {
   error.found(match self {
-    :add_grant(NewGrant { person_id, .. }) =>
+    :add_grant(NewGrant { person_id, .. }) | :add_arrangement(NewArrangement { person_id, .. }) =>
       tx.one<Int>("select id from {access.people(me)} where id = {person_id}")
     :amend_grant(AmendedGrant { id, .. }) | :remove_grant(Removal { id }) =>
       tx.one<Int>("select person_id from {access.grants(me)} where id = {id}")
+    :amend_arrangement(AmendedArrangement { id, .. }) | :remove_arrangement(Removal { id }) =>
+      tx.one<Int>("select person_id from {access.arrangements(me)} where id = {id}")
   })
 }
 
 // Returns the id of the row that this adds, if it adds one.
 pub fn Change.apply(self, edit tx: Tx) -> Int? {
+  editable = access.editable()
   match self {
     :add_grant(new) => return add_grant(edit tx, new)
     :amend_grant(amended) => amend_grant(edit tx, amended)
-    :remove_grant(removal) =>
-      tx.must_change("delete from {access.editable().grants()} where id = {removal.id}")
+    :remove_grant(Removal { id }) =>
+      tx.must_change("delete from {editable.grants()} where id = {id}")
+    :add_arrangement(new) => return add_arrangement(edit tx, new)
+    :amend_arrangement(amended) => amend_arrangement(edit tx, amended)
+    :remove_arrangement(Removal { id }) =>
+      tx.must_change("delete from {editable.arrangements()} where id = {id}")
   }
 
   none
 }
 
-// ## Grants
-
-// This keeps the work of one request small.
+// These keep the work of one request small.
 const max_grants_per_person = 100
+const max_arrangements_per_person = 500
+
+fn check_quota(count: Int?, most: Int) {
+  if row.required(count) >= most {
+    fail error.conflict("There's no room for another of those.", code: "over_quota")
+  }
+}
+
+// ## Grants
 
 fn add_grant(edit tx: Tx, new: NewGrant) -> Int {
   (grants, terms) = (access.editable().grants(), new.grant.terms)
-  count =
-    row.required(tx.one<Int>("select count(*) from {grants} where person_id = {new.person_id}"))
-  if count >= max_grants_per_person {
-    fail error.conflict("That person has too many grants.", code: "over_quota")
-  }
-
+  count = tx.one<Int>("select count(*) from {grants} where person_id = {new.person_id}")
+  check_quota(count, max_grants_per_person)
   row.required(tx.execute_one<Int>("""
     insert into {grants}
       (person_id, options, starts_on, waiting_months, vesting_months, installment_months)
@@ -74,4 +93,45 @@ fn amend_grant(edit tx: Tx, amended: AmendedGrant) {
       installment_months = {terms.installment_months}
     where id = {amended.id}
     """)
+}
+
+// ## Arrangements
+
+fn add_arrangement(edit tx: Tx, new: NewArrangement) -> Int {
+  (rows, added) = (access.editable().arrangements(), new.arrangement)
+  count = tx.one<Int>("select count(*) from {rows} where person_id = {new.person_id}")
+  check_quota(count, max_arrangements_per_person)
+  id = row.required(tx.execute_one<Int>("""
+    insert into {rows} (person_id, kind, percent, starts_on, ends_on)
+    values ({new.person_id}, {added.kind}, {added.percent}, {added.starts_on}, {added.ends_on})
+    returning id
+    """))
+  check_no_overlap(edit tx, id)
+  id
+}
+
+fn amend_arrangement(edit tx: Tx, amended: AmendedArrangement) {
+  new = amended.arrangement
+  tx.must_change("""
+    update {access.editable().arrangements()}
+    set kind = {new.kind}, percent = {new.percent}, starts_on = {new.starts_on},
+      ends_on = {new.ends_on}
+    where id = {amended.id}
+    """)
+  check_no_overlap(edit tx, amended.id)
+}
+
+// Leave may interrupt a part-time spell. But two of one kind on the same day are a mistake, such as
+// a new percent that was entered without ending the old one.
+fn check_no_overlap(edit tx: Tx, id: Int) {
+  rows = access.editable().arrangements()
+  other = tx.one<Int>("""
+    select other.id from (select * from {rows} where id = {id}) saved
+    join (select * from {rows} where id <> {id}) other using (person_id, kind)
+    where daterange(saved.starts_on, saved.ends_on, '[]')
+      && daterange(other.starts_on, other.ends_on, '[]')
+    limit 1
+    """)
+    else return
+  fail error.conflict("That overlaps arrangement {other}.", code: "overlap")
 }

@@ -47,5 +47,19 @@ pub Migrations is db.Schema {
         create index change_by_person on change_log (person_id, id)
         """,
     ),
+    db.step(
+      "create_arrangement",
+      """
+        create table arrangement (
+          id bigserial primary key,
+          person_id bigint not null references person,
+          kind text not null check (kind in ('unpaid_leave', 'part_time')),
+          percent int check (percent between 1 and 99),
+          starts_on date not null,
+          ends_on date check (ends_on >= starts_on),
+          check ((kind = 'part_time') = (percent is not null)));
+        create index arrangement_by_person on arrangement (person_id)
+        """,
+    ),
   ]
 }

@@ -3,26 +3,45 @@ import error
 import sql { Row }
 import server/db { Tx }
 import ./access { Grants, Member }
-import ./timeline { Timeline }
+import ./arrangements { Arrangement }
+import ./timeline { Spell, Timeline }
 import ./vesting { Grant, Terms }
 
 pub data Holding { id: Int, person_id: Int, grant: Grant }
 
 pub fn of_person(edit tx: Tx, me: Member, person_id: Int) -> List<Holding> {
-  load(edit tx, access.grants(me).where("person_id = {person_id}"))
+  load(edit tx, me, access.grants(me).where("person_id = {person_id}"))
 }
 
 pub fn find(edit tx: Tx, me: Member, grant_id: Int) -> Holding {
-  var found = load(edit tx, access.grants(me).where("id = {grant_id}"))
+  var found = load(edit tx, me, access.grants(me).where("id = {grant_id}"))
   error.found(found.pop())
 }
 
 data GrantRow is Row { id: Int, person_id: Int, terms: Terms }
 
-fn load(edit tx: Tx, grants: sql.Rows<Grants>) -> List<Holding> {
-  tx.all<GrantRow>("select * from {grants} order by id").map(row => Holding {
+fn load(edit tx: Tx, me: Member, grants: sql.Rows<Grants>) -> List<Holding> {
+  rows = tx.all<GrantRow>("select * from {grants} order by id")
+  timelines = load_timelines(edit tx, me, rows.map(row => row.person_id))
+  rows.map(row => Holding {
     id: row.id,
     person_id: row.person_id,
-    grant: Grant { terms: row.terms, timeline: Frozen.of(Timeline([])) },
+    grant: Grant {
+      terms: row.terms,
+      timeline: timelines.get(row.person_id) else panic("each holder has a timeline"),
+    },
   })
+}
+
+data ArrangementRow is Row { person_id: Int, arrangement: Arrangement }
+
+fn load_timelines(edit tx: Tx, me: Member, people: [Int]) -> Map<Int, Frozen<Timeline>> {
+  var spells = Map.of(people, id => (id, List<Spell>()))
+  for row in tx.all<ArrangementRow>(
+    "select * from {access.arrangements(me)} where person_id = any({people})"
+  ) {
+    spells.get_or_insert(row.person_id, []).push(row.arrangement.spell())
+  }
+
+  Map.of_pairs(spells.map((id, theirs) => (id, Frozen.of(Timeline(theirs)))))
 }

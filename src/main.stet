@@ -9,6 +9,7 @@ import server/config
 import server/db { Db, Tx }
 import server/http
 import ./access
+import ./arrangements
 import ./database
 import ./grants
 import ./people
@@ -20,6 +21,7 @@ fn add_routes(edit router: http.Router<Text>) {
   grants.add_routes(edit router)
   statements.add_routes(edit router)
   review.add_routes(edit router)
+  arrangements.add_routes(edit router)
   router.health("/healthz", () => true)
 }
 

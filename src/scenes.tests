@@ -71,3 +71,24 @@ pub fn parts(statement: Reply) -> (Int, Int, Int) {
     statement.int_at("total.forfeited"),
   )
 }
+
+pub fn leave_body(starts_on: Str, ends_on: Str? = none) -> Text {
+  json.object()
+    .put("kind", "unpaid_leave")
+    .put("starts_on", starts_on)
+    .put("ends_on", ends_on)
+    .finish()
+}
+
+pub fn part_time_body(percent: Int, starts_on: Str, ends_on: Str? = none) -> Text {
+  json.object()
+    .put("kind", "part_time")
+    .put("percent", percent)
+    .put("starts_on", starts_on)
+    .put("ends_on", ends_on)
+    .finish()
+}
+
+pub fn Company.arrange(self, body: Str) -> Reply {
+  @admin.client.post("/people/{@ann.id}/arrangements", body)
+}
