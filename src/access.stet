@@ -96,6 +96,13 @@ Arrangements is tables.Shared {
   fixed = ["person_id"]
 }
 
+pub type Departures {}
+
+Departures is tables.Shared {
+  name = "departure"
+  fixed = ["person_id"]
+}
+
 pub type Changes {}
 
 Changes is tables.Shared {
@@ -117,6 +124,7 @@ pub fn check_person(edit tx: Tx, me: Member, id: Int) {
 
 pub fn grants(me: Member) -> sql.Rows<Grants> { seen_by(me, Grants.rows()) }
 pub fn arrangements(me: Member) -> sql.Rows<Arrangements> { seen_by(me, Arrangements.rows()) }
+pub fn departures(me: Member) -> sql.Rows<Departures> { seen_by(me, Departures.rows()) }
 pub fn changes(me: Member) -> sql.Rows<Changes> { seen_by(me, Changes.rows()) }
 
 fn seen_by<T: sql.Named>(me: Member, take rows: sql.Writable<T, sql.Everyone>) -> sql.Rows<T> {
@@ -137,3 +145,5 @@ pub fn Editable.grants(self) -> sql.Writable<Grants, sql.Everyone> { Grants.rows
 pub fn Editable.arrangements(self) -> sql.Writable<Arrangements, sql.Everyone> {
   Arrangements.rows()
 }
+
+pub fn Editable.departures(self) -> sql.Writable<Departures, sql.Everyone> { Departures.rows() }

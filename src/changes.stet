@@ -2,6 +2,7 @@
 // is a value so that review.stet can log it.
 import error
 import json { Json }
+import time { Date }
 import server/db { Tx }
 import server/row
 import ./access { Member }
@@ -15,6 +16,8 @@ pub type Change =
   | add_arrangement(NewArrangement)
   | amend_arrangement(AmendedArrangement)
   | remove_arrangement(Removal)
+  | set_departure(NewDeparture)
+  | remove_departure(RemovedDeparture)
 
 pub Change is Json {
   tag = :member("type")
@@ -28,13 +31,18 @@ pub data NewGrant { person_id: Int, grant: GrantDetails }
 pub data AmendedGrant { id: Int, grant: GrantDetails }
 pub data NewArrangement { person_id: Int, arrangement: Arrangement }
 pub data AmendedArrangement { id: Int, arrangement: Arrangement }
+pub data NewDeparture { person_id: Int, left_on: Date }
+pub data RemovedDeparture { person_id: Int }
 pub data Removal { id: Int }
 
 // Returns the person whose options this affects, or fails with 404 if what it names isn't there.
 pub fn Change.person_id(self, edit tx: Tx, me: Member) -> Int {
   error.found(match self {
-    :add_grant(NewGrant { person_id, .. }) | :add_arrangement(NewArrangement { person_id, .. }) =>
-      tx.one<Int>("select id from {access.people(me)} where id = {person_id}")
+    :add_grant(NewGrant { person_id, .. })
+      | :add_arrangement(NewArrangement { person_id, .. })
+      | :set_departure(NewDeparture { person_id, .. })
+      | :remove_departure(RemovedDeparture { person_id }) =>
+        tx.one<Int>("select id from {access.people(me)} where id = {person_id}")
     :amend_grant(AmendedGrant { id, .. }) | :remove_grant(Removal { id }) =>
       tx.one<Int>("select person_id from {access.grants(me)} where id = {id}")
     :amend_arrangement(AmendedArrangement { id, .. }) | :remove_arrangement(Removal { id }) =>
@@ -54,6 +62,9 @@ pub fn Change.apply(self, edit tx: Tx) -> Int? {
     :amend_arrangement(amended) => amend_arrangement(edit tx, amended)
     :remove_arrangement(Removal { id }) =>
       tx.must_change("delete from {editable.arrangements()} where id = {id}")
+    :set_departure(new) => set_departure(edit tx, new)
+    :remove_departure(RemovedDeparture { person_id }) =>
+      tx.must_change("delete from {editable.departures()} where person_id = {person_id}")
   }
 
   none
@@ -134,4 +145,14 @@ fn check_no_overlap(edit tx: Tx, id: Int) {
     """)
     else return
   fail error.conflict("That overlaps arrangement {other}.", code: "overlap")
+}
+
+// ## Departures
+
+fn set_departure(edit tx: Tx, new: NewDeparture) {
+  tx.execute("""
+    insert into {access.editable().departures()} (person_id, left_on)
+    values ({new.person_id}, {new.left_on})
+    on conflict (person_id) do update set left_on = excluded.left_on
+    """)
 }

@@ -61,5 +61,13 @@ pub Migrations is db.Schema {
         create index arrangement_by_person on arrangement (person_id)
         """,
     ),
+    db.step(
+      "create_departure",
+      """
+        create table departure (
+          person_id bigint primary key references person,
+          left_on date not null)
+        """,
+    ),
   ]
 }

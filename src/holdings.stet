@@ -1,6 +1,7 @@
 // Reads grants from the database, with all that bears on what they've earned.
 import error
 import sql { Row }
+import time { Date, DayNumber }
 import server/db { Tx }
 import ./access { Grants, Member }
 import ./arrangements { Arrangement }
@@ -22,13 +23,16 @@ data GrantRow is Row { id: Int, person_id: Int, terms: Terms }
 
 fn load(edit tx: Tx, me: Member, grants: sql.Rows<Grants>) -> List<Holding> {
   rows = tx.all<GrantRow>("select * from {grants} order by id")
-  timelines = load_timelines(edit tx, me, rows.map(row => row.person_id))
+  people = rows.map(row => row.person_id)
+  timelines = load_timelines(edit tx, me, people)
+  departures = load_departures(edit tx, me, people)
   rows.map(row => Holding {
     id: row.id,
     person_id: row.person_id,
     grant: Grant {
       terms: row.terms,
       timeline: timelines.get(row.person_id) else panic("each holder has a timeline"),
+      left_on: departures.get(row.person_id),
     },
   })
 }
@@ -44,4 +48,12 @@ fn load_timelines(edit tx: Tx, me: Member, people: [Int]) -> Map<Int, Frozen<Tim
   }
 
   Map.of_pairs(spells.map((id, theirs) => (id, Frozen.of(Timeline(theirs)))))
+}
+
+data DepartureRow is Row { person_id: Int, left_on: Date }
+
+fn load_departures(edit tx: Tx, me: Member, people: [Int]) -> Map<Int, DayNumber> {
+  rows =
+    tx.all<DepartureRow>("select * from {access.departures(me)} where person_id = any({people})")
+  Map.of(rows, row => (row.person_id, row.left_on.day_number()))
 }

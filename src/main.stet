@@ -11,6 +11,7 @@ import server/http
 import ./access
 import ./arrangements
 import ./database
+import ./departures
 import ./grants
 import ./people
 import ./review
@@ -22,6 +23,7 @@ fn add_routes(edit router: http.Router<Text>) {
   statements.add_routes(edit router)
   review.add_routes(edit router)
   arrangements.add_routes(edit router)
+  departures.add_routes(edit router)
   router.health("/healthz", () => true)
 }
 

@@ -92,3 +92,7 @@ pub fn part_time_body(percent: Int, starts_on: Str, ends_on: Str? = none) -> Tex
 pub fn Company.arrange(self, body: Str) -> Reply {
   @admin.client.post("/people/{@ann.id}/arrangements", body)
 }
+
+pub fn Company.depart(self, left_on: Str) -> Reply {
+  @admin.client.put("/people/{@ann.id}/departure", json.object().put("left_on", left_on).finish())
+}

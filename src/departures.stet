@@ -1,0 +1,34 @@
+// The routes for departures. A person has at most one, and it ends all of their grants.
+import error
+import json { Json }
+import sql { Row }
+import time { Date }
+import server/db { Tx }
+import server/http
+import server/verbs { Verbs }
+import ./access { Administrator, Member }
+import ./changes { NewDeparture, RemovedDeparture }
+import ./review { Receipt }
+
+pub fn add_routes(edit router: http.Router<Text>) {
+  router.query("GET /people/:id/departure", show_departure)
+  router.change("PUT /people/:id/departure", set_departure)
+  router.change("DELETE /people/:id/departure", remove_departure)
+}
+
+data Departure is Json, Row { left_on: Date }
+
+fn show_departure(me: Member, edit tx: Tx, id: Int) -> Departure {
+  error.found(
+    tx.one<Departure>("select left_on from {access.departures(me)} where person_id = {id}")
+  )
+}
+
+fn set_departure(admin: Administrator, edit tx: Tx, id: Int, departure: Departure) -> Receipt {
+  new = NewDeparture { person_id: id, left_on: departure.left_on }
+  review.submit(edit tx, admin.member, :set_departure(new))
+}
+
+fn remove_departure(admin: Administrator, edit tx: Tx, id: Int) -> Receipt {
+  review.submit(edit tx, admin.member, :remove_departure(RemovedDeparture { person_id: id }))
+}

@@ -1,0 +1,41 @@
+import keys { KeyChecks }
+import server/scenarios
+import ./scenes { company, grant_body, join, parts, with_server }
+
+with scenarios, Keys, KeyChecks = scenes.server_keys()
+
+test "a leaver keeps what they were told that they would" {
+  with_server(() => {
+    firm = company()
+    ann = firm.ann
+    promised = parts(ann.client.get("/people/{ann.id}/if-left?on=2027-06-15"))
+    expect firm.depart("2027-06-15").status() == 200
+    expect promised == (2900, 0, 1900) and ann.position("2035-01-01") == promised
+    expect ann.position("2027-06-14") == (2900, 1900, 0)
+    expect ann.client.get("/grants/{firm.grant_id}/schedule").int_at("unscheduled") == 1900
+  })
+}
+
+test "a departure also ends a grant that hasn't started" {
+  with_server(() => {
+    firm = company()
+    _ = firm.admin.client.post("/people/{firm.ann.id}/grants", grant_body(480, "2028-01-01", 0))
+    _ = firm.depart("2027-03-01")
+    expect firm.ann.position("2035-01-01") == (2600, 0, 2680)
+  })
+}
+
+test "an administrator moves a departure or removes it, and nobody else can" {
+  with_server(() => {
+    (firm, bo) = (company(), join("bo"))
+    path = "/people/{firm.ann.id}/departure"
+    _ = firm.depart("2025-06-01")
+    _ = firm.depart("2026-01-01")
+    expect firm.ann.client.get(path).text_at("left_on") == "2026-01-01"
+    expect firm.ann.position() == (1200, 0, 3600) and bo.client.get(path).status() == 404
+
+    expect firm.ann.client.delete(path).status() == 403
+    expect firm.admin.client.delete(path).status() == 200 and firm.ann.position() == (2600, 2200, 0)
+    expect firm.admin.client.delete(path).status() == 404
+  })
+}
