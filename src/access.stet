@@ -62,6 +62,17 @@ pub Administrator is verbs.Caller<Text> {
   }
 }
 
+pub check Director { pub readonly member: Member }
+
+pub Director is verbs.Caller<Text> {
+  checks = ["member", "director"]
+  fn admit(take by: SignedIn<Text>, _given: (), edit tx: Tx) -> Director {
+    me = member(edit tx, by)
+    if me.role != :director { fail error.forbidden("Only a director may do that.") }
+    Director { member: me }
+  }
+}
+
 // The role is read in the request's own transaction, so a change of role applies at once.
 fn member(edit tx: Tx, by: SignedIn<Text>) -> Member {
   id = by.id.to_int() else fail error.forbidden("The operator has no access to options.")
@@ -103,6 +114,12 @@ Departures is tables.Shared {
   fixed = ["person_id"]
 }
 
+pub type Milestones {}
+Milestones is tables.Shared { name = "milestone" }
+
+pub type Certifications {}
+Certifications is tables.Shared { name = "certification" }
+
 pub type Changes {}
 
 Changes is tables.Shared {
@@ -131,6 +148,14 @@ fn seen_by<T: sql.Named>(me: Member, take rows: sql.Writable<T, sql.Everyone>) -
   if me.sees_everyone() { rows.read_only() } else { rows.where("person_id = {me.id}").read_only() }
 }
 
+// Milestones are the whole company's, so everyone sees them.
+pub fn milestones() -> sql.Rows<Milestones> { Milestones.rows().read_only() }
+pub fn certifications() -> sql.Rows<Certifications> { Certifications.rows().read_only() }
+
+pub fn milestones_to_name(_: Administrator) -> sql.Writable<Milestones, sql.Everyone> {
+  Milestones.rows()
+}
+
 // package.stet lets only review.stet call this.
 pub fn changes_to_log() -> sql.Writable<Changes, sql.Everyone> { Changes.rows() }
 
@@ -147,3 +172,7 @@ pub fn Editable.arrangements(self) -> sql.Writable<Arrangements, sql.Everyone> {
 }
 
 pub fn Editable.departures(self) -> sql.Writable<Departures, sql.Everyone> { Departures.rows() }
+
+pub fn Editable.certifications(self) -> sql.Writable<Certifications, sql.Everyone> {
+  Certifications.rows()
+}

@@ -18,6 +18,8 @@ pub type Change =
   | remove_arrangement(Removal)
   | set_departure(NewDeparture)
   | remove_departure(RemovedDeparture)
+  | set_certification(NewCertification)
+  | remove_certification(RemovedCertification)
 
 pub Change is Json {
   tag = :member("type")
@@ -33,21 +35,36 @@ pub data NewArrangement { person_id: Int, arrangement: Arrangement }
 pub data AmendedArrangement { id: Int, arrangement: Arrangement }
 pub data NewDeparture { person_id: Int, left_on: Date }
 pub data RemovedDeparture { person_id: Int }
+pub data NewCertification { milestone_id: Int, achieved_on: Date }
+pub data RemovedCertification { milestone_id: Int }
 pub data Removal { id: Int }
 
-// Returns the person whose options this affects, or fails with 404 if what it names isn't there.
-pub fn Change.person_id(self, edit tx: Tx, me: Member) -> Int {
-  error.found(match self {
-    :add_grant(NewGrant { person_id, .. })
-      | :add_arrangement(NewArrangement { person_id, .. })
-      | :set_departure(NewDeparture { person_id, .. })
-      | :remove_departure(RemovedDeparture { person_id }) =>
-        tx.one<Int>("select id from {access.people(me)} where id = {person_id}")
+// A change bears on one person's grants, or on all those that name a milestone.
+pub type Scope = person(Int) | milestone(Int)
+
+pub fn Scope.person_id(self) -> Int? {
+  if self is :person(id) { id } else { none }
+}
+
+// Fails with 404 if what the change names isn't there.
+pub fn Change.scope(self, edit tx: Tx, me: Member) -> Scope {
+  person_id = match self {
+    :add_grant(NewGrant { person_id: id, .. })
+      | :add_arrangement(NewArrangement { person_id: id, .. })
+      | :set_departure(NewDeparture { person_id: id, .. })
+      | :remove_departure(RemovedDeparture { person_id: id }) =>
+        tx.one<Int>("select id from {access.people(me)} where id = {id}")
     :amend_grant(AmendedGrant { id, .. }) | :remove_grant(Removal { id }) =>
       tx.one<Int>("select person_id from {access.grants(me)} where id = {id}")
     :amend_arrangement(AmendedArrangement { id, .. }) | :remove_arrangement(Removal { id }) =>
       tx.one<Int>("select person_id from {access.arrangements(me)} where id = {id}")
-  })
+    :set_certification(NewCertification { milestone_id: id, .. })
+      | :remove_certification(RemovedCertification { milestone_id: id }) => return :milestone(
+        error.found(tx.one<Int>("select id from {access.milestones()} where id = {id}"))
+      )
+  }
+
+  :person(error.found(person_id))
 }
 
 // Returns the id of the row that this adds, if it adds one.
@@ -65,6 +82,9 @@ pub fn Change.apply(self, edit tx: Tx) -> Int? {
     :set_departure(new) => set_departure(edit tx, new)
     :remove_departure(RemovedDeparture { person_id }) =>
       tx.must_change("delete from {editable.departures()} where person_id = {person_id}")
+    :set_certification(new) => set_certification(edit tx, new)
+    :remove_certification(RemovedCertification { milestone_id: id }) =>
+      tx.must_change("delete from {editable.certifications()} where milestone_id = {id}")
   }
 
   none
@@ -155,4 +175,21 @@ fn set_departure(edit tx: Tx, new: NewDeparture) {
     values ({new.person_id}, {new.left_on})
     on conflict (person_id) do update set left_on = excluded.left_on
     """)
+}
+
+// ## Milestones
+
+fn set_certification(edit tx: Tx, new: NewCertification) {
+  check_has_come(new.achieved_on)
+  tx.execute("""
+    insert into {access.editable().certifications()} (milestone_id, achieved_on)
+    values ({new.milestone_id}, {new.achieved_on})
+    on conflict (milestone_id) do update set achieved_on = excluded.achieved_on
+    """)
+}
+
+fn check_has_come(date: Date) {
+  if date > time.date(Clock.now()) {
+    fail error.bad_request("That date hasn't come yet.", code: "in_future")
+  }
 }

@@ -69,5 +69,14 @@ pub Migrations is db.Schema {
           left_on date not null)
         """,
     ),
+    db.step(
+      "create_milestone",
+      """
+        create table milestone (id bigserial primary key, name text not null unique);
+        create table certification (
+          milestone_id bigint primary key references milestone,
+          achieved_on date not null)
+        """,
+    ),
   ]
 }

@@ -13,6 +13,7 @@ import ./arrangements
 import ./database
 import ./departures
 import ./grants
+import ./milestones
 import ./people
 import ./review
 import ./statements
@@ -24,6 +25,7 @@ fn add_routes(edit router: http.Router<Text>) {
   review.add_routes(edit router)
   arrangements.add_routes(edit router)
   departures.add_routes(edit router)
+  milestones.add_routes(edit router)
   router.health("/healthz", () => true)
 }
 

@@ -28,7 +28,7 @@ pub Receipt is http.Reply {
 }
 
 pub fn submit(edit tx: Tx, me: Member, change: Change) -> Receipt {
-  person_id = change.person_id(edit tx, me)
+  person_id = change.scope(edit tx, me).person_id()
   if person_id == me.id {
     fail error.forbidden("Someone else has to handle your own options.", code: "own_record")
   }

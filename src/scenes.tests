@@ -96,3 +96,12 @@ pub fn Company.arrange(self, body: Str) -> Reply {
 pub fn Company.depart(self, left_on: Str) -> Reply {
   @admin.client.put("/people/{@ann.id}/departure", json.object().put("left_on", left_on).finish())
 }
+
+pub fn Company.add_milestone(self, name: Str = "Working prototype") -> Int {
+  @admin.client.post("/milestones", json.object().put("name", name).finish()).int_at("id")
+}
+
+pub fn Company.certify(self, milestone_id: Int, achieved_on: Str) -> Reply {
+  body = json.object().put("achieved_on", achieved_on).finish()
+  @director.client.put("/milestones/{milestone_id}/certification", body)
+}
