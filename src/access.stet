@@ -120,6 +120,13 @@ Milestones is tables.Shared { name = "milestone" }
 pub type Certifications {}
 Certifications is tables.Shared { name = "certification" }
 
+pub type Accelerations {}
+
+Accelerations is tables.Shared {
+  name = "acceleration"
+  fixed = ["grant_id"]
+}
+
 pub type Changes {}
 
 Changes is tables.Shared {
@@ -143,6 +150,10 @@ pub fn grants(me: Member) -> sql.Rows<Grants> { seen_by(me, Grants.rows()) }
 pub fn arrangements(me: Member) -> sql.Rows<Arrangements> { seen_by(me, Arrangements.rows()) }
 pub fn departures(me: Member) -> sql.Rows<Departures> { seen_by(me, Departures.rows()) }
 pub fn changes(me: Member) -> sql.Rows<Changes> { seen_by(me, Changes.rows()) }
+
+pub fn accelerations(me: Member) -> sql.Rows<Accelerations> {
+  Accelerations.rows().where("grant_id in (select id from {grants(me)})").read_only()
+}
 
 fn seen_by<T: sql.Named>(me: Member, take rows: sql.Writable<T, sql.Everyone>) -> sql.Rows<T> {
   if me.sees_everyone() { rows.read_only() } else { rows.where("person_id = {me.id}").read_only() }
@@ -175,4 +186,8 @@ pub fn Editable.departures(self) -> sql.Writable<Departures, sql.Everyone> { Dep
 
 pub fn Editable.certifications(self) -> sql.Writable<Certifications, sql.Everyone> {
   Certifications.rows()
+}
+
+pub fn Editable.accelerations(self) -> sql.Writable<Accelerations, sql.Everyone> {
+  Accelerations.rows()
 }

@@ -2,12 +2,13 @@
 // is a value so that review.stet can log it.
 import error
 import json { Json }
+import sql { Row }
 import time { Date }
 import server/db { Tx }
 import server/row
 import ./access { Member }
 import ./arrangements { Arrangement }
-import ./vesting { Terms }
+import ./grants { GrantDetails }
 
 pub type Change =
   | add_grant(NewGrant)
@@ -25,9 +26,6 @@ pub Change is Json {
   tag = :member("type")
   is_saved = true
 }
-
-pub data GrantDetails { terms: Terms }
-pub GrantDetails is Json
 
 pub data NewGrant { person_id: Int, grant: GrantDetails }
 pub data AmendedGrant { id: Int, grant: GrantDetails }
@@ -103,16 +101,18 @@ fn check_quota(count: Int?, most: Int) {
 // ## Grants
 
 fn add_grant(edit tx: Tx, new: NewGrant) -> Int {
-  (grants, terms) = (access.editable().grants(), new.grant.terms)
-  count = tx.one<Int>("select count(*) from {grants} where person_id = {new.person_id}")
+  (rows, terms) = (access.editable().grants(), new.grant.terms)
+  count = tx.one<Int>("select count(*) from {rows} where person_id = {new.person_id}")
   check_quota(count, max_grants_per_person)
-  row.required(tx.execute_one<Int>("""
-    insert into {grants}
+  id = row.required(tx.execute_one<Int>("""
+    insert into {rows}
       (person_id, options, starts_on, waiting_months, vesting_months, installment_months)
     values ({new.person_id}, {terms.options}, {terms.starts_on}, {terms.waiting_months},
       {terms.vesting_months}, {terms.installment_months})
     returning id
     """))
+  set_accelerations(edit tx, id, new.grant)
+  id
 }
 
 fn amend_grant(edit tx: Tx, amended: AmendedGrant) {
@@ -124,6 +124,28 @@ fn amend_grant(edit tx: Tx, amended: AmendedGrant) {
       installment_months = {terms.installment_months}
     where id = {amended.id}
     """)
+  set_accelerations(edit tx, amended.id, amended.grant)
+}
+
+data AccelerationRow is Row { grant_id: Int, milestone_id: Int, options: Int }
+
+fn set_accelerations(edit tx: Tx, grant_id: Int, grant: GrantDetails) {
+  named = grant.accelerations.map(each => each.milestone_id)
+  known = tx.all<Int>("select id from {access.milestones()} where id = any({named})")
+  if known.size != named.size {
+    fail error.bad_request(
+      "Each acceleration has to name a different milestone that exists.",
+      code: "bad_milestone",
+    )
+  }
+
+  rows = access.editable().accelerations()
+  tx.execute("delete from {rows} where grant_id = {grant_id}")
+  _ = tx.insert_all(rows, grant.accelerations.map(each => AccelerationRow {
+    grant_id,
+    milestone_id: each.milestone_id,
+    options: each.options,
+  }))
 }
 
 // ## Arrangements

@@ -78,5 +78,16 @@ pub Migrations is db.Schema {
           achieved_on date not null)
         """,
     ),
+    db.step(
+      "create_acceleration",
+      """
+        create table acceleration (
+          grant_id bigint not null references option_grant on delete cascade,
+          milestone_id bigint not null references milestone,
+          options bigint not null check (options > 0),
+          primary key (grant_id, milestone_id));
+        create index acceleration_by_milestone on acceleration (milestone_id)
+        """,
+    ),
   ]
 }

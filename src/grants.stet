@@ -5,9 +5,9 @@ import server/db { Tx }
 import server/http
 import server/verbs { Verbs }
 import ./access { Administrator, Member }
-import ./changes { AmendedGrant, GrantDetails, NewGrant, Removal }
+import ./changes { AmendedGrant, NewGrant, Removal }
 import ./review { Receipt }
-import ./vesting { Terms }
+import ./vesting { Options, Terms }
 
 pub fn add_routes(edit router: http.Router<Text>) {
   router.query("GET /people/:id/grants", list_grants)
@@ -16,11 +16,35 @@ pub fn add_routes(edit router: http.Router<Text>) {
   router.change("DELETE /grants/:id", remove_grant)
 }
 
-data GrantView is Json, Row { id: Int, terms: Terms }
+// The options that a grant brings forward once this milestone is certified.
+pub data Trigger { milestone_id: Int, options: Options }
+pub Trigger is Json
+pub Trigger is Row
+
+pub type Triggers = List<Trigger> where it.size <= 100
+
+pub data GrantDetails { terms: Terms, accelerations: Triggers = [] }
+  where accelerations.all(each => each.options <= terms.options),
+    "can't accelerate more options than it has"
+
+pub GrantDetails is Json
+
+data GrantRow is Row { id: Int, terms: Terms }
+data TriggerRow is Row { grant_id: Int, trigger: Trigger }
+data GrantView is Json { id: Int, terms: Terms, accelerations: List<Trigger> }
 
 fn list_grants(me: Member, edit tx: Tx, id: Int) -> List<GrantView> {
   access.check_person(edit tx, me, id)
-  tx.all<GrantView>("select * from {access.grants(me)} where person_id = {id} order by id")
+  rows = tx.all<GrantRow>("select * from {access.grants(me)} where person_id = {id} order by id")
+  triggers = tx.all<TriggerRow>("""
+    select * from {access.accelerations(me)} where grant_id = any({rows.map(row => row.id)})
+    order by milestone_id
+    """)
+  rows.map(row => GrantView {
+    id: row.id,
+    terms: row.terms,
+    accelerations: triggers.filter(each => each.grant_id == row.id).map(each => each.trigger),
+  })
 }
 
 fn add_grant(admin: Administrator, edit tx: Tx, id: Int, take grant: GrantDetails) -> Receipt {

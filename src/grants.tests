@@ -52,3 +52,38 @@ test "an administrator corrects a grant, or removes it" {
     expect admin.client.delete(path).status() == 404
   })
 }
+
+test "a milestone accelerates the grants that name it, once it's certified" {
+  with_server(() => {
+    (firm, bo) = (company(), join("bo"))
+    _ = firm.admin.client.post("/people/{bo.id}/grants", grant_body())
+    milestone_id = firm.accelerate()
+    listed = firm.ann.client.get("/people/{firm.ann.id}/grants")
+    expect listed.int_at("0.accelerations.0.options") == 1000 and firm.ann.earned() == 2600
+
+    _ = firm.certify(milestone_id, "2026-06-15")
+    expect firm.ann.earned("2026-06-14") == 1700 and firm.ann.earned("2026-06-15") == 2700
+    expect bo.earned("2026-06-15") == 1700
+
+    _ = firm.admin.client.put("/grants/{firm.grant_id}", grant_body())
+    expect firm.ann.earned("2026-06-15") == 1700
+  })
+}
+
+test "an acceleration has to fit its grant, and name a milestone once" {
+  with_server(() => {
+    firm = company()
+    fair = Trigger { milestone_id: firm.add_milestone(), options: 4800 }
+    bad: List<List<Trigger>> = [
+      [Trigger { ..fair, options: 4801 }],
+      [Trigger { ..fair, milestone_id: 99 }],
+      [fair, fair],
+    ]
+    for accelerations in bad {
+      body = grant_body(accelerations: accelerations)
+      expect firm.admin.client.post("/people/{firm.ann.id}/grants", body).status() == 400
+    }
+
+    expect firm.ann.position() == (2600, 2200, 0)
+  })
+}

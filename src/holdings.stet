@@ -6,7 +6,7 @@ import server/db { Tx }
 import ./access { Grants, Member }
 import ./arrangements { Arrangement }
 import ./timeline { Spell, Timeline }
-import ./vesting { Grant, Terms }
+import ./vesting { Acceleration, Grant, Options, Terms }
 
 pub data Holding { id: Int, person_id: Int, grant: Grant }
 
@@ -26,12 +26,14 @@ fn load(edit tx: Tx, me: Member, grants: sql.Rows<Grants>) -> List<Holding> {
   people = rows.map(row => row.person_id)
   timelines = load_timelines(edit tx, me, people)
   departures = load_departures(edit tx, me, people)
+  accelerations = load_accelerations(edit tx, me, rows.map(row => row.id))
   rows.map(row => Holding {
     id: row.id,
     person_id: row.person_id,
     grant: Grant {
       terms: row.terms,
       timeline: timelines.get(row.person_id) else panic("each holder has a timeline"),
+      accelerations: accelerations.get(row.id) else [],
       left_on: departures.get(row.person_id),
     },
   })
@@ -56,4 +58,22 @@ fn load_departures(edit tx: Tx, me: Member, people: [Int]) -> Map<Int, DayNumber
   rows =
     tx.all<DepartureRow>("select * from {access.departures(me)} where person_id = any({people})")
   Map.of(rows, row => (row.person_id, row.left_on.day_number()))
+}
+
+data AccelerationRow is Row { grant_id: Int, achieved_on: Date, options: Options }
+
+// Only those whose milestone is certified count.
+fn load_accelerations(edit tx: Tx, me: Member, grants: [Int]) -> Map<Int, List<Acceleration>> {
+  var by_grant = Map<Int, List<Acceleration>>()
+  rows = tx.all<AccelerationRow>("""
+    select grant_id, achieved_on, options
+    from {access.accelerations(me)} join {access.certifications()} using (milestone_id)
+    where grant_id = any({grants})
+    """)
+  for row in rows {
+    acceleration = Acceleration { day: row.achieved_on.day_number(), options: row.options }
+    by_grant.get_or_insert(row.grant_id, []).push(acceleration)
+  }
+
+  by_grant
 }

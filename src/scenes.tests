@@ -7,6 +7,7 @@ import server/scenarios { Reply, TestClient, as_user }
 import server/test_db
 import ./access { Role }
 import ./database
+import ./grants { Trigger }
 import ./main
 
 const operator_token: Str = "the operator's token for tests"
@@ -38,6 +39,7 @@ pub fn grant_body(
   options: Int = 4800,
   starts_on: Str = "2025-01-01",
   waiting_months: Int = 12,
+  accelerations: List<Trigger> = [],
 ) -> Text {
   terms = json.object()
     .put("options", options)
@@ -45,7 +47,7 @@ pub fn grant_body(
     .put("waiting_months", waiting_months)
     .put("vesting_months", 48)
     .put("installment_months", 1)
-  json.object().object("terms", terms).finish()
+  json.object().object("terms", terms).put("accelerations", accelerations).finish()
 }
 
 // Ann holds the usual grant, which has earned 2,600 options when a scene begins.
@@ -104,4 +106,12 @@ pub fn Company.add_milestone(self, name: Str = "Working prototype") -> Int {
 pub fn Company.certify(self, milestone_id: Int, achieved_on: Str) -> Reply {
   body = json.object().put("achieved_on", achieved_on).finish()
   @director.client.put("/milestones/{milestone_id}/certification", body)
+}
+
+// Has Ann's grant bring 1,000 options forward on a new milestone, whose id this returns.
+pub fn Company.accelerate(self) -> Int {
+  milestone_id = @add_milestone()
+  body = grant_body(accelerations: [Trigger { milestone_id, options: 1000 }])
+  expect @admin.client.put("/grants/{@grant_id}", body).status() == 200
+  milestone_id
 }
