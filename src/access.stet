@@ -127,6 +127,13 @@ Accelerations is tables.Shared {
   fixed = ["grant_id"]
 }
 
+pub type Exercises {}
+
+Exercises is tables.Shared {
+  name = "exercise"
+  fixed = ["grant_id", "exercised_on", "options"]
+}
+
 pub type Changes {}
 
 Changes is tables.Shared {
@@ -153,6 +160,10 @@ pub fn changes(me: Member) -> sql.Rows<Changes> { seen_by(me, Changes.rows()) }
 
 pub fn accelerations(me: Member) -> sql.Rows<Accelerations> {
   Accelerations.rows().where("grant_id in (select id from {grants(me)})").read_only()
+}
+
+pub fn exercises(me: Member) -> sql.Rows<Exercises> {
+  Exercises.rows().where("grant_id in (select id from {grants(me)})").read_only()
 }
 
 fn seen_by<T: sql.Named>(me: Member, take rows: sql.Writable<T, sql.Everyone>) -> sql.Rows<T> {
@@ -191,3 +202,5 @@ pub fn Editable.certifications(self) -> sql.Writable<Certifications, sql.Everyon
 pub fn Editable.accelerations(self) -> sql.Writable<Accelerations, sql.Everyone> {
   Accelerations.rows()
 }
+
+pub fn Editable.exercises(self) -> sql.Writable<Exercises, sql.Everyone> { Exercises.rows() }

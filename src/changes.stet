@@ -8,7 +8,10 @@ import server/db { Tx }
 import server/row
 import ./access { Member }
 import ./arrangements { Arrangement }
+import ./exercising { Exercise }
 import ./grants { GrantDetails }
+import ./holdings
+import ./vesting { Options }
 
 pub type Change =
   | add_grant(NewGrant)
@@ -21,6 +24,7 @@ pub type Change =
   | remove_departure(RemovedDeparture)
   | set_certification(NewCertification)
   | remove_certification(RemovedCertification)
+  | add_exercise(NewExercise)
 
 pub Change is Json {
   tag = :member("type")
@@ -35,6 +39,7 @@ pub data NewDeparture { person_id: Int, left_on: Date }
 pub data RemovedDeparture { person_id: Int }
 pub data NewCertification { milestone_id: Int, achieved_on: Date }
 pub data RemovedCertification { milestone_id: Int }
+pub data NewExercise { grant_id: Int, exercised_on: Date, options: Options }
 pub data Removal { id: Int }
 
 // A change bears on one person's grants, or on all those that name a milestone.
@@ -52,8 +57,10 @@ pub fn Change.scope(self, edit tx: Tx, me: Member) -> Scope {
       | :set_departure(NewDeparture { person_id: id, .. })
       | :remove_departure(RemovedDeparture { person_id: id }) =>
         tx.one<Int>("select id from {access.people(me)} where id = {id}")
-    :amend_grant(AmendedGrant { id, .. }) | :remove_grant(Removal { id }) =>
-      tx.one<Int>("select person_id from {access.grants(me)} where id = {id}")
+    :amend_grant(AmendedGrant { id, .. })
+      | :remove_grant(Removal { id })
+      | :add_exercise(NewExercise { grant_id: id, .. }) =>
+        tx.one<Int>("select person_id from {access.grants(me)} where id = {id}")
     :amend_arrangement(AmendedArrangement { id, .. }) | :remove_arrangement(Removal { id }) =>
       tx.one<Int>("select person_id from {access.arrangements(me)} where id = {id}")
     :set_certification(NewCertification { milestone_id: id, .. })
@@ -66,7 +73,7 @@ pub fn Change.scope(self, edit tx: Tx, me: Member) -> Scope {
 }
 
 // Returns the id of the row that this adds, if it adds one.
-pub fn Change.apply(self, edit tx: Tx) -> Int? {
+pub fn Change.apply(self, edit tx: Tx, me: Member) -> Int? {
   editable = access.editable()
   match self {
     :add_grant(new) => return add_grant(edit tx, new)
@@ -83,6 +90,7 @@ pub fn Change.apply(self, edit tx: Tx) -> Int? {
     :set_certification(new) => set_certification(edit tx, new)
     :remove_certification(RemovedCertification { milestone_id: id }) =>
       tx.must_change("delete from {editable.certifications()} where milestone_id = {id}")
+    :add_exercise(new) => return add_exercise(edit tx, me, new)
   }
 
   none
@@ -91,10 +99,17 @@ pub fn Change.apply(self, edit tx: Tx) -> Int? {
 // These keep the work of one request small.
 const max_grants_per_person = 100
 const max_arrangements_per_person = 500
+const max_exercises_per_grant = 200
 
-fn check_quota(count: Int?, most: Int) {
-  if row.required(count) >= most {
+fn check_quota(count: Int, most: Int) {
+  if count >= most {
     fail error.conflict("There's no room for another of those.", code: "over_quota")
+  }
+}
+
+fn check_has_come(date: Date) {
+  if date > time.date(Clock.now()) {
+    fail error.bad_request("That date hasn't come yet.", code: "in_future")
   }
 }
 
@@ -103,7 +118,7 @@ fn check_quota(count: Int?, most: Int) {
 fn add_grant(edit tx: Tx, new: NewGrant) -> Int {
   (rows, terms) = (access.editable().grants(), new.grant.terms)
   count = tx.one<Int>("select count(*) from {rows} where person_id = {new.person_id}")
-  check_quota(count, max_grants_per_person)
+  check_quota(row.required(count), max_grants_per_person)
   id = row.required(tx.execute_one<Int>("""
     insert into {rows}
       (person_id, options, starts_on, waiting_months, vesting_months, installment_months)
@@ -153,7 +168,7 @@ fn set_accelerations(edit tx: Tx, grant_id: Int, grant: GrantDetails) {
 fn add_arrangement(edit tx: Tx, new: NewArrangement) -> Int {
   (rows, added) = (access.editable().arrangements(), new.arrangement)
   count = tx.one<Int>("select count(*) from {rows} where person_id = {new.person_id}")
-  check_quota(count, max_arrangements_per_person)
+  check_quota(row.required(count), max_arrangements_per_person)
   id = row.required(tx.execute_one<Int>("""
     insert into {rows} (person_id, kind, percent, starts_on, ends_on)
     values ({new.person_id}, {added.kind}, {added.percent}, {added.starts_on}, {added.ends_on})
@@ -210,8 +225,22 @@ fn set_certification(edit tx: Tx, new: NewCertification) {
     """)
 }
 
-fn check_has_come(date: Date) {
-  if date > time.date(Clock.now()) {
-    fail error.bad_request("That date hasn't come yet.", code: "in_future")
+// ## Exercises
+
+fn add_exercise(edit tx: Tx, me: Member, new: NewExercise) -> Int {
+  check_has_come(new.exercised_on)
+  holding = holdings.find(edit tx, me, new.grant_id)
+  check_quota(holding.exercises.size, max_exercises_per_grant)
+  if not holding.can_exercise(Exercise {
+    day: new.exercised_on.day_number(),
+    options: new.options,
+  }) {
+    fail error.conflict("That's more than was earned and unexercised.", code: "not_earned")
   }
+
+  row.required(tx.execute_one<Int>("""
+    insert into {access.editable().exercises()} (grant_id, exercised_on, options)
+    values ({new.grant_id}, {new.exercised_on}, {new.options})
+    returning id
+    """))
 }

@@ -89,5 +89,16 @@ pub Migrations is db.Schema {
         create index acceleration_by_milestone on acceleration (milestone_id)
         """,
     ),
+    db.step(
+      "create_exercise",
+      """
+        create table exercise (
+          id bigserial primary key,
+          grant_id bigint not null references option_grant on delete cascade,
+          exercised_on date not null,
+          options bigint not null check (options > 0));
+        create index exercise_by_grant on exercise (grant_id)
+        """,
+    ),
   ]
 }

@@ -5,10 +5,9 @@ import time { Date, DayNumber }
 import server/db { Tx }
 import ./access { Grants, Member }
 import ./arrangements { Arrangement }
+import ./exercising { Exercise, Holding }
 import ./timeline { Spell, Timeline }
 import ./vesting { Acceleration, Grant, Options, Terms }
-
-pub data Holding { id: Int, person_id: Int, grant: Grant }
 
 pub fn of_person(edit tx: Tx, me: Member, person_id: Int) -> List<Holding> {
   load(edit tx, me, access.grants(me).where("person_id = {person_id}"))
@@ -23,13 +22,14 @@ data GrantRow is Row { id: Int, person_id: Int, terms: Terms }
 
 fn load(edit tx: Tx, me: Member, grants: sql.Rows<Grants>) -> List<Holding> {
   rows = tx.all<GrantRow>("select * from {grants} order by id")
-  people = rows.map(row => row.person_id)
+  (ids, people) = (rows.map(row => row.id), rows.map(row => row.person_id))
   timelines = load_timelines(edit tx, me, people)
   departures = load_departures(edit tx, me, people)
-  accelerations = load_accelerations(edit tx, me, rows.map(row => row.id))
+  accelerations = load_accelerations(edit tx, me, ids)
+  exercises = load_exercises(edit tx, me, ids)
   rows.map(row => Holding {
     id: row.id,
-    person_id: row.person_id,
+    exercises: exercises.get(row.id) else [],
     grant: Grant {
       terms: row.terms,
       timeline: timelines.get(row.person_id) else panic("each holder has a timeline"),
@@ -73,6 +73,20 @@ fn load_accelerations(edit tx: Tx, me: Member, grants: [Int]) -> Map<Int, List<A
   for row in rows {
     acceleration = Acceleration { day: row.achieved_on.day_number(), options: row.options }
     by_grant.get_or_insert(row.grant_id, []).push(acceleration)
+  }
+
+  by_grant
+}
+
+data ExerciseRow is Row { grant_id: Int, exercised_on: Date, options: Options }
+
+fn load_exercises(edit tx: Tx, me: Member, grants: [Int]) -> Map<Int, List<Exercise>> {
+  var by_grant = Map<Int, List<Exercise>>()
+  for row in tx.all<ExerciseRow>(
+    "select * from {access.exercises(me)} where grant_id = any({grants})"
+  ) {
+    exercise = Exercise { day: row.exercised_on.day_number(), options: row.options }
+    by_grant.get_or_insert(row.grant_id, []).push(exercise)
   }
 
   by_grant

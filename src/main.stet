@@ -12,6 +12,7 @@ import ./access
 import ./arrangements
 import ./database
 import ./departures
+import ./exercises
 import ./grants
 import ./milestones
 import ./people
@@ -26,6 +27,7 @@ fn add_routes(edit router: http.Router<Text>) {
   arrangements.add_routes(edit router)
   departures.add_routes(edit router)
   milestones.add_routes(edit router)
+  exercises.add_routes(edit router)
   router.health("/healthz", () => true)
 }
 

@@ -33,7 +33,7 @@ pub fn submit(edit tx: Tx, me: Member, change: Change) -> Receipt {
     fail error.forbidden("Someone else has to handle your own options.", code: "own_record")
   }
 
-  id = change.apply(edit tx)
+  id = change.apply(edit tx, me)
   change_id = row.required(tx.execute_one<Int>("""
     insert into {access.changes_to_log()} (person_id, change, added_id, made_by)
     values ({person_id}, {json.AsText(copy change)}, {id}, {me.id})

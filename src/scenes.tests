@@ -115,3 +115,13 @@ pub fn Company.accelerate(self) -> Int {
   expect @admin.client.put("/grants/{@grant_id}", body).status() == 200
   milestone_id
 }
+
+pub fn Company.exercise(self, exercised_on: Str, options: Int) -> Reply {
+  body = json.object().put("exercised_on", exercised_on).put("options", options).finish()
+  @admin.client.post("/grants/{@grant_id}/exercises", body)
+}
+
+// Returns a figure about the person's first grant, as of today.
+pub fn Someone.figure(self, name: Str) -> Int {
+  @client.get("/people/{@id}/position").int_at("grants.0.{name}")
+}

@@ -6,7 +6,8 @@ import server/db { Tx }
 import server/http
 import server/verbs { Verbs }
 import ./access { Member }
-import ./holdings { Holding }
+import ./exercising { Holding }
+import ./holdings
 import ./position { Position }
 import ./schedule
 import ./vesting { Grant }
@@ -22,7 +23,14 @@ data AsOf is http.Query { on: Date? = none }
 
 fn AsOf.date(self) -> Date { @on else time.date(Clock.now()) }
 
-data Line { grant_id: Int, position: Flat<Position> }
+data Line {
+  grant_id: Int,
+  position: Flat<Position>,
+  exercised: Size,
+  exercisable: Size,
+  overexercised: Size,  // Exercised but not earned, after a correction that a director approved.
+}
+
 data Statement is Json { on: Date, total: Position, grants: List<Line> }
 
 fn show_position(me: Member, edit tx: Tx, id: Int, as_of: AsOf) -> Statement {
@@ -40,9 +48,16 @@ fn statement(
   on: Date,
   position_of: fn(Grant, DayNumber) -> Position,
 ) -> Statement {
-  grants = held.map(holding => Line {
-    grant_id: holding.id,
-    position: Flat(position_of(holding.grant, on.day_number())),
+  day = on.day_number()
+  grants = held.map(holding => {
+    (standing, exercised) = (position_of(holding.grant, day), holding.exercised(day))
+    Line {
+      grant_id: holding.id,
+      position: Flat(standing),
+      exercised,
+      exercisable: max(standing.earned - exercised, 0),
+      overexercised: max(exercised - standing.earned, 0),
+    }
   })
 
   Statement { on, total: position.total(grants.map(line => line.position.value)), grants }

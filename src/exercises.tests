@@ -1,0 +1,54 @@
+import keys { KeyChecks }
+import tasks
+import server/scenarios
+import ./scenes { company, join, with_server }
+
+with scenarios, Keys, KeyChecks = scenes.server_keys()
+
+test "exercised options stay earned, and can't be exercised again" {
+  with_server(() => {
+    firm = company()
+    expect firm.exercise("2027-03-01", 2000).status() == 201
+    expect firm.ann.figure("exercised") == 2000 and firm.ann.figure("exercisable") == 600
+    expect firm.ann.position() == (2600, 2200, 0)
+    expect firm.exercise("2026-01-01", 601).text_at("code") == "not_earned"
+    expect firm.exercise("2026-01-01", 600).status() == 201
+  })
+}
+
+test "an exercise can't be dated ahead, or before the wait is over" {
+  with_server(() => {
+    firm = company()
+    expect firm.exercise("2027-03-02", 1).text_at("code") == "in_future"
+    expect firm.exercise("2025-12-31", 1).text_at("code") == "not_earned"
+    expect firm.exercise("2026-01-01", 0).status() == 400
+  })
+}
+
+test "a leaver can exercise what they kept" {
+  with_server(() => {
+    firm = company()
+    _ = firm.depart("2026-01-01")
+    expect firm.exercise("2027-03-01", 1201).status() == 409
+    expect firm.exercise("2027-03-01", 1200).status() == 201
+  })
+}
+
+test "exercises that are entered at once don't share options" {
+  with_server(() => {
+    firm = company()
+    statuses = tasks.map_index(4, _ => firm.exercise("2027-03-01", 1000).status())
+    expect statuses.sorted() == [201, 201, 409, 409] and firm.ann.figure("exercised") == 2000
+  })
+}
+
+test "a holder sees their exercises but can't enter one, and a colleague can't see them" {
+  with_server(() => {
+    firm = company()
+    path = "/grants/{firm.grant_id}/exercises"
+    _ = firm.exercise("2026-01-01", 5)
+    expect firm.ann.client.get(path).body == `[{"id":1,"exercised_on":"2026-01-01","options":5}]`
+    expect firm.ann.client.post(path, `{"exercised_on":"2026-01-01","options":5}`).status() == 403
+    expect join("bo").client.get(path).status() == 404
+  })
+}
