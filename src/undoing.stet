@@ -1,0 +1,100 @@
+// Which exercised options a change would undo, by comparing grants before and after it.
+import json { Json }
+import time { DayNumber }
+import ./exercising { Holding, exercised_by, latest_exercise }
+import ./timeline { last_day }
+import ./vesting { earned_by }
+
+pub data Undone { grant_id: Int, options: Size }
+pub Undone is Json { is_saved = true }
+
+// Returns the grants that lose exercised options, with the most that each loses on any one day.
+pub fn compare(before: [Holding], after: [Holding], today: DayNumber) -> List<Undone> {
+  // Nothing is reported if, and only if, no exercise is lost or left unearned.
+  claim if every was in before { is_covered(was) } {
+    result.is_empty() == every was in before { is_kept_in(was, after) }
+  }
+
+  // That goes for each sound grant, even if another is overexercised.
+  claim every was in before {
+    if result.is_empty() and is_covered(was) { is_kept_in(was, after) }
+  }
+
+  before
+    .map(was => Undone { grant_id: was.id, options: undone_in(was, after, today) })
+    .filter(each => each.options > 0)
+}
+
+fn undone_in(was: Holding, after: [Holding], today: DayNumber) -> Size {
+  claim if is_covered(was) { (result == 0) == is_kept_in(was, after) }
+
+  now = after.first_where(each => each.id == was.id) else return was.exercised(last_day)
+  most_undone(was, now, today)
+}
+
+// Today is looked at for the sake of a grant that an earlier correction left overexercised. Options
+// that have been earned since then mustn't be undone a second time without a director.
+fn most_undone(was: Holding, now: Holding, today: DayNumber) -> Size {
+  claim if is_covered(was) { (result == 0) == keeps_exercises(was, now) }
+  claim result >= loss(was, now, today)
+  claim every each in was.exercises { result >= loss(was, now, each.day) }
+
+  var most = undone_on(was, now, today)
+  for at, each in was.exercises {
+    invariant most >= loss(was, now, today)
+    invariant every done in was.exercises[..at] { most >= loss(was, now, done.day) }
+    invariant if keeps_exercises(was, now) { most == 0 }
+
+    most = max(most, undone_on(was, now, each.day))
+  }
+
+  prove every day: DayNumber {
+    if most == 0 and is_covered(was) { is_kept(was, now, day) }
+  } by {
+    spec latest = latest_exercise(was.exercises, timeline.first_day - 1, day)
+    prove exercised_by(was.exercises, latest) == exercised_by(was.exercises, day)
+    prove exercised_by(now.exercises, latest) <= exercised_by(now.exercises, day)
+    if latest >= timeline.first_day { vesting.earnings_never_fall(now.grant, latest, day) }
+  }
+
+  most
+}
+
+fn undone_on(was: Holding, now: Holding, day: DayNumber) -> Size {
+  claim result == loss(was, now, day)
+
+  exercised = was.exercised(day)
+  erased = exercised - now.exercised(day)
+  unearned = min(exercised, was.grant.earned(day)) - now.grant.earned(day)
+  max(max(erased, unearned), 0)
+}
+
+// The options that had been exercised by this day, and that are now off the record, or were earned
+// and now aren't.
+spec fn loss(was: Holding, now: Holding, day: Int) -> Int {
+  exercised = exercised_by(was.exercises, day)
+  erased = exercised - exercised_by(now.exercises, day)
+  unearned = min(exercised, earned_by(was.grant, day)) - earned_by(now.grant, day)
+  max(max(erased, unearned), 0)
+}
+
+// Whether every exercised option was earned by the day that it was exercised.
+spec fn is_covered(holding: Holding) -> Bool {
+  every day: DayNumber {
+    exercised_by(holding.exercises, day) <= earned_by(holding.grant, day)
+  }
+}
+
+spec fn is_kept_in(was: Holding, after: [Holding]) -> Bool {
+  now = after.first_where(each => each.id == was.id) else return was.exercises.is_empty()
+  keeps_exercises(was, now)
+}
+
+spec fn keeps_exercises(was: Holding, now: Holding) -> Bool {
+  every day: DayNumber { is_kept(was, now, day) }
+}
+
+spec fn is_kept(was: Holding, now: Holding, day: Int) -> Bool {
+  exercised_by(was.exercises, day)
+    <= min(exercised_by(now.exercises, day), earned_by(now.grant, day))
+}

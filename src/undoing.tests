@@ -1,0 +1,36 @@
+import ./examples { day, spell, usual_grant }
+import ./exercising { Exercise }
+import ./vesting { Grant }
+
+// All 1,200 options of the first year were exercised on the day that they were earned.
+fn exercised(grant: Grant = usual_grant()) -> Holding {
+  Holding { id: 7, grant, exercises: [Exercise { day: day("2026-01-01"), options: 1200 }] }
+}
+
+fn undone(was: Holding, after: [Holding]) -> Int {
+  compare([was], after, day("2027-03-01")).sum(each => each.options)
+}
+
+test "a change that leaves exercised options earned undoes nothing" {
+  expect undone(exercised(), [exercised(usual_grant([spell("2026-01-01", "9999-12-31", 0)]))]) == 0
+  expect undone(exercised(), [exercised(Grant { ..usual_grant(), left_on: day("2026-01-01") })])
+    == 0
+}
+
+test "a day of leave undoes an exercise that it makes too early, though it's all earned by now" {
+  expect undone(exercised(), [exercised(usual_grant([spell("2025-12-31", "2025-12-31", 0)]))])
+    == 1200
+}
+
+test "removing a grant or an exercise undoes what was exercised" {
+  unexercised = Holding { id: 7, grant: usual_grant() }
+  expect undone(exercised(), []) == 1200 and undone(exercised(), [unexercised]) == 1200
+  expect undone(unexercised, []) == 0
+}
+
+test "an old shortfall isn't reported again, unless what has since made it up is lost" {
+  half_time = usual_grant([spell("2025-01-01", "2025-12-31", 50)])
+  was = exercised(half_time)
+  expect undone(exercised(), [was]) == 600 and undone(was, [was]) == 0
+  expect undone(was, [exercised(Grant { ..half_time, left_on: day("2026-01-01") })]) == 600
+}
