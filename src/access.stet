@@ -138,7 +138,7 @@ pub type Changes {}
 
 Changes is tables.Shared {
   name = "change_log"
-  fixed = ["person_id", "change", "made_by", "made_at"]
+  fixed = ["person_id", "change", "undoes", "made_by", "made_at"]
 }
 
 pub fn people_to_manage(_: Operator) -> sql.Writable<People, sql.Everyone> { People.rows() }

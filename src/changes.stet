@@ -1,5 +1,5 @@
 // Every change to what options are worked out from, and how it's written to the tables. A change
-// is a value so that review.stet can log it.
+// is a value so that review.stet can log it, or hold it until a director decides.
 import error
 import json { Json }
 import sql { Row }
@@ -25,6 +25,7 @@ pub type Change =
   | set_certification(NewCertification)
   | remove_certification(RemovedCertification)
   | add_exercise(NewExercise)
+  | remove_exercise(Removal)
 
 pub Change is Json {
   tag = :member("type")
@@ -63,6 +64,10 @@ pub fn Change.scope(self, edit tx: Tx, me: Member) -> Scope {
         tx.one<Int>("select person_id from {access.grants(me)} where id = {id}")
     :amend_arrangement(AmendedArrangement { id, .. }) | :remove_arrangement(Removal { id }) =>
       tx.one<Int>("select person_id from {access.arrangements(me)} where id = {id}")
+    :remove_exercise(Removal { id }) => tx.one<Int>("""
+      select person_id from {access.grants(me)}
+      where id = (select grant_id from {access.exercises(me)} where id = {id})
+      """)
     :set_certification(NewCertification { milestone_id: id, .. })
       | :remove_certification(RemovedCertification { milestone_id: id }) => return :milestone(
         error.found(tx.one<Int>("select id from {access.milestones()} where id = {id}"))
@@ -91,6 +96,8 @@ pub fn Change.apply(self, edit tx: Tx, me: Member) -> Int? {
     :remove_certification(RemovedCertification { milestone_id: id }) =>
       tx.must_change("delete from {editable.certifications()} where milestone_id = {id}")
     :add_exercise(new) => return add_exercise(edit tx, me, new)
+    :remove_exercise(Removal { id }) =>
+      tx.must_change("delete from {editable.exercises()} where id = {id}")
   }
 
   none

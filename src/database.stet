@@ -100,5 +100,18 @@ pub Migrations is db.Schema {
         create index exercise_by_grant on exercise (grant_id)
         """,
     ),
+    db.step(
+      "hold_changes",
+      """
+        alter table change_log
+          add status text not null default 'applied'
+            check (status in ('applied', 'held', 'approved', 'rejected')),
+          add undoes jsonb not null default '[]',
+          add decided_by bigint references person,
+          add decided_at timestamptz,
+          add check ((status in ('approved', 'rejected')) = (decided_by is not null));
+        create index change_by_status on change_log (status, id)
+        """,
+    ),
   ]
 }

@@ -5,6 +5,7 @@ import time { Date, DayNumber }
 import server/db { Tx }
 import ./access { Grants, Member }
 import ./arrangements { Arrangement }
+import ./changes { Scope }
 import ./exercising { Exercise, Holding }
 import ./timeline { Spell, Timeline }
 import ./vesting { Acceleration, Grant, Options, Terms }
@@ -16,6 +17,16 @@ pub fn of_person(edit tx: Tx, me: Member, person_id: Int) -> List<Holding> {
 pub fn find(edit tx: Tx, me: Member, grant_id: Int) -> Holding {
   var found = load(edit tx, me, access.grants(me).where("id = {grant_id}"))
   error.found(found.pop())
+}
+
+// Returns the grants in this scope that have an exercise.
+pub fn exercised_in(edit tx: Tx, me: Member, scope: Scope) -> List<Holding> {
+  exercised = access.grants(me).where("id in (select grant_id from {access.exercises(me)})")
+  load(edit tx, me, exercised.where(match scope {
+    :person(id) => "person_id = {id}"
+    :milestone(id) =>
+      "id in (select grant_id from {access.accelerations(me)} where milestone_id = {id})"
+  }))
 }
 
 data GrantRow is Row { id: Int, person_id: Int, terms: Terms }
