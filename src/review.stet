@@ -9,7 +9,7 @@ import server/http
 import server/owned
 import server/row
 import server/verbs { Verbs }
-import ./access { Member }
+import ./access { Director, Member }
 import ./changes { Change, Scope }
 import ./holdings
 import ./undoing { Undone }
@@ -17,15 +17,13 @@ import ./undoing { Undone }
 pub fn add_routes(edit router: http.Router<Text>) {
   router.query("GET /changes", list_changes)
   router.query("GET /changes/:id", show_change)
+  router.change("POST /changes/:id/approve", approve)
+  router.change("POST /changes/:id/reject", reject)
 }
 
 pub type Status = applied | held | approved | rejected
 pub Status is Json
 pub Status is Row
-
-// This is a type of its own so that its layout is recorded as saved data.
-pub type Undoes = distinct List<Undone>
-pub Undoes is Json { is_saved = true }
 
 // ## Making a change
 
@@ -35,43 +33,97 @@ Receipt is Json
 
 pub Receipt is http.Reply {
   fn respond(take self) -> http.Response {
-    code: u16 = if @status == :held { 202 } else if @id is none { 200 } else { 201 }
+    code: u16 = match @status {
+      :applied => if @id is none { 200 } else { 201 }
+      :held => 202
+      :approved | :rejected => 200
+    }
+
     http.json(code, json.encode(self))
   }
 }
 
 pub fn submit(edit tx: Tx, me: Member, change: Change) -> Receipt {
   scope = change.scope(edit tx, me)
-  if scope == :person(me.id) {
-    fail error.forbidden("Someone else has to handle your own options.", code: "own_record")
-  }
+  check_not_own(me, scope.person_id())
 
-  Attempt { is_applied, added_id, undoes } = attempt(edit tx, me, change, scope)
+  Attempt { is_applied, added_id, undoes } = attempt(edit tx, me, change, scope, allowed: [])
   status: Status = if is_applied { :applied } else { :held }
   change_id = row.required(tx.execute_one<Int>("""
     insert into {access.changes_to_log()} (person_id, change, status, added_id, undoes, made_by)
     values ({scope.person_id()}, {json.AsText(copy change)}, {status}, {added_id},
-      {json.AsText(Undoes(copy undoes))}, {me.id})
+      {json.AsText(copy undoes)}, {me.id})
     returning id
     """))
   Receipt { change_id, status, id: added_id, undoes }
 }
 
+fn check_not_own(me: Member, person_id: Int?) {
+  if person_id == me.id {
+    fail error.forbidden("Someone else has to handle your own options.", code: "own_record")
+  }
+}
+
 data Attempt { is_applied: Bool, added_id: Int?, undoes: List<Undone> }
 
-// Makes the change, and takes it back if it has undone exercised options. Since this compares what
-// the tables hold before and after, it needn't know what each kind of change can do.
-fn attempt(edit tx: Tx, me: Member, change: Change, scope: Scope) -> Attempt {
+// Makes the change, and takes it back if it has undone more than is allowed. Since this compares
+// what the tables hold before and after, it needn't know what each kind of change can do.
+fn attempt(edit tx: Tx, me: Member, change: Change, scope: Scope, allowed: [Undone]) -> Attempt {
   before = holdings.exercised_in(edit tx, me, scope)
   tx.savepoint(trial => {
     added_id = change.apply(edit trial, me)
     after = holdings.exercised_in(edit trial, me, scope)
     undoes = undoing.compare(before, after, time.date(Clock.now()).day_number())
-    if undoes.is_empty() { return Attempt { is_applied: true, added_id, undoes } }
+    if undoing.is_within(undoes, allowed) { return Attempt { is_applied: true, added_id, undoes } }
 
     trial.rollback()
     Attempt { is_applied: false, added_id: none, undoes }
   })
+}
+
+// ## Deciding
+
+// The director approves the loss that the log shows. If it has since grown, the correction has to
+// be rejected and entered again.
+fn approve(director: Director, edit tx: Tx, id: Int) -> Receipt {
+  me = director.member
+  held = find_held(edit tx, me, id)
+  change = held.change.value
+  scope = change.scope(edit tx, me) catch error.Error { status: 404, .. } {
+    fail error.conflict("What it corrects has been removed.", code: "out_of_date")
+  }
+
+  Attempt { is_applied, added_id, undoes } = attempt(edit tx, me, change, scope, held.undoes.value)
+  if not is_applied {
+    fail error.conflict("It would now undo more than it did when it was held.", code: "out_of_date")
+  }
+
+  log_decision(edit tx, director, id, :approved, added_id)
+  Receipt { change_id: id, status: :approved, id: added_id, undoes }
+}
+
+fn reject(director: Director, edit tx: Tx, id: Int) -> Receipt {
+  _ = find_held(edit tx, director.member, id)
+  log_decision(edit tx, director, id, :rejected, none)
+  Receipt { change_id: id, status: :rejected, id: none, undoes: [] }
+}
+
+fn find_held(edit tx: Tx, me: Member, id: Int) -> Logged {
+  logged = show_change(me, edit tx, id)
+  check_not_own(me, logged.person_id)
+  if logged.status != :held {
+    fail error.conflict("That change isn't held.", code: "not_held")
+  }
+
+  logged
+}
+
+fn log_decision(edit tx: Tx, director: Director, id: Int, status: Status, added_id: Int?) {
+  tx.must_change("""
+    update {access.changes_to_log()}
+    set status = {status}, added_id = {added_id}, decided_by = {director.member.id}, decided_at = now()
+    where id = {id}
+    """)
 }
 
 // ## The log
@@ -82,9 +134,11 @@ data Logged is Json, Row {
   change: json.AsText<Change>,
   status: Status,
   added_id: Int?,
-  undoes: json.AsText<Undoes>,
+  undoes: json.AsText<List<Undone>>,
   made_by: Int,
   made_at: Moment,
+  decided_by: Int?,
+  decided_at: Moment?,
 }
 
 data Filter is http.Query { person_id: Int? = none, status: Status? = none }

@@ -114,3 +114,88 @@ test "an exercise and a correction that race don't both get through" {
     expect statuses == [201, 202] or statuses == [409, 200]
   })
 }
+
+// ## Deciding
+
+test "a held correction applies if it's approved, and not if it's rejected" {
+  (correction, decision) = (each(Correction.all), each("approve", "reject"))
+  with_server(() => {
+    firm = company_with_exercise()
+    before = firm.on_exercise_day()
+    held = firm.correct(correction)
+    expect firm.admin.decide(decision, held).status() == 403
+    expect firm.ann.decide(decision, held).status() == 403
+    expect firm.director.decide(decision, held).status() == 200
+    expect (firm.on_exercise_day() == before) == (decision == "reject")
+
+    logged = firm.admin.client.get("/changes/{held.int_at("change_id")}")
+    expect logged.int_at("decided_by") == firm.director.id
+    expect firm.director.decide("approve", held).text_at("code") == "not_held"
+  })
+}
+
+test "what an approved correction undoes is shown, and later earning makes it up first" {
+  with_server(() => {
+    firm = company()
+    _ = firm.exercise("2027-03-01", 2600)
+    _ = firm.director.decide("approve", firm.arrange(leave_body("2026-06-01", "2026-06-30")))
+    expect firm.ann.position() == (2400, 2400, 0) and firm.ann.figure("overexercised") == 200
+    expect firm.exercise("2026-01-01", 1).text_at("code") == "not_earned"
+
+    later = firm.ann.client.get("/people/{firm.ann.id}/position?on=2027-03-31")
+    expect later.int_at("grants.0.overexercised") == 0 and later.int_at("grants.0.exercisable") == 0
+  })
+}
+
+test "an approval doesn't cover a loss that has grown since the hold" {
+  with_server(() => {
+    firm = company()
+    _ = firm.exercise("2026-01-01", 1000)
+    _ = firm.certify(firm.accelerate(), "2025-09-01")
+    expect firm.correct(:late_part_time).status() == 201
+
+    held = firm.correct(:removed_milestone)
+    expect held.int_at("undoes.0.options") == 400
+    slower =
+      firm.admin.client.put("/arrangements/1", part_time_body(25, "2025-01-01", "2025-12-31"))
+    expect slower.status() == 200
+    expect firm.director.decide("approve", held).text_at("code") == "out_of_date"
+    expect firm.ann.earned("2026-01-01") == 1300
+    expect firm.director.decide("reject", held).status() == 200
+  })
+}
+
+test "a correction to something that has since been removed is out of date" {
+  with_server(() => {
+    firm = company_with_exercise()
+    held = firm.correct(:removed_exercise)
+    _ = firm.director.decide("approve", firm.correct(:removed_grant))
+    expect firm.director.decide("approve", held).text_at("code") == "out_of_date"
+  })
+}
+
+test "a director doesn't decide on their own options" {
+  with_server(() => {
+    firm = company_with_exercise()
+    held = firm.correct(:late_leave)
+    _ = scenes.operator().put("/people/{firm.ann.id}", `{"name":"ann","role":"director"}`)
+    expect firm.ann.decide(each("approve", "reject"), held).text_at("code") == "own_record"
+  })
+}
+
+test "when two directors decide at once, one decision stands" {
+  with_server(() => {
+    (firm, other) = (company_with_exercise(), join("other", :director))
+    held = firm.correct(:earlier_departure)
+    statuses = simulate(only: [], () => tasks.map_index(2, i => {
+      if i == 0 {
+        firm.director.decide("approve", held).status()
+      } else {
+        other.decide("reject", held).status()
+      }
+    }))
+
+    expect statuses.sorted() == [200, 409]
+    expect firm.ann.earned() == if statuses[0] == 200 { 0 } else { 3600 }
+  })
+}

@@ -125,3 +125,8 @@ pub fn Company.exercise(self, exercised_on: Str, options: Int) -> Reply {
 pub fn Someone.figure(self, name: Str) -> Int {
   @client.get("/people/{@id}/position").int_at("grants.0.{name}")
 }
+
+// `decision` is "approve" or "reject", and `held` is the reply to the correction.
+pub fn Someone.decide(self, decision: Str, held: Reply) -> Reply {
+  @client.post("/changes/{held.int_at("change_id")}/{decision}", "")
+}

@@ -25,6 +25,14 @@ pub fn compare(before: [Holding], after: [Holding], today: DayNumber) -> List<Un
     .filter(each => each.options > 0)
 }
 
+pub fn is_within(undone: [Undone], allowed: [Undone]) -> Bool {
+  claim if allowed.is_empty() { result == undone.is_empty() }
+
+  undone.all(
+    each => allowed.any(most => most.grant_id == each.grant_id and each.options <= most.options)
+  )
+}
+
 fn undone_in(was: Holding, after: [Holding], today: DayNumber) -> Size {
   claim if is_covered(was) { (result == 0) == is_kept_in(was, after) }
 
