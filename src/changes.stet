@@ -77,6 +77,28 @@ pub fn Change.scope(self, edit tx: Tx, me: Member) -> Scope {
   :person(error.found(person_id))
 }
 
+pub type Target =
+  | grant(Int)
+  | arrangement(Int)
+  | departure(Int)
+  | certification(Int)
+  | exercise(Int)
+
+// Returns the row that this overwrites or removes.
+pub fn Change.target(self) -> Target? {
+  match self {
+    :add_grant(_) | :add_arrangement(_) | :add_exercise(_) => none
+    :amend_grant(AmendedGrant { id, .. }) | :remove_grant(Removal { id }) => :grant(id)
+    :amend_arrangement(AmendedArrangement { id, .. }) | :remove_arrangement(Removal { id }) =>
+      :arrangement(id)
+    :set_departure(NewDeparture { person_id, .. })
+      | :remove_departure(RemovedDeparture { person_id }) => :departure(person_id)
+    :set_certification(NewCertification { milestone_id, .. })
+      | :remove_certification(RemovedCertification { milestone_id }) => :certification(milestone_id)
+    :remove_exercise(Removal { id }) => :exercise(id)
+  }
+}
+
 // Returns the id of the row that this adds, if it adds one.
 pub fn Change.apply(self, edit tx: Tx, me: Member) -> Int? {
   editable = access.editable()

@@ -46,6 +46,7 @@ pub Receipt is http.Reply {
 pub fn submit(edit tx: Tx, me: Member, change: Change) -> Receipt {
   scope = change.scope(edit tx, me)
   check_not_own(me, scope.person_id())
+  check_not_blocked(edit tx, me, change)
 
   Attempt { is_applied, added_id, undoes } = attempt(edit tx, me, change, scope, allowed: [])
   status: Status = if is_applied { :applied } else { :held }
@@ -62,6 +63,27 @@ fn check_not_own(me: Member, person_id: Int?) {
   if person_id == me.id {
     fail error.forbidden("Someone else has to handle your own options.", code: "own_record")
   }
+}
+
+fn check_not_blocked(edit tx: Tx, me: Member, change: Change) {
+  for held in tx.all<Logged>("select * from {access.changes(me)} where status = 'held'") {
+    if held.blocks(change) {
+      fail error.conflict(
+        "A director has to decide on change {held.id} first.",
+        code: "awaiting_director",
+      )
+    }
+  }
+}
+
+// Options that are in dispute aren't exercised. Nor is the same row corrected again, since an
+// approval would then overwrite the newer correction.
+fn Logged.blocks(self, change: Change) -> Bool {
+  if change is :add_exercise(new) {
+    return @undoes.value.any(each => each.grant_id == new.grant_id)
+  }
+
+  change.target() is some(target) and @change.value.target() == target
 }
 
 data Attempt { is_applied: Bool, added_id: Int?, undoes: List<Undone> }

@@ -115,6 +115,27 @@ test "an exercise and a correction that race don't both get through" {
   })
 }
 
+test "options that are in dispute can't be exercised until a director decides" {
+  with_server(() => {
+    firm = company_with_exercise()
+    held = firm.correct(each(Correction.all))
+    expect firm.exercise("2027-03-01", 1).text_at("code") == "awaiting_director"
+    _ = firm.director.decide("reject", held)
+    expect firm.exercise("2027-03-01", 1).status() == 201
+  })
+}
+
+test "what's held can't be corrected again meanwhile, but the rest of the record can" {
+  with_server(() => {
+    firm = company_with_exercise()
+    held = firm.correct(:earlier_departure)
+    expect firm.depart("2027-01-01").text_at("code") == "awaiting_director"
+    expect firm.arrange(leave_body("2026-06-01", "2026-06-30")).status() == 201
+    _ = firm.director.decide("reject", held)
+    expect firm.depart("2027-01-01").status() == 200
+  })
+}
+
 // ## Deciding
 
 test "a held correction applies if it's approved, and not if it's rejected" {
