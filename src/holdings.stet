@@ -11,7 +11,7 @@ import ./timeline { Spell, Timeline }
 import ./vesting { Acceleration, Grant, Options, Terms }
 
 pub fn of_person(edit tx: Tx, me: Member, person_id: Int) -> List<Holding> {
-  load(edit tx, me, access.grants(me).where("person_id = {person_id}"))
+  load(edit tx, me, grants_in(me, :person(person_id)))
 }
 
 pub fn find(edit tx: Tx, me: Member, grant_id: Int) -> Holding {
@@ -21,12 +21,23 @@ pub fn find(edit tx: Tx, me: Member, grant_id: Int) -> Holding {
 
 // Returns the grants in this scope that have an exercise.
 pub fn exercised_in(edit tx: Tx, me: Member, scope: Scope) -> List<Holding> {
-  exercised = access.grants(me).where("id in (select grant_id from {access.exercises(me)})")
-  load(edit tx, me, exercised.where(match scope {
+  load(
+    edit tx,
+    me,
+    grants_in(me, scope).where("id in (select grant_id from {access.exercises(me)})"),
+  )
+}
+
+pub fn is_in(edit tx: Tx, me: Member, grant_id: Int, scope: Scope) -> Bool {
+  tx.one<Int>("select id from {grants_in(me, scope)} where id = {grant_id}") is not none
+}
+
+fn grants_in(me: Member, scope: Scope) -> sql.Rows<Grants> {
+  access.grants(me).where(match scope {
     :person(id) => "person_id = {id}"
     :milestone(id) =>
       "id in (select grant_id from {access.accelerations(me)} where milestone_id = {id})"
-  }))
+  })
 }
 
 data GrantRow is Row { id: Int, person_id: Int, terms: Terms }

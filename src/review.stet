@@ -65,25 +65,23 @@ fn check_not_own(me: Member, person_id: Int?) {
   }
 }
 
+// Options that are in dispute aren't exercised. Nor is the same row corrected again, since an
+// approval would then overwrite the newer correction.
 fn check_not_blocked(edit tx: Tx, me: Member, change: Change) {
   for held in tx.all<Logged>("select * from {access.changes(me)} where status = 'held'") {
-    if held.blocks(change) {
+    is_blocked = if change is :add_exercise(new) {
+      holdings.is_in(edit tx, me, new.grant_id, held.scope())
+    } else {
+      change.target() is some(target) and held.change.value.target() == target
+    }
+
+    if is_blocked {
       fail error.conflict(
         "A director has to decide on change {held.id} first.",
         code: "awaiting_director",
       )
     }
   }
-}
-
-// Options that are in dispute aren't exercised. Nor is the same row corrected again, since an
-// approval would then overwrite the newer correction.
-fn Logged.blocks(self, change: Change) -> Bool {
-  if change is :add_exercise(new) {
-    return @undoes.value.any(each => each.grant_id == new.grant_id)
-  }
-
-  change.target() is some(target) and @change.value.target() == target
 }
 
 data Attempt { is_applied: Bool, added_id: Int?, undoes: List<Undone> }
@@ -161,6 +159,11 @@ data Logged is Json, Row {
   made_at: Moment,
   decided_by: Int?,
   decided_at: Moment?,
+}
+
+fn Logged.scope(self) -> Scope {
+  if @change.value.target() is some(:certification(id)) { return :milestone(id) }
+  :person(@person_id else panic("only a certification is logged without a person"))
 }
 
 data Filter is http.Query { person_id: Int? = none, status: Status? = none }

@@ -2,6 +2,7 @@ import keys { KeyChecks }
 import tasks
 import server/scenarios { Reply }
 import ./scenes { Company, company, grant_body, join, leave_body, part_time_body, with_server }
+import ./grants
 
 with scenarios, Keys, KeyChecks = scenes.server_keys()
 
@@ -122,6 +123,21 @@ test "options that are in dispute can't be exercised until a director decides" {
     expect firm.exercise("2027-03-01", 1).text_at("code") == "awaiting_director"
     _ = firm.director.decide("reject", held)
     expect firm.exercise("2027-03-01", 1).status() == 201
+  })
+}
+
+test "a held correction to a milestone stops exercises on just the grants that name it" {
+  with_server(() => {
+    (firm, bo) = (company_with_exercise(), join("bo"))
+    trigger = grants.Trigger { milestone_id: 1, options: 1000 }
+    ids = [grant_body(accelerations: [trigger]), grant_body()].map(body => {
+      firm.admin.client.post("/people/{bo.id}/grants", body).int_at("id")
+    })
+
+    _ = firm.correct(:removed_milestone)
+    body = `{"exercised_on":"2027-03-01","options":1}`
+    expect ids.map(id => firm.admin.client.post("/grants/{id}/exercises", body).status())
+      == [409, 201]
   })
 }
 
