@@ -21,14 +21,18 @@ import ./statements
 
 fn add_routes(edit router: http.Router<Text>) {
   people.add_routes(edit router)
-  grants.add_routes(edit router)
-  statements.add_routes(edit router)
-  review.add_routes(edit router)
-  arrangements.add_routes(edit router)
-  departures.add_routes(edit router)
-  milestones.add_routes(edit router)
-  exercises.add_routes(edit router)
   router.health("/healthz", () => true)
+
+  // Checking a change to a record that's at every quota takes about the default limit of 250 ms.
+  router.with(http.Options { cpu: 5s }, group => {
+    grants.add_routes(edit group)
+    arrangements.add_routes(edit group)
+    departures.add_routes(edit group)
+    milestones.add_routes(edit group)
+    exercises.add_routes(edit group)
+    review.add_routes(edit group)
+    statements.add_routes(edit group)
+  })
 }
 
 // HOSTS lists the names that the server answers to, and DATABASE_URL names the database.

@@ -1,0 +1,125 @@
+#!/usr/bin/env python3
+"""Runs the built server on the largest record that its quotas allow, in a company of 1,000 more."""
+import json
+import os
+import shutil
+import subprocess
+import time
+import urllib.error
+import urllib.request
+
+OPERATOR = "the operator's token for this script"
+MOST_OPTIONS = 10**12
+
+
+def call(token, method, path, body=None, status=200):
+    request = urllib.request.Request(
+        os.environ["URL"] + path,
+        data=None if body is None else json.dumps(body).encode(),
+        headers={"authorization": "Bearer " + token, "content-type": "application/json"},
+        method=method,
+    )
+    began = time.monotonic()
+    try:
+        reply = urllib.request.urlopen(request, timeout=60)
+    except urllib.error.HTTPError as refusal:
+        reply = refusal
+    text = reply.read()
+    print(f"{time.monotonic() - began:6.2f}s {reply.status} {method} {path}", flush=True)
+    assert reply.status == status, text[:500]
+    return json.loads(text)
+
+
+def wait_until_up():
+    for _ in range(300):
+        try:
+            return urllib.request.urlopen(os.environ["URL"] + "/healthz", timeout=5)
+        except OSError:
+            time.sleep(0.1)
+    raise SystemExit("the server didn't start")
+
+
+def join(name, role):
+    person = call(OPERATOR, "POST", "/people", {"name": name, "role": role}, 201)["id"]
+    return call(OPERATOR, "POST", f"/people/{person}/token", status=201)["token"]
+
+
+# Person 3 is at every quota. Entering that by the API would take over 20,000 requests.
+FILL = f"""
+insert into milestone (name) select 'Milestone ' || n from generate_series(1, 100) n;
+insert into certification select id, date '2001-01-01' + 30 * id::int from milestone;
+insert into option_grant
+  (person_id, options, starts_on, waiting_months, vesting_months, installment_months)
+  select 3, {MOST_OPTIONS}, '2000-01-01', 12, 600, 1 from generate_series(1, 100);
+insert into acceleration select g.id, m.id, 1000 from option_grant g, milestone m;
+insert into arrangement (person_id, kind, percent, starts_on, ends_on)
+  select 3, 'part_time', 1 + n % 99, date '2000-01-01' + 14 * n, date '2000-01-05' + 14 * n
+  from generate_series(1, 500) n;
+insert into exercise (grant_id, exercised_on, options)
+  select id, date '2020-01-01' + n, 1000 from option_grant, generate_series(1, 200) n;
+delete from exercise where grant_id = 1 and exercised_on = '2020-01-02';
+
+insert into person (name, role) select 'Person ' || n, 'employee' from generate_series(1, 1000) n;
+insert into option_grant
+  (person_id, options, starts_on, waiting_months, vesting_months, installment_months)
+  select id, 4800, '2020-01-01', 12, 48, 1 from person where id > 3 order by id;
+insert into acceleration select id, 1, 1000 from option_grant where person_id > 3;
+insert into exercise (grant_id, exercised_on, options)
+  select id, '2021-01-01', 2200 from option_grant where person_id > 3;
+"""
+
+
+def check():
+    admin, director = join("admin", "administrator"), join("director", "director")
+    ann = join("ann", "employee")
+    subprocess.run(["psql", "-q", os.environ["DATABASE_URL"], "-c", FILL], check=True)
+
+    assert len(call(ann, "GET", "/people/3/grants")) == 100
+    assert len(call(ann, "GET", "/people/3/arrangements")) == 500
+    assert len(call(ann, "GET", "/grants/2/exercises")) == 200
+    total = call(ann, "GET", "/people/3/position?on=9999-12-31")["total"]
+    assert total["earned"] == 100 * MOST_OPTIONS
+    assert call(ann, "GET", "/people/3/if-left")["total"]["unearned"] == 0
+    installments = call(ann, "GET", "/grants/1/schedule")["installments"]
+    assert sum(each["options"] for each in installments) == MOST_OPTIONS
+
+    exercise = {"exercised_on": "2010-01-01", "options": 1}
+    leave = {"kind": "unpaid_leave", "starts_on": "2000-01-01"}
+    terms = {
+        "options": 1,
+        "starts_on": "2000-01-01",
+        "waiting_months": 0,
+        "vesting_months": 1,
+        "installment_months": 1,
+    }
+    call(admin, "POST", "/grants/1/exercises", exercise, 201)
+    for path, body in [
+        ("/grants/1/exercises", exercise),
+        ("/people/3/arrangements", leave),
+        ("/people/3/grants", {"terms": terms}),
+    ]:
+        assert call(admin, "POST", path, body, 409)["code"] == "over_quota"
+
+    held = call(director, "DELETE", "/milestones/1/certification", status=202)
+    assert [each["options"] for each in held["undoes"]] == [1000] * 1000
+    call(director, "POST", f"/changes/{held['change_id']}/approve")
+
+    held = call(admin, "PUT", "/arrangements/1", leave, 202)
+    assert len(held["undoes"]) == 100
+    call(director, "POST", f"/changes/{held['change_id']}/approve")
+    assert call(ann, "GET", "/people/3/position")["total"]["earned"] == 0
+    assert len(call(director, "GET", "/changes?status=approved")["items"]) == 2
+
+
+if not shutil.which("psql"):
+    with open(os.environ["SKIP_FILE"], "w") as reason:
+        reason.write("it needs psql")
+    raise SystemExit
+
+server = subprocess.Popen([os.environ["PROGRAM"]], env={**os.environ, "OPERATOR_TOKEN": OPERATOR})
+try:
+    wait_until_up()
+    check()
+finally:
+    server.terminate()
+    server.wait()
