@@ -26,7 +26,7 @@ fn set_up_employee(name: Str) -> Customer {
   Customer {
     people: [firm.ann.client],
     staff: [firm.admin.client, firm.director.client, scenes.operator()],
-    staff_only: ["POST PUT PATCH DELETE /*"],
+    staff_only: ["POST PUT PATCH DELETE /*", "/accounts"],
   }
 }
 

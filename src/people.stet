@@ -13,6 +13,7 @@ import ./access { Member, Operator, Role }
 pub fn add_routes(edit router: http.Router<Text>) {
   router.query("GET /me", show_self)
   router.query("GET /people", list_people)
+  router.query("GET /accounts", list_accounts)
   router.change("POST /people", add_person)
   router.change("PUT /people/:id", change_person)
 
@@ -29,6 +30,16 @@ fn show_self(me: Member, edit tx: Tx) -> Person {
 
 fn list_people(me: Member, edit tx: Tx, paging: owned.Wanted<100>) -> Page<Person> {
   tx.page<Person>(access.people(me), "id", paging.page())
+}
+
+data Account is Json, Row { id: Int, name: Text, role: Role, has_token: Bool }
+
+fn list_accounts(operator: Operator, edit tx: Tx, paging: owned.Wanted<100>) -> Page<Account> {
+  rows: sql.Rows<Account> = """
+    select id, name, role, token_hash is not null as has_token
+    from {access.people_to_manage(operator)}
+    """
+  tx.page<Account>(rows, "id", paging.page())
 }
 
 type Name = Text where 1 <= it.char_count() <= 200

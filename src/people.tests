@@ -44,3 +44,14 @@ test "an officer sees everyone, until they become an employee" {
     expect operator().get("/people").status() == 403
   })
 }
+
+test "the operator sees who can sign in" {
+  with_server(() => {
+    (ann, bo) = (join("ann", :director), join("bo"))
+    _ = operator().delete("/people/{bo.id}/token")
+    accounts = operator().get("/accounts")
+    expect accounts.json_at("items.0") == `{"id":1,"name":"ann","role":"director","has_token":true}`
+    expect accounts.json_at("items.1.has_token") == "false"
+    expect ann.client.get("/accounts").status() == 403
+  })
+}
