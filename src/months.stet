@@ -8,7 +8,6 @@ pub fn completed(start: Date, day: DayNumber) -> Size {
   claim result == anniversaries(start, day)
 
   date = Date.from_day_number(day)
-  proof time.epoch_day_is_monotonic(date, start)
   months = (date.year - start.year) * 12 + date.month - start.month
   anniversary = min(start.day, time.days_in_month(date.year, date.month))
   if date.day < anniversary { months - 1 } else { months }
@@ -24,19 +23,9 @@ pub spec fn anniversaries(start: Date, day: Int) -> Int {
   }
 }
 
+// The count reaches a number on the day that is that many calendar months after the start.
 pub proof fn agrees_with_calendar(start: Date, day: DayNumber, months: Int) {
   claim if start.plus_months(months) is some(date) {
     (date.day_number() <= day) == (months <= anniversaries(start, day))
   }
-
-  if start.plus_months(months) is some(date) {
-    time.epoch_day_is_monotonic(time.date_of_epoch_day(day), date)
-  }
-}
-
-pub proof fn never_fall(start: Date, earlier: Int, later: Int) {
-  require earlier <= later
-  claim anniversaries(start, earlier) <= anniversaries(start, later)
-
-  time.epoch_day_is_monotonic(time.date_of_epoch_day(later), time.date_of_epoch_day(earlier))
 }

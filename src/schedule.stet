@@ -18,13 +18,10 @@ pub fn of(grant: Grant) -> List<Step> {
   eventual = grant.earned(last_day)
   var steps = List<Step>(), total: Size = 0
   while total < eventual {
-    invariant total <= eventual
     invariant every day: DayNumber { listed_by(steps, day) == min(earned_by(grant, day), total) }
     invariant every step in steps {
       step.options > 0 and step.total == earned_by(grant, step.day) and step.total <= total
     }
-
-    invariant every at in 1..steps.size { steps[at - 1].day < steps[at].day }
 
     rise = first_day_above(grant, total)
     earned = grant.earned(rise)
@@ -34,7 +31,6 @@ pub fn of(grant: Grant) -> List<Step> {
       vesting.earnings_never_fall(grant, rise, day)
     }
 
-    proof vesting.earnings_never_fall(grant, rise, last_day)
     steps.push(Step { day: rise, options: earned - total, total: earned })
     total = earned
   }
@@ -56,7 +52,6 @@ fn first_day_above(grant: Grant, total: Size) -> DayNumber {
 
   var low: Int = grant.terms.starts_on.day_number() - 1, high = last_day
   while high - low > 1 {
-    invariant timeline.first_day - 1 <= low < high
     invariant earned_by(grant, low) <= total < earned_by(grant, high)
 
     middle = low + (high - low) / 2

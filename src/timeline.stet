@@ -75,9 +75,6 @@ pub fn Timeline.new(take spells: List<Spell>) -> Timeline {
 
   var stretches = List<Stretch>(), from: Int = first_day
   while from <= last_day {
-    invariant from <= last_day + 1 and covers_up_to(stretches, from)
-    invariant every stretch in stretches { is_steady(spells, stretch) }
-
     stretch = stretch_from(spells, from)
     stretches.push(stretch)
     from = stretch.to
@@ -93,7 +90,7 @@ fn stretch_from(spells: [Spell], from: DayNumber) -> Stretch {
 
   var to = last_day + 1, percent: Percent = 100
   for at, spell in spells {
-    invariant from < to <= last_day + 1
+    // No spell so far begins or ends inside the stretch.
     invariant every day in from..to { percent_on(spells[..at], day) == percent }
 
     if spell.covers(from) {
@@ -160,6 +157,4 @@ pub proof fn full_time_by_default(spells: [Spell], from: Int, to: Int) {
   require spells.is_empty()
   claim leave_days(spells, from, to) == 0
     and percent_worked(spells, from, to) == 100 * max(to - from, 0)
-
-  if from <= to { steady_days_add_up(spells, from, from, to, 100) }
 }

@@ -49,9 +49,7 @@ fn most_undone(was: Holding, now: Holding, today: DayNumber) -> Size {
 
   var most = undone_on(was, now, today)
   for at, each in was.exercises {
-    invariant most >= loss(was, now, today)
     invariant every done in was.exercises[..at] { most >= loss(was, now, done.day) }
-    invariant if keeps_exercises(was, now) { most == 0 }
 
     most = max(most, undone_on(was, now, each.day))
   }

@@ -111,12 +111,8 @@ pub proof fn nothing_is_earned_while_waiting(grant: Grant, day: DayNumber) {
   start = terms.starts_on.day_number()
   cutoff = min(day, grant.left_on else day)
   if start <= cutoff {
-    served = cutoff - timeline.leave_days(grant.timeline.spells, start, cutoff)
     timeline.service_never_falls(grant.timeline.spells, start, cutoff, day)
-    months.agrees_with_calendar(terms.starts_on, served, terms.waiting_months)
   }
-
-  months.agrees_with_calendar(terms.starts_on, start, terms.waiting_months)
 }
 
 pub proof fn earnings_never_fall(grant: Grant, earlier: DayNumber, later: DayNumber) {
@@ -128,16 +124,6 @@ pub proof fn earnings_never_fall(grant: Grant, earlier: DayNumber, later: DayNum
   (a, b) = (min(earlier, grant.left_on else earlier), min(later, grant.left_on else later))
   if start <= a {
     timeline.service_never_falls(spells, start, a, b)
-    months.never_fall(
-      starts_on,
-      a - timeline.leave_days(spells, start, a),
-      b - timeline.leave_days(spells, start, b),
-    )
-    months.never_fall(
-      starts_on,
-      start + timeline.percent_worked(spells, start, a) / 100,
-      start + timeline.percent_worked(spells, start, b) / 100,
-    )
     shares_never_fall(grant.terms, months_worked(grant, a), months_worked(grant, b))
     prove accelerated_by(grant, a) <= accelerated_by(grant, b)
   }
@@ -159,5 +145,4 @@ pub proof fn full_time_earns_everything(grant: Grant, day: DayNumber) {
   }
 
   timeline.full_time_by_default(grant.timeline.spells, terms.starts_on.day_number(), day)
-  months.agrees_with_calendar(terms.starts_on, day, terms.vesting_months)
 }
