@@ -16,3 +16,17 @@ SPEC.md is silent on these. Each says what the service does until the owner deci
 5. Nobody exercises options that they haven't earned, or the same options twice.
 6. No correction undoes options that I've exercised, unless a director approves it.
 7. Other employees can't see my options. Only administrators enter them, and only directors certify milestones.
+
+## Other rules
+- The operator, whose token is a setting, manages people, roles and tokens, and has no routes for options. A person has one role, and can hold grants in any.
+- Today is the date in UTC. An exercise or a certification can't be dated later. Arrangements and departures can, and the projected schedule follows them. It ignores milestones that aren't certified.
+- A day's work counts once the day is over, so a full-time installment falls on the monthly anniversary, or on the last day of a month that's too short. Someone who leaves on that day keeps it.
+- Paid leave isn't entered, and counts as usual. Unpaid leave may interrupt a part-time spell, but two arrangements of one kind can't overlap (409 `overlap`).
+- A milestone counts if it's achieved during leave, or before the grant starts, but not after a departure. Everyone can see the milestones.
+- A departure ends all of the person's grants, even those that start later, so someone who is hired again is added as a new person. It doesn't end their token or their role.
+- An administrator enters exercises, and an employee doesn't. One that's entered late can't use options that a later one needs (409 `not_earned`).
+- A correction is held even if it only makes an exercise too early, and the options have been earned since. Removing an exercise, or a grant that has one, is always held.
+- A director's own change to a certification is held like any other, and they may approve it themselves. Employees don't see those changes in the log, since they name other people's grants.
+- While a correction is held, its row can't be corrected again, and nothing is exercised on that person's grants, or on those that name that milestone (409 `awaiting_director`).
+- An approval is refused if the correction would now undo more than it showed, or its row is gone (409 `out_of_date`). The director then rejects it, and it can be entered again.
+- A grant has at most a trillion options, 600 months, 100 accelerations and 200 exercises. A person has at most 100 grants and 500 arrangements.

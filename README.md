@@ -1,3 +1,79 @@
 # Stock Options Through Leave
 
-An HTTP service on Postgres that works out when stock options are earned through unpaid leave, part-time spells, milestones and departures.
+An HTTP service on Postgres that works out when stock options are earned through unpaid leave, part-time spells, milestones and departures. Administrators enter the facts, directors certify milestones and decide on corrections that would undo exercised options, and employees see where they stand. NOTES.md has the decisions that the spec left open.
+
+## Running it
+Build it with `stet build`, and give it an empty database on Postgres 14 or later:
+
+    export OPERATOR_TOKEN=$(openssl rand -hex 16)
+    DATABASE_URL=postgres://app@localhost/options tmp/main &
+
+It listens on 127.0.0.1:8080, unless `HOST` or `PORT` is set. `HOSTS` lists the names that it answers to. This example needs `curl` and `python3`:
+
+    call() { curl -s -X "$2" "127.0.0.1:8080$3" -H "Authorization: Bearer $1" ${4:+--json "$4"}; echo; }
+    token() { call $OPERATOR_TOKEN POST /people/$1/token | python3 -c 'import json; print(json.loads(input())["token"])'; }
+
+    call $OPERATOR_TOKEN POST /people '{"name": "Ada", "role": "administrator"}'
+    call $OPERATOR_TOKEN POST /people '{"name": "Dev", "role": "director"}'
+    call $OPERATOR_TOKEN POST /people '{"name": "Eve", "role": "employee"}'
+    ADA=$(token 1) DEV=$(token 2) EVE=$(token 3)
+
+    call $ADA POST /milestones '{"name": "Working prototype"}'
+    call $ADA POST /people/3/grants '{
+      "terms": {"options": 4800, "starts_on": "2025-01-01", "waiting_months": 12, "vesting_months": 48, "installment_months": 1},
+      "accelerations": [{"milestone_id": 1, "options": 1000}]}'
+    call $ADA POST /people/3/arrangements '{"kind": "part_time", "percent": 50, "starts_on": "2025-01-01"}'
+    call $DEV PUT /milestones/1/certification '{"achieved_on": "2025-09-01"}'
+    call $EVE GET '/people/3/position?on=2026-01-01'    # 1,600 earned: 600 at half time, and the milestone's
+
+    call $ADA POST /grants/1/exercises '{"exercised_on": "2026-01-01", "options": 1600}'
+    call $ADA POST /people/3/arrangements '{"kind": "unpaid_leave", "starts_on": "2025-06-01", "ends_on": "2025-06-30"}'
+    call $DEV POST /changes/5/approve                   # The leave was held, since it extends the wait past the exercise
+
+## How options are earned
+- A grant earns in installments of `installment_months` of full-time work, over `vesting_months`. The running total is rounded down, and the last installment brings the rest.
+- A part-time day counts as its percent of a day, and a day of unpaid leave counts as nothing. So installments keep their sizes, and come later.
+- Nothing is earned until `waiting_months` after `starts_on`, plus a day for each day of unpaid leave. What has built up by then is earned at once.
+- A certified milestone adds the options that the grant names for it, up to the whole grant.
+- On the day of a departure, whatever isn't earned is forfeited.
+
+## Routes
+Every route but `/healthz` needs a bearer token. Employees see their own records, and administrators and directors see everyone's. A write may have an `Idempotency-Key` header, so that a retry isn't done twice.
+
+| Who | Route | Body or query |
+|-|-|-|
+| Operator | `POST /people`, `PUT /people/:id` | `name`, and a `role` of `employee`, `administrator` or `director` |
+| Operator | `POST` or `DELETE /people/:id/token`, `GET /accounts` | |
+| Any role | `GET /people/:id/position`, `GET /people/:id/if-left` | `?on=` a date, or else today |
+| Any role | `GET /grants/:id/schedule`, `GET /grants/:id/exercises` | |
+| Any role | `GET /me`, `/people`, `/milestones`, `/people/:id/grants`, `/people/:id/arrangements`, `/people/:id/departure` | |
+| Any role | `GET /changes`, `GET /changes/:id` | The list takes `?status=held` and `?person_id=` |
+| Administrator | `POST /people/:id/grants`, `PUT` or `DELETE /grants/:id` | `terms` and `accelerations`, as above |
+| Administrator | `POST /people/:id/arrangements`, `PUT` or `DELETE /arrangements/:id` | `kind`, `percent` if it's `part_time`, `starts_on`, and `ends_on` if it's known. Both days are included |
+| Administrator | `PUT` or `DELETE /people/:id/departure` | `left_on` |
+| Administrator | `POST /grants/:id/exercises`, `DELETE /exercises/:id` | `exercised_on` and `options` |
+| Administrator | `POST /milestones` | `name` |
+| Director | `PUT` or `DELETE /milestones/:id/certification` | `achieved_on` |
+| Director | `POST /changes/:id/approve`, `POST /changes/:id/reject` | |
+
+`/people`, `/accounts`, `/milestones` and `/changes` return up to 100 `items`, and a `next` to pass as `?after=`.
+
+A change to anyone's options is logged, and its reply has a `change_id` and a `status`. If it's `applied`, the reply is 200, or 201 with the new `id`. If it's `held`, the reply is 202, nothing has changed yet, and `undoes` lists the exercised options at stake in each grant.
+
+## What's proved
+These hold of the calculations, for every grant, set of arrangements and date:
+- Earned, unearned and forfeited options are whole numbers, none negative, that add up to the grant.
+- What's earned follows the rules above, counted one day at a time.
+- Nothing is earned before the waiting period's calendar date, plus a day for each day of unpaid leave so far.
+- What's earned never falls as time passes. Someone with no arrangements and no departure has it all by the end of the term.
+- Nothing is forfeited before a departure. From that day on, the leaver has what they had earned on it, and "if left" gives that same number.
+- A schedule's installments up to any date add up to what's earned on that date.
+- The check on an exercise passes exactly when, on its date and every later one, the exercised options would all be earned.
+- Comparing grants before and after a change reports a loss exactly when an exercise is removed, or is no longer earned by its date. That's for grants that weren't already overexercised.
+
+## What's only tested
+- Reading and saving rows, the replies' JSON, and that the routes obey those two checks. Generated histories are run through the server and compared with a day-by-day model.
+- Holding, approving and rejecting, the number of options that a hold reports, and holds on a grant that's already overexercised.
+- Who may see and do what, on every route.
+- That requests which race don't exercise the same options twice, slip past a hold, or decide one twice, and that a retry doesn't grant twice.
+- That the built server handles a record at every quota, and a milestone that 1,000 other people share.
