@@ -1,7 +1,7 @@
 import keys { KeyChecks }
 import tasks
 import server/scenarios
-import ./scenes { company, join, leave_body, part_time_body, with_server }
+import ./scenes { company, grant_body, join, leave_body, part_time_body, parts, with_server }
 
 with scenarios, Keys, KeyChecks = scenes.server_keys()
 
@@ -32,6 +32,22 @@ test "leave may interrupt a part-time spell, but another percent may not" {
     moved = firm.admin.client.put("/arrangements/{id}", part_time_body(80, "2024-01-01"))
     expect moved.text_at("code") == "overlap"
     expect firm.ann.client.get("/people/{firm.ann.id}/arrangements").int_at("size") == 3
+  })
+}
+
+test "someone who leaves after a year at half time keeps six months' options" {
+  with_server(() => {
+    firm = company()
+    _ = firm.admin.client.put("/grants/{firm.grant_id}", grant_body(starts_on: "2025-03-01"))
+    expect firm.arrange(part_time_body(50, "2025-03-01")).status() == 201
+    expect firm.ann.earned("2026-02-28") == 0 and firm.ann.earned("2026-03-01") == 600
+
+    if_left = firm.ann.client.get("/people/{firm.ann.id}/if-left?on=2026-03-01")
+    expect parts(if_left) == (600, 0, 4200)
+    expect firm.depart("2026-03-01").status() == 200 and firm.ann.position() == (600, 0, 4200)
+
+    expect firm.exercise("2026-03-01", 601).text_at("code") == "not_earned"
+    expect firm.exercise("2026-03-01", 600).status() == 201
   })
 }
 

@@ -1,7 +1,7 @@
 // Grants for the tests of the calculations.
 import time { Date, DayNumber }
 import ./timeline { Percent, Spell, Timeline }
-import ./vesting { Grant, Terms }
+import ./vesting { Grant, Months, Terms }
 
 pub fn date(text: Str) -> Date { Date.parse(text) else panic("a bad date") }
 pub fn day(text: Str) -> DayNumber { date(text).day_number() }
@@ -20,6 +20,13 @@ pub fn usual_terms() -> Terms {
 pub fn usual_grant(spells: List<Spell> = []) -> Grant {
   Grant { terms: usual_terms(), timeline: Frozen.of(Timeline(spells)) }
 }
+
+pub fn grant_from(starts_on: Str, spells: List<Spell>, waiting_months: Months = 12) -> Grant {
+  terms = Terms { ..usual_terms(), starts_on: date(starts_on), waiting_months }
+  Grant { ..usual_grant(spells), terms }
+}
+
+pub fn half_time_from(first: Str) -> Spell { spell(first, "9999-12-31", 50) }
 
 pub fn spell(first: Str, last: Str, percent: Percent) -> Spell {
   Spell { first: day(first), last: day(last), percent }

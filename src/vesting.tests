@@ -1,4 +1,4 @@
-import ./examples { day, spell, usual_grant, usual_terms }
+import ./examples { day, grant_from, half_time_from, spell, usual_grant, usual_terms }
 
 fn Grant.on(self, date: Str) -> Int { @earned(day(date)) }
 
@@ -24,6 +24,43 @@ test "half time serves the wait as usual, and earns half as fast" {
   grant = usual_grant([spell("2025-01-01", "9999-12-31", 50)])
   expect grant.on("2025-12-31") == 0 and grant.on("2026-01-01") == 600
   expect grant.on("2027-01-01") == 1200 and grant.on("2033-01-01") == 4800
+}
+
+test "a year at half time earns six months, even if the first six are the longer ones" {
+  grant = grant_from("2025-03-01", [half_time_from("2025-03-01")])
+  expect grant.on("2026-02-28") == 0 and grant.on("2026-03-01") == 600
+}
+
+test "leave at half time pushes the later anniversaries back" {
+  leave = spell("2025-06-01", "2025-06-30", 0)
+  grant = grant_from("2025-03-01", [half_time_from("2025-03-01"), leave])
+  expect grant.on("2026-03-30") == 0 and grant.on("2026-03-31") == 600
+  expect grant.on("2026-05-30") == 600 and grant.on("2026-05-31") == 700
+}
+
+test "half time earns nothing early, even if the first months are the shorter ones" {
+  grant = grant_from("2025-01-01", [half_time_from("2025-01-01")], waiting_months: 0)
+  expect grant.on("2025-02-28") == 0 and grant.on("2025-03-01") == 100
+  expect grant.on("2025-04-30") == 100 and grant.on("2025-05-01") == 200
+  expect grant.on("2025-12-31") == 500 and grant.on("2026-01-01") == 600
+}
+
+test "two years at half time earn a yearly installment, even if the first has a leap day" {
+  monthly = grant_from("2023-03-01", [half_time_from("2023-03-01")])
+  grant = Grant { ..monthly, terms: Terms { ..monthly.terms, installment_months: 12 } }
+  expect grant.on("2025-02-28") == 0 and grant.on("2025-03-01") == 1200
+}
+
+test "a quarter of February that's missed takes a quarter of March to make up" {
+  grant = grant_from("2025-01-01", [spell("2025-02-01", "2025-02-14", 50)], waiting_months: 0)
+  expect grant.on("2025-03-08") == 100 and grant.on("2025-03-09") == 200
+}
+
+test "leave pushes back an anniversary that falls on a short month's last day" {
+  grant = grant_from("2025-01-31", [spell("2025-06-01", "2025-06-10", 0)])
+  expect grant.on("2026-02-09") == 0 and grant.on("2026-02-10") == 1200
+  expect grant.on("2026-03-09") == 1200 and grant.on("2026-03-10") == 1300
+  expect grant.on("2029-02-09") == 4700 and grant.on("2029-02-10") == 4800
 }
 
 test "installments round down, and a short last one brings the rest" {
