@@ -31,19 +31,30 @@ fn anniversary(months: Int) -> Int {
   time.days_between(date(0), date(0).plus_months(months) else panic("a bad date"))
 }
 
+// Any percent of a day of any month is a whole number of these.
+const month_of_work = 100 * 28 * 29 * 30 * 31
+
 // Returns what's earned on each day up to today.
 fn Model.earnings(self) -> List<Int> {
-  var earnings = List<Int>(), earned = 0, months = 0, worked = 0
+  var earnings = List<Int>(), earned = 0, worked = 0, month = 0, leave = 0
   var wait_ends = anniversary(@waiting_months)
   for day in 0..=today {
-    if worked >= 100 * anniversary(months + 1) { months += 1 }
     bonus = if @milestone is some(achieved) and achieved <= day { 300 } else { 0 }
-    if day >= wait_ends and day <= (@left else day) { earned = 1001 * months / 48 + bonus }
+    if day >= wait_ends and day <= (@left else day) {
+      earned = 1001 * (worked / month_of_work) / 48 + bonus
+    }
+
     earnings.push(earned)
 
     percents = @aways.filter(away => away.first <= day <= away.last).map(away => away.percent)
-    worked += percents.min() else 100
-    if percents.has(0) and day < wait_ends { wait_ends += 1 }
+    if percents.has(0) {
+      leave += 1
+      if day < wait_ends { wait_ends += 1 }
+    } else {
+      if day == anniversary(month + 1) + leave { month += 1 }
+      days_in_month = anniversary(month + 1) - anniversary(month)
+      worked += month_of_work / days_in_month * (percents.min() else 100) / 100
+    }
   }
 
   earnings

@@ -3,7 +3,7 @@ import json { Json }
 import sql { Row }
 import time { Date, DayNumber }
 import ./months
-import ./timeline { Timeline }
+import ./timeline { Percent, Timeline }
 
 // A trillion, so that a person's total is exact in any reader of JSON.
 pub type Options = Int where 1 <= it <= 1_000_000_000_000
@@ -145,4 +145,28 @@ pub proof fn full_time_earns_everything(grant: Grant, day: DayNumber) {
   }
 
   timeline.full_time_by_default(grant.timeline.spells, terms.starts_on.day_number(), day)
+}
+
+// On an anniversary, someone who has worked at one percent throughout, apart from any leave, has
+// earned that percent of the months. The day that the grant starts makes no difference.
+pub proof fn whole_months_earn_their_percent(
+  grant: Grant,
+  day: DayNumber,
+  whole_months: Int,
+  percent: Percent,
+) {
+  spec (terms, spells) = (grant.terms, grant.timeline.spells)
+  spec start = terms.starts_on.day_number()
+
+  require grant.accelerations.is_empty(), grant.left_on is none
+  require terms.waiting_months <= whole_months
+  require every each in start..day {
+    timeline.percent_on(spells, each) == percent or timeline.percent_on(spells, each) == 0
+  }
+
+  claim if terms.starts_on.plus_months(whole_months) is some(end) {
+    if day == end.day_number() + timeline.leave_days(spells, start, day) {
+      grant.earned(day) == share_after(terms, whole_months * percent / 100)
+    }
+  }
 }

@@ -1,4 +1,5 @@
-import ./examples { day, grant_from, half_time_from, spell, usual_grant, usual_terms }
+import ./examples { date, day, grant_from, half_time_from, spell, usual_grant, usual_terms }
+import ./timeline { Percent }
 
 fn Grant.on(self, date: Str) -> Int { @earned(day(date)) }
 
@@ -61,6 +62,18 @@ test "leave pushes back an anniversary that falls on a short month's last day" {
   expect grant.on("2026-02-09") == 0 and grant.on("2026-02-10") == 1200
   expect grant.on("2026-03-09") == 1200 and grant.on("2026-03-10") == 1300
   expect grant.on("2029-02-09") == 4700 and grant.on("2029-02-10") == 4800
+}
+
+// Four years have every kind of start, including a leap day.
+test "whole months earn their percent, on the day, whatever day the grant starts" {
+  for start in date("2023-01-01").through(date("2026-12-31")) {
+    for (percent, whole_months, options) in [(1, 100, 100), (50, 12, 600), (80, 5, 400)] {
+      part_time = spell(start.text(), "9999-12-31", Percent(percent))
+      grant = grant_from(start.text(), [part_time], waiting_months: 0)
+      end = (start.plus_months(whole_months) else panic("a bad date")).day_number()
+      expect grant.earned(end - 1) == options - 100 and grant.earned(end) == options
+    }
+  }
 }
 
 test "installments round down, and a short last one brings the rest" {
