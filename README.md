@@ -32,7 +32,9 @@ It listens on 127.0.0.1:8080, unless `HOST` or `PORT` is set. `HOSTS` lists the 
 
 ## How options are earned
 - A grant earns in installments of `installment_months` of full-time work, over `vesting_months`. The running total is rounded down, and the last installment brings the rest.
-- A part-time day counts as its percent of a day, and a day of unpaid leave counts as nothing. So installments keep their sizes, and come later.
+- A grant's months run from one monthly anniversary to the next. Each day of unpaid leave pushes the later anniversaries back a day, and belongs to no month.
+- Each other day is an equal share of its month, times that day's percent. So a whole month at 50% is half a month's work, whether it has 28 days or 31.
+- The shares add up with no rounding, and an installment is earned on the first date by which the days already over add up to its months. So installments keep their sizes, and come later.
 - Nothing is earned until `waiting_months` after `starts_on`, plus a day for each day of unpaid leave. What has built up by then is earned at once.
 - A certified milestone adds the options that the grant names for it, up to the whole grant.
 - On the day of a departure, whatever isn't earned is forfeited.

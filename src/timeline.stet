@@ -1,5 +1,6 @@
 // How much a person worked between two days, given their unpaid leave and part-time spells.
-import time { DayNumber }
+import time { Date, DayNumber }
+import ./months
 
 pub const first_day: DayNumber = -719_528  // 0000-01-01
 pub const last_day: DayNumber = 2_932_896  // 9999-12-31
@@ -37,16 +38,19 @@ pub spec fn leave_days(spells: [Spell], from: Int, to: Int) -> Int {
   leave_days(spells, from, to - 1) + if percent_on(spells, to - 1) == 0 { 1 } else { 0 }
 }
 
-// The sum of each day's percent in `from..to`.
-pub spec fn percent_worked(spells: [Spell], from: Int, to: Int) -> Int {
-  decreases to - from
-  claim 0 <= result <= 100 * (max(to - from, 0) - leave_days(spells, from, to))
+// Work is counted in hundredths of a month's parts, so nothing is rounded.
+pub const month_of_work = 100 * months.parts_per_month
 
-  if to <= from {
-    0
-  } else {
-    percent_worked(spells, from, to - 1) + percent_on(spells, to - 1)
-  }
+// The work in `start..to`. Each day is its share of its month, times its percent. Unpaid leave
+// belongs to no month, so a day's month is found as if the leave before it had never been.
+pub spec fn work_done(spells: [Spell], start: Date, to: Int) -> Int {
+  decreases to - time.epoch_day(start)
+  claim 0 <= result <= month_of_work * max(to - time.epoch_day(start), 0)
+
+  (from, day) = (time.epoch_day(start), to - 1)
+  if day < from { return 0 }
+  share = months.parts_in_day(start, day - leave_days(spells, from, day))
+  work_done(spells, start, day) + share * percent_on(spells, day)
 }
 
 // The days in `from..to`, which all have one percent.
@@ -104,32 +108,34 @@ fn stretch_from(spells: [Spell], from: DayNumber) -> Stretch {
   Stretch { from, to, percent }
 }
 
-// `days` counts every day that isn't unpaid leave. In `full_time_days`, a part-time day counts as
-// its share, and the total is rounded down.
-pub data Service { days: Size, full_time_days: Size }
+// `days` counts every day that isn't unpaid leave, and `work` is what was done on them.
+pub data Service { days: Size, work: Size }
 
-// Returns the service in `from..to`, so a day counts once it's over.
-pub fn Timeline.service(self, from: DayNumber, to: DayNumber) -> Service {
-  require from <= to
-  claim result.days == to - from - leave_days(@spells, from, to)
-  claim result.full_time_days == percent_worked(@spells, from, to) / 100
+// Returns the service in `start..to`, so a day counts once it's over.
+pub fn Timeline.service(self, start: Date, to: DayNumber) -> Service {
+  require start.day_number() <= to
+  claim result.days == to - start.day_number() - leave_days(@spells, start.day_number(), to)
+  claim result.work == work_done(@spells, start, to)
 
-  var day = from, days = 0, worked = 0
+  from = start.day_number()
+  var day = from, days = 0, work = 0
   for at, stretch in @stretches {
     invariant from <= day <= to and day >= min(end_of(@stretches, at), to)
     invariant days == day - from - leave_days(@spells, from, day)
-    invariant worked == percent_worked(@spells, from, day)
+    invariant work == work_done(@spells, start, day)
 
     end = min(stretch.to, to)
     if end <= day { continue }
 
     proof steady_days_add_up(@spells, from, day, end, stretch.percent)
+    proof work_is_percent_of_time(@spells, start, day, end, stretch.percent)
+    before = months.parts_passed(start, from + days)
     if stretch.percent > 0 { days += end - day }
-    worked += (end - day) * stretch.percent
+    work += (months.parts_passed(start, from + days) - before) * stretch.percent
     day = end
   }
 
-  Service { days, full_time_days: worked / 100 }
+  Service { days, work }
 }
 
 proof fn steady_days_add_up(spells: [Spell], from: Int, middle: Int, to: Int, percent: Int) {
@@ -138,23 +144,50 @@ proof fn steady_days_add_up(spells: [Spell], from: Int, middle: Int, to: Int, pe
   decreases to - middle
   claim leave_days(spells, from, to)
     == leave_days(spells, from, middle) + if percent == 0 { to - middle } else { 0 }
-  claim percent_worked(spells, from, to)
-    == percent_worked(spells, from, middle) + (to - middle) * percent
 
   if middle < to { steady_days_add_up(spells, from, middle, to - 1, percent) }
 }
 
-pub proof fn service_never_falls(spells: [Spell], from: Int, earlier: Int, later: Int) {
+pub proof fn service_never_falls(spells: [Spell], start: Date, earlier: Int, later: Int) {
+  spec from = time.epoch_day(start)
+
   require from <= earlier <= later
   decreases later - earlier
-  claim earlier - leave_days(spells, from, earlier) <= later - leave_days(spells, from, later)
-  claim percent_worked(spells, from, earlier) <= percent_worked(spells, from, later)
 
-  if earlier < later { service_never_falls(spells, from, earlier, later - 1) }
+  claim earlier - leave_days(spells, from, earlier) <= later - leave_days(spells, from, later)
+  claim work_done(spells, start, earlier) <= work_done(spells, start, later)
+
+  if earlier < later { service_never_falls(spells, start, earlier, later - 1) }
 }
 
 pub proof fn full_time_by_default(spells: [Spell], from: Int, to: Int) {
   require spells.is_empty()
   claim leave_days(spells, from, to) == 0
-    and percent_worked(spells, from, to) == 100 * max(to - from, 0)
+}
+
+// Over days that are all at one percent, apart from leave, the work is that percent of the time.
+pub proof fn work_is_percent_of_time(
+  spells: [Spell],
+  start: Date,
+  from: Int,
+  to: Int,
+  percent: Int,
+) {
+  spec first = time.epoch_day(start)
+  spec (before, after) = (leave_days(spells, first, from), leave_days(spells, first, to))
+
+  require first <= from <= to <= last_day
+  require every day in from..to {
+    percent_on(spells, day) == percent or percent_on(spells, day) == 0
+  }
+
+  decreases to - from
+
+  claim work_done(spells, start, to) - work_done(spells, start, from)
+    == (months.parts_by(start, to - after) - months.parts_by(start, from - before)) * percent
+
+  if from < to {
+    work_is_percent_of_time(spells, start, from, to - 1, percent)
+    if percent_on(spells, to - 1) > 0 { months.days_add_up(start, to - after) }
+  }
 }

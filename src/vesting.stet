@@ -39,10 +39,10 @@ pub fn Grant.earned(self, day: DayNumber) -> Size {
   cutoff = if @left_on is some(left_on) { min(day, left_on) } else { day }
   if cutoff < start { return 0 }
 
-  service = @timeline.service(start, cutoff)
+  service = @timeline.service(@terms.starts_on, cutoff)
   if months.completed(@terms.starts_on, start + service.days) < @terms.waiting_months { return 0 }
 
-  worked = months.completed(@terms.starts_on, start + service.full_time_days)
+  worked = service.work / timeline.month_of_work
   accelerated = @accelerations.sum(each => if each.day <= cutoff { each.options } else { 0 })
   min(@terms.installments_after(worked) + accelerated, @terms.options)
 }
@@ -79,9 +79,7 @@ spec fn has_waited(grant: Grant, day: Int) -> Bool {
 }
 
 spec fn months_worked(grant: Grant, day: Int) -> Int {
-  start = time.epoch_day(grant.terms.starts_on)
-  full_time_days = timeline.percent_worked(grant.timeline.spells, start, day) / 100
-  months.anniversaries(grant.terms.starts_on, start + full_time_days)
+  timeline.work_done(grant.timeline.spells, grant.terms.starts_on, day) / timeline.month_of_work
 }
 
 spec fn share_after(terms: Terms, worked: Int) -> Int {
@@ -111,7 +109,7 @@ pub proof fn nothing_is_earned_while_waiting(grant: Grant, day: DayNumber) {
   start = terms.starts_on.day_number()
   cutoff = min(day, grant.left_on else day)
   if start <= cutoff {
-    timeline.service_never_falls(grant.timeline.spells, start, cutoff, day)
+    timeline.service_never_falls(grant.timeline.spells, terms.starts_on, cutoff, day)
   }
 }
 
@@ -123,7 +121,7 @@ pub proof fn earnings_never_fall(grant: Grant, earlier: DayNumber, later: DayNum
   start = time.epoch_day(starts_on)
   (a, b) = (min(earlier, grant.left_on else earlier), min(later, grant.left_on else later))
   if start <= a {
-    timeline.service_never_falls(spells, start, a, b)
+    timeline.service_never_falls(spells, starts_on, a, b)
     shares_never_fall(grant.terms, months_worked(grant, a), months_worked(grant, b))
     prove accelerated_by(grant, a) <= accelerated_by(grant, b)
   }
@@ -145,6 +143,11 @@ pub proof fn full_time_earns_everything(grant: Grant, day: DayNumber) {
   }
 
   timeline.full_time_by_default(grant.timeline.spells, terms.starts_on.day_number(), day)
+  start = terms.starts_on.day_number()
+  if start <= day {
+    timeline.work_is_percent_of_time(grant.timeline.spells, terms.starts_on, start, day, 100)
+    months.parts_round_down(terms.starts_on, day)
+  }
 }
 
 // On an anniversary, someone who has worked at one percent throughout, apart from any leave, has
@@ -168,5 +171,11 @@ pub proof fn whole_months_earn_their_percent(
     if day == end.day_number() + timeline.leave_days(spells, start, day) {
       grant.earned(day) == share_after(terms, whole_months * percent / 100)
     }
+  }
+
+  if start <= day {
+    timeline.work_is_percent_of_time(spells, terms.starts_on, start, day, percent)
+    months.anniversaries_end_whole_months(terms.starts_on, whole_months)
+    months.anniversaries_end_whole_months(terms.starts_on, 0)
   }
 }
