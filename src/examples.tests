@@ -1,6 +1,6 @@
 // Grants for the tests of the calculations.
 import time { Date, DayNumber }
-import ./timeline { Percent, Spell, Timeline }
+import ./timeline { Percent, Spell, Tenure, Timeline }
 import ./vesting { Grant, Months, Terms }
 
 pub fn date(text: Str) -> Date { Date.parse(text) else panic("a bad date") }
@@ -17,13 +17,11 @@ pub fn usual_terms() -> Terms {
   }
 }
 
-pub fn usual_grant(spells: List<Spell> = []) -> Grant {
-  Grant { terms: usual_terms(), timeline: Frozen.of(Timeline(spells)) }
-}
+pub fn usual_grant(spells: List<Spell> = []) -> Grant { grant_from("2025-01-01", spells) }
 
 pub fn grant_from(starts_on: Str, spells: List<Spell>, waiting_months: Months = 12) -> Grant {
   terms = Terms { ..usual_terms(), starts_on: date(starts_on), waiting_months }
-  Grant { ..usual_grant(spells), terms }
+  Grant { terms, tenure: Tenure(Frozen.of(Timeline(spells)), terms.starts_on) }
 }
 
 pub fn half_time_from(first: Str) -> Spell { spell(first, "9999-12-31", 50) }

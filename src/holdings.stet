@@ -7,7 +7,7 @@ import ./access { Grants, Member }
 import ./arrangements { Arrangement }
 import ./changes { Scope }
 import ./exercising { Exercise, Holding }
-import ./timeline { Spell, Timeline }
+import ./timeline { Spell, Tenure, Timeline }
 import ./vesting { Acceleration, Grant, Options, Terms }
 
 pub fn of_person(edit tx: Tx, me: Member, person_id: Int) -> List<Holding> {
@@ -54,7 +54,10 @@ fn load(edit tx: Tx, me: Member, grants: sql.Rows<Grants>) -> List<Holding> {
     exercises: exercises.get(row.id) else [],
     grant: Grant {
       terms: row.terms,
-      timeline: timelines.get(row.person_id) else panic("each holder has a timeline"),
+      tenure: Tenure(
+        timelines.get(row.person_id) else panic("each holder has a timeline"),
+        row.terms.starts_on,
+      ),
       accelerations: accelerations.get(row.id) else [],
       left_on: departures.get(row.person_id),
     },

@@ -59,7 +59,7 @@ data Stretch { from: Int, to: Int, percent: Percent }
 // The spells, flattened into stretches that cover the whole calendar in order.
 pub type Timeline { pub readonly spells: List<Spell>, stretches: List<Stretch> }
   claim covers_up_to(@stretches, last_day + 1)
-  claim every stretch in @stretches { is_steady(@spells, stretch) }
+  claim every stretch in @stretches { stretch.to <= last_day + 1 and is_steady(@spells, stretch) }
 
 spec fn covers_up_to(stretches: [Stretch], end: Int) -> Bool {
   end == end_of(stretches, stretches.size)
@@ -111,31 +111,82 @@ fn stretch_from(spells: [Spell], from: DayNumber) -> Stretch {
 // `days` counts every day that isn't unpaid leave, and `work` is what was done on them.
 pub data Service { days: Size, work: Size }
 
-// Returns the service in `start..to`, so a day counts once it's over.
-pub fn Timeline.service(self, start: Date, to: DayNumber) -> Service {
-  require start.day_number() <= to
-  claim result.days == to - start.day_number() - leave_days(@spells, start.day_number(), to)
-  claim result.work == work_done(@spells, start, to)
+spec fn is_service_by(spells: [Spell], start: Date, to: Int, service: Service) -> Bool {
+  from = time.epoch_day(start)
+  service.days == to - from - leave_days(spells, from, to)
+    and service.work == work_done(spells, start, to)
+}
 
-  from = start.day_number()
-  var day = from, days = 0, work = 0
-  for at, stretch in @stretches {
-    invariant from <= day <= to and day >= min(end_of(@stretches, at), to)
-    invariant days == day - from - leave_days(@spells, from, day)
-    invariant work == work_done(@spells, start, day)
+// A stretch, with the service from a grant's start up to it.
+data Leg { stretch: Stretch, before: Service }
 
-    end = min(stretch.to, to)
-    if end <= day { continue }
+spec fn is_counted(spells: [Spell], start: Date, leg: Leg) -> Bool {
+  time.epoch_day(start) <= leg.stretch.from
+    and is_steady(spells, leg.stretch)
+    and is_service_by(spells, start, leg.stretch.from, leg.before)
+}
 
-    proof steady_days_add_up(@spells, from, day, end, stretch.percent)
-    proof work_is_percent_of_time(@spells, start, day, end, stretch.percent)
-    before = months.parts_passed(start, from + days)
-    if stretch.percent > 0 { days += end - day }
-    work += (months.parts_passed(start, from + days) - before) * stretch.percent
-    day = end
+spec fn has_day(legs: [Leg], day: Int) -> Bool {
+  any leg in legs { leg.stretch.from <= day < leg.stretch.to }
+}
+
+// A timeline as one grant counts it. It keeps running totals, since each stretch needs the
+// calendar, and a schedule or a change asks about many days.
+pub type Tenure {
+  pub readonly timeline: Frozen<Timeline>,
+  pub readonly start: Date,
+  legs: List<Leg>,
+}
+  claim every leg in @legs { is_counted(@timeline.spells, @start, leg) }
+  claim every day in time.epoch_day(@start)..=last_day { has_day(@legs, day) }
+
+pub fn Tenure.new(take timeline: Frozen<Timeline>, start: Date) -> Tenure {
+  claim result.timeline.spells == (old timeline).spells and result.start == start
+
+  var legs = List<Leg>(), from: Int = start.day_number(), before = Service { days: 0, work: 0 }
+  for at, stretch in timeline.stretches {
+    invariant from >= max(time.epoch_day(start), end_of(timeline.stretches, at))
+    invariant if from <= last_day { is_service_by(timeline.spells, start, from, before) }
+    invariant every leg in legs { is_counted(timeline.spells, start, leg) }
+    invariant every day in time.epoch_day(start)..from { has_day(legs, day) }
+
+    if stretch.to <= from { continue }
+
+    leg = Leg { stretch: Stretch { ..stretch, from }, before }
+    legs.push(leg)
+    from = stretch.to
+    if from <= last_day { before = timeline.service_in(leg, start, from) }
   }
 
-  Service { days, work }
+  Tenure { timeline, start, legs }
+}
+
+// Returns the service in `start..to`, so a day counts once it's over.
+pub fn Tenure.service(self, to: DayNumber) -> Service {
+  spec from = @start.day_number()
+
+  require @start.day_number() <= to
+  claim result.days == to - from - leave_days(@timeline.spells, from, to)
+  claim result.work == work_done(@timeline.spells, @start, to)
+
+  prove has_day(@legs, to)
+  leg = @legs.first_where(each => to < each.stretch.to and each.stretch.from <= to) else never
+  @timeline.service_in(leg, @start, to)
+}
+
+fn Timeline.service_in(self, leg: Leg, start: Date, to: DayNumber) -> Service {
+  proved require is_counted(@spells, start, leg), leg.stretch.from <= to <= leg.stretch.to
+  claim is_service_by(@spells, start, to, result)
+
+  Leg { stretch, before } = leg
+  proof steady_days_add_up(@spells, start.day_number(), stretch.from, to, stretch.percent)
+  proof work_is_percent_of_time(@spells, start, stretch.from, to, stretch.percent)
+  if stretch.percent == 0 { return before }
+
+  // The months are those of a calendar that leaves out the leave.
+  (first, days) = (start.day_number() + before.days, to - stretch.from)
+  parts = months.parts_passed(start, first + days) - months.parts_passed(start, first)
+  Service { days: before.days + days, work: before.work + parts * stretch.percent }
 }
 
 proof fn steady_days_add_up(spells: [Spell], from: Int, middle: Int, to: Int, percent: Int) {

@@ -1,5 +1,5 @@
 fn service_with(spells: List<Spell>, from: DayNumber, to: DayNumber) -> (Int, Int) {
-  service = Timeline(spells).service(Date.from_day_number(from), to)
+  service = Tenure(Frozen.of(Timeline(spells)), Date.from_day_number(from)).service(to)
   (service.days, service.work)
 }
 

@@ -3,7 +3,7 @@ import json { Json }
 import sql { Row }
 import time { Date, DayNumber }
 import ./months
-import ./timeline { Percent, Timeline }
+import ./timeline { Percent, Spell, Tenure }
 
 // A trillion, so that a person's total is exact in any reader of JSON.
 pub type Options = Int where 1 <= it <= 1_000_000_000_000
@@ -24,13 +24,13 @@ pub Terms is Row
 // A certified milestone, and the options that it brings forward.
 pub data Acceleration { day: DayNumber, options: Options }
 
-// All that decides what a grant has earned. A holder's grants share one timeline.
+// All that decides what a grant has earned.
 pub data Grant {
   terms: Terms,
-  timeline: Frozen<Timeline>,
+  tenure: Tenure,
   accelerations: List<Acceleration> = [],
   left_on: DayNumber? = none,
-}
+} where tenure.start == terms.starts_on
 
 pub fn Grant.earned(self, day: DayNumber) -> Size {
   claim result == earned_by(self, day)
@@ -39,7 +39,7 @@ pub fn Grant.earned(self, day: DayNumber) -> Size {
   cutoff = if @left_on is some(left_on) { min(day, left_on) } else { day }
   if cutoff < start { return 0 }
 
-  service = @timeline.service(@terms.starts_on, cutoff)
+  service = @tenure.service(cutoff)
   if months.completed(@terms.starts_on, start + service.days) < @terms.waiting_months { return 0 }
 
   worked = service.work / timeline.month_of_work
@@ -57,6 +57,8 @@ fn Terms.installments_after(self, worked: Size) -> Size {
 
 // ## The rule
 
+spec fn Grant.spells(self) -> [Spell] { @tenure.timeline.spells }
+
 pub spec fn earned_by(grant: Grant, day: Int) -> Int {
   claim 0 <= result <= grant.terms.options
 
@@ -73,13 +75,13 @@ spec fn earned_while_employed(grant: Grant, day: Int) -> Int {
 
 spec fn has_waited(grant: Grant, day: Int) -> Bool {
   start = time.epoch_day(grant.terms.starts_on)
-  leave = timeline.leave_days(grant.timeline.spells, start, day)
+  leave = timeline.leave_days(grant.spells(), start, day)
   start <= day
     and months.anniversaries(grant.terms.starts_on, day - leave) >= grant.terms.waiting_months
 }
 
 spec fn months_worked(grant: Grant, day: Int) -> Int {
-  timeline.work_done(grant.timeline.spells, grant.terms.starts_on, day) / timeline.month_of_work
+  timeline.work_done(grant.spells(), grant.terms.starts_on, day) / timeline.month_of_work
 }
 
 spec fn share_after(terms: Terms, worked: Int) -> Int {
@@ -101,7 +103,7 @@ spec fn accelerated_by(grant: Grant, day: Int) -> Int {
 // The waiting period ends on its calendar date, plus one day for each day of unpaid leave.
 pub proof fn nothing_is_earned_while_waiting(grant: Grant, day: DayNumber) {
   spec terms = grant.terms
-  spec leave = timeline.leave_days(grant.timeline.spells, terms.starts_on.day_number(), day)
+  spec leave = timeline.leave_days(grant.spells(), terms.starts_on.day_number(), day)
   claim if terms.starts_on.plus_months(terms.waiting_months) is some(end) {
     if day < end.day_number() + leave { grant.earned(day) == 0 }
   }
@@ -109,7 +111,7 @@ pub proof fn nothing_is_earned_while_waiting(grant: Grant, day: DayNumber) {
   start = terms.starts_on.day_number()
   cutoff = min(day, grant.left_on else day)
   if start <= cutoff {
-    timeline.service_never_falls(grant.timeline.spells, terms.starts_on, cutoff, day)
+    timeline.service_never_falls(grant.spells(), terms.starts_on, cutoff, day)
   }
 }
 
@@ -117,7 +119,7 @@ pub proof fn earnings_never_fall(grant: Grant, earlier: DayNumber, later: DayNum
   require earlier <= later
   claim earned_by(grant, earlier) <= earned_by(grant, later)
 
-  (starts_on, spells) = (grant.terms.starts_on, grant.timeline.spells)
+  (starts_on, spells) = (grant.terms.starts_on, grant.spells())
   start = time.epoch_day(starts_on)
   (a, b) = (min(earlier, grant.left_on else earlier), min(later, grant.left_on else later))
   if start <= a {
@@ -136,16 +138,16 @@ proof fn shares_never_fall(terms: Terms, fewer: Int, more: Int) {
 pub proof fn full_time_earns_everything(grant: Grant, day: DayNumber) {
   spec terms = grant.terms
 
-  require grant.timeline.spells.is_empty(), grant.left_on is none
+  require grant.spells().is_empty(), grant.left_on is none
 
   claim if terms.starts_on.plus_months(terms.vesting_months) is some(end) {
     if end.day_number() <= day { grant.earned(day) == terms.options }
   }
 
-  timeline.full_time_by_default(grant.timeline.spells, terms.starts_on.day_number(), day)
+  timeline.full_time_by_default(grant.spells(), terms.starts_on.day_number(), day)
   start = terms.starts_on.day_number()
   if start <= day {
-    timeline.work_is_percent_of_time(grant.timeline.spells, terms.starts_on, start, day, 100)
+    timeline.work_is_percent_of_time(grant.spells(), terms.starts_on, start, day, 100)
     months.parts_round_down(terms.starts_on, day)
   }
 }
@@ -158,7 +160,7 @@ pub proof fn whole_months_earn_their_percent(
   whole_months: Int,
   percent: Percent,
 ) {
-  spec (terms, spells) = (grant.terms, grant.timeline.spells)
+  spec (terms, spells) = (grant.terms, grant.spells())
   spec start = terms.starts_on.day_number()
 
   require grant.accelerations.is_empty(), grant.left_on is none
