@@ -2,6 +2,7 @@
 
 ## Open questions
 SPEC.md is silent on these. Each says what the service does until the owner decides.
+- **Is unpaid leave "a lower percent" in rule 9?** No. Leave moves the later anniversaries, so it can earn an installment a few days sooner than a very low percent would. With a start on 2025-02-01 and no wait, February on leave earns the first month on March 29, and February at 1% earns it on April 1.
 - **Does part-time work extend the waiting period?** No, since the spec says that only of unpaid leave. It slows earning, so a year at half time serves a one-year wait and earns six months' options.
 - **What happens to exercised options once a director approves a correction that undoes them?** The exercise stays on record, and the options that are no longer earned are shown as `overexercised`. Later earning covers those first. Buying shares back is left to the company.
 - **What does a milestone accelerate?** Each grant names a number of options for it. They come off the end of the schedule, so the other installments keep their dates and sizes.
@@ -16,6 +17,8 @@ SPEC.md is silent on these. Each says what the service does until the owner deci
 5. Nobody exercises options that they haven't earned, or the same options twice.
 6. No correction undoes options that I've exercised, unless a director approves it.
 7. Other employees can't see my options. Only administrators enter them, and only directors certify milestones.
+8. Whole months at one percent earn that percent of those months' work, whatever day my grant starts.
+9. Working a lower percent never earns me anything sooner, and never extends my waiting period.
 
 ## Other rules
 - The operator, whose token is a setting, manages people, roles and tokens, and has no routes for options. A person has one role, and can hold grants in any.

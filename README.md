@@ -66,6 +66,8 @@ A change to anyone's options is logged, and its reply has a `change_id` and a `s
 These hold of the calculations, for every grant, set of arrangements and date:
 - Earned, unearned and forfeited options are whole numbers, none negative, that add up to the grant.
 - What's earned follows the rules above, counted one day at a time.
+- Whole months at one percent count as exactly that percent of those months' work, whatever day the grant starts, and with or without leave among them. With no part-time spell, each anniversary is one month's work.
+- With the same unpaid leave, a lower percent on any days never earns more by any date, and serves the waiting period on the same day.
 - Nothing is earned before the waiting period's calendar date, plus a day for each day of unpaid leave so far.
 - What's earned never falls as time passes. Someone with no arrangements and no departure has it all by the end of the term.
 - Nothing is forfeited before a departure. From that day on, the leaver has what they had earned on it, and "if left" gives that same number.

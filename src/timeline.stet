@@ -216,7 +216,13 @@ pub proof fn full_time_by_default(spells: [Spell], from: Int, to: Int) {
   claim leave_days(spells, from, to) == 0
 }
 
-// Over days that are all at one percent, apart from leave, the work is that percent of the time.
+// Whether each day in `from..to` is at this percent, or else is leave.
+pub spec fn is_worked_at(spells: [Spell], from: Int, to: Int, percent: Int) -> Bool {
+  every day in from..to {
+    percent_on(spells, day) == percent or percent_on(spells, day) == 0
+  }
+}
+
 pub proof fn work_is_percent_of_time(
   spells: [Spell],
   start: Date,
@@ -228,9 +234,7 @@ pub proof fn work_is_percent_of_time(
   spec (before, after) = (leave_days(spells, first, from), leave_days(spells, first, to))
 
   require first <= from <= to <= last_day
-  require every day in from..to {
-    percent_on(spells, day) == percent or percent_on(spells, day) == 0
-  }
+  require is_worked_at(spells, from, to, percent)
 
   decreases to - from
 
@@ -241,4 +245,24 @@ pub proof fn work_is_percent_of_time(
     work_is_percent_of_time(spells, start, from, to - 1, percent)
     if percent_on(spells, to - 1) > 0 { months.days_add_up(start, to - after) }
   }
+}
+
+// Whether the two have the same leave, and `lower` never has a higher percent.
+pub spec fn works_no_more(lower: [Spell], higher: [Spell]) -> Bool {
+  every day in first_day..=last_day {
+    percent_on(lower, day) <= percent_on(higher, day)
+      and (percent_on(lower, day) == 0) == (percent_on(higher, day) == 0)
+  }
+}
+
+pub proof fn less_work_is_done(lower: [Spell], higher: [Spell], start: Date, to: DayNumber) {
+  spec from = time.epoch_day(start)
+
+  require works_no_more(lower, higher)
+  decreases to - from
+
+  claim leave_days(lower, from, to) == leave_days(higher, from, to)
+  claim work_done(lower, start, to) <= work_done(higher, start, to)
+
+  if from < to { less_work_is_done(lower, higher, start, to - 1) }
 }

@@ -165,9 +165,7 @@ pub proof fn whole_months_earn_their_percent(
 
   require grant.accelerations.is_empty(), grant.left_on is none
   require terms.waiting_months <= whole_months
-  require every each in start..day {
-    timeline.percent_on(spells, each) == percent or timeline.percent_on(spells, each) == 0
-  }
+  require timeline.is_worked_at(spells, start, day, percent)
 
   claim if terms.starts_on.plus_months(whole_months) is some(end) {
     if day == end.day_number() + timeline.leave_days(spells, start, day) {
@@ -180,4 +178,67 @@ pub proof fn whole_months_earn_their_percent(
     months.anniversaries_end_whole_months(terms.starts_on, whole_months)
     months.anniversaries_end_whole_months(terms.starts_on, 0)
   }
+}
+
+// The same goes for a run of whole months that comes later, whatever was worked before it.
+pub proof fn later_months_earn_their_percent(
+  grant: Grant,
+  from: DayNumber,
+  to: DayNumber,
+  first_month: Size,
+  whole_months: Size,
+  percent: Percent,
+) {
+  spec (starts_on, spells) = (grant.terms.starts_on, grant.spells())
+
+  require is_anniversary(grant, from, first_month)
+  require is_anniversary(grant, to, first_month + whole_months)
+  require starts_on.day_number() <= from <= to
+  require timeline.is_worked_at(spells, from, to, percent)
+
+  claim 100
+      * (timeline.work_done(spells, starts_on, to) - timeline.work_done(spells, starts_on, from))
+    == percent * whole_months * timeline.month_of_work
+
+  timeline.work_is_percent_of_time(spells, starts_on, from, to, percent)
+  months.anniversaries_end_whole_months(starts_on, first_month)
+  months.anniversaries_end_whole_months(starts_on, first_month + whole_months)
+}
+
+// Each day of unpaid leave so far pushes an anniversary back a day.
+spec fn is_anniversary(grant: Grant, day: Int, count: Int) -> Bool {
+  start = time.epoch_day(grant.terms.starts_on)
+  0 <= count < 120_000
+    and grant.terms.starts_on.plus_months(count) is some(date)
+    and day == time.epoch_day(date) + timeline.leave_days(grant.spells(), start, day)
+}
+
+// Someone with no part-time spell has worked a month for each anniversary.
+pub proof fn full_time_counts_anniversaries(grant: Grant, day: DayNumber) {
+  spec (starts_on, spells) = (grant.terms.starts_on, grant.spells())
+  spec start = starts_on.day_number()
+  spec leave = timeline.leave_days(spells, start, day)
+
+  require start <= day, every spell in spells { spell.percent == 0 }
+
+  claim months_worked(grant, day) == months.anniversaries(starts_on, day - leave)
+
+  timeline.work_is_percent_of_time(spells, starts_on, start, day, 100)
+  months.parts_round_down(starts_on, day - leave)
+}
+
+// The two grants differ only in that one's holder works a lower percent on some days. Unpaid leave
+// isn't a percent that's worked: it extends the wait, and moves the months.
+pub proof fn a_lower_percent_earns_no_sooner(lower: Grant, higher: Grant, day: DayNumber) {
+  require lower.terms == higher.terms and lower.left_on == higher.left_on
+  require lower.accelerations == higher.accelerations
+  require timeline.works_no_more(lower.spells(), higher.spells())
+
+  claim earned_by(lower, day) <= earned_by(higher, day)
+  claim has_waited(lower, day) == has_waited(higher, day)
+
+  cutoff = min(day, lower.left_on else day)
+  timeline.less_work_is_done(lower.spells(), higher.spells(), lower.terms.starts_on, day)
+  timeline.less_work_is_done(lower.spells(), higher.spells(), lower.terms.starts_on, cutoff)
+  shares_never_fall(lower.terms, months_worked(lower, cutoff), months_worked(higher, cutoff))
 }

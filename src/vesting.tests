@@ -64,6 +64,16 @@ test "leave pushes back an anniversary that falls on a short month's last day" {
   expect grant.on("2029-02-09") == 4700 and grant.on("2029-02-10") == 4800
 }
 
+// NOTES.md asks the owner about this.
+test "leave moves a short month onto later days, so it can earn sooner than a very low percent" {
+  (leave, part_time) = (spell("2025-02-01", "2025-02-28", 0), spell("2025-02-01", "2025-02-28", 1))
+  away = grant_from("2025-02-01", [leave], waiting_months: 0)
+  expect away.on("2025-03-28") == 0 and away.on("2025-03-29") == 100
+
+  working = grant_from("2025-02-01", [part_time], waiting_months: 0)
+  expect working.on("2025-03-31") == 0 and working.on("2025-04-01") == 100
+}
+
 // Four years have every kind of start, including a leap day.
 test "whole months earn their percent, on the day, whatever day the grant starts" {
   for start in date("2023-01-01").through(date("2026-12-31")) {
