@@ -1,7 +1,9 @@
 import keys { KeyChecks }
 import tasks
+import server/db
 import server/scenarios
-import ./scenes { company, join, with_server }
+import server/test_db
+import ./scenes { company, grant_body, join, part_time_body, with_server }
 
 with scenarios, Keys, KeyChecks = scenes.server_keys()
 
@@ -31,6 +33,31 @@ test "a leaver can exercise what they kept" {
     _ = firm.depart("2026-01-01")
     expect firm.exercise("2027-03-01", 1201).status() == 409
     expect firm.exercise("2027-03-01", 1200).status() == 201
+  })
+}
+
+test "an exercise on record stays, even if part time hadn't earned it by its date" {
+  with_server(() => {
+    firm = company()
+    _ = firm.admin.client.put("/grants/{firm.grant_id}", grant_body(waiting_months: 0))
+    _ = firm.arrange(part_time_body(50, "2025-01-01"))
+    expect firm.exercise("2025-12-31", 600).text_at("code") == "not_earned"
+    with db.Pool = db.new_pool(), db.Db = test_db.of_scene() {
+      _ = db.execute("""
+        insert into exercise (grant_id, exercised_on, options)
+        values ({firm.grant_id}, '2025-12-31', 600)
+        """)
+    }
+
+    then = firm.ann.client.get("/people/{firm.ann.id}/position?on=2025-12-31")
+    expect then.int_at("grants.0.earned") == 500 and then.int_at("grants.0.exercised") == 600
+    expect then.int_at("grants.0.overexercised") == 100
+    expect firm.ann.figure("overexercised") == 0 and firm.ann.figure("exercisable") == 700
+    expect firm.exercise("2026-01-01", 1).text_at("code") == "not_earned"
+
+    // The shortfall holds up no other change, and what has made it up is protected.
+    expect firm.depart("2026-01-01").status() == 200
+    expect firm.depart("2025-12-31").status() == 202
   })
 }
 

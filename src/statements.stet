@@ -28,7 +28,7 @@ data Line {
   position: Flat<Position>,
   exercised: Size,
   exercisable: Size,
-  overexercised: Size,  // Exercised but not earned, after a correction that a director approved.
+  overexercised: Size,  // Exercised but not earned, as after a correction that a director approved.
 }
 
 data Statement is Json { on: Date, total: Position, grants: List<Line> }
