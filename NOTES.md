@@ -1,13 +1,8 @@
 # Notes
 
 ## Open questions
-SPEC.md is silent on these. Each says what the service does until the owner decides.
+SPEC.md is silent on this. The answer is what the service does until the owner decides.
 - **Is unpaid leave "a lower percent" in rule 9?** No. Leave moves the later anniversaries, so it can earn an installment a few days sooner than a very low percent would. With a start on 2025-02-01 and no wait, February on leave earns the first month on March 29, and February at 1% earns it on April 1.
-- **Does part-time work extend the waiting period?** No, since the spec says that only of unpaid leave. It slows earning, so a year at half time serves a one-year wait and earns six months' options.
-- **What happens to exercised options once a director approves a correction that undoes them?** The exercise stays on record, and the options that are no longer earned are shown as `overexercised`. Later earning covers those first. Buying shares back is left to the company.
-- **What does a milestone accelerate?** Each grant names a number of options for it. They come off the end of the schedule, so the other installments keep their dates and sizes.
-- **Do a leaver's earned options lapse, or does the reason for leaving matter?** No. There's no deadline to exercise, and a departure accelerates nothing.
-- **May officers act on their own options?** No. An administrator can't change their own record, and a director can't decide a correction to theirs. Milestones are the whole company's, so any director may certify one or decide a correction to one.
 
 ## Rules that must always hold
 1. My earned, unearned and forfeited options are whole numbers that add up to my grant, on every date.
@@ -21,6 +16,11 @@ SPEC.md is silent on these. Each says what the service does until the owner deci
 9. Working a lower percent never earns me anything sooner, and never extends my waiting period.
 
 ## Other rules
+- Part-time work slows earning, but only unpaid leave extends the waiting period. So a year at half time serves a one-year wait and earns six months' options.
+- An exercise stays on record even if its options are no longer earned, as when a director approves a correction that undoes them. The shortfall is shown as `overexercised`, and later earning covers it first. Buying shares back is left to the company.
+- Each grant names the number of options that a milestone accelerates. They come off the end of the schedule, so the other installments keep their dates and sizes.
+- A leaver has no deadline to exercise. The reason for leaving doesn't matter, and a departure accelerates nothing.
+- An administrator can't change their own record, and a director can't decide a correction to theirs. Milestones are the whole company's, so any director may certify one or decide a correction to one.
 - The operator, whose token is a setting, manages people, roles and tokens, and has no routes for options. A person has one role, and can hold grants in any.
 - Today is the date in UTC. An exercise or a certification can't be dated later. Arrangements and departures can, and the projected schedule follows them. It ignores milestones that aren't certified.
 - A day's work counts once the day is over, so a full-time installment falls on the monthly anniversary, or on the last day of a month that's too short. Someone who leaves on that day keeps it.
