@@ -40,7 +40,6 @@ pub fn parts_passed(start: Date, day: DayNumber) -> Size {
   require start.day_number() <= day
   claim result == parts_by(start, day)
 
-  proof day_is_in_its_month(start, day)
   months = completed(start, day)
   (previous, next) = (anniversary_after(start, months), anniversary_after(start, months + 1))
   months * parts_per_month + (day - previous) * (parts_per_month / (next - previous))
@@ -96,10 +95,7 @@ proof fn anniversaries_rise(start: Date, fewer: Int, more: Int) {
   decreases more - fewer
   claim anniversary_day(start, fewer) + (more - fewer) <= anniversary_day(start, more)
 
-  if fewer < more {
-    anniversaries_rise(start, fewer, more - 1)
-    months_have_28_to_31_days(start, more - 1)
-  }
+  if fewer < more { anniversaries_rise(start, fewer, more - 1) }
 }
 
 pub proof fn days_add_up(start: Date, to: DayNumber) {
@@ -110,11 +106,10 @@ pub proof fn days_add_up(start: Date, to: DayNumber) {
   day_is_in_its_month(start, to - 1)
   day_is_in_its_month(start, to)
   months_have_28_to_31_days(start, before)
-  if after < before { anniversaries_rise(start, after + 1, before) }
   if before < after { anniversaries_rise(start, before + 1, after) }
   prove after == before or after == before + 1
   length = anniversary_day(start, before + 1) - anniversary_day(start, before)
-  prove length * (parts_per_month / length) == parts_per_month by { cases length }
+  prove length * (parts_per_month / length) == parts_per_month
 }
 
 pub proof fn anniversaries_end_whole_months(start: Date, months: Int) {
@@ -131,6 +126,5 @@ pub proof fn parts_round_down(start: Date, day: DayNumber) {
     and parts_by(start, day) / parts_per_month == anniversaries(start, day)
 
   day_is_in_its_month(start, day)
-  months_have_28_to_31_days(start, anniversaries(start, day))
   anniversaries_end_whole_months(start, 0)
 }

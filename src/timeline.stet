@@ -147,8 +147,10 @@ pub fn Tenure.new(take timeline: Frozen<Timeline>, start: Date) -> Tenure {
   for at, stretch in timeline.stretches {
     invariant from >= max(time.epoch_day(start), end_of(timeline.stretches, at))
     invariant if from <= last_day { is_service_by(timeline.spells, start, from, before) }
-    invariant every leg in legs { is_counted(timeline.spells, start, leg) }
     invariant every day in time.epoch_day(start)..from { has_day(legs, day) }
+
+    // Each leg so far has the right totals.
+    invariant every leg in legs { is_counted(timeline.spells, start, leg) }
 
     if stretch.to <= from { continue }
 

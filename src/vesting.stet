@@ -125,7 +125,6 @@ pub proof fn earnings_never_fall(grant: Grant, earlier: DayNumber, later: DayNum
   if start <= a {
     timeline.service_never_falls(spells, starts_on, a, b)
     shares_never_fall(grant.terms, months_worked(grant, a), months_worked(grant, b))
-    prove accelerated_by(grant, a) <= accelerated_by(grant, b)
   }
 }
 
