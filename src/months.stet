@@ -67,6 +67,7 @@ pub spec fn parts_in_day(start: Date, day: Int) -> Int {
   parts_per_month / (anniversary_day(start, months + 1) - anniversary_day(start, months))
 }
 
+// `time.day_number` goes on past 9999. It counts from March of the year 0, and not from 1970.
 spec fn anniversary_day(start: Date, months: Int) -> Int {
   count = start.year * 12 + start.month - 1 + months
   (year, month) = (count / 12, count % 12 + 1)
@@ -98,6 +99,7 @@ proof fn anniversaries_rise(start: Date, fewer: Int, more: Int) {
   if fewer < more { anniversaries_rise(start, fewer, more - 1) }
 }
 
+// Each day adds exactly its share, even the last of a month, so nothing is lost to rounding.
 pub proof fn days_add_up(start: Date, to: DayNumber) {
   require time.epoch_day(start) < to
   claim parts_by(start, to) == parts_by(start, to - 1) + parts_in_day(start, to - 1)

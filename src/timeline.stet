@@ -185,7 +185,7 @@ fn Timeline.service_in(self, leg: Leg, start: Date, to: DayNumber) -> Service {
   proof work_is_percent_of_time(@spells, start, stretch.from, to, stretch.percent)
   if stretch.percent == 0 { return before }
 
-  // The months are those of a calendar that leaves out the leave.
+  // Leave belongs to no month, so the months are counted in days of service.
   (first, days) = (start.day_number() + before.days, to - stretch.from)
   parts = months.parts_passed(start, first + days) - months.parts_passed(start, first)
   Service { days: before.days + days, work: before.work + parts * stretch.percent }
