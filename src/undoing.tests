@@ -34,3 +34,19 @@ test "an old shortfall isn't reported again, unless what has since made it up is
   expect undone(exercised(), [was]) == 600 and undone(was, [was]) == 0
   expect undone(was, [exercised(Grant { ..half_time, left_on: day("2026-01-01") })]) == 600
 }
+
+test "leave that only delays making up an old shortfall is a loss until it's made up again" {
+  half_time = spell("2025-01-01", "2025-12-31", 50)
+  was = exercised(usual_grant([half_time]))
+  now = exercised(usual_grant([half_time, spell("2026-03-01", "2026-03-31", 0)]))
+  expect compare([was], [now], day("2026-07-31")) == [Undone { grant_id: 7, options: 100 }]
+  expect compare([was], [now], day("2026-08-01")).is_empty()
+}
+
+test "an allowance covers its own grant, up to its number" {
+  allowed = [Undone { grant_id: 7, options: 400 }, Undone { grant_id: 8, options: 900 }]
+  expect is_within(allowed, allowed) and is_within([], allowed)
+  expect is_within([Undone { grant_id: 7, options: 399 }], allowed)
+  expect not is_within([Undone { grant_id: 7, options: 401 }], allowed)
+  expect not is_within([Undone { grant_id: 9, options: 1 }], allowed)
+}
