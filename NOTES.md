@@ -29,6 +29,7 @@ SPEC.md is silent on these. Each answer is what the service does until the owner
 - A milestone counts if it's achieved during leave, or before the grant starts, but not after a departure. Everyone can see the milestones.
 - A departure ends all of the person's grants, even those that start later, so someone who is hired again is added as a new person. It doesn't end their token or their role.
 - An administrator enters exercises, and an employee doesn't. One that's entered late can't use options that a later one needs (409 `not_earned`).
+- A statement ignores exercises after its date, so a past date's `exercisable` may include options that have been exercised since.
 - A correction is held even if it only makes an exercise too early, and the options have been earned since. Removing an exercise, or a grant that has one, is always held.
 - A director's own change to a certification is held like any other, and they may approve it themselves. Employees don't see those changes in the log, since they name other people's grants.
 - While a correction is held, its row can't be corrected again, and nothing is exercised on that person's grants, or on those that name that milestone (409 `awaiting_director`).

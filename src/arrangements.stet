@@ -33,6 +33,12 @@ pub Arrangement is Json
 pub Arrangement is Row
 
 pub fn Arrangement.spell(self) -> Spell {
+  claim result.percent == (@percent else 0) and (result.percent == 0) == (@kind == :unpaid_leave)
+  claim every date: Date {
+    (result.first <= date.day_number() <= result.last)
+      == (@starts_on <= date <= (@ends_on else date))
+  }
+
   Spell {
     first: @starts_on.day_number(),
     last: @ends_on?.day_number() else timeline.last_day,

@@ -6,12 +6,12 @@ import server/db { Tx }
 import server/http
 import server/verbs { Verbs }
 import ./access { Member }
-import ./exercising { Holding }
+import ./exercising { Exercise, Holding, exercised_by }
 import ./holdings
 import ./position { Position }
 import ./schedule
-import ./vesting { Grant }
-import ./timeline
+import ./timeline { last_day }
+import ./vesting { Grant, earned_by }
 
 pub fn add_routes(edit router: http.Router<Text>) {
   router.query("GET /people/:id/position", show_position)
@@ -19,11 +19,15 @@ pub fn add_routes(edit router: http.Router<Text>) {
   router.query("GET /grants/:id/schedule", show_schedule)
 }
 
+// ## Positions
+
 data AsOf is http.Query { on: Date? = none }
 
 fn AsOf.date(self) -> Date { @on else time.date(Clock.now()) }
 
-data Line {
+type Outlook = as_recorded | if_left
+
+pub data Line {
   grant_id: Int,
   position: Flat<Position>,
   exercised: Size,
@@ -34,34 +38,97 @@ data Line {
 data Statement is Json { on: Date, total: Position, grants: List<Line> }
 
 fn show_position(me: Member, edit tx: Tx, id: Int, as_of: AsOf) -> Statement {
+  claim if succeeds {
+    result.on == (as_of.on else result.on)
+      and last holdings.of_person(person_id: id) returned held
+      and is_statement_of(result, held, :as_recorded)
+  }
+
   access.check_person(edit tx, me, id)
-  statement(holdings.of_person(edit tx, me, id), as_of.date(), position.on)
+  statement(holdings.of_person(edit tx, me, id), as_of.date(), :as_recorded)
 }
 
 fn show_if_left(me: Member, edit tx: Tx, id: Int, as_of: AsOf) -> Statement {
+  claim if succeeds {
+    result.on == (as_of.on else result.on)
+      and last holdings.of_person(person_id: id) returned held
+      and is_statement_of(result, held, :if_left)
+  }
+
   access.check_person(edit tx, me, id)
-  statement(holdings.of_person(edit tx, me, id), as_of.date(), position.if_left_on)
+  statement(holdings.of_person(edit tx, me, id), as_of.date(), :if_left)
 }
 
-fn statement(
-  held: [Holding],
-  on: Date,
-  position_of: fn(Grant, DayNumber) -> Position,
-) -> Statement {
-  day = on.day_number()
-  grants = held.map(holding => {
-    (standing, exercised) = (position_of(holding.grant, day), holding.exercised(day))
-    Line {
-      grant_id: holding.id,
-      position: Flat(standing),
-      exercised,
-      exercisable: max(standing.earned - exercised, 0),
-      overexercised: max(exercised - standing.earned, 0),
-    }
-  })
+fn statement(held: [Holding], on: Date, outlook: Outlook) -> Statement {
+  claim result.on == on and is_statement_of(result, held, outlook)
 
+  grants = held.map(holding => line_for(holding, on.day_number(), outlook))
   Statement { on, total: position.total(grants.map(line => line.position.value)), grants }
 }
+
+fn line_for(holding: Holding, day: DayNumber, outlook: Outlook) -> Line {
+  claim is_line_for(result, holding, day, outlook)
+
+  standing = match outlook {
+    :as_recorded => position.on(holding.grant, day)
+    :if_left => position.if_left_on(holding.grant, day)
+  }
+
+  exercised = holding.exercised(day)
+  Line {
+    grant_id: holding.id,
+    position: Flat(standing),
+    exercised,
+    exercisable: max(standing.earned - exercised, 0),
+    overexercised: max(exercised - standing.earned, 0),
+  }
+}
+
+spec fn is_statement_of(statement: Statement, held: [Holding], outlook: Outlook) -> Bool {
+  lines = statement.grants
+  lines.size == held.size
+    and every at, line in lines {
+      is_line_for(line, held[at], time.epoch_day(statement.on), outlook)
+    }
+    and statement.total.granted == lines.sum(line => line.position.value.granted)
+    and statement.total.earned == lines.sum(line => line.position.value.earned)
+    and statement.total.forfeited == lines.sum(line => line.position.value.forfeited)
+}
+
+// What's earned and what's exercised differ by either `exercisable` or `overexercised`.
+spec fn is_line_for(line: Line, holding: Holding, day: Int, outlook: Outlook) -> Bool {
+  standing = line.position.value
+  has_left = outlook == :if_left or (holding.grant.left_on is some(left_on) and left_on <= day)
+  line.grant_id == holding.id
+    and standing.granted == holding.grant.terms.options
+    and standing.earned == earned_by(holding.grant, day)
+    and (if has_left { standing.unearned } else { standing.forfeited }) == 0
+    and line.exercised == exercised_by(holding.exercises, day)
+    and line.exercised + line.exercisable == standing.earned + line.overexercised
+    and (line.exercisable == 0 or line.overexercised == 0)
+}
+
+// No exercise of more than is shown as `exercisable` passes the check. Any other does, unless
+// there's one on a later date, which may need the same options.
+pub proof fn exercisable_is_what_can_be_exercised(line: Line, holding: Holding, new: Exercise) {
+  spec is_latest = every each in holding.exercises { each.day <= new.day }
+
+  require is_line_for(line, holding, new.day, :as_recorded)
+
+  claim if holding.can_exercise(new) returns is_allowed {
+    if new.options <= line.exercisable { is_allowed or not is_latest } else { not is_allowed }
+  }
+
+  prove every day: DayNumber {
+    if new.day <= day {
+      earned_by(holding.grant, new.day) <= earned_by(holding.grant, day)
+    }
+  } by {
+    vesting.earnings_never_fall(holding.grant, new.day, day)
+  }
+}
+
+// ## Schedules
 
 data Installment { on: Date, options: Size, total: Size, is_projected: Bool }
 
@@ -69,11 +136,32 @@ data Installment { on: Date, options: Size, total: Size, is_projected: Bool }
 data Schedule is Json { installments: List<Installment>, unscheduled: Size }
 
 fn show_schedule(me: Member, edit tx: Tx, id: Int) -> Schedule {
-  (grant, today) = (holdings.find(edit tx, me, id).grant, time.date(Clock.now()))
+  claim if succeeds {
+    last holdings.find(grant_id: id) returned holding and is_schedule_of(result, holding.grant)
+  }
+
+  projection(holdings.find(edit tx, me, id).grant, time.date(Clock.now()))
+}
+
+fn projection(grant: Grant, today: Date) -> Schedule {
+  claim is_schedule_of(result, grant)
+  claim every each in result.installments { each.is_projected == (each.on > today) }
+
   installments = schedule.of(grant).map(step => {
     on = Date.from_day_number(step.day)
     Installment { on, options: step.options, total: step.total, is_projected: on > today }
   })
 
-  Schedule { installments, unscheduled: grant.terms.options - grant.earned(timeline.last_day) }
+  Schedule { installments, unscheduled: grant.terms.options - grant.earned(last_day) }
+}
+
+// The installments agree with every date, and they and `unscheduled` add up to the grant.
+spec fn is_schedule_of(reply: Schedule, grant: Grant) -> Bool {
+  listed = reply.installments
+  listed.sum(each => each.options) + reply.unscheduled == grant.terms.options
+    and every each in listed { each.total == earned_by(grant, time.epoch_day(each.on)) }
+    and every day: DayNumber {
+      listed.sum(each => if time.epoch_day(each.on) <= day { each.options } else { 0 })
+        == earned_by(grant, day)
+    }
 }

@@ -52,3 +52,16 @@ test "a colleague sees none of it" {
     expect bo.position() == (0, 0, 0)
   })
 }
+
+test "a past date shows what could be exercised then, whatever was exercised later" {
+  with_server(() => {
+    firm = company()
+    _ = firm.exercise("2026-01-01", 200)
+    _ = firm.exercise("2027-03-01", 2400)
+    then = firm.ann.client.get("/people/{firm.ann.id}/position?on=2026-01-01")
+    expect then.json_at("grants.0")
+      == `{"grant_id":1,"granted":4800,"earned":1200,"unearned":3600,"forfeited":0,`
+        + `"exercised":200,"exercisable":1000,"overexercised":0}`
+    expect firm.exercise("2026-01-01", 1).text_at("code") == "not_earned"
+  })
+}
