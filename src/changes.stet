@@ -118,8 +118,7 @@ pub fn Change.apply(self, edit tx: Tx, me: Member) -> Int? {
     :remove_certification(RemovedCertification { milestone_id: id }) =>
       tx.must_change("delete from {editable.certifications()} where milestone_id = {id}")
     :add_exercise(new) => return add_exercise(edit tx, me, new)
-    :remove_exercise(Removal { id }) =>
-      tx.must_change("delete from {editable.exercises()} where id = {id}")
+    :remove_exercise(Removal { id }) => remove_exercise(edit tx, id)
   }
 
   none
@@ -257,6 +256,13 @@ fn set_certification(edit tx: Tx, new: NewCertification) {
 // ## Exercises
 
 fn add_exercise(edit tx: Tx, me: Member, new: NewExercise) -> Int {
+  // One that's earned goes on to be saved, unless it's dated ahead or over the quota.
+  claim after holdings.find returned holding {
+    if exercising.has_room_for(holding, new.options, time.epoch_day(new.exercised_on)) {
+      save_exercise(new: new) called or check_quota failed _
+    }
+  }
+
   check_has_come(new.exercised_on)
   holding = holdings.find(edit tx, me, new.grant_id)
   check_quota(holding.exercises.size, max_exercises_per_grant)
@@ -267,9 +273,18 @@ fn add_exercise(edit tx: Tx, me: Member, new: NewExercise) -> Int {
     fail error.conflict("That's more than was earned and unexercised.", code: "not_earned")
   }
 
+  save_exercise(edit tx, new)
+}
+
+// main.stet says when this may be called.
+fn save_exercise(edit tx: Tx, new: NewExercise) -> Int {
   row.required(tx.execute_one<Int>("""
     insert into {access.editable().exercises()} (grant_id, exercised_on, options)
     values ({new.grant_id}, {new.exercised_on}, {new.options})
     returning id
     """))
+}
+
+fn remove_exercise(edit tx: Tx, id: Int) {
+  tx.must_change("delete from {access.editable().exercises()} where id = {id}")
 }

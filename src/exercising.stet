@@ -18,6 +18,15 @@ pub fn Holding.exercised(self, day: DayNumber) -> Size {
   @exercises.sum(each => if each.day <= day { each.options } else { 0 })
 }
 
+// Whether, with this many more exercised on `from`, all that's exercised is earned from then on.
+pub spec fn has_room_for(holding: Holding, options: Int, from: Int) -> Bool {
+  every day: DayNumber {
+    if from <= day {
+      exercised_by(holding.exercises, day) + options <= earned_by(holding.grant, day)
+    }
+  }
+}
+
 // An exercise that's entered late mustn't use options that a later one already has.
 pub fn Holding.can_exercise(self, new: Exercise) -> Bool {
   claim result == every day: DayNumber {

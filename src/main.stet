@@ -5,19 +5,38 @@ import cores
 import keys
 import settings
 import system
+import time
 import server/config
 import server/db { Db, Tx }
 import server/http
 import ./access
 import ./arrangements
+import ./changes
 import ./database
 import ./departures
 import ./exercises
+import ./exercising
 import ./grants
+import ./holdings
 import ./milestones
 import ./people
 import ./review
 import ./statements
+
+// ## Rules for every route
+// These cover routes that are added later. A proof knows which functions are called, and with what,
+// but not what their SQL does. The numbers are those of NOTES.md.
+
+// Rule 5. An exercise is only saved if its grant, read for that same change, has room for it.
+claim before changes.save_exercise(_, new) inside changes.Change.apply {
+  not changes.save_exercise called
+    and last holdings.find(grant_id: new.grant_id) returned holding
+    and exercising.has_room_for(holding, new.options, time.epoch_day(new.exercised_on))
+}
+
+claim never uses access.Editable.exercises except [changes.save_exercise, changes.remove_exercise]
+
+// ## The server
 
 fn add_routes(edit router: http.Router<Text>) {
   people.add_routes(edit router)
