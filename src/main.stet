@@ -36,6 +36,18 @@ claim before changes.save_exercise(_, new) inside changes.Change.apply {
 
 claim never uses access.Editable.exercises except [changes.save_exercise, changes.remove_exercise]
 
+// Rule 6. Every change goes through `attempt`, which takes it back if it undoes more than is
+// allowed. Nothing is, unless a director is approving a held change for the loss that it showed.
+claim before review.attempt(_, me, change, scope, allowed) inside db.change {
+  last changes.Change.scope(change) returned found
+    and found == scope
+    and (allowed.is_empty() or (me.role == :director and review.is_held_for(me, change, allowed)))
+}
+
+claim never uses review.attempt except [review.submit, review.approve]
+claim never uses changes.Change.apply except [review.attempt]
+claim never uses access.editable except [changes.Change.apply]
+
 // ## The server
 
 fn add_routes(edit router: http.Router<Text>) {

@@ -3,7 +3,7 @@
 import error
 import json { Json }
 import sql { Row }
-import time
+import time { DayNumber }
 import server/db { Page, Tx }
 import server/http
 import server/owned
@@ -44,19 +44,42 @@ pub Receipt is http.Reply {
 }
 
 pub fn submit(edit tx: Tx, me: Member, change: Change) -> Receipt {
+  // The log and the reply both say what became of it.
+  claim if succeeds {
+    last attempt(change: change) returned tried
+      and result.status == (if tried.is_applied { Status.applied } else { Status.held })
+      and result.undoes == tried.undoes
+      and last log_change(_, me, change, _, result.status, tried) returned result.change_id
+  }
+
+  claim before attempt(_, _, _, _, allowed) {
+    allowed.is_empty() and check_not_blocked(change: change) returned _
+  }
+
   scope = change.scope(edit tx, me)
   check_not_own(me, scope.person_id())
   check_not_blocked(edit tx, me, change)
 
-  Attempt { is_applied, added_id, undoes } = attempt(edit tx, me, change, scope, allowed: [])
-  status: Status = if is_applied { :applied } else { :held }
-  change_id = row.required(tx.execute_one<Int>("""
+  tried = attempt(edit tx, me, change, scope, allowed: [])
+  status: Status = if tried.is_applied { :applied } else { :held }
+  change_id = log_change(edit tx, me, change, scope, status, tried)
+  Receipt { change_id, status, id: tried.added_id, undoes: tried.undoes }
+}
+
+fn log_change(
+  edit tx: Tx,
+  me: Member,
+  change: Change,
+  scope: Scope,
+  status: Status,
+  tried: Attempt,
+) -> Int {
+  row.required(tx.execute_one<Int>("""
     insert into {access.changes_to_log()} (person_id, change, status, added_id, undoes, made_by)
-    values ({scope.person_id()}, {json.AsText(copy change)}, {status}, {added_id},
-      {json.AsText(copy undoes)}, {me.id})
+    values ({scope.person_id()}, {json.AsText(copy change)}, {status}, {tried.added_id},
+      {json.AsText(copy tried.undoes)}, {me.id})
     returning id
     """))
-  Receipt { change_id, status, id: added_id, undoes }
 }
 
 fn check_not_own(me: Member, person_id: Int?) {
@@ -89,11 +112,32 @@ data Attempt { is_applied: Bool, added_id: Int?, undoes: List<Undone> }
 // Makes the change, and takes it back if it has undone more than is allowed. Since this compares
 // what the tables hold before and after, it needn't know what each kind of change can do.
 fn attempt(edit tx: Tx, me: Member, change: Change, scope: Scope, allowed: [Undone]) -> Attempt {
+  // The scope's grants are read once before the change is made, and once after it.
+  claim before holdings.exercised_in(_, reader, read) {
+    reader == me and read == scope and holdings.exercised_in.calls.size == Change.apply.calls.size
+  }
+
+  claim before Change.apply(applied, _, _) {
+    applied == change and not Change.apply called and holdings.exercised_in.calls.size == 1
+  }
+
+  // It stands if, and only if, it loses no more than is allowed.
+  claim if succeeds {
+    holdings.exercised_in.calls is [first, second]
+      and first.result is some(before)
+      and second.result is some(after)
+      and last today returned day
+      and result.is_applied == undoing.is_allowed(before, after, day, allowed)
+      and undoing.lists_losses(result.undoes, before, after, day)
+  }
+
+  claim if succeeds { result.is_applied == (not Tx.rollback called) }
+
   before = holdings.exercised_in(edit tx, me, scope)
   tx.savepoint(trial => {
     added_id = change.apply(edit trial, me)
     after = holdings.exercised_in(edit trial, me, scope)
-    undoes = undoing.compare(before, after, time.date(Clock.now()).day_number())
+    undoes = undoing.compare(before, after, today())
     if undoing.is_within(undoes, allowed) { return Attempt { is_applied: true, added_id, undoes } }
 
     trial.rollback()
@@ -101,11 +145,23 @@ fn attempt(edit tx: Tx, me: Member, change: Change, scope: Scope, allowed: [Undo
   })
 }
 
+fn today() -> DayNumber { time.date(Clock.now()).day_number() }
+
 // ## Deciding
 
 // The director approves the loss that the log shows. If it has since grown, the correction has to
 // be rejected and entered again.
 fn approve(director: Director, edit tx: Tx, id: Int) -> Receipt {
+  claim before attempt(_, me, change, _, allowed) {
+    me == director.member and show_change(id: id) returned _ and is_held_for(me, change, allowed)
+  }
+
+  claim if succeeds {
+    last attempt returned tried
+      and tried.is_applied
+      and log_decision(_, director, id, :approved) returned _
+  }
+
   me = director.member
   held = find_held(edit tx, me, id)
   change = held.change.value
@@ -123,9 +179,21 @@ fn approve(director: Director, edit tx: Tx, id: Int) -> Receipt {
 }
 
 fn reject(director: Director, edit tx: Tx, id: Int) -> Receipt {
+  claim never uses Change.apply
+  claim if succeeds { log_decision(_, director, id, :rejected) returned _ }
+
   _ = find_held(edit tx, director.member, id)
   log_decision(edit tx, director, id, :rejected, none)
   Receipt { change_id: id, status: :rejected, id: none, undoes: [] }
+}
+
+// Whether the log says that this change is held, for this loss, and isn't to the caller's record.
+pub spec fn is_held_for(me: Member, change: Change, loss: [Undone]) -> Bool {
+  last show_change returned logged
+    and logged.status == :held
+    and logged.change.value == change
+    and logged.undoes.value == loss
+    and logged.person_id != me.id
 }
 
 fn find_held(edit tx: Tx, me: Member, id: Int) -> Logged {

@@ -22,13 +22,7 @@ pub fn compare(before: [Holding], after: [Holding], today: DayNumber) -> List<Un
   }
 
   // Whether or not it's overexercised, a grant is listed just if it loses any, with that number.
-  claim every was in before {
-    loses_at_most(was, after, today, 0) or any each in result { reports(each, was, after, today) }
-  }
-
-  claim every each in result {
-    any was in before { reports(each, was, after, today) }
-  }
+  claim lists_losses(result, before, after, today)
 
   before
     .map(was => Undone { grant_id: was.id, options: undone_in(was, after, today) })
@@ -111,6 +105,20 @@ pub spec fn loses_at_most(was: Holding, after: [Holding], today: Int, most: Int)
   now = after.first_where(each => each.id == was.id)
     else return exercised_by(was.exercises, last_day) <= most
   loss(was, now, today) <= most and every each in was.exercises { loss(was, now, each.day) <= most }
+}
+
+pub spec fn lists_losses(
+  undone: [Undone],
+  before: [Holding],
+  after: [Holding],
+  today: Int,
+) -> Bool {
+  every was in before {
+    loses_at_most(was, after, today, 0) or any each in undone { reports(each, was, after, today) }
+  }
+    and every each in undone {
+      any was in before { reports(each, was, after, today) }
+    }
 }
 
 spec fn reports(undone: Undone, was: Holding, after: [Holding], today: Int) -> Bool {
