@@ -75,6 +75,10 @@ pub Director is verbs.Caller<Text> {
 
 // The role is read in the request's own transaction, so a change of role applies at once.
 fn member(edit tx: Tx, by: SignedIn<Text>) -> Member {
+  claim if succeeds {
+    by.id.to_int() == result.id and last Tx.one<Role> returned some(result.role)
+  }
+
   id = by.id.to_int() else fail error.forbidden("The operator has no access to options.")
   role =
     tx.one<Role>("select role from {People.rows()} where id = {id}") else fail error.forbidden()
@@ -153,10 +157,29 @@ pub fn check_person(edit tx: Tx, me: Member, id: Int) {
   _ = error.found(tx.one<Int>("select id from {people(me)} where id = {id}"))
 }
 
-pub fn grants(me: Member) -> sql.Rows<Grants> { seen_by(me, Grants.rows()) }
-pub fn arrangements(me: Member) -> sql.Rows<Arrangements> { seen_by(me, Arrangements.rows()) }
-pub fn departures(me: Member) -> sql.Rows<Departures> { seen_by(me, Departures.rows()) }
-pub fn changes(me: Member) -> sql.Rows<Changes> { seen_by(me, Changes.rows()) }
+pub fn grants(me: Member) -> sql.Rows<Grants> {
+  claim is_own_for_employee(me, result)
+
+  seen_by(me, Grants.rows())
+}
+
+pub fn arrangements(me: Member) -> sql.Rows<Arrangements> {
+  claim is_own_for_employee(me, result)
+
+  seen_by(me, Arrangements.rows())
+}
+
+pub fn departures(me: Member) -> sql.Rows<Departures> {
+  claim is_own_for_employee(me, result)
+
+  seen_by(me, Departures.rows())
+}
+
+pub fn changes(me: Member) -> sql.Rows<Changes> {
+  claim is_own_for_employee(me, result)
+
+  seen_by(me, Changes.rows())
+}
 
 pub fn accelerations(me: Member) -> sql.Rows<Accelerations> {
   Accelerations.rows().where("grant_id in (select id from {grants(me)})").read_only()
@@ -167,7 +190,16 @@ pub fn exercises(me: Member) -> sql.Rows<Exercises> {
 }
 
 fn seen_by<T: sql.Named>(me: Member, take rows: sql.Writable<T, sql.Everyone>) -> sql.Rows<T> {
-  if me.sees_everyone() { rows.read_only() } else { rows.where("person_id = {me.id}").read_only() }
+  if me.sees_everyone() { rows.read_only() } else { own_rows(me, rows) }
+}
+
+fn own_rows<T: sql.Named>(me: Member, take rows: sql.Writable<T, sql.Everyone>) -> sql.Rows<T> {
+  rows.where("person_id = {me.id}").read_only()
+}
+
+// What an employee is given comes from `own_rows`. Only tests check that function's SQL.
+spec fn is_own_for_employee<T: sql.Named>(me: Member, rows: sql.Rows<T>) -> Bool {
+  me.role != :employee or (last own_rows<T>(me) returned own and identical(rows, own))
 }
 
 // Milestones are the whole company's, so everyone sees them.

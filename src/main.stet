@@ -9,7 +9,7 @@ import time
 import server/config
 import server/db { Db, Tx }
 import server/http
-import ./access
+import ./access { Role }
 import ./arrangements
 import ./changes
 import ./database
@@ -47,6 +47,37 @@ claim before review.attempt(_, me, change, scope, allowed) inside db.change {
 claim never uses review.attempt except [review.submit, review.approve]
 claim never uses changes.Change.apply except [review.attempt]
 claim never uses access.editable except [changes.Change.apply]
+
+// Rule 7. A certification comes from a director, and any other change from an administrator, as
+// their role is in that same transaction.
+claim before review.submit(_, me, change) inside db.change {
+  is_certification = change is :set_certification(_) | :remove_certification(_)
+  last access.member returned me
+    and me.role == if is_certification { Role.director } else { Role.administrator }
+}
+
+claim before review.log_decision(_, director, _, _, _) inside db.change {
+  last access.member returned director.member and director.member.role == :director
+}
+
+claim before access.milestones_to_name(admin) inside db.change {
+  last access.member returned admin.member and admin.member.role == :administrator
+}
+
+// No other route writes. Those in people.stet are the operator's.
+claim never uses Db.write except [
+  review.submit,
+  review.approve,
+  review.reject,
+  milestones.add_milestone,
+  people.add_person,
+  people.change_person,
+  people.replace_token,
+  people.revoke_token,
+]
+
+// This has everyone's changes in it, so nothing that shows the log may use it.
+claim never uses access.changes_to_log except [review.log_change, review.log_decision]
 
 // ## The server
 

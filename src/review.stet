@@ -52,8 +52,8 @@ pub fn submit(edit tx: Tx, me: Member, change: Change) -> Receipt {
       and last log_change(_, me, change, _, result.status, tried) returned result.change_id
   }
 
-  claim before attempt(_, _, _, _, allowed) {
-    allowed.is_empty() and check_not_blocked(change: change) returned _
+  claim before attempt(_, _, _, scope, allowed) {
+    allowed.is_empty() and scope != :person(me.id) and check_not_blocked(change: change) returned _
   }
 
   scope = change.scope(edit tx, me)
