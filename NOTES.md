@@ -34,4 +34,5 @@ SPEC.md is silent on these. Each answer is what the service does until the owner
 - A director's own change to a certification is held like any other, and they may approve it themselves. Employees don't see those changes in the log, since they name other people's grants.
 - While a correction is held, its row can't be corrected again, and nothing is exercised on that person's grants, or on those that name that milestone (409 `awaiting_director`).
 - An approval is refused if the correction would now undo more than it showed, or its row is gone (409 `out_of_date`). The director then rejects it, and it can be entered again.
+- The database refuses some edits by hand too. An exercise can't be altered, or deleted without an approval in the log. The log can't be altered or deleted, except to decide a hold.
 - A grant has at most a trillion options, 600 months, 100 accelerations and 200 exercises. A person has at most 100 grants and 500 arrangements.

@@ -1,5 +1,6 @@
 // The tables.
 import server/db
+import server/db_rules
 import server/idempotency_sql
 
 pub type Migrations {}
@@ -113,5 +114,64 @@ pub Migrations is db.Schema {
         create index change_by_status on change_log (status, id)
         """,
     ),
+
+    // Postgres checks these at each commit, whoever writes. They cover what a proof can't: a slip
+    // in a statement, or another program. What's earned is only worked out by the server.
+    db_rules.on_insert(
+      "exercise_fits_grant",
+      "exercise",
+      """
+        exists (
+          select 1 from option_grant g
+          where g.id = new.grant_id and g.starts_on <= new.exercised_on
+            and g.options >= (select sum(e.options) from exercise e where e.grant_id = new.grant_id))
+        """,
+    ).ignorable(),
+    db_rules.on_update("exercise_is_final", "exercise", "false").ignorable(),
+    db_rules.on_delete(
+      "exercise_removal_is_approved",
+      "exercise",
+      """
+        exists (
+          select 1 from change_log c
+          where c.status = 'approved'
+            and (c.change ->> 'type', c.change ->> 'id')
+              in (('remove_exercise', old.id::text), ('remove_grant', old.grant_id::text)))
+        """,
+    ).ignorable(),
+    db_rules.on_insert(
+      "loss_is_held",
+      "change_log",
+      "new.status = case when new.undoes = '[]' then 'applied' else 'held' end",
+    ).ignorable(),
+    db_rules.on_insert(
+      "change_is_by_officer",
+      "change_log",
+      """
+        new.made_by is distinct from new.person_id
+          and (select p.role from person p where p.id = new.made_by) = case
+            when new.change ->> 'type' in ('set_certification', 'remove_certification')
+            then 'director' else 'administrator' end
+        """,
+    ).ignorable(),
+    db_rules.on_update(
+      "hold_is_decided_once",
+      "change_log",
+      """
+        old.status = 'held' and new.status in ('approved', 'rejected')
+          and (new.id, new.person_id, new.change, new.undoes, new.made_by, new.made_at)
+            is not distinct from
+            (old.id, old.person_id, old.change, old.undoes, old.made_by, old.made_at)
+        """,
+    ).ignorable(),
+    db_rules.on_update(
+      "decision_is_by_director",
+      "change_log",
+      """
+        new.decided_by is distinct from new.person_id
+          and (select p.role from person p where p.id = new.decided_by) = 'director'
+        """,
+    ).ignorable(),
+    db_rules.on_delete("log_is_kept", "change_log", "false").ignorable(),
   ]
 }

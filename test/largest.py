@@ -56,8 +56,8 @@ insert into arrangement (person_id, kind, percent, starts_on, ends_on)
   select 3, 'part_time', 1 + n % 99, date '2000-01-01' + 14 * n, date '2000-01-05' + 14 * n
   from generate_series(1, 500) n;
 insert into exercise (grant_id, exercised_on, options)
-  select id, date '2020-01-01' + n, 1000 from option_grant, generate_series(1, 200) n;
-delete from exercise where grant_id = 1 and exercised_on = '2020-01-02';
+  select id, date '2020-01-01' + n, 1000 from option_grant, generate_series(1, 200) n
+  where (id, n) <> (1, 1);
 
 insert into person (name, role) select 'Person ' || n, 'employee' from generate_series(1, 1000) n;
 insert into option_grant
