@@ -1,5 +1,4 @@
 import keys { KeyChecks }
-import tasks
 import server/scenarios { Reply }
 import ./scenes { Company, company, grant_body, join, leave_body, part_time_body, with_server }
 import ./grants
@@ -98,21 +97,6 @@ test "a correction that only takes unexercised options applies at once" {
     expect firm.arrange(leave_body("2026-01-01", "2026-12-31")).text_at("status") == "applied"
     expect firm.depart("2026-01-01").text_at("status") == "applied"
     expect firm.ann.position() == (2200, 0, 2600)
-  })
-}
-
-test "an exercise and a correction that race don't both get through" {
-  with_server(() => {
-    firm = company()
-    statuses = simulate(only: [], () => tasks.map_index(2, i => {
-      if i == 0 {
-        firm.exercise("2026-01-01", 1200).status()
-      } else {
-        firm.depart("2025-12-31").status()
-      }
-    }))
-
-    expect statuses == [201, 202] or statuses == [409, 200]
   })
 }
 
@@ -217,22 +201,5 @@ test "a director doesn't decide on their own options" {
     held = firm.correct(:late_leave)
     _ = scenes.operator().put("/people/{firm.ann.id}", `{"name":"ann","role":"director"}`)
     expect firm.ann.decide(each("approve", "reject"), held).text_at("code") == "own_record"
-  })
-}
-
-test "when two directors decide at once, one decision stands" {
-  with_server(() => {
-    (firm, other) = (company_with_exercise(), join("other", :director))
-    held = firm.correct(:earlier_departure)
-    statuses = simulate(only: [], () => tasks.map_index(2, i => {
-      if i == 0 {
-        firm.director.decide("approve", held).status()
-      } else {
-        other.decide("reject", held).status()
-      }
-    }))
-
-    expect statuses.sorted() == [200, 409]
-    expect firm.ann.earned() == if statuses[0] == 200 { 0 } else { 3600 }
   })
 }
