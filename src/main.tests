@@ -1,191 +1,254 @@
-// Runs generated histories through the server, and through a model that lives them one day at a
-// time. The model is written from the rules' words, and calls none of the program's code.
+// Runs random histories through the server and through model.tests, and compares every answer.
+import json
 import keys { KeyChecks }
-import time { Date }
+import random { Rng }
+import sim
 import server/scenarios { Reply }
 import ./grants { Trigger }
-import ./scenes { Company, company, grant_body, leave_body, part_time_body, with_server }
+import ./model { Award, Away, Books, Edit, Purchase, date, first_today, horizon }
+import ./scenes { Someone, join, leave_body, part_time_body, with_server }
 
 with scenarios, Keys, KeyChecks = scenes.server_keys()
 
-// Days are counted from the grant's start, which is the end of a month. Today is the last.
-const today = 760
-type Day = Int where 0 <= it <= today
+const milestone_ids = [1, 2]
 
-fn date(day: Int) -> Date {
-  Date.of(2025, 1, 30)?.plus_days(day) else panic("a bad date")
+data History {
+  admin: Someone,
+  director: Someone,
+  holders: List<Someone>,
+  rng: Rng,
+  books: Books = Books {},
+  today: Int = first_today,
 }
 
-data Away { first: Int, last: Int, percent: Int }
+// ## Choosing what happens
 
-// A grant of 1,001 options over 48 months, of which a milestone brings 300 forward.
-data Model {
-  waiting_months: Int = 12,
-  aways: List<Away> = [],
-  milestone: Int? = none,
-  left: Int? = none,
-  exercises: List<(Int, Int)> = [],
+fn History.one_of(edit self, items: [Int]) -> Int? { @rng.choice(items) }
+
+// Half of these are within two days of the end of a month, and a few haven't come yet.
+fn History.any_day(edit self) -> Int {
+  day = @rng.between(5, @today + 30)
+  if @rng.chance(0.5) { return day }
+  max(day - date(day).day + @rng.between(-2, 2), 0)
 }
 
-fn anniversary(months: Int) -> Int {
-  time.days_between(date(0), date(0).plus_months(months) else panic("a bad date"))
+fn History.any_award(edit self, holder: Int) -> Award {
+  (options, vesting_months) = (@rng.between(1, 5000), @rng.between(1, 30))
+  named = @rng.sample(milestone_ids, @rng.below(3))
+  Award {
+    holder,
+    options,
+    start: min(@any_day(), @any_day()),
+    waiting_months: @rng.between(0, min(vesting_months, 6)),
+    vesting_months,
+    installment_months: [1, 1, 2, 3, 7][@rng.below(5)],
+    bonuses: named.map(milestone => (milestone, @rng.between(1, max(options / 2, 1)))),
+  }
 }
 
-// Any percent of a day of any month is a whole number of these.
-const month_of_work = 100 * 28 * 29 * 30 * 31
+fn History.any_away(edit self, person: Int) -> Away {
+  first = @any_day()
+  Away {
+    person,
+    first,
+    last: if @rng.chance(0.1) { none } else { first + @rng.below(120) },
+    percent: if @rng.chance(0.5) { 0 } else { @rng.between(1, 99) },
+  }
+}
 
-// Returns what's earned on each day up to today.
-fn Model.earnings(self) -> List<Int> {
-  var earnings = List<Int>(), earned = 0, worked = 0, month = 0, leave = 0
-  var wait_ends = anniversary(@waiting_months)
-  for day in 0..=today {
-    bonus = if @milestone is some(achieved) and achieved <= day { 300 } else { 0 }
-    if day >= wait_ends and day <= (@left else day) {
-      earned = 1001 * (worked / month_of_work) / 48 + bonus
+// Most take all that's left, or one more, so that corrections have something to undo.
+fn History.any_purchase(edit self, grant_id: Int) -> Purchase {
+  day = if @rng.chance(0.2) { @today } else { max(@any_day(), @any_day()) }
+  spare = @books.spare(grant_id, day)
+  Purchase { grant_id, day, options: max([spare, spare, spare / 2, spare + 1][@rng.below(4)], 1) }
+}
+
+// Returns none if there's no row for the kind of change that was drawn.
+fn History.any_edit(edit self) -> Edit? {
+  person = @holders[@rng.below(@holders.size)].id
+  match @rng.below(24) {
+    0 => if @books.grants.size < 4 { :add_grant(@any_award(person)) } else { none }
+    1..=2 => {
+      id = try @one_of(@books.grants.keys())
+      :amend_grant(id, @any_award(@books.grants[id].holder))
     }
-
-    earnings.push(earned)
-
-    percents = @aways.filter(away => away.first <= day <= away.last).map(away => away.percent)
-    if percents.has(0) {
-      leave += 1
-      if day < wait_ends { wait_ends += 1 }
+    3 => if @books.grants.size > 2 {
+      :remove_grant(try @one_of(@books.grants.keys()))
     } else {
-      if day == anniversary(month + 1) + leave { month += 1 }
-      days_in_month = anniversary(month + 1) - anniversary(month)
-      worked += month_of_work / days_in_month * (percents.min() else 100) / 100
+      none
     }
-  }
-
-  earnings
-}
-
-fn Model.exercised(self, day: Int) -> Int {
-  @exercises.filter(each => each.0 <= day).sum(each => each.1)
-}
-
-fn Model.is_sound(self) -> Bool {
-  earnings = @earnings()
-  for day, earned in earnings {
-    if @exercised(day) > earned { return false }
-  }
-
-  true
-}
-
-fn Model.has_clash(self, new: Away) -> Bool {
-  @aways.any(
-    away => (away.percent == 0) == (new.percent == 0)
-      and away.first <= new.last
-      and new.first <= away.last
-  )
-}
-
-type Length = Int where 0 <= it <= 200
-type Share = Int where 1 <= it <= 99
-
-type Action =
-  | leave(Day, Length)
-  | part_time(Day, Length, Share)
-  | certify(Day)
-  | depart(Day)
-  | wait_for(Share)
-  | exercise_all(Day)
-  | exercise_one(Day)
-
-type Actions = List<Action> where it.size <= 10
-
-fn body(waiting_months: Int) -> Text {
-  grant_body(1001, date(0).text(), waiting_months, [Trigger { milestone_id: 1, options: 300 }])
-}
-
-// Takes the action on both. Returns the server's reply, and the status that the model expects if
-// no exercise is at stake.
-fn act(firm: Company, edit model: Model, action: Action) -> (Reply, Int) {
-  match action {
-    :leave(day, length) =>
-      go_away(firm, edit model, Away { first: day, last: day + length, percent: 0 })
-    :part_time(day, length, percent) =>
-      go_away(firm, edit model, Away { first: day, last: day + length, percent })
-    :certify(day) => {
-      model.milestone = day
-      (firm.certify(1, date(day).text()), 200)
+    4..=7 => :add_away(@any_away(person))
+    8..=9 => {
+      id = try @one_of(@books.aways.keys())
+      :amend_away(id, @any_away(@books.aways[id].person))
     }
-    :depart(day) => {
-      model.left = day
-      (firm.depart(date(day).text()), 200)
-    }
-    :wait_for(share) => {
-      model.waiting_months = share % 14
-      (firm.admin.client.put("/grants/{firm.grant_id}", body(model.waiting_months)), 200)
-    }
-    :exercise_all(day) =>
-      exercise(firm, edit model, day, max(model.earnings()[day] - model.exercised(day), 1))
-    :exercise_one(day) => exercise(firm, edit model, day, 1)
+    10 => :remove_away(try @one_of(@books.aways.keys()))
+    11 => :depart(person, @any_day())
+    12 => :stay(try @one_of(@books.departures.keys()))
+    13..=14 => :certify(try @one_of(milestone_ids), @any_day())
+    15 => :uncertify(try @one_of(@books.achievements.keys()))
+    16 => :unexercise(try @one_of(@books.purchases.keys()))
+    else => :exercise(@any_purchase(try @one_of(@books.grants.keys())))
   }
 }
 
-fn go_away(firm: Company, edit model: Model, away: Away) -> (Reply, Int) {
-  (first, last) = (date(away.first).text(), date(away.last).text())
-  reply = firm.arrange(
-    if away.percent == 0 {
-      leave_body(first, last)
-    } else {
-      part_time_body(away.percent, first, last)
-    }
-  )
-  if model.has_clash(away) { return (reply, 409) }
-  model.aways.push(away)
-  (reply, 201)
+// ## Sending it
+
+fn award_body(award: Award) -> Text {
+  terms = json.object()
+    .put("options", award.options)
+    .put("starts_on", date(award.start))
+    .put("waiting_months", award.waiting_months)
+    .put("vesting_months", award.vesting_months)
+    .put("installment_months", award.installment_months)
+  triggers = award.bonuses.map(((milestone_id, options)) => Trigger { milestone_id, options })
+  json.object().object("terms", terms).put("accelerations", triggers).finish()
 }
 
-fn exercise(firm: Company, edit model: Model, day: Int, options: Int) -> (Reply, Int) {
-  reply = firm.exercise(date(day).text(), options)
-  model.exercises.push((day, options))
-  if model.is_sound() { return (reply, 201) }
-  _ = model.exercises.pop()
-  (reply, 409)
+fn away_body(away: Away) -> Text {
+  (first, last) = (date(away.first).text(), away.last.map(day => date(day).text()))
+  if away.percent == 0 {
+    leave_body(first, last)
+  } else {
+    part_time_body(away.percent, first, last)
+  }
 }
 
-fn expect_same_history(firm: Company, model: Model) {
-  var rises = List<(Text, Int)>(), total = 0
-  for day, earned in model.earnings() {
-    if earned != total { rises.push((date(day).text(), earned)) }
+fn dated(field: Str, day: Int) -> Text { json.object().put(field, date(day)).finish() }
+
+fn History.send(self, change: Edit) -> Reply {
+  (admin, director) = (@admin.client, @director.client)
+  match change {
+    :add_grant(award) => admin.post("/people/{award.holder}/grants", award_body(award))
+    :amend_grant(id, award) => admin.put("/grants/{id}", award_body(award))
+    :remove_grant(id) => admin.delete("/grants/{id}")
+    :add_away(away) => admin.post("/people/{away.person}/arrangements", away_body(away))
+    :amend_away(id, away) => admin.put("/arrangements/{id}", away_body(away))
+    :remove_away(id) => admin.delete("/arrangements/{id}")
+    :depart(id, day) => admin.put("/people/{id}/departure", dated("left_on", day))
+    :stay(id) => admin.delete("/people/{id}/departure")
+    :certify(id, day) => director.put("/milestones/{id}/certification", dated("achieved_on", day))
+    :uncertify(id) => director.delete("/milestones/{id}/certification")
+    :exercise(Purchase { grant_id, day, options }) => admin.post(
+      "/grants/{grant_id}/exercises",
+      json.object().put("exercised_on", date(day)).put("options", options).finish(),
+    )
+    :unexercise(id) => admin.delete("/exercises/{id}")
+  }
+}
+
+fn undoes(reply: Reply) -> List<(Int, Int)> {
+  List.filled_by(reply.int_at("undoes.size"), at => {
+    (reply.int_at("undoes.{at}.grant_id"), reply.int_at("undoes.{at}.options"))
+  })
+}
+
+fn is_addition(change: Edit) -> Bool { change is :add_grant(_) | :add_away(_) | :exercise(_) }
+
+fn History.record(edit self, change: Edit, reply: Reply) {
+  @books.apply(change, if is_addition(change) { reply.int_at("id") } else { 0 })
+}
+
+fn History.submit(edit self, change: Edit) {
+  reply = @send(change)
+  if @books.refusal(change, @today) is some(code) {
+    expect reply.text_at("code") == code
+    return
+  }
+
+  losses = @books.losses(change, @today)
+  expect undoes(reply) == losses
+  if losses.is_empty() {
+    expect reply.status() == if is_addition(change) { 201 } else { 200 }
+    return @record(change, reply)
+  }
+
+  expect reply.status() == 202
+  if @rng.chance(0.3) {
+    expect @director.decide("reject", reply).text_at("status") == "rejected"
+    return
+  }
+
+  approval = @director.decide("approve", reply)
+  expect approval.text_at("status") == "approved" and undoes(approval) == losses
+  @record(change, approval)
+}
+
+// ## Comparing what each holder sees
+
+fn History.grants_of(self, holder: Someone) -> List<Int> {
+  @books.grants.keys().filter(id => @books.grants[id].holder == holder.id).sorted()
+}
+
+fn History.expect_statement(self, holder: Someone, day: Int, is_if_left: Bool) {
+  page = if is_if_left { "if-left" } else { "position" }
+  reply = holder.client.get("/people/{holder.id}/{page}?on={date(day)}")
+  has_left = is_if_left or (@books.departures.get(holder.id) is some(left) and left <= day)
+  lines = @grants_of(holder).map(id => {
+    (granted, earned) = (@books.grants[id].options, @books.earnings(id)[day])
+    exercised = @books.exercised(id, day)
+    json.object()
+      .put("grant_id", id)
+      .put("granted", granted)
+      .put("earned", earned)
+      .put("unearned", if has_left { 0 } else { granted - earned })
+      .put("forfeited", if has_left { granted - earned } else { 0 })
+      .put("exercised", exercised)
+      .put("exercisable", max(earned - exercised, 0))
+      .put("overexercised", max(exercised - earned, 0))
+      .finish()
+  })
+
+  expect reply.json_at("grants") == "[{lines.join(",")}]"
+}
+
+fn History.expect_schedule(self, holder: Someone, grant_id: Int) {
+  var rises = List<(Text, Int, Bool)>(), total = 0
+  for day, earned in @books.earnings(grant_id) {
+    if earned != total { rises.push((date(day).text(), earned, day > @today)) }
     total = earned
   }
 
-  reply = firm.ann.client.get("/grants/{firm.grant_id}/schedule")
-  var listed = List<(Text, Int)>()
-  for at in 0..reply.int_at("installments.size") {
-    if reply.json_at("installments.{at}.is_projected") == "true" { break }
-    listed.push((reply.text_at("installments.{at}.on"), reply.int_at("installments.{at}.total")))
-  }
-
-  expect listed == rises
-  rest = 1001 - total
-  expect firm.ann.position() == if model.left is none { (total, rest, 0) } else { (total, 0, rest) }
-  expect firm.ann.figure("exercised") == model.exercised(today)
+  reply = holder.client.get("/grants/{grant_id}/schedule")
+  listed = List.filled_by(
+    reply.int_at("installments.size"),
+    at => (
+      reply.text_at("installments.{at}.on"),
+      reply.int_at("installments.{at}.total"),
+      reply.json_at("installments.{at}.is_projected") == "true",
+    ),
+  )
+  expect listed.filter(each => each.0 <= date(horizon).text()) == rises
+  expect (listed.last()?.1 else 0) + reply.int_at("unscheduled") == @books.grants[grant_id].options
 }
 
-// Every history begins with an exercise, so that most have something to hold.
-test "the server agrees with a day-by-day model" (first: Day, actions: Actions) {
+test "the server agrees with a day-by-day model" (seed: sim.Seed) {
   set_time_limit(5m)
   with_server(() => {
-    firm = company()
-    opening: List<Action> = [:wait_for(12), :exercise_all(today - first / 2)]
-    _ = firm.add_milestone()
-    var model = Model {}
-    for action in opening + actions {
-      var changed = copy model
-      (reply, status) = act(firm, edit changed, action)
-      if changed.is_sound() {
-        expect reply.status() == status
-        model = changed
-      } else {
-        expect reply.status() == 202 and firm.director.decide("reject", reply).status() == 200
-      }
+    var history = History {
+      admin: join("admin", :administrator),
+      director: join("director", :director),
+      holders: [join("ann"), join("bo")],
+      rng: random.new(seed),
     }
 
-    expect_same_history(firm, model)
+    for id in milestone_ids {
+      _ = history.admin.client.post("/milestones", json.object().put("name", "{id}").finish())
+    }
+
+    for at in [0, 0, 1] {
+      history.submit(:add_grant(history.any_award(history.holders[at].id)))
+    }
+
+    for _ in 0..40 {
+      history.submit(history.any_edit() else continue)
+      holder = history.holders[history.rng.below(2)]
+      history.expect_statement(holder, history.any_day(), history.rng.chance(0.2))
+    }
+
+    for holder in history.holders {
+      history.expect_statement(holder, history.today, false)
+      for id in history.grants_of(holder) { history.expect_schedule(holder, id) }
+    }
   })
 }

@@ -1,0 +1,189 @@
+// A company's records, and what they earn when they're lived one day at a time. This is written
+// from the words of README.md and NOTES.md, and calls none of the program's code.
+import time { Date }
+
+// Days are counted from 2025-09-01. The last one that's lived is after a February 29.
+pub const first_today = 546
+pub const horizon = 950
+
+pub fn date(day: Int) -> Date { Date.of(2025, 9, 1)?.plus_days(day) else panic("a bad date") }
+
+// `bonuses` has the options that each milestone brings forward.
+pub data Award {
+  holder: Int,
+  options: Int,
+  start: Int,
+  waiting_months: Int,
+  vesting_months: Int,
+  installment_months: Int,
+  bonuses: List<(Int, Int)>,
+}
+
+// Unpaid leave has a percent of 0.
+pub data Away { person: Int, first: Int, last: Int?, percent: Int }
+
+pub data Purchase { grant_id: Int, day: Int, options: Int }
+
+// Each Map's key is the id that the server gave the row, or else the person's or the milestone's.
+pub data Books {
+  grants: Map<Int, Award> = Map(),
+  aways: Map<Int, Away> = Map(),
+  departures: Map<Int, Int> = Map(),
+  achievements: Map<Int, Int> = Map(),
+  purchases: Map<Int, Purchase> = Map(),
+}
+
+// ## Earning
+
+fn Award.anniversary(self, months: Int) -> Int {
+  time.days_between(date(0), date(@start).plus_months(months) else panic("a bad date"))
+}
+
+fn Away.covers(self, day: Int) -> Bool { @first <= day <= (@last else day) }
+
+// Any percent of a day of any month is a whole number of these.
+const month_of_work = 100 * 28 * 29 * 30 * 31
+
+// Returns what's earned on each day up to the horizon.
+pub fn Books.earnings(self, grant_id: Int) -> List<Int> {
+  award = @grants[grant_id]
+  aways = @aways.values().filter(away => away.person == award.holder)
+  left = @departures.get(award.holder) else horizon
+
+  var earnings = List.filled(award.start, 0), earned = 0, worked = 0, leave = 0
+  var wait_ends = award.anniversary(award.waiting_months)
+  var month = 0, month_began = award.start, month_ends = award.anniversary(1)
+  for day in award.start..=horizon {
+    if wait_ends <= day <= left {
+      earned = min(award.share(worked / month_of_work) + @bonus(award, day), award.options)
+    }
+
+    earnings.push(earned)
+
+    percent = aways.filter(away => away.covers(day)).map(away => away.percent).min() else 100
+    if percent == 0 {
+      leave += 1
+      if day < wait_ends { wait_ends += 1 }
+      continue
+    }
+
+    if day == month_ends + leave {
+      month += 1
+      month_began = month_ends
+      month_ends = award.anniversary(month + 1)
+    }
+
+    worked += month_of_work / (month_ends - month_began) * percent / 100
+  }
+
+  earnings
+}
+
+fn Award.share(self, months: Int) -> Int {
+  if months >= @vesting_months { return @options }
+  @options * (months / @installment_months * @installment_months) / @vesting_months
+}
+
+fn Books.bonus(self, award: Award, day: Int) -> Int {
+  award.bonuses.sum(((milestone, options)) => {
+    if @achievements.get(milestone) is some(achieved) and achieved <= day { options } else { 0 }
+  })
+}
+
+fn Books.purchases_of(self, grant_id: Int) -> List<Purchase> {
+  @purchases.values().filter(each => each.grant_id == grant_id)
+}
+
+pub fn Books.exercised(self, grant_id: Int, day: Int) -> Int {
+  @purchases_of(grant_id).filter(each => each.day <= day).sum(each => each.options)
+}
+
+// Returns the most that one more exercise on this day can be.
+pub fn Books.spare(self, grant_id: Int, from: Int) -> Int {
+  earnings = @earnings(grant_id)
+  var spare = earnings[from]
+  for day in from..=horizon { spare = min(spare, earnings[day] - @exercised(grant_id, day)) }
+  spare
+}
+
+// ## Changing
+
+pub type Edit =
+  | add_grant(Award)
+  | amend_grant(Int, Award)
+  | remove_grant(Int)
+  | add_away(Away)
+  | amend_away(Int, Away)
+  | remove_away(Int)
+  | depart(Int, Int)
+  | stay(Int)
+  | certify(Int, Int)
+  | uncertify(Int)
+  | exercise(Purchase)
+  | unexercise(Int)
+
+// `new_id` is for the row that it adds, if it adds one.
+pub fn Books.apply(edit self, edit_made: Edit, new_id: Int = 0) {
+  match edit_made {
+    :add_grant(award) => @grants[new_id] = award
+    :amend_grant(id, award) => @grants[id] = award
+    :remove_grant(id) => {
+      _ = @grants.swap_remove(id)
+      @purchases.retain((_, each) => each.grant_id != id)
+    }
+    :add_away(away) => @aways[new_id] = away
+    :amend_away(id, away) => @aways[id] = away
+    :remove_away(id) => _ = @aways.swap_remove(id)
+    :depart(person, day) => @departures[person] = day
+    :stay(person) => _ = @departures.swap_remove(person)
+    :certify(milestone, day) => @achievements[milestone] = day
+    :uncertify(milestone) => _ = @achievements.swap_remove(milestone)
+    :exercise(purchase) => @purchases[new_id] = purchase
+    :unexercise(id) => _ = @purchases.swap_remove(id)
+  }
+}
+
+// Returns the error's code, if the change can't be made at all.
+pub fn Books.refusal(self, change: Edit, today: Int) -> Text? {
+  match change {
+    :add_away(away) if @has_clash(0, away) => "overlap"
+    :amend_away(id, away) if @has_clash(id, away) => "overlap"
+    :certify(_, day) | :exercise(Purchase { day, .. }) if day > today => "in_future"
+    :exercise(new) if new.options > @spare(new.grant_id, new.day) => "not_earned"
+    else => none
+  }
+}
+
+fn Books.has_clash(self, own_id: Int, new: Away) -> Bool {
+  @aways.any(
+    (id, other) => id != own_id
+      and other.person == new.person
+      and (other.percent == 0) == (new.percent == 0)
+      and (other.covers(new.first) or new.covers(other.first))
+  )
+}
+
+// Returns each grant whose exercised options the change would undo, and how many, in order of id.
+pub fn Books.losses(self, change: Edit, today: Int) -> List<(Int, Int)> {
+  @grants.keys().sorted().map(id => (id, @loss(id, change, today))).filter(each => each.1 > 0)
+}
+
+fn Books.loss(self, grant_id: Int, change: Edit, today: Int) -> Int {
+  bought = @purchases_of(grant_id)
+  if bought.is_empty() { return 0 }
+  if change == :remove_grant(grant_id) { return bought.sum(each => each.options) }
+  if change is :unexercise(id) and @purchases[id].grant_id == grant_id {
+    return @purchases[id].options
+  }
+
+  // Otherwise it's the most that `overexercised` rises by, on an exercise's date or today.
+  var changed = copy self
+  changed.apply(change)
+  (before, after) = (@earnings(grant_id), changed.earnings(grant_id))
+  rises = (bought.map(each => each.day) + [today]).map(day => {
+    exercised = @exercised(grant_id, day)
+    max(exercised - after[day], 0) - max(exercised - before[day], 0)
+  })
+
+  rises.max() else 0
+}
