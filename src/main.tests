@@ -3,9 +3,9 @@ import json
 import keys { KeyChecks }
 import random { Rng }
 import sim
-import server/scenarios { Reply }
+import server/scenarios { Reply, move_clock }
 import ./grants { Trigger }
-import ./model { Award, Away, Books, Edit, Purchase, date, first_today, horizon }
+import ./model { Award, Away, Books, Edit, Hold, Purchase, date, first_today, horizon }
 import ./scenes { Someone, join, leave_body, part_time_body, with_server }
 
 with scenarios, Keys, KeyChecks = scenes.server_keys()
@@ -18,6 +18,7 @@ data History {
   holders: List<Someone>,
   rng: Rng,
   books: Books = Books {},
+  holds: List<Hold> = [],
   today: Int = first_today,
 }
 
@@ -151,6 +152,11 @@ fn History.record(edit self, change: Edit, reply: Reply) {
 
 fn History.submit(edit self, change: Edit) {
   reply = @send(change)
+  if @holds.any(hold => @books.is_blocked(change, hold)) {
+    expect reply.text_at("code") == "awaiting_director"
+    return
+  }
+
   if @books.refusal(change, @today) is some(code) {
     expect reply.text_at("code") == code
     return
@@ -164,14 +170,44 @@ fn History.submit(edit self, change: Edit) {
   }
 
   expect reply.status() == 202
-  if @rng.chance(0.3) {
-    expect @director.decide("reject", reply).text_at("status") == "rejected"
-    return
+  @holds.push(Hold {
+    change_id: reply.int_at("change_id"),
+    change,
+    person: @books.person(change),
+    losses,
+  })
+}
+
+// A hold that can't be approved is rejected.
+fn History.decide(edit self, hold: Hold, tries_approving: Bool) {
+  path = "/changes/{hold.change_id}"
+  if tries_approving {
+    reply = @director.client.post("{path}/approve", "")
+    code = @books.approval_refusal(hold, @today) else {
+      expect reply.text_at("status") == "approved"
+      expect undoes(reply) == @books.losses(hold.change, @today)
+      return @record(hold.change, reply)
+    }
+
+    expect reply.text_at("code") == code
   }
 
-  approval = @director.decide("approve", reply)
-  expect approval.text_at("status") == "approved" and undoes(approval) == losses
-  @record(change, approval)
+  expect @director.client.post("{path}/reject", "").text_at("status") == "rejected"
+}
+
+fn History.take_step(edit self) {
+  if @rng.chance(0.1 * F64(@holds.size)) {
+    hold = @holds.remove(@rng.below(@holds.size))
+    return @decide(hold, tries_approving: @rng.chance(0.85))
+  }
+
+  if @rng.chance(0.05) and @today < horizon - 100 {
+    days = @rng.between(1, 60)
+    move_clock(24h * days)
+    @today += days
+  }
+
+  if @any_edit() is some(change) { @submit(change) }
 }
 
 // ## Comparing what each holder sees
@@ -240,11 +276,15 @@ test "the server agrees with a day-by-day model" (seed: sim.Seed) {
       history.submit(:add_grant(history.any_award(history.holders[at].id)))
     }
 
-    for _ in 0..40 {
-      history.submit(history.any_edit() else continue)
+    for _ in 0..60 {
+      history.take_step()
       holder = history.holders[history.rng.below(2)]
       history.expect_statement(holder, history.any_day(), history.rng.chance(0.2))
     }
+
+    held = history.director.client.get("/changes?status=held")
+    expect List.filled_by(held.int_at("items.size"), at => held.int_at("items.{at}.id"))
+      == history.holds.map(hold => hold.change_id)
 
     for holder in history.holders {
       history.expect_statement(holder, history.today, false)

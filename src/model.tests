@@ -187,3 +187,51 @@ fn Books.loss(self, grant_id: Int, change: Edit, today: Int) -> Int {
 
   rises.max() else 0
 }
+
+// ## Holding
+
+// A correction that's waiting for a director. It has no person if it's to a milestone.
+pub data Hold { change_id: Int, change: Edit, person: Int?, losses: List<(Int, Int)> }
+
+// Returns whose record a change is to. That's nobody's for a milestone, or a row that's gone.
+pub fn Books.person(self, change: Edit) -> Int? {
+  match change {
+    :add_grant(award) => award.holder
+    :add_away(away) => away.person
+    :amend_grant(id, _) | :remove_grant(id) | :exercise(Purchase { grant_id: id, .. }) =>
+      @grants.get(id)?.holder
+    :amend_away(id, _) | :remove_away(id) => @aways.get(id)?.person
+    :depart(person, _) | :stay(person) => person
+    :unexercise(id) => @grants[(try @purchases.get(id)).grant_id].holder
+    :certify(_, _) | :uncertify(_) => none
+  }
+}
+
+fn row_of(change: Edit) -> (Str, Int)? {
+  match change {
+    :add_grant(_) | :add_away(_) | :exercise(_) => none
+    :amend_grant(id, _) | :remove_grant(id) => ("grant", id)
+    :amend_away(id, _) | :remove_away(id) => ("away", id)
+    :depart(id, _) | :stay(id) => ("departure", id)
+    :certify(id, _) | :uncertify(id) => ("milestone", id)
+    :unexercise(id) => ("purchase", id)
+  }
+}
+
+pub fn Books.is_blocked(self, change: Edit, hold: Hold) -> Bool {
+  :exercise(new) = change else return row_of(change) is not none
+    and row_of(change) == row_of(hold.change)
+  award = @grants[new.grant_id]
+  hold.person == award.holder
+    or award.bonuses.any(((milestone, _)) => row_of(hold.change) == ("milestone", milestone))
+}
+
+// Returns the error's code, if the hold can't be approved.
+pub fn Books.approval_refusal(self, hold: Hold, today: Int) -> Text? {
+  if @person(hold.change) != hold.person { return "out_of_date" }
+  if @refusal(hold.change, today) is some(code) { return code }
+
+  shown = Map.of_pairs(hold.losses)
+  has_grown = @losses(hold.change, today).any(((id, options)) => options > (shown.get(id) else 0))
+  if has_grown { "out_of_date" } else { none }
+}
