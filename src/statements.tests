@@ -65,3 +65,21 @@ test "a past date shows what could be exercised then, whatever was exercised lat
     expect firm.exercise("2026-01-01", 1).text_at("code") == "not_earned"
   })
 }
+
+test "records at either end of the calendar are saved, and still add up" {
+  ends = ["0001-01-01", "9999-12-31"]
+  (starts_on, other) = (each(ends), each(ends))
+  with_server(() => {
+    firm = company()
+    path = "/grants/{firm.grant_id}"
+    expect firm.admin.client.put(path, grant_body(starts_on: starts_on)).status() == 200
+    expect firm.arrange(scenes.leave_body(other, other)).status() == 201
+    expect firm.arrange(scenes.part_time_body(1, other)).status() == 201
+    expect firm.depart("9999-12-31").status() == 200
+
+    kept = if starts_on == "0001-01-01" { 4800 } else { 0 }
+    expect firm.ann.position("9999-12-31") == (kept, 0, 4800 - kept)
+    expect firm.ann.client.get("{path}/schedule").int_at("unscheduled") == 4800 - kept
+    expect firm.exercise("2027-03-01", 4800).status() == if kept > 0 { 201 } else { 409 }
+  })
+}
