@@ -4,6 +4,7 @@
 SPEC.md is silent on these. Each answer is what the service does until the owner decides.
 - **Is unpaid leave "a lower percent" in rule 9?** No. Leave moves the later anniversaries, so it can earn an installment a few days sooner than a very low percent would. With a start on 2025-02-01 and no wait, February on leave earns the first month on March 29, and February at 1% earns it on April 1.
 - **Is a correction held if it only delays the making up of an old shortfall?** Only while the delay lasts. A loss is judged on each exercise's date and today, and not on the days between. Say 600 overexercised options were made up on July 1, and a month's leave moves that to August 1. Entered in July, the leave is held. Entered later, it applies at once, and July's statements then show 100 as `overexercised`.
+- **Does rule 7 hide how many records other people have?** No. Ids count up across the company, so the gaps between my own show how many grants, arrangements, exercises or changes were entered meanwhile. They don't show whose those are, or their dates or sizes.
 
 ## Rules that must always hold
 1. My earned, unearned and forfeited options are whole numbers that add up to my grant, on every date.

@@ -73,11 +73,35 @@ These hold of the calculations, for every grant, set of arrangements and date:
 - Nothing is forfeited before a departure. From that day on, the leaver has what they had earned on it, and "if left" gives that same number.
 - A schedule's installments up to any date add up to what's earned on that date.
 - The check on an exercise passes exactly when, on its date and every later one, the exercised options would all be earned.
-- Comparing grants before and after a change reports a loss exactly when an exercise is removed, or is no longer earned by its date. That's for grants that weren't already overexercised.
+- For a grant that isn't overexercised on any date, a change counts as a loss exactly when an exercise is removed, or is no longer earned by its date.
+- For any grant, the loss that's reported is the most exercised options that go off the record, or were earned and no longer are, as of today or the date of an exercise. So what's exercised and earned today stays earned on every later date, less that number at most. On an overexercised grant, the days between its exercises and today aren't judged (NOTES.md).
+
+These hold of the replies, for the grants that were read from the database:
+- A position or "if left" has those figures for each grant on its date, and their totals. What's earned and what's exercised differ by exactly `exercisable` or `overexercised`, and the other is 0.
+- An exercise of more than that date's `exercisable` fails the check. Any other passes, unless there's an exercise on a later date.
+- A schedule agrees with every date, and its installments and `unscheduled` add up to the grant.
+
+These hold of every route, including any that's added later (src/main.stet):
+- An exercise is only saved if its grant, read for that same change, has earned it on its date and every later one. One that's earned passes that check.
+- Every change to options is judged on the grants that it bears on, as read before and after it. It's kept exactly when none of them loses more than is allowed, and is otherwise rolled back.
+- No loss is allowed unless a director is approving a change that the log shows as held, on a record that isn't theirs. Then each grant may lose up to the number that the log shows for it.
+- A certification comes from a director, and any other change from an administrator whose record it isn't. Only a director decides a hold, and only an administrator names a milestone. Each role is read in the request's own transaction.
+- No route writes, apart from those and the operator's four.
+
+It's also proved that the functions in src/access.stet that give an employee grants, arrangements, departures and log entries narrow them by `own_rows`.
+
+The proofs know which functions are called and with what, but not what their SQL does. So they trust that the right rows are read and written, that `Change.scope` finds the grants that a change bears on, and that Postgres rolls back and serializes. They also trust the clock, sign-in, and src/access.stet to be careful with the tables that it hands out. They don't show that an employee's replies are private, and they say nothing of a request that panics.
+
+## What's checked at each commit
+Postgres refuses a transaction that breaks one of these, whichever program sends it (src/database.stet). It doesn't work out what's earned.
+- A new exercise isn't dated before its grant starts, and doesn't take the grant's exercises past its size.
+- An exercise is never altered, and is only deleted if the log has an approved removal of it or of its grant.
+- A change is logged as held if it lists a loss, and otherwise as applied. Its author has the right role, and it isn't to their own record.
+- A log entry is never deleted. It's only altered to decide a hold, once, in the name of a director whose record it isn't.
 
 ## What's only tested
-- Reading and saving rows, the replies' JSON, and that the routes obey those two checks. Generated histories are run through the server and compared with a day-by-day model.
-- Holding, approving and rejecting, the number of options that a hold reports, and holds on a grant that's already overexercised.
-- Who may see and do what, on every route.
-- That requests which race don't exercise the same options twice, slip past a hold, or decide one twice, and that a retry doesn't grant twice.
+- Reading and saving rows, the replies' JSON, and which grants a change bears on. Random histories are run through the server and compared with a day-by-day model. They have two holders, several grants with any terms, every kind of change, and holds that wait while other changes are made and days pass.
+- What a hold blocks meanwhile, overlapping arrangements, dates that haven't come, and the quotas.
+- That an employee sees nothing of a colleague's, on every route. A colleague and the operator also get the same replies, byte for byte, whether or not a person's record is added to. That leaves out timing, and the gaps in ids that NOTES.md describes.
+- That six pairs of racing requests end as if one came first. Each pair is run at 71 offsets, and in about 16 orders of its tasks. Also that a retry doesn't grant twice.
 - That the built server handles a record at every quota, and a milestone that 1,000 other people share.
