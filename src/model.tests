@@ -102,7 +102,10 @@ pub fn Books.exercised(self, grant_id: Int, day: Int) -> Int {
 pub fn Books.spare(self, grant_id: Int, from: Int) -> Int {
   earnings = @earnings(grant_id)
   var spare = earnings[from]
-  for day in from..=horizon { spare = min(spare, earnings[day] - @exercised(grant_id, day)) }
+  for day in from..=horizon {
+    spare = min(spare, earnings[day] - @exercised(grant_id, day))
+  }
+
   spare
 }
 
@@ -219,8 +222,8 @@ fn row_of(change: Edit) -> (Str, Int)? {
 }
 
 pub fn Books.is_blocked(self, change: Edit, hold: Hold) -> Bool {
-  :exercise(new) = change else return row_of(change) is not none
-    and row_of(change) == row_of(hold.change)
+  :exercise(new) =
+    change else return row_of(change) is not none and row_of(change) == row_of(hold.change)
   award = @grants[new.grant_id]
   hold.person == award.holder
     or award.bonuses.any(((milestone, _)) => row_of(hold.change) == ("milestone", milestone))

@@ -109,6 +109,8 @@ pub proof fn days_add_up(start: Date, to: DayNumber) {
   day_is_in_its_month(start, to)
   months_have_28_to_31_days(start, before)
   if before < after { anniversaries_rise(start, before + 1, after) }
+
+  // One day passes at most one anniversary.
   prove after == before or after == before + 1
   length = anniversary_day(start, before + 1) - anniversary_day(start, before)
   prove length * (parts_per_month / length) == parts_per_month

@@ -118,14 +118,6 @@ pub proof fn exercisable_is_what_can_be_exercised(line: Line, holding: Holding, 
   claim if holding.can_exercise(new) returns is_allowed {
     if new.options <= line.exercisable { is_allowed or not is_latest } else { not is_allowed }
   }
-
-  prove every day: DayNumber {
-    if new.day <= day {
-      earned_by(holding.grant, new.day) <= earned_by(holding.grant, day)
-    }
-  } by {
-    vesting.earnings_never_fall(holding.grant, new.day, day)
-  }
 }
 
 // ## Schedules
