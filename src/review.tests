@@ -136,6 +136,41 @@ test "what's held can't be corrected again meanwhile, but the rest of the record
   })
 }
 
+// Ann exercised her first 1,200 options on the day that her wait ended. A director then approved a
+// day's leave in the wait, so they're earned a day after that.
+fn company_with_early_exercise(starts_on: Str, exercised_on: Str) -> Company {
+  firm = company()
+  _ = firm.admin.client.put("/grants/{firm.grant_id}", grant_body(starts_on: starts_on))
+  expect firm.exercise(exercised_on, 1200).status() == 201
+  expect firm.director.decide("approve", firm.arrange(leave_body(starts_on, starts_on))).status()
+    == 200
+  firm
+}
+
+test "an approved day's delay doesn't let an administrator add a year's" {
+  with_server(() => {
+    firm = company_with_early_exercise("2025-01-01", "2026-01-01")
+    reply = firm.arrange(leave_body("2025-06-01", "2026-05-31"))
+    expect reply.status() == 202 and reply.int_at("undoes.0.options") == 1200
+    expect firm.ann.earned("2026-01-02") == 1200
+  })
+}
+
+test "an approved day's delay doesn't let an administrator take the options for good" {
+  is_departure = each(true, false)
+  with_server(() => {
+    firm = company_with_early_exercise("2026-03-01", "2027-03-01")
+    (reply, undone) = if is_departure {
+      (firm.depart("2026-04-01"), 1200)
+    } else {
+      (firm.admin.client.put("/grants/{firm.grant_id}", grant_body(1, "2026-03-01")), 1199)
+    }
+
+    expect reply.status() == 202 and reply.int_at("undoes.0.options") == undone
+    expect firm.ann.earned("2027-03-02") == 1200
+  })
+}
+
 // ## Deciding
 
 test "a held correction applies if it's approved, and not if it's rejected" {
