@@ -162,7 +162,7 @@ fn History.submit(edit self, change: Edit) {
     return
   }
 
-  losses = @books.losses(change, @today)
+  losses = @books.losses(change)
   expect undoes(reply) == losses
   if losses.is_empty() {
     expect reply.status() == if is_addition(change) { 201 } else { 200 }
@@ -185,7 +185,7 @@ fn History.decide(edit self, hold: Hold, tries_approving: Bool) {
     reply = @director.client.post("{path}/approve", "")
     code = @books.approval_refusal(hold, @today) else {
       expect reply.text_at("status") == "approved"
-      expect undoes(reply) == @books.losses(hold.change, @today)
+      expect undoes(reply) == @books.losses(hold.change)
       return @record(hold.change, reply)
     }
 

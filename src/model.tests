@@ -2,7 +2,7 @@
 // from the words of README.md and NOTES.md, and calls none of the program's code.
 import time { Date }
 
-// Days are counted from 2025-09-01. The last one that's lived is after a February 29.
+// Days are counted from 2025-09-01. The last one that's shown is after a February 29.
 pub const first_today = 546
 pub const horizon = 950
 
@@ -44,16 +44,16 @@ fn Away.covers(self, day: Int) -> Bool { @first <= day <= (@last else day) }
 // Any percent of a day of any month is a whole number of these.
 const month_of_work = 100 * 28 * 29 * 30 * 31
 
-// Returns what's earned on each day up to the horizon.
-pub fn Books.earnings(self, grant_id: Int) -> List<Int> {
+// Returns what's earned on each day up to the last.
+pub fn Books.earnings(self, grant_id: Int, last: Int = horizon) -> List<Int> {
   award = @grants[grant_id]
   aways = @aways.values().filter(away => away.person == award.holder)
-  left = @departures.get(award.holder) else horizon
+  left = @departures.get(award.holder) else last
 
   var earnings = List.filled(award.start, 0), earned = 0, worked = 0, leave = 0
   var wait_ends = award.anniversary(award.waiting_months)
   var month = 0, month_began = award.start, month_ends = award.anniversary(1)
-  for day in award.start..=horizon {
+  for day in award.start..=last {
     if wait_ends <= day <= left {
       earned = min(award.share(worked / month_of_work) + @bonus(award, day), award.options)
     }
@@ -77,6 +77,15 @@ pub fn Books.earnings(self, grant_id: Int) -> List<Int> {
   }
 
   earnings
+}
+
+// Returns a day by which the grant has earned all that it ever will.
+fn Books.settled_by(self, grant_id: Int) -> Int {
+  award = @grants[grant_id]
+  aways = @aways.values().filter(away => away.person == award.holder)
+  last_event = max(aways.map(away => away.last else away.first).max() else 0, horizon)
+  lasting = aways.first_where(away => away.last is none and away.percent > 0)
+  last_event + 31 * (award.vesting_months + 1) * 100 / (lasting?.percent else 100)
 }
 
 fn Award.share(self, months: Int) -> Int {
@@ -167,11 +176,11 @@ fn Books.has_clash(self, own_id: Int, new: Away) -> Bool {
 }
 
 // Returns each grant whose exercised options the change would undo, and how many, in order of id.
-pub fn Books.losses(self, change: Edit, today: Int) -> List<(Int, Int)> {
-  @grants.keys().sorted().map(id => (id, @loss(id, change, today))).filter(each => each.1 > 0)
+pub fn Books.losses(self, change: Edit) -> List<(Int, Int)> {
+  @grants.keys().sorted().map(id => (id, @loss(id, change))).filter(each => each.1 > 0)
 }
 
-fn Books.loss(self, grant_id: Int, change: Edit, today: Int) -> Int {
+fn Books.loss(self, grant_id: Int, change: Edit) -> Int {
   bought = @purchases_of(grant_id)
   if bought.is_empty() { return 0 }
   if change == :remove_grant(grant_id) { return bought.sum(each => each.options) }
@@ -179,16 +188,17 @@ fn Books.loss(self, grant_id: Int, change: Edit, today: Int) -> Int {
     return @purchases[id].options
   }
 
-  // Otherwise it's the most that `overexercised` rises by, on an exercise's date or today.
-  var changed = copy self
+  // Otherwise it's the most that `overexercised` rises by, on any date.
+  var changed = copy self, most = 0
   changed.apply(change)
-  (before, after) = (@earnings(grant_id), changed.earnings(grant_id))
-  rises = (bought.map(each => each.day) + [today]).map(day => {
-    exercised = @exercised(grant_id, day)
-    max(exercised - after[day], 0) - max(exercised - before[day], 0)
-  })
+  last = @settled_by(grant_id)
+  (before, after) = (@earnings(grant_id, last), changed.earnings(grant_id, last))
+  for day in 0..=last {
+    exercised = bought.sum(each => if each.day <= day { each.options } else { 0 })
+    most = max(most, max(exercised - after[day], 0) - max(exercised - before[day], 0))
+  }
 
-  rises.max() else 0
+  most
 }
 
 // ## Holding
@@ -235,6 +245,6 @@ pub fn Books.approval_refusal(self, hold: Hold, today: Int) -> Text? {
   if @refusal(hold.change, today) is some(code) { return code }
 
   shown = Map.of_pairs(hold.losses)
-  has_grown = @losses(hold.change, today).any(((id, options)) => options > (shown.get(id) else 0))
+  has_grown = @losses(hold.change).any(((id, options)) => options > (shown.get(id) else 0))
   if has_grown { "out_of_date" } else { none }
 }

@@ -192,6 +192,10 @@ pub proof fn the_reported_loss_is_the_worst(
   // What's exercised and earned today stays earned for good, even on an overexercised grant.
   claim if today <= day { earned_by(now.grant, day) >= owned - most }
 
+  // On no date, past or future, does the holder end up more overexercised by more than that.
+  claim max(exercised - earned_by(now.grant, day), 0)
+    <= max(exercised - earned_by(was.grant, day), 0) + most
+
   // A sound grant is never left short by more than that.
   claim if is_covered(was) { earned_by(now.grant, day) >= exercised - most }
 
