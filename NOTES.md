@@ -3,7 +3,6 @@
 ## Open questions
 SPEC.md is silent on these. Each answer is what the service does until the owner decides.
 - **Is unpaid leave "a lower percent" in rule 9?** No. Leave moves the later anniversaries, so it can earn an installment a few days sooner than a very low percent would. With a start on 2025-02-01 and no wait, February on leave earns the first month on March 29, and February at 1% earns it on April 1.
-- **Is a correction held if it only delays the making up of an old shortfall?** Only while the delay lasts. A loss is judged on each exercise's date and today, and not on the days between. Say 600 overexercised options were made up on July 1, and a month's leave moves that to August 1. Entered in July, the leave is held. Entered later, it applies at once, and July's statements then show 100 as `overexercised`.
 - **Does rule 7 hide how many records other people have?** No. Ids count up across the company, so the gaps between my own show how many grants, arrangements, exercises or changes were entered meanwhile. They don't show whose those are, or their dates or sizes.
 
 ## Rules that must always hold
@@ -32,6 +31,7 @@ SPEC.md is silent on these. Each answer is what the service does until the owner
 - An administrator enters exercises, and an employee doesn't. One that's entered late can't use options that a later one needs (409 `not_earned`).
 - A statement ignores exercises after its date, so a past date's `exercisable` may include options that have been exercised since.
 - A correction is held even if it only makes an exercise too early, and the options have been earned since. Removing an exercise, or a grant that has one, is always held.
+- On an overexercised grant, a change is held if it would raise `overexercised` on any date, past or future. That includes new leave or a departure that comes before the shortfall is made up.
 - A director's own change to a certification is held like any other, and they may approve it themselves. Employees don't see those changes in the log, since they name other people's grants.
 - While a correction is held, its row can't be corrected again, and nothing is exercised on that person's grants, or on those that name that milestone (409 `awaiting_director`).
 - An approval is refused if the correction would now undo more than it showed, or its row is gone (409 `out_of_date`). The director then rejects it, and it can be entered again.

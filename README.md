@@ -74,7 +74,7 @@ These hold of the calculations, for every grant, set of arrangements and date:
 - A schedule's installments up to any date add up to what's earned on that date.
 - The check on an exercise passes exactly when, on its date and every later one, the exercised options would all be earned.
 - For a grant that isn't overexercised on any date, a change counts as a loss exactly when an exercise is removed, or is no longer earned by its date.
-- For any grant, the loss that's reported is the most exercised options that go off the record, or were earned and no longer are, as of today or the date of an exercise. So what's exercised and earned today stays earned on every later date, less that number at most. On an overexercised grant, the days between its exercises and today aren't judged (NOTES.md).
+- For any grant, the loss that's reported is the most exercised options that go off the record, or were earned and no longer are, as of any date, past or future. So no date's `overexercised` rises by more than that.
 
 These hold of the replies, for the grants that were read from the database:
 - A position or "if left" has those figures for each grant on its date, and their totals. What's earned and what's exercised differ by exactly `exercisable` or `overexercised`, and the other is 0.

@@ -57,7 +57,7 @@ fn Holding.has_spare(self, options: Options, day: DayNumber) -> Bool {
 
 // The last day in `from..=to` that has an exercise, or else `from`. Earnings never fall, so what
 // holds on that day still holds on `to`.
-pub spec fn latest_exercise(exercises: [Exercise], from: Int, to: Int) -> Int {
+spec fn latest_exercise(exercises: [Exercise], from: Int, to: Int) -> Int {
   claim if from <= to { from <= result <= to }
   claim result == from or any each in exercises { each.day == result }
   claim every each in exercises {

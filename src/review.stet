@@ -3,7 +3,6 @@
 import error
 import json { Json }
 import sql { Row }
-import time { DayNumber }
 import server/db { Page, Tx }
 import server/http
 import server/owned
@@ -126,9 +125,8 @@ fn attempt(edit tx: Tx, me: Member, change: Change, scope: Scope, allowed: [Undo
     holdings.exercised_in.calls is [first, second]
       and first.result is some(before)
       and second.result is some(after)
-      and last today returned day
-      and result.is_applied == undoing.is_allowed(before, after, day, allowed)
-      and undoing.lists_losses(result.undoes, before, after, day)
+      and result.is_applied == undoing.is_allowed(before, after, allowed)
+      and undoing.lists_losses(result.undoes, before, after)
   }
 
   claim if succeeds { result.is_applied == (not Tx.rollback called) }
@@ -137,15 +135,13 @@ fn attempt(edit tx: Tx, me: Member, change: Change, scope: Scope, allowed: [Undo
   tx.savepoint(trial => {
     added_id = change.apply(edit trial, me)
     after = holdings.exercised_in(edit trial, me, scope)
-    undoes = undoing.compare(before, after, today())
+    undoes = undoing.compare(before, after)
     if undoing.is_within(undoes, allowed) { return Attempt { is_applied: true, added_id, undoes } }
 
     trial.rollback()
     Attempt { is_applied: false, added_id: none, undoes }
   })
 }
-
-fn today() -> DayNumber { time.date(Clock.now()).day_number() }
 
 // ## Deciding
 

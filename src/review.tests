@@ -160,13 +160,13 @@ test "an approved day's delay doesn't let an administrator take the options for 
   is_departure = each(true, false)
   with_server(() => {
     firm = company_with_early_exercise("2026-03-01", "2027-03-01")
-    (reply, undone) = if is_departure {
-      (firm.depart("2026-04-01"), 1200)
+    reply = if is_departure {
+      firm.depart("2026-04-01")
     } else {
-      (firm.admin.client.put("/grants/{firm.grant_id}", grant_body(1, "2026-03-01")), 1199)
+      firm.admin.client.put("/grants/{firm.grant_id}", grant_body(1, "2026-03-01"))
     }
 
-    expect reply.status() == 202 and reply.int_at("undoes.0.options") == undone
+    expect reply.status() == 202 and reply.int_at("undoes.0.options") == 1200
     expect firm.ann.earned("2027-03-02") == 1200
   })
 }

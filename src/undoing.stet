@@ -1,16 +1,15 @@
 // Which exercised options a change would undo, by comparing grants before and after it.
 import json { Json }
 import time { DayNumber }
-import ./exercising { Holding, exercised_by, latest_exercise }
-import ./timeline { last_day }
+import ./exercising { Holding, exercised_by }
+import ./timeline { first_day, last_day }
 import ./vesting { earned_by }
 
 pub data Undone { grant_id: Int, options: Size }
 pub Undone is Json { is_saved = true }
 
-// Returns the grants that lose exercised options, with the most that each loses as of today or of
-// one of its exercises.
-pub fn compare(before: [Holding], after: [Holding], today: DayNumber) -> List<Undone> {
+// Returns the grants that lose exercised options, with the most that each loses as of any date.
+pub fn compare(before: [Holding], after: [Holding]) -> List<Undone> {
   // Nothing is reported if, and only if, no exercise is lost or left unearned.
   claim if every was in before { is_covered(was) } {
     result.is_empty() == every was in before { is_kept_in(was, after) }
@@ -22,10 +21,10 @@ pub fn compare(before: [Holding], after: [Holding], today: DayNumber) -> List<Un
   }
 
   // Whether or not it's overexercised, a grant is listed just if it loses any, with that number.
-  claim lists_losses(result, before, after, today)
+  claim lists_losses(result, before, after)
 
   before
-    .map(was => Undone { grant_id: was.id, options: undone_in(was, after, today) })
+    .map(was => Undone { grant_id: was.id, options: undone_in(was, after) })
     .filter(each => each.options > 0)
 }
 
@@ -44,49 +43,48 @@ pub fn is_within(undone: [Undone], allowed: [Undone]) -> Bool {
   )
 }
 
-fn undone_in(was: Holding, after: [Holding], today: DayNumber) -> Size {
+fn undone_in(was: Holding, after: [Holding]) -> Size {
   claim if is_covered(was) { (result == 0) == is_kept_in(was, after) }
-  claim every most: Size { (result <= most) == loses_at_most(was, after, today, most) }
+  claim every most: Size { (result <= most) == loses_at_most(was, after, most) }
 
   now = after.first_where(each => each.id == was.id) else return was.exercised(last_day)
-  most_undone(was, now, today)
+  most_undone(was, now, first_day, last_day, known: 0)
 }
 
-// Today is looked at for the sake of a grant that an earlier correction left overexercised. Options
-// that have been earned since then mustn't be undone a second time without a director.
-fn most_undone(was: Holding, now: Holding, today: DayNumber) -> Size {
-  claim if is_covered(was) { (result == 0) == keeps_exercises(was, now) }
-  claim result >= loss(was, now, today)
-  claim every each in was.exercises { result >= loss(was, now, each.day) }
-  claim result == loss(was, now, today)
-    or any each in was.exercises { result == loss(was, now, each.day) }
-
-  var most = undone_on(was, now, today)
-  for at, each in was.exercises {
-    invariant every done in was.exercises[..at] { most >= loss(was, now, done.day) }
-
-    most = max(most, undone_on(was, now, each.day))
+// Returns the greatest loss on any day in `from..=to`, or `known` if that's more. The exercises'
+// own dates aren't enough: on an overexercised grant, what makes up the shortfall is earned later.
+fn most_undone(was: Holding, now: Holding, from: DayNumber, to: DayNumber, known: Size) -> Size {
+  require from <= to
+  decreases to - from
+  claim every most: Int {
+    (result <= most) == (known <= most and every day in from..=to { loss(was, now, day) <= most })
   }
 
-  prove every day: DayNumber {
-    if most == 0 and is_covered(was) { is_kept(was, now, day) }
-  } by {
-    spec latest = latest_exercise(was.exercises, timeline.first_day - 1, day)
-    prove exercised_by(was.exercises, latest) == exercised_by(was.exercises, day)
-    prove exercised_by(now.exercises, latest) <= exercised_by(now.exercises, day)
-    if latest >= timeline.first_day { vesting.earnings_never_fall(now.grant, latest, day) }
-  }
+  ceiling = loss_ceiling(was, now, from, to)
+  if ceiling <= known { return known }
+  if from == to { return ceiling }
 
-  most
+  middle = from + (to - from) / 2
+  most_undone(was, now, from, middle, known: most_undone(was, now, middle + 1, to, known))
 }
 
-fn undone_on(was: Holding, now: Holding, day: DayNumber) -> Size {
-  claim result == loss(was, now, day)
+// What's earned or exercised never falls, so no day loses more than the gap between what there was
+// on the last day and what there now is on the first.
+fn loss_ceiling(was: Holding, now: Holding, from: DayNumber, to: DayNumber) -> Size {
+  claim every day in from..=to { loss(was, now, day) <= result }
+  claim if from == to { result == loss(was, now, from) }
 
-  exercised = was.exercised(day)
-  erased = exercised - now.exercised(day)
-  unearned = min(exercised, was.grant.earned(day)) - now.grant.earned(day)
-  max(max(erased, unearned), 0)
+  exercised = was.exercised(to)
+  erased = exercised - now.exercised(from)
+  unearned = min(exercised, was.grant.earned(to)) - now.grant.earned(from)
+  ceiling = max(max(erased, unearned), 0)
+
+  prove every day in from..=to { loss(was, now, day) <= ceiling } by {
+    vesting.earnings_never_fall(was.grant, day, to)
+    vesting.earnings_never_fall(now.grant, from, day)
+  }
+
+  ceiling
 }
 
 // ## The rule
@@ -100,39 +98,34 @@ spec fn loss(was: Holding, now: Holding, day: Int) -> Int {
   max(max(erased, unearned), 0)
 }
 
-// A loss is judged on the date of each exercise, and today. A grant that's gone has lost them all.
-pub spec fn loses_at_most(was: Holding, after: [Holding], today: Int, most: Int) -> Bool {
+// A loss is judged on every date, past and future. A grant that's gone has lost them all.
+pub spec fn loses_at_most(was: Holding, after: [Holding], most: Int) -> Bool {
   now = after.first_where(each => each.id == was.id)
     else return exercised_by(was.exercises, last_day) <= most
-  loss(was, now, today) <= most and every each in was.exercises { loss(was, now, each.day) <= most }
+  every day: DayNumber { loss(was, now, day) <= most }
 }
 
-pub spec fn lists_losses(
-  undone: [Undone],
-  before: [Holding],
-  after: [Holding],
-  today: Int,
-) -> Bool {
+pub spec fn lists_losses(undone: [Undone], before: [Holding], after: [Holding]) -> Bool {
   every was in before {
-    loses_at_most(was, after, today, 0) or any each in undone { reports(each, was, after, today) }
+    loses_at_most(was, after, 0) or any each in undone { reports(each, was, after) }
   }
     and every each in undone {
-      any was in before { reports(each, was, after, today) }
+      any was in before { reports(each, was, after) }
     }
 }
 
-spec fn reports(undone: Undone, was: Holding, after: [Holding], today: Int) -> Bool {
+spec fn reports(undone: Undone, was: Holding, after: [Holding]) -> Bool {
   undone.grant_id == was.id
     and undone.options > 0
-    and loses_at_most(was, after, today, undone.options)
-    and not loses_at_most(was, after, today, undone.options - 1)
+    and loses_at_most(was, after, undone.options)
+    and not loses_at_most(was, after, undone.options - 1)
 }
 
 // Whether no grant loses anything, or else no more than is allowed for that grant.
-pub spec fn is_allowed(before: [Holding], after: [Holding], today: Int, allowed: [Undone]) -> Bool {
+pub spec fn is_allowed(before: [Holding], after: [Holding], allowed: [Undone]) -> Bool {
   every was in before {
-    loses_at_most(was, after, today, 0) or any most in allowed {
-      most.grant_id == was.id and loses_at_most(was, after, today, most.options)
+    loses_at_most(was, after, 0) or any most in allowed {
+      most.grant_id == was.id and loses_at_most(was, after, most.options)
     }
   }
 }
@@ -161,14 +154,9 @@ spec fn is_kept(was: Holding, now: Holding, day: Int) -> Bool {
 // ## What follows from it
 
 // The two checks together pass exactly the changes that are allowed.
-pub proof fn checks_pass_what_is_allowed(
-  before: [Holding],
-  after: [Holding],
-  today: DayNumber,
-  allowed: [Undone],
-) {
-  claim if compare(before, after, today) returns undone {
-    is_within(undone, allowed) == is_allowed(before, after, today, allowed)
+pub proof fn checks_pass_what_is_allowed(before: [Holding], after: [Holding], allowed: [Undone]) {
+  claim if compare(before, after) returns undone {
+    is_within(undone, allowed) == is_allowed(before, after, allowed)
   }
 }
 
@@ -177,20 +165,15 @@ pub proof fn checks_pass_what_is_allowed(
 pub proof fn the_reported_loss_is_the_worst(
   was: Holding,
   now: Holding,
-  today: DayNumber,
   most: Size,
   day: DayNumber,
 ) {
   spec exercised = exercised_by(was.exercises, day)
-  spec owned = min(exercised_by(was.exercises, today), earned_by(was.grant, today))
 
-  require was.id == now.id and loses_at_most(was, [now], today, most)
+  require was.id == now.id and loses_at_most(was, [now], most)
 
   // No more than that goes off the record.
   claim exercised_by(now.exercises, day) >= exercised - most
-
-  // What's exercised and earned today stays earned for good, even on an overexercised grant.
-  claim if today <= day { earned_by(now.grant, day) >= owned - most }
 
   // On no date, past or future, does the holder end up more overexercised by more than that.
   claim max(exercised - earned_by(now.grant, day), 0)
@@ -198,10 +181,4 @@ pub proof fn the_reported_loss_is_the_worst(
 
   // A sound grant is never left short by more than that.
   claim if is_covered(was) { earned_by(now.grant, day) >= exercised - most }
-
-  latest = latest_exercise(was.exercises, timeline.first_day - 1, day)
-  prove exercised_by(was.exercises, latest) == exercised
-  prove exercised_by(now.exercises, latest) <= exercised_by(now.exercises, day)
-  if latest >= timeline.first_day { vesting.earnings_never_fall(now.grant, latest, day) }
-  if today <= day { vesting.earnings_never_fall(now.grant, today, day) }
 }

@@ -7,9 +7,7 @@ fn exercised(grant: Grant = usual_grant()) -> Holding {
   Holding { id: 7, grant, exercises: [Exercise { day: day("2026-01-01"), options: 1200 }] }
 }
 
-fn undone(was: Holding, after: [Holding]) -> Int {
-  compare([was], after, day("2027-03-01")).sum(each => each.options)
-}
+fn undone(was: Holding, after: [Holding]) -> Int { compare([was], after).sum(each => each.options) }
 
 test "a change that leaves exercised options earned undoes nothing" {
   expect undone(exercised(), [exercised(usual_grant([spell("2026-01-01", "9999-12-31", 0)]))]) == 0
@@ -35,12 +33,17 @@ test "an old shortfall isn't reported again, unless what has since made it up is
   expect undone(was, [exercised(Grant { ..half_time, left_on: day("2026-01-01") })]) == 600
 }
 
-test "leave that only delays making up an old shortfall is a loss until it's made up again" {
+test "leave that only delays making up an old shortfall is a loss" {
   half_time = spell("2025-01-01", "2025-12-31", 50)
   was = exercised(usual_grant([half_time]))
-  now = exercised(usual_grant([half_time, spell("2026-03-01", "2026-03-31", 0)]))
-  expect compare([was], [now], day("2026-07-31")) == [Undone { grant_id: 7, options: 100 }]
-  expect compare([was], [now], day("2026-08-01")).is_empty()
+
+  // The worst day is May 1, when 1,000 had been earned, and now 800 are.
+  expect undone(was, [exercised(usual_grant([half_time, spell("2026-03-01", "2026-03-31", 0)]))])
+    == 200
+
+  // It's made up on July 1, so leave from then on undoes nothing.
+  expect undone(was, [exercised(usual_grant([half_time, spell("2026-07-01", "9999-12-31", 0)]))])
+    == 0
 }
 
 test "an allowance covers its own grant, up to its number" {
