@@ -126,8 +126,14 @@ spec fn is_counted(spells: [Spell], start: Date, leg: Leg) -> Bool {
     and is_service_by(spells, start, leg.stretch.from, leg.before)
 }
 
-spec fn has_day(legs: [Leg], day: Int) -> Bool {
-  any leg in legs { leg.stretch.from <= day < leg.stretch.to }
+// Whether the legs cover `from..to`, each beginning where the last one ended.
+spec fn runs_through(legs: [Leg], from: Int, to: Int) -> Bool {
+  to == reached_by(legs, from, legs.size)
+    and every at in 0..legs.size { legs[at].stretch.from == reached_by(legs, from, at) }
+}
+
+spec fn reached_by(legs: [Leg], from: Int, count: Int) -> Int {
+  if 0 < count <= legs.size { legs[count - 1].stretch.to } else { from }
 }
 
 // A timeline as one grant counts it. It keeps running totals, since each stretch needs the
@@ -138,7 +144,7 @@ pub type Tenure {
   legs: List<Leg>,
 }
   claim every leg in @legs { is_counted(@timeline.spells, @start, leg) }
-  claim every day in time.epoch_day(@start)..=last_day { has_day(@legs, day) }
+  claim runs_through(@legs, time.epoch_day(@start), last_day + 1)
 
 pub fn Tenure.new(take timeline: Frozen<Timeline>, start: Date) -> Tenure {
   claim result.timeline.spells == (old timeline).spells and result.start == start
@@ -147,7 +153,7 @@ pub fn Tenure.new(take timeline: Frozen<Timeline>, start: Date) -> Tenure {
   for at, stretch in timeline.stretches {
     invariant from >= max(time.epoch_day(start), end_of(timeline.stretches, at))
     invariant if from <= last_day { is_service_by(timeline.spells, start, from, before) }
-    invariant every day in time.epoch_day(start)..from { has_day(legs, day) }
+    invariant from <= last_day + 1 and runs_through(legs, time.epoch_day(start), from)
 
     // Each leg so far has the right totals.
     invariant every leg in legs { is_counted(timeline.spells, start, leg) }
@@ -171,8 +177,7 @@ pub fn Tenure.service(self, to: DayNumber) -> Service {
   claim result.days == to - from - leave_days(@timeline.spells, from, to)
   claim result.work == work_done(@timeline.spells, @start, to)
 
-  prove has_day(@legs, to)
-  leg = @legs.first_where(each => to < each.stretch.to and each.stretch.from <= to) else never
+  leg = @legs[@legs.partition_point(each => each.stretch.to <= to)]
   @timeline.service_in(leg, @start, to)
 }
 

@@ -68,11 +68,32 @@ insert into exercise (grant_id, exercised_on, options)
   select id, '2021-01-01', 2200 from option_grant where person_id > 3;
 """
 
+# Person 2000 has the same quotas filled, but is overexercised for all 600 months of every grant.
+# That's the most days on which a loss has to be looked for.
+FILL_OVEREXERCISED = f"""
+insert into person (id, name, role) values (2000, 'Bo', 'employee');
+insert into option_grant
+  (person_id, options, starts_on, waiting_months, vesting_months, installment_months)
+  select 2000, {MOST_OPTIONS}, '2000-01-01', 12, 600, 1 from generate_series(1, 100);
+insert into acceleration
+  select g.id, m.id, 1000 from option_grant g, milestone m where g.person_id = 2000;
+insert into arrangement (person_id, kind, percent, starts_on, ends_on)
+  select 2000, 'part_time', 1 + n % 99, date '2000-01-01' + 14 * n, date '2000-01-05' + 14 * n
+  from generate_series(1, 500) n;
+insert into exercise (grant_id, exercised_on, options)
+  select id, date '2000-01-01' + 30 * n, {MOST_OPTIONS} / 200
+  from option_grant, generate_series(1, 200) n where person_id = 2000;
+"""
+
+
+def fill(statements):
+    subprocess.run(["psql", "-q", os.environ["DATABASE_URL"], "-c", statements], check=True)
+
 
 def check():
     admin, director = join("admin", "administrator"), join("director", "director")
     ann = join("ann", "employee")
-    subprocess.run(["psql", "-q", os.environ["DATABASE_URL"], "-c", FILL], check=True)
+    fill(FILL)
 
     assert len(call(ann, "GET", "/people/3/grants")) == 100
     assert len(call(ann, "GET", "/people/3/arrangements")) == 500
@@ -109,6 +130,11 @@ def check():
     call(director, "POST", f"/changes/{held['change_id']}/approve")
     assert call(ann, "GET", "/people/3/position")["total"]["earned"] == 0
     assert len(call(director, "GET", "/changes?status=approved")["items"]) == 2
+
+    fill(FILL_OVEREXERCISED)
+    call(admin, "PUT", "/people/2000/departure", {"left_on": "2100-01-01"})
+    held = call(admin, "PUT", "/people/2000/departure", {"left_on": "2040-01-01"}, 202)
+    assert len(held["undoes"]) == 100
 
 
 if not shutil.which("psql"):
