@@ -3,6 +3,9 @@
 ## Open questions
 SPEC.md is silent on these. Each answer is what the service does until the owner decides.
 - **Is unpaid leave "a lower percent" in rule 9?** No. Leave moves the later anniversaries, so it can earn an installment a few days sooner than a very low percent would. With a start on 2025-02-01 and no wait, February on leave earns the first month on March 29, and February at 1% earns it on April 1.
+- **Does an approval still cover a delay that has become a loss for good?** Yes, since only the number is compared. Say 1,200 options were exercised on the day that the wait ended, and a day's leave in the wait is held. A departure on the day of that exercise then applies at once. Approving the leave now forfeits all 1,200, and the hold shows what it did before. The alternative is to make a hold out of date whenever that person's record changes.
+- **May someone approve a correction that they entered as an administrator?** Yes, if the operator has since made them a director. The log shows them as both. The alternative is to need a second person.
+- **Should I see a departure that's entered ahead of time?** I do at once, in my schedule and the log, even if nobody has told me. The alternative is to hide it until its date.
 - **Does rule 7 hide how many records other people have?** No. Ids count up across the company, so the gaps between my own show how many grants, arrangements, exercises or changes were entered meanwhile. They don't show whose those are, or their dates or sizes.
 
 ## Rules that must always hold

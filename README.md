@@ -40,7 +40,7 @@ It listens on 127.0.0.1:8080, unless `HOST` or `PORT` is set. `HOSTS` lists the 
 - On the day of a departure, whatever isn't earned is forfeited.
 
 ## Routes
-Every route but `/healthz` needs a bearer token. Employees see their own records, and administrators and directors see everyone's. A write may have an `Idempotency-Key` header, so that a retry isn't done twice.
+Every route but `/healthz` needs a bearer token. Employees see their own records, and administrators and directors see everyone's. A write may have an `Idempotency-Key` header, so that a retry within a day isn't done twice.
 
 | Who | Route | Body or query |
 |-|-|-|
@@ -74,7 +74,7 @@ These hold of the calculations, for every grant, set of arrangements and date:
 - A schedule's installments up to any date add up to what's earned on that date.
 - The check on an exercise passes exactly when, on its date and every later one, the exercised options would all be earned.
 - For a grant that isn't overexercised on any date, a change counts as a loss exactly when an exercise is removed, or is no longer earned by its date.
-- For any grant, the loss that's reported is the most exercised options that go off the record, or were earned and no longer are, as of any date, past or future. So no date's `overexercised` rises by more than that.
+- For any grant, the loss that's reported is the most exercised options that go off the record, or were earned and no longer are, as of any date, past or future. So no date's `overexercised` rises by more than that. The number is the same whether the options are only delayed or are lost for good.
 
 These hold of the replies, for the grants that were read from the database:
 - A position or "if left" has those figures for each grant on its date, and their totals. What's earned and what's exercised differ by exactly `exercisable` or `overexercised`, and the other is 0.
@@ -84,7 +84,7 @@ These hold of the replies, for the grants that were read from the database:
 These hold of every route, including any that's added later (src/main.stet):
 - An exercise is only saved if its grant, read for that same change, has earned it on its date and every later one. One that's earned passes that check.
 - Every change to options is judged on the grants that it bears on, as read before and after it. It's kept exactly when none of them loses more than is allowed, and is otherwise rolled back.
-- No loss is allowed unless a director is approving a change that the log shows as held, on a record that isn't theirs. Then each grant may lose up to the number that the log shows for it.
+- No loss is allowed unless a director is approving a change that the log shows as held, on a record that isn't theirs. Then each grant may lose up to the number that the log shows for it. A certification is on nobody's record, so a director may make or decide one that bears on their own grants.
 - A certification comes from a director, and any other change from an administrator whose record it isn't. Only a director decides a hold, and only an administrator names a milestone. Each role is read in the request's own transaction.
 - No route writes, apart from those and the operator's four.
 
@@ -104,4 +104,4 @@ Postgres refuses a transaction that breaks one of these, whichever program sends
 - What a hold blocks meanwhile, overlapping arrangements, dates that haven't come, and the quotas.
 - That an employee sees nothing of a colleague's, on every route. A colleague and the operator also get the same replies, byte for byte, whether or not a person's record is added to. That leaves out timing, and the gaps in ids that NOTES.md describes.
 - That six pairs of racing requests end as if one came first. Each pair is run at 71 offsets, and in about 16 orders of its tasks. Also that a retry doesn't grant twice.
-- That the built server handles a record at every quota, and a milestone that 1,000 other people share.
+- That the built server handles a record at every quota, even if it's overexercised throughout, and a milestone that 1,000 other people share.
