@@ -1,13 +1,5 @@
 # Notes
 
-## Open questions
-SPEC.md is silent on these. Each answer is what the service does until the owner decides.
-- **Is unpaid leave "a lower percent" in rule 9?** No. Leave moves the later anniversaries, so it can earn an installment a few days sooner than a very low percent would. With a start on 2025-02-01 and no wait, February on leave earns the first month on March 29, and February at 1% earns it on April 1.
-- **Does an approval still cover a delay that has become a loss for good?** Yes, since only the number is compared. Say 1,200 options were exercised on the day that the wait ended, and a day's leave in the wait is held. A departure on the day of that exercise then applies at once. Approving the leave now forfeits all 1,200, and the hold shows what it did before. The alternative is to make a hold out of date whenever that person's record changes.
-- **May someone approve a correction that they entered as an administrator?** Yes, if the operator has since made them a director. The log shows them as both. The alternative is to need a second person.
-- **Should I see a departure that's entered ahead of time?** I do at once, in my schedule and the log, even if nobody has told me. The alternative is to hide it until its date.
-- **Does rule 7 hide how many records other people have?** No. Ids count up across the company, so the gaps between my own show how many grants, arrangements, exercises or changes were entered meanwhile. They don't show whose those are, or their dates or sizes.
-
 ## Rules that must always hold
 1. My earned, unearned and forfeited options are whole numbers that add up to my grant, on every date.
 2. I earn nothing before my waiting period is served, and each day of unpaid leave extends it by a day.
@@ -21,6 +13,8 @@ SPEC.md is silent on these. Each answer is what the service does until the owner
 
 ## Other rules
 - Part-time work slows earning, but only unpaid leave extends the waiting period. So a year at half time serves a one-year wait and earns six months' options.
+- Unpaid leave isn't "a lower percent" in rule 9. It moves the later anniversaries, so it can earn an installment a few days sooner than a very low percent would. With a start on 2025-02-01 and no wait, February on leave earns the first month on March 29, and February at 1% earns it on April 1.
+- Rule 7 allows gaps in ids. They count up across the company, so the gaps between my own show how many grants, arrangements, exercises or changes were entered meanwhile, though not whose, or their dates or sizes.
 - An exercise stays on record even if its options are no longer earned, as when a director approves a correction that undoes them. The shortfall is shown as `overexercised`, and later earning covers it first. Buying shares back is left to the company.
 - Each grant names the number of options that a milestone accelerates. They come off the end of the schedule, so the other installments keep their dates and sizes.
 - A leaver has no deadline to exercise. The reason for leaving doesn't matter, and a departure accelerates nothing.
@@ -30,11 +24,12 @@ SPEC.md is silent on these. Each answer is what the service does until the owner
 - A day's work counts once the day is over, so a full-time installment falls on the monthly anniversary, or on the last day of a month that's too short. Someone who leaves on that day keeps it.
 - Paid leave isn't entered, and counts as usual. Unpaid leave may interrupt a part-time spell, but two arrangements of one kind can't overlap (409 `overlap`).
 - A milestone counts if it's achieved during leave, or before the grant starts, but not after a departure. Everyone can see the milestones.
-- A departure ends all of the person's grants, even those that start later, so someone who is hired again is added as a new person. It doesn't end their token or their role.
+- A departure ends all of the person's grants, even those that start later, so someone who is hired again is added as a new person. It doesn't end their token or their role, which is the operator's job.
+- An employee sees a future departure as soon as it's entered, in their schedule and the log.
 - An administrator enters exercises, and an employee doesn't. One that's entered late can't use options that a later one needs (409 `not_earned`).
 - A statement ignores exercises after its date, so a past date's `exercisable` may include options that have been exercised since.
 - A correction is held even if it only makes an exercise too early, and the options have been earned since. Removing an exercise, or a grant that has one, is always held.
-- On an overexercised grant, a change is held if it would raise `overexercised` on any date, past or future. That includes new leave or a departure that comes before the shortfall is made up.
+- A loss is judged on every date, past or future. So on an overexercised grant, a change is held if it would raise `overexercised` on any of them. That includes new leave or a departure that comes before the shortfall is made up.
 - A director's own change to a certification is held like any other, and they may approve it themselves. Employees don't see those changes in the log, since they name other people's grants.
 - While a correction is held, its row can't be corrected again, and nothing is exercised on that person's grants, or on those that name that milestone (409 `awaiting_director`).
 - An approval is refused if the correction would now undo more than it showed, or its row is gone (409 `out_of_date`). The director then rejects it, and it can be entered again.

@@ -62,6 +62,10 @@ Every route but `/healthz` needs a bearer token. Employees see their own records
 
 A change to anyone's options is logged, and its reply has a `change_id` and a `status`. If it's `applied`, the reply is 200, or 201 with the new `id`. If it's `held`, the reply is 202, nothing has changed yet, and `undoes` lists the exercised options at stake in each grant.
 
+## When someone leaves
+- **Administrators: enter a departure only after the person has been told.** They see it at once, in their schedule and the log, even if it's dated in the future.
+- **The operator has to end their token and their role,** since a departure ends neither. Until then, an administrator or a director who has left can still act as one. Use `DELETE /people/:id/token` and `PUT /people/:id`.
+
 ## What's proved
 These hold of the calculations, for every grant, set of arrangements and date:
 - Earned, unearned and forfeited options are whole numbers, none negative, that add up to the grant.
