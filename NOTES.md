@@ -10,6 +10,7 @@
 7. Other employees can't see my options. Only administrators enter them, and only directors certify milestones.
 8. Whole months at one percent earn that percent of those months' work, whatever day my grant starts.
 9. Working a lower percent never earns me anything sooner, and never extends my waiting period.
+10. A hold's `for_good` is never more than its `options`.
 
 ## Other rules
 - Part-time work slows earning, but only unpaid leave extends the waiting period. So a year at half time serves a one-year wait and earns six months' options.
@@ -30,6 +31,7 @@
 - A statement ignores exercises after its date, so a past date's `exercisable` may include options that have been exercised since.
 - A correction is held even if it only makes an exercise too early, and the options have been earned since. Removing an exercise, or a grant that has one, is always held.
 - A loss is judged on every date, past or future. So on an overexercised grant, a change is held if it would raise `overexercised` on any of them. That includes new leave or a departure that comes before the shortfall is made up.
+- `for_good` is judged on 9999-12-31, where the calendar ends, so leave that has no end yet can undo options for good. Like `options`, it leaves out a shortfall that the grant already had.
 - A director's own change to a certification is held like any other, and they may approve it themselves. Employees don't see those changes in the log, since they name other people's grants.
 - While a correction is held, its row can't be corrected again, and nothing is exercised on that person's grants, or on those that name that milestone (409 `awaiting_director`).
 - An approval is refused if the correction would now undo more than it showed, or its row is gone (409 `out_of_date`). The director then rejects it, and it can be entered again.

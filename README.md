@@ -60,7 +60,9 @@ Every route but `/healthz` needs a bearer token. Employees see their own records
 
 `/people`, `/accounts`, `/milestones` and `/changes` return up to 100 `items`, and a `next` to pass as `?after=`.
 
-A change to anyone's options is logged, and its reply has a `change_id` and a `status`. If it's `applied`, the reply is 200, or 201 with the new `id`. If it's `held`, the reply is 202, nothing has changed yet, and `undoes` lists the exercised options at stake in each grant.
+A change to anyone's options is logged, and its reply has a `change_id` and a `status`. If it's `applied`, the reply is 200, or 201 with the new `id`. If it's `held`, the reply is 202, nothing has changed yet, and `undoes` has an entry for each grant with exercised options at stake:
+- `options` is the most that it would undo as of any date.
+- `for_good` is how many stay undone however much time passes, counting only milestones that are certified. So 0 is just a delay. Those of a removed exercise or grant are undone for good. It's null in entries that were logged before the service worked it out.
 
 ## When someone leaves
 - **Administrators: enter a departure only after the person has been told.** They see it at once, in their schedule and the log, even if it's dated in the future.
@@ -78,7 +80,8 @@ These hold of the calculations, for every grant, set of arrangements and date:
 - A schedule's installments up to any date add up to what's earned on that date.
 - The check on an exercise passes exactly when, on its date and every later one, the exercised options would all be earned.
 - For a grant that isn't overexercised on any date, a change counts as a loss exactly when an exercise is removed, or is no longer earned by its date.
-- For any grant, the loss that's reported is the most exercised options that go off the record, or were earned and no longer are, as of any date, past or future. So no date's `overexercised` rises by more than that. The number is the same whether the options are only delayed or are lost for good.
+- For any grant, the loss that's reported is the most exercised options that go off the record, or were earned and no longer are, as of any date, past or future. So no date's `overexercised` rises by more than that.
+- `for_good` is that same loss as of the calendar's last day, and is never more than `options`. If a grant wasn't overexercised and keeps its exercises, that many of them are earned on no date, and the rest are earned again.
 
 These hold of the replies, for the grants that were read from the database:
 - A position or "if left" has those figures for each grant on its date, and their totals. What's earned and what's exercised differ by exactly `exercisable` or `overexercised`, and the other is 0.

@@ -5,7 +5,7 @@ import random { Rng }
 import sim
 import server/scenarios { Reply, move_clock }
 import ./grants { Trigger }
-import ./model { Award, Away, Books, Edit, Hold, Purchase, date, first_today, horizon }
+import ./model { Award, Away, Books, Edit, Hold, Loss, Purchase, date, first_today, horizon }
 import ./scenes { Someone, join, leave_body, part_time_body, with_server }
 
 with scenarios, Keys, KeyChecks = scenes.server_keys()
@@ -138,9 +138,11 @@ fn History.send(self, change: Edit) -> Reply {
   }
 }
 
-fn undoes(reply: Reply) -> List<(Int, Int)> {
-  List.filled_by(reply.int_at("undoes.size"), at => {
-    (reply.int_at("undoes.{at}.grant_id"), reply.int_at("undoes.{at}.options"))
+fn undoes(reply: Reply) -> List<Loss> {
+  List.filled_by(reply.int_at("undoes.size"), at => Loss {
+    grant_id: reply.int_at("undoes.{at}.grant_id"),
+    options: reply.int_at("undoes.{at}.options"),
+    for_good: reply.int_at("undoes.{at}.for_good"),
   })
 }
 

@@ -175,36 +175,44 @@ fn Books.has_clash(self, own_id: Int, new: Away) -> Bool {
   )
 }
 
-// Returns each grant whose exercised options the change would undo, and how many, in order of id.
-pub fn Books.losses(self, change: Edit) -> List<(Int, Int)> {
-  @grants.keys().sorted().map(id => (id, @loss(id, change))).filter(each => each.1 > 0)
+pub data Loss { grant_id: Int, options: Int, for_good: Int }
+
+// Returns each grant whose exercised options the change would undo, in order of id.
+pub fn Books.losses(self, change: Edit) -> List<Loss> {
+  @grants.keys().sorted().map(id => @loss(id, change)).filter(each => each.options > 0)
 }
 
-fn Books.loss(self, grant_id: Int, change: Edit) -> Int {
+fn removal(grant_id: Int, options: Int) -> Loss { Loss { grant_id, options, for_good: options } }
+
+fn Books.loss(self, grant_id: Int, change: Edit) -> Loss {
   bought = @purchases_of(grant_id)
-  if bought.is_empty() { return 0 }
-  if change == :remove_grant(grant_id) { return bought.sum(each => each.options) }
-  if change is :unexercise(id) and @purchases[id].grant_id == grant_id {
-    return @purchases[id].options
+  if bought.is_empty() { return Loss { grant_id, options: 0, for_good: 0 } }
+  if change == :remove_grant(grant_id) {
+    return removal(grant_id, bought.sum(each => each.options))
   }
 
-  // Otherwise it's the most that `overexercised` rises by, on any date.
-  var changed = copy self, most = 0
+  if change is :unexercise(id) and @purchases[id].grant_id == grant_id {
+    return removal(grant_id, @purchases[id].options)
+  }
+
+  // Otherwise it's the most that `overexercised` rises by on any date, and its rise in the end.
+  var changed = copy self, most = 0, rise = 0
   changed.apply(change)
-  last = @settled_by(grant_id)
+  last = max(@settled_by(grant_id), changed.settled_by(grant_id))
   (before, after) = (@earnings(grant_id, last), changed.earnings(grant_id, last))
   for day in 0..=last {
     exercised = bought.sum(each => if each.day <= day { each.options } else { 0 })
-    most = max(most, max(exercised - after[day], 0) - max(exercised - before[day], 0))
+    rise = max(exercised - after[day], 0) - max(exercised - before[day], 0)
+    most = max(most, rise)
   }
 
-  most
+  Loss { grant_id, options: most, for_good: max(rise, 0) }
 }
 
 // ## Holding
 
 // A correction that's waiting for a director. It has no person if it's to a milestone.
-pub data Hold { change_id: Int, change: Edit, person: Int?, losses: List<(Int, Int)> }
+pub data Hold { change_id: Int, change: Edit, person: Int?, losses: List<Loss> }
 
 // Returns whose record a change is to. That's nobody's for a milestone, or a row that's gone.
 pub fn Books.person(self, change: Edit) -> Int? {
@@ -244,7 +252,7 @@ pub fn Books.approval_refusal(self, hold: Hold, today: Int) -> Text? {
   if @person(hold.change) != hold.person { return "out_of_date" }
   if @refusal(hold.change, today) is some(code) { return code }
 
-  shown = Map.of_pairs(hold.losses)
-  has_grown = @losses(hold.change).any(((id, options)) => options > (shown.get(id) else 0))
+  shown = Map.of(hold.losses, loss => (loss.grant_id, loss.options))
+  has_grown = @losses(hold.change).any(loss => loss.options > (shown.get(loss.grant_id) else 0))
   if has_grown { "out_of_date" } else { none }
 }

@@ -1,3 +1,4 @@
+import json
 import keys { KeyChecks }
 import server/scenarios { Reply }
 import ./scenes { Company, company, grant_body, join, leave_body, part_time_body, with_server }
@@ -48,15 +49,15 @@ fn company_with_exercise() -> Company {
   firm
 }
 
-table Correction    | undone: Int {
-  late_leave        | 2200
-  late_part_time    | 600
-  earlier_departure | 2200
-  smaller_grant     | 1600
-  removed_grant     | 2200
-  later_milestone   | 1000
-  removed_milestone | 1000
-  removed_exercise  | 2200
+table Correction    | undone: Int | for_good: Int {
+  late_leave        | 2200        | 0
+  late_part_time    | 600         | 0
+  earlier_departure | 2200        | 2200
+  smaller_grant     | 1600        | 0
+  removed_grant     | 2200        | 2200
+  later_milestone   | 1000        | 0
+  removed_milestone | 1000        | 0
+  removed_exercise  | 2200        | 2200
 }
 
 fn Company.correct(self, correction: Correction) -> Reply {
@@ -83,11 +84,17 @@ test "each kind of correction that undoes an exercise is held, and changes nothi
     before = firm.on_exercise_day()
     reply = firm.correct(correction)
     expect reply.status() == 202 and reply.text_at("status") == "held"
-    expect reply.json_at("undoes") == `[{"grant_id":1,"options":` + "{correction.undone}\}]"
+    entry = json.object()
+      .put("grant_id", 1)
+      .put("options", correction.undone)
+      .put("for_good", correction.for_good)
+      .finish()
+    expect reply.json_at("undoes") == "[{entry}]"
     expect firm.on_exercise_day() == before
 
     held = firm.director.client.get("/changes?status=held")
     expect held.int_at("items.size") == 1 and held.int_at("items.0.id") == reply.int_at("change_id")
+    expect held.json_at("items.0.undoes") == "[{entry}]"
   })
 }
 

@@ -5,8 +5,14 @@ import ./exercising { Holding, exercised_by }
 import ./timeline { first_day, last_day }
 import ./vesting { earned_by }
 
-pub data Undone { grant_id: Int, options: Size }
-pub Undone is Json { is_saved = true }
+// `for_good` is how many of the options stay undone however much time passes. The log's older
+// entries don't have it.
+pub data Undone { grant_id: Int, options: Size, for_good: Size? }
+
+pub Undone is Json {
+  is_saved = true
+  writes_null = true
+}
 
 // Returns the grants that lose exercised options, with the most that each loses as of any date.
 pub fn compare(before: [Holding], after: [Holding]) -> List<Undone> {
@@ -23,8 +29,14 @@ pub fn compare(before: [Holding], after: [Holding]) -> List<Undone> {
   // Whether or not it's overexercised, a grant is listed just if it loses any, with that number.
   claim lists_losses(result, before, after)
 
+  claim every each in result { each.for_good is some(for_good) and for_good <= each.options }
+
   before
-    .map(was => Undone { grant_id: was.id, options: undone_in(was, after) })
+    .map(was => Undone {
+      grant_id: was.id,
+      options: undone_in(was, after),
+      for_good: undone_for_good(was, after),
+    })
     .filter(each => each.options > 0)
 }
 
@@ -49,6 +61,13 @@ fn undone_in(was: Holding, after: [Holding]) -> Size {
 
   now = after.first_where(each => each.id == was.id) else return was.exercised(last_day)
   most_undone(was, now, first_day, last_day, known: 0)
+}
+
+fn undone_for_good(was: Holding, after: [Holding]) -> Size {
+  claim result == lasting_loss(was, after)
+
+  now = after.first_where(each => each.id == was.id) else return was.exercised(last_day)
+  loss_ceiling(was, now, last_day, last_day)
 }
 
 // Returns the greatest loss on any day in `from..=to`, or `known` if that's more. The exercises'
@@ -105,6 +124,13 @@ pub spec fn loses_at_most(was: Holding, after: [Holding], most: Int) -> Bool {
   every day: DayNumber { loss(was, now, day) <= most }
 }
 
+// What's still lost when the calendar ends.
+spec fn lasting_loss(was: Holding, after: [Holding]) -> Int {
+  now = after.first_where(each => each.id == was.id)
+    else return exercised_by(was.exercises, last_day)
+  loss(was, now, last_day)
+}
+
 pub spec fn lists_losses(undone: [Undone], before: [Holding], after: [Holding]) -> Bool {
   every was in before {
     loses_at_most(was, after, 0) or any each in undone { reports(each, was, after) }
@@ -119,6 +145,8 @@ spec fn reports(undone: Undone, was: Holding, after: [Holding]) -> Bool {
     and undone.options > 0
     and loses_at_most(was, after, undone.options)
     and not loses_at_most(was, after, undone.options - 1)
+    and undone.for_good is some(for_good)
+    and for_good == lasting_loss(was, after)
 }
 
 // Whether no grant loses anything, or else no more than is allowed for that grant.
@@ -181,4 +209,17 @@ pub proof fn the_reported_loss_is_the_worst(
 
   // A sound grant is never left short by more than that.
   claim if is_covered(was) { earned_by(now.grant, day) >= exercised - most }
+}
+
+// So a director can tell a delay from a loss. On a sound grant that keeps its exercises, all but
+// `for_good` of the exercised options are earned again in time, and those never are.
+pub proof fn only_the_lasting_loss_is_never_earned(was: Holding, now: Holding, day: DayNumber) {
+  spec (exercised, for_good) = (exercised_by(was.exercises, last_day), lasting_loss(was, [now]))
+
+  require was.id == now.id and was.exercises == now.exercises and is_covered(was)
+
+  claim earned_by(now.grant, last_day) >= exercised - for_good
+  claim if for_good > 0 { earned_by(now.grant, day) <= exercised - for_good }
+
+  vesting.earnings_never_fall(now.grant, day, last_day)
 }

@@ -46,10 +46,32 @@ test "leave that only delays making up an old shortfall is a loss" {
     == 0
 }
 
+// Returns `options` and `for_good`, for a change that loses some.
+fn at_stake(was: Grant, now: Grant) -> (Int, Int?) {
+  [only] = compare([exercised(was)], [exercised(now)]) else panic("nothing was lost")
+  (only.options, only.for_good)
+}
+
+test "leave is a delay however long it lasts, unless it has no end" {
+  expect at_stake(usual_grant(), usual_grant([spell("2025-06-01", "9000-01-01", 0)])) == (1200, 0)
+  expect at_stake(usual_grant(), usual_grant([spell("2025-06-01", "9999-12-31", 0)]))
+    == (1200, 1200)
+  expect at_stake(usual_grant(), usual_grant([spell("2025-01-01", "9999-12-31", 1)])) == (1200, 0)
+}
+
+test "what was already lost for good isn't counted again" {
+  was = Grant { ..usual_grant([spell("2025-01-01", "2025-12-31", 50)]), left_on: day("2026-02-01") }
+  expect at_stake(usual_grant(), was) == (600, 500)
+  expect at_stake(was, Grant { ..was, left_on: day("2026-01-01") }) == (100, 100)
+}
+
 test "an allowance covers its own grant, up to its number" {
-  allowed = [Undone { grant_id: 7, options: 400 }, Undone { grant_id: 8, options: 900 }]
+  allowed = [
+    Undone { grant_id: 7, options: 400, for_good: 0 },
+    Undone { grant_id: 8, options: 900, for_good: 900 },
+  ]
   expect is_within(allowed, allowed) and is_within([], allowed)
-  expect is_within([Undone { grant_id: 7, options: 399 }], allowed)
-  expect not is_within([Undone { grant_id: 7, options: 401 }], allowed)
-  expect not is_within([Undone { grant_id: 9, options: 1 }], allowed)
+  expect is_within([Undone { grant_id: 7, options: 399, for_good: 0 }], allowed)
+  expect not is_within([Undone { grant_id: 7, options: 401, for_good: 0 }], allowed)
+  expect not is_within([Undone { grant_id: 9, options: 1, for_good: 0 }], allowed)
 }
