@@ -149,6 +149,12 @@ fn undoes(reply: Reply) -> List<Loss> {
 fn is_addition(change: Edit) -> Bool { change is :add_grant(_) | :add_away(_) | :exercise(_) }
 
 fn History.record(edit self, change: Edit, reply: Reply) {
+  for edit hold in @holds {
+    if hold.losses.any(loss => @books.bears_on(change, loss.grant_id)) {
+      hold.is_out_of_date = true
+    }
+  }
+
   @books.apply(change, if is_addition(change) { reply.int_at("id") } else { 0 })
 }
 
@@ -188,6 +194,9 @@ fn History.decide(edit self, hold: Hold, tries_approving: Bool) {
     code = @books.approval_refusal(hold, @today) else {
       expect reply.text_at("status") == "approved"
       expect undoes(reply) == @books.losses(hold.change)
+
+      // Whatever the rule for going out of date, an approval does just what the hold showed.
+      expect undoes(reply) == hold.losses
       return @record(hold.change, reply)
     }
 

@@ -212,7 +212,13 @@ fn Books.loss(self, grant_id: Int, change: Edit) -> Loss {
 // ## Holding
 
 // A correction that's waiting for a director. It has no person if it's to a milestone.
-pub data Hold { change_id: Int, change: Edit, person: Int?, losses: List<Loss> }
+pub data Hold {
+  change_id: Int,
+  change: Edit,
+  person: Int?,
+  losses: List<Loss>,
+  is_out_of_date: Bool = false,
+}
 
 // Returns whose record a change is to. That's nobody's for a milestone, or a row that's gone.
 pub fn Books.person(self, change: Edit) -> Int? {
@@ -247,9 +253,22 @@ pub fn Books.is_blocked(self, change: Edit, hold: Hold) -> Bool {
     or award.bonuses.any(((milestone, _)) => row_of(hold.change) == ("milestone", milestone))
 }
 
+pub fn Books.bears_on(self, change: Edit, grant_id: Int) -> Bool {
+  award = @grants.get(grant_id) else return false
+  match change {
+    :add_grant(_) => false
+    :amend_grant(id, _) | :remove_grant(id) | :exercise(Purchase { grant_id: id, .. }) =>
+      id == grant_id
+    :unexercise(id) => @purchases[id].grant_id == grant_id
+    :add_away(_) | :amend_away(_, _) | :remove_away(_) | :depart(_, _) | :stay(_) =>
+      @person(change) == award.holder
+    :certify(id, _) | :uncertify(id) => award.bonuses.any(((milestone, _)) => milestone == id)
+  }
+}
+
 // Returns the error's code, if the hold can't be approved.
 pub fn Books.approval_refusal(self, hold: Hold, today: Int) -> Text? {
-  if @person(hold.change) != hold.person { return "out_of_date" }
+  if hold.is_out_of_date or @person(hold.change) != hold.person { return "out_of_date" }
   if @refusal(hold.change, today) is some(code) { return code }
 
   shown = Map.of(hold.losses, loss => (loss.grant_id, loss.options))

@@ -149,11 +149,14 @@ spec fn reports(undone: Undone, was: Holding, after: [Holding]) -> Bool {
     and for_good == lasting_loss(was, after)
 }
 
-// Whether no grant loses anything, or else no more than is allowed for that grant.
+// Whether no grant loses anything, or else no more than is allowed for that grant, whether for a
+// time or for good.
 pub spec fn is_allowed(before: [Holding], after: [Holding], allowed: [Undone]) -> Bool {
   every was in before {
     loses_at_most(was, after, 0) or any most in allowed {
-      most.grant_id == was.id and loses_at_most(was, after, most.options)
+      most.grant_id == was.id
+        and loses_at_most(was, after, most.options)
+        and lasting_loss(was, after) <= (most.for_good else most.options)
     }
   }
 }
