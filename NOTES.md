@@ -11,6 +11,7 @@
 8. Whole months at one percent earn that percent of those months' work, whatever day my grant starts.
 9. Working a lower percent never earns me anything sooner, and never extends my waiting period.
 10. A hold's `for_good` is never more than its `options`.
+11. An approval does just what the hold showed, to grants that nothing has changed since.
 
 ## Other rules
 - Part-time work slows earning, but only unpaid leave extends the waiting period. So a year at half time serves a one-year wait and earns six months' options.
@@ -34,6 +35,7 @@
 - `for_good` is judged on 9999-12-31, where the calendar ends, so leave that has no end yet can undo options for good. Like `options`, it leaves out a shortfall that the grant already had.
 - A director's own change to a certification is held like any other, and they may approve it themselves. Employees don't see those changes in the log, since they name other people's grants.
 - While a correction is held, its row can't be corrected again, and nothing is exercised on that person's grants, or on those that name that milestone (409 `awaiting_director`).
-- An approval is refused if the correction would now undo more than it showed, or its row is gone (409 `out_of_date`). The director then rejects it, and it can be entered again.
+- A change puts a hold out of date even if it alters no figure, as when a grant is saved again as it was. The hold goes on blocking exercises and corrections until it's rejected.
+- An approval's reply works out `undoes` afresh, so it has a `for_good` even if the hold's is null. The log keeps the null.
 - The database refuses some edits by hand too. An exercise can't be altered, or deleted without an approval in the log. The log can't be altered or deleted, except to decide a hold.
 - A grant has at most a trillion options, 600 months, 100 accelerations and 200 exercises. A person has at most 100 grants and 500 arrangements.

@@ -64,6 +64,12 @@ A change to anyone's options is logged, and its reply has a `change_id` and a `s
 - `options` is the most that it would undo as of any date.
 - `for_good` is how many stay undone however much time passes, counting only milestones that are certified. So 0 is just a delay. Those of a removed exercise or grant are undone for good. It's null in entries that were logged before the service worked it out.
 
+## Deciding a hold
+An approval gets 409 `out_of_date`, and changes nothing, in any of these cases. The correction stays held until a director rejects it, and can then be entered again.
+- Since it was held, another change has been applied or approved that bears on a grant in its `undoes`, even if that was then reversed. That's a change to the grant or its exercises, to its holder's arrangements or departure, or to the certification of a milestone that it names.
+- It would now undo more than it showed.
+- What it corrects has been removed.
+
 ## When someone leaves
 - **Administrators: enter a departure only after the person has been told.** They see it at once, in their schedule and the log, even if it's dated in the future.
 - **The operator has to end their token and their role,** since a departure ends neither. Until then, an administrator or a director who has left can still act as one. Use `DELETE /people/:id/token` and `PUT /people/:id`.
@@ -91,7 +97,7 @@ These hold of the replies, for the grants that were read from the database:
 These hold of every route, including any that's added later (src/main.stet):
 - An exercise is only saved if its grant, read for that same change, has earned it on its date and every later one. One that's earned passes that check.
 - Every change to options is judged on the grants that it bears on, as read before and after it. It's kept exactly when none of them loses more than is allowed, and is otherwise rolled back.
-- No loss is allowed unless a director is approving a change that the log shows as held, on a record that isn't theirs. Then each grant may lose up to the number that the log shows for it. A certification is on nobody's record, so a director may make or decide one that bears on their own grants.
+- No loss is allowed unless a director is approving a change that the log shows as held, on a record that isn't theirs. The log has to have been searched for later changes to the grants that it lists, and none found. Then each grant may lose up to the `options` that the log shows for it, and no more for good than its `for_good`, if it has one. The search itself is only tested. A certification is on nobody's record, so a director may make or decide one that bears on their own grants.
 - A certification comes from a director, and any other change from an administrator whose record it isn't. Only a director decides a hold, and only an administrator names a milestone. Each role is read in the request's own transaction.
 - No route writes, apart from those and the operator's four.
 
@@ -108,6 +114,7 @@ Postgres refuses a transaction that breaks one of these, whichever program sends
 
 ## What's only tested
 - Reading and saving rows, the replies' JSON, and which grants a change bears on. Random histories are run through the server and compared with a day-by-day model. They have two holders, several grants with any terms, every kind of change, and holds that wait while other changes are made and days pass.
+- Which changes put a hold out of date, including one that an earlier build logged, and that an approval undoes exactly what its hold showed, and not less.
 - What a hold blocks meanwhile, overlapping arrangements, dates that haven't come, and the quotas.
 - That an employee sees nothing of a colleague's, on every route. A colleague and the operator also get the same replies, byte for byte, whether or not a person's record is added to. That leaves out timing, and the gaps in ids that NOTES.md describes.
 - That six pairs of racing requests end as if one came first. Each pair is run at 71 offsets, and in about 16 orders of its tasks. Also that a retry doesn't grant twice.

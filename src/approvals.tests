@@ -1,7 +1,12 @@
 // What a hold shows a director, and when they may approve it.
 import keys { KeyChecks }
+import sql { Sql }
+import server/db { Schema }
 import server/scenarios { Reply }
+import server/test_db
+import ./database
 import ./grants { Trigger }
+import ./main
 import ./scenes { Company, company, grant_body, join, leave_body, part_time_body, with_server }
 
 with scenarios, Keys, KeyChecks = scenes.server_keys()
@@ -135,5 +140,118 @@ test "a departure puts a held move of a certification out of date" {
     again = firm.certify(1, "2023-01-02")
     expect at_stake(again) == (1000, 1000)
       and firm.director.decide("approve", again).status() == 200
+  })
+}
+
+test "a hold stays out of date once the change is reversed, and still stops exercises" {
+  kind = each(0..4)
+  with_milestone(firm => {
+    (held, admin) = (firm.enter_leave(), firm.admin.client)
+    named: List<Trigger> = [Trigger { milestone_id: 1, options: 1000 }]
+    (made, reversed) = match kind {
+      0 => (firm.depart("2030-01-01"), admin.delete("/people/{firm.ann.id}/departure"))
+      1 => (firm.amend(9600, named), firm.amend(4800, named))
+      2 => (firm.certify(1, "2022-08-01"), firm.certify(1, "2022-09-01"))
+      else => {
+        added = firm.arrange(leave_body("2030-01-01"))
+        (added, admin.delete("/arrangements/{added.int_at("id")}"))
+      }
+    }
+
+    expect made.text_at("status") == "applied" and reversed.text_at("status") == "applied"
+    firm.expect_out_of_date(held)
+    expect firm.exercise("2027-03-01", 1).text_at("code") == "awaiting_director"
+  })
+}
+
+test "changes that were refused, rejected or are still held don't put a hold out of date" {
+  with_exercise(firm => {
+    held = firm.enter_leave()
+    expect firm.amend(4800, [Trigger { milestone_id: 9, options: 1 }]).status() == 400
+    expect firm.director.decide("reject", firm.depart("2022-12-31")).status() == 200
+    expect firm.amend(1000).status() == 202
+    expect firm.director.decide("approve", held).status() == 200
+  })
+}
+
+// Gives Ann grant 2, which names milestone 1, and exercise 2, of this many of its options.
+fn Company.add_second_grant(self, exercised: Int) {
+  body = grant_body(4800, "2022-01-01", accelerations: [Trigger { milestone_id: 1, options: 1000 }])
+  grant_id = @admin.client.post("/people/{@ann.id}/grants", body).int_at("id")
+  expect Company { ..self, grant_id }.exercise("2023-01-01", exercised).status() == 201
+}
+
+test "removing a grant or its exercise only puts a hold out of date if that lists the grant" {
+  (path, is_listed) = (each("/grants/2", "/exercises/2"), each(false, true))
+  with_milestone(firm => {
+    firm.add_second_grant(exercised: if is_listed { 2200 } else { 1200 })
+    held = firm.certify(1, "2023-01-02")
+    expect firm.director.decide("approve", firm.admin.client.delete(path)).status() == 200
+    if is_listed { return firm.expect_out_of_date(held) }
+    expect firm.director.decide("approve", held).status() == 200
+  })
+}
+
+test "a hold is out of date if it would now undo options of a grant that it doesn't list" {
+  with_milestone(firm => {
+    firm.add_second_grant(exercised: 1200)
+    held = firm.certify(1, "2023-01-02")
+    second = Company { ..firm, grant_id: 2 }
+    expect second.amend(2400, [Trigger { milestone_id: 1, options: 1000 }]).status() == 200
+    firm.expect_out_of_date(held)
+  })
+}
+
+// ## Holds from an earlier build
+
+// Each of four holders has the leave held, at noon, in changes 11 to 14. The first then left. The
+// next two had part time held earlier, which was approved after noon for one, and before it for the
+// other. A person's token is their name.
+const earlier_rows: Sql = """
+  insert into person (id, name, role, token_hash)
+    values (5, 'admin', 'administrator', null), (6, 'director', 'director', sha256('director'));
+  insert into person select n, n, 'employee' from generate_series(1, 4) n;
+  insert into option_grant select n, n, 4800, '2022-01-01', 12, 48, 1 from generate_series(1, 4) n;
+  insert into exercise select id, id, '2023-01-01', 1200 from option_grant;
+  insert into departure values (1, '2023-01-01');
+  insert into arrangement (person_id, kind, percent, starts_on, ends_on)
+    select n, 'part_time', 50, '2022-07-01', '2022-07-31' from generate_series(2, 3) n;
+
+  insert into change_log (id, person_id, change, status, undoes, made_by, made_at)
+    select first_id + n, n,
+      jsonb_build_object('type', 'add_arrangement', 'person_id', n, 'arrangement',
+        jsonb_build_object('kind', kind, 'percent', percent, 'starts_on', first, 'ends_on', last)),
+      'held', jsonb_build_array(jsonb_build_object('grant_id', n, 'options', options)),
+      5, made_at::timestamptz
+    from generate_series(1, 4) n, (values
+      (0, 'part_time', 50, '2022-07-01', '2022-07-31', 100, '2027-01-01 10:00Z'),
+      (10, 'unpaid_leave', null, '2022-06-01', '2022-06-01', 1200, '2027-01-01 12:00Z')
+    ) held (first_id, kind, percent, first, last, options, made_at)
+    where kind = 'unpaid_leave' or n in (2, 3);
+  update change_log set status = 'approved', decided_by = 6, decided_at = '2027-01-01 13:00Z'
+    where id = 2;
+  update change_log set status = 'approved', decided_by = 6, decided_at = '2027-01-01 11:00Z'
+    where id = 3;
+  insert into change_log (id, person_id, change, made_by) values
+    (15, 1, jsonb_build_object('type', 'set_departure', 'person_id', 1, 'left_on', '2023-01-01'), 5)
+  """
+
+// The migrations that came before `order_decisions`.
+const earlier_steps = 19
+
+test "a hold that an earlier build logged has no `for_good`, and goes out of date like any other" {
+  steps = database.Migrations.steps[..earlier_steps]
+  test_db.run(main.main, steps, inserts: [earlier_rows], () => {
+    director = scenes.with_token("director", "director")
+    expect director.get("/changes/11").json_at("undoes")
+      == `[{"grant_id":1,"options":1200,"for_good":null}]`
+    for id in [11, 12] {
+      expect director.post("/changes/{id}/approve", "").text_at("code") == "out_of_date"
+    }
+
+    for id in [13, 14] {
+      expect director.post("/changes/{id}/approve", "").status() == 200
+      expect director.get("/changes/{id}").json_at("undoes.0.for_good") == "null"
+    }
   })
 }

@@ -173,5 +173,9 @@ pub Migrations is db.Schema {
         """,
     ).ignorable(),
     db_rules.on_delete("log_is_kept", "change_log", "false").ignorable(),
+
+    // A decision records the newest hold that was waiting, which tells the holds that came before
+    // it from those that came after. Earlier builds leave it null.
+    db.step("order_decisions", "alter table change_log add newest_hold_id bigint").ignorable(),
   ]
 }

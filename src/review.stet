@@ -11,6 +11,7 @@ import server/verbs { Verbs }
 import ./access { Director, Member }
 import ./changes { Change, Scope }
 import ./holdings
+import ./outdating
 import ./undoing { Undone }
 
 pub fn add_routes(edit router: http.Router<Text>) {
@@ -145,8 +146,8 @@ fn attempt(edit tx: Tx, me: Member, change: Change, scope: Scope, allowed: [Undo
 
 // ## Deciding
 
-// The director approves the loss that the log shows. If it has since grown, the correction has to
-// be rejected and entered again.
+// The director approves the loss that the log shows. If those grants have since changed, or the
+// loss has grown, the correction has to be rejected and entered again.
 fn approve(director: Director, edit tx: Tx, id: Int) -> Receipt {
   claim before attempt(_, me, change, _, allowed) {
     me == director.member and show_change(id: id) returned _ and is_held_for(me, change, allowed)
@@ -163,6 +164,10 @@ fn approve(director: Director, edit tx: Tx, id: Int) -> Receipt {
   change = held.change.value
   scope = change.scope(edit tx, me) catch error.Error { status: 404, .. } {
     fail error.conflict("What it corrects has been removed.", code: "out_of_date")
+  }
+
+  if outdating.has_changed_since(edit tx, me, held.id, held.undoes.value) {
+    fail error.conflict("A grant that it lists has changed since it was held.", code: "out_of_date")
   }
 
   Attempt { is_applied, added_id, undoes } = attempt(edit tx, me, change, scope, held.undoes.value)
@@ -183,13 +188,15 @@ fn reject(director: Director, edit tx: Tx, id: Int) -> Receipt {
   Receipt { change_id: id, status: :rejected, id: none, undoes: [] }
 }
 
-// Whether the log says that this change is held, for this loss, and isn't to the caller's record.
+// Whether the log says that this change is held, for this loss, on grants that haven't changed
+// since, and isn't to the caller's record.
 pub spec fn is_held_for(me: Member, change: Change, loss: [Undone]) -> Bool {
   last show_change returned logged
     and logged.status == :held
     and logged.change.value == change
     and logged.undoes.value == loss
     and logged.person_id != me.id
+    and last outdating.has_changed_since(_, me, logged.id, loss) returned false
 }
 
 fn find_held(edit tx: Tx, me: Member, id: Int) -> Logged {
@@ -205,7 +212,8 @@ fn find_held(edit tx: Tx, me: Member, id: Int) -> Logged {
 fn log_decision(edit tx: Tx, director: Director, id: Int, status: Status, added_id: Int?) {
   tx.must_change("""
     update {access.changes_to_log()}
-    set status = {status}, added_id = {added_id}, decided_by = {director.member.id}, decided_at = now()
+    set status = {status}, added_id = {added_id}, decided_by = {director.member.id}, decided_at = now(),
+      newest_hold_id = (select max(id) from {access.changes(director.member)} where status = 'held')
     where id = {id}
     """)
 }

@@ -46,14 +46,23 @@ pub fn is_within(undone: [Undone], allowed: [Undone]) -> Bool {
   // One grant's allowance never covers another's loss.
   claim result == every each in undone {
     any most in allowed {
-      most.grant_id == each.grant_id and each.options <= most.options
+      most.grant_id == each.grant_id
+        and each.options <= most.options
+        and (each.for_good else each.options) <= (most.for_good else most.options)
     }
   }
 
   undone.all(
-    each => allowed.any(most => most.grant_id == each.grant_id and each.options <= most.options)
+    each => allowed.any(
+      most => most.grant_id == each.grant_id
+        and each.options <= most.options
+        and each.most_for_good() <= most.most_for_good()
+    )
   )
 }
+
+// An entry that doesn't say may lose them all for good.
+fn Undone.most_for_good(self) -> Size { @for_good else @options }
 
 fn undone_in(was: Holding, after: [Holding]) -> Size {
   claim if is_covered(was) { (result == 0) == is_kept_in(was, after) }

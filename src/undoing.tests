@@ -75,3 +75,9 @@ test "an allowance covers its own grant, up to its number" {
   expect not is_within([Undone { grant_id: 7, options: 401, for_good: 0 }], allowed)
   expect not is_within([Undone { grant_id: 9, options: 1, for_good: 0 }], allowed)
 }
+
+test "an allowance for a delay doesn't cover a loss, unless it's from before they were told apart" {
+  loss = Undone { grant_id: 7, options: 400, for_good: 400 }
+  expect not is_within([loss], [Undone { ..loss, for_good: 399 }])
+  expect is_within([loss], [Undone { ..loss, for_good: none }])
+}
