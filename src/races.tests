@@ -8,7 +8,7 @@ import server/scenarios { Reply, set_peer, wait }
 import server/test_db
 import ./database
 import ./main
-import ./scenes { Company, Someone, part_time_body, with_token }
+import ./scenes { Company, Someone, grant_body, leave_body, part_time_body, with_token }
 
 with scenarios, Keys, KeyChecks = scenes.server_keys()
 
@@ -87,11 +87,11 @@ const races: List<Race> = [
   },
 ]
 
-fn with_company(race: Race, scene: fn(Company)) {
+fn with_company(earlier: [Request], scene: fn(Company)) {
   test_db.run(main.main, database.Migrations.steps, inserts: [company_rows], () => {
     (admin, director, ann) = (someone(1, "admin"), someone(2, "director"), someone(3, "ann"))
     firm = Company { admin, director, ann, grant_id: 1 }
-    for request in race.earlier { _ = firm.send(request) }
+    for request in earlier { _ = firm.send(request) }
     scene(firm)
   })
 }
@@ -122,7 +122,7 @@ fn Company.outcome(self, statuses: (Int, Int)) -> Outcome {
 // This checks the table, and that the next test's leads span the whole of a request.
 test "one after the other, each request of a race takes less than the longest lead" {
   (race, order) = (races[each(0..races.size)], each(0, 1))
-  with_company(race, firm => {
+  with_company(race.earlier, firm => {
     set_peer("sql", :slow(round_trip))
     (requests, began) = ([race.first, race.second], Clock.monotonic())
     leader = firm.send(requests[order]).status()
@@ -137,7 +137,7 @@ test "one after the other, each request of a race takes less than the longest le
 test "two requests end as if one came first, however far apart they start" {
   set_time_limit(5m)
   (race, lead) = (races[each(0..races.size)], 2 * each(-longest_lead / 2..=longest_lead / 2))
-  with_company(race, firm => {
+  with_company(race.earlier, firm => {
     set_peer("sql", :slow(round_trip))
     expect race.outcomes.has(firm.outcome(firm.send_both(race, lead)))
   })
@@ -146,7 +146,36 @@ test "two requests end as if one came first, however far apart they start" {
 test "two requests that start together end as if one came first, whatever order their tasks run in" {
   set_time_limit(5m)
   race = races[each(0..races.size)]
-  with_company(race, firm => {
+  with_company(race.earlier, firm => {
     expect race.outcomes.has(firm.outcome(simulate(only: [], () => firm.send_both(race, 0))))
+  })
+}
+
+// Ann has exercised 2,200. A day's leave in her wait delays them all, and once she has left, or her
+// grant is cut, fewer are at stake or they're lost for good. So the hold shows which came first.
+test "a hold that's entered as its grant changes is out of date just if it didn't see the change" {
+  set_time_limit(5m)
+  (is_approval, lead) = (each(false, true), 2 * each(-longest_lead / 2..=longest_lead / 2))
+  with_company([:exercise(2200)], firm => {
+    if is_approval {
+      expect firm.admin.client.put("/grants/1", grant_body(400)).status() == 202
+    }
+
+    set_peer("sql", :slow(round_trip))
+    (changed, held) = tasks.all(
+      () => {
+        wait(round_trip * max(-lead, 0))
+        if is_approval { firm.send(:approve) } else { firm.depart("2026-01-01") }
+      },
+      () => {
+        wait(round_trip * max(lead, 0))
+        firm.arrange(leave_body("2025-06-01", "2025-06-01"))
+      },
+    )
+    expect changed.status() == 200 and held.status() == 202
+
+    came_first = held.json_at("undoes") == `[{"grant_id":1,"options":2200,"for_good":0}]`
+    if lead.abs() == longest_lead { expect came_first == (lead < 0) }
+    expect firm.director.decide("approve", held).status() == if came_first { 409 } else { 200 }
   })
 }
