@@ -202,6 +202,32 @@ test "a hold is out of date if it would now undo options of a grant that it does
   })
 }
 
+// ## A second person
+
+fn Company.make_admin_a_director(self) {
+  body = `{"name":"admin","role":"director"}`
+  expect scenes.operator().put("/people/{@admin.id}", body).status() == 204
+}
+
+test "whoever entered a correction can't approve it, and another director can" {
+  with_exercise(firm => {
+    held = firm.enter_leave()
+    firm.make_admin_a_director()
+    reply = firm.admin.decide("approve", held)
+    expect reply.status() == 403 and reply.text_at("code") == "own_change"
+    expect firm.logged(held).text_at("status") == "held" and firm.ann.earned("2023-01-01") == 1200
+    expect firm.director.decide("approve", held).status() == 200
+  })
+}
+
+test "whoever entered a correction can reject it" {
+  with_exercise(firm => {
+    held = firm.enter_leave()
+    firm.make_admin_a_director()
+    expect firm.admin.decide("reject", held).text_at("status") == "rejected"
+  })
+}
+
 // ## Holds from an earlier build
 
 // Each of four holders has the leave held, at noon, in changes 11 to 14. The first then left. The
