@@ -12,6 +12,7 @@
 9. Working a lower percent never earns me anything sooner, and never extends my waiting period.
 10. A hold's `for_good` is never more than its `options`.
 11. An approval does just what the hold showed, to grants that nothing has changed since.
+12. Apart from a certification, no correction undoes my exercised options on one person's word alone.
 
 ## Other rules
 - Part-time work slows earning, but only unpaid leave extends the waiting period. So a year at half time serves a one-year wait and earns six months' options.

@@ -64,6 +64,17 @@ claim before access.milestones_to_name(admin) inside db.change {
   last access.member returned admin.member and admin.member.role == :administrator
 }
 
+// Rule 12. Apart from a certification, a loss is only allowed by someone other than its author,
+// whatever roles either has had.
+claim before review.attempt(_, me, change, _, allowed) inside db.change {
+  is_certification = change is :set_certification(_) | :remove_certification(_)
+  allowed.is_empty()
+    or is_certification
+    or (last review.show_change returned logged
+      and logged.change.value == change
+      and logged.made_by != me.id)
+}
+
 // No other route writes. Those in people.stet are the operator's.
 claim never uses Db.write except [
   review.submit,
