@@ -34,7 +34,7 @@
 - A correction is held even if it only makes an exercise too early, and the options have been earned since. Removing an exercise, or a grant that has one, is always held.
 - A loss is judged on every date, past or future. So on an overexercised grant, a change is held if it would raise `overexercised` on any of them. That includes new leave or a departure that comes before the shortfall is made up.
 - `for_good` is judged on 9999-12-31, where the calendar ends, so leave that has no end yet can undo options for good. Like `options`, it leaves out a shortfall that the grant already had.
-- A director's own change to a certification is held like any other, and they may approve it themselves. Employees don't see those changes in the log, since they name other people's grants.
+- A director's own change to a certification is held like any other. Employees don't see those changes in the log, since they name other people's grants.
 - While a correction is held, its row can't be corrected again, and nothing is exercised on that person's grants, or on those that name that milestone (409 `awaiting_director`).
 - A change puts a hold out of date even if it alters no figure, as when a grant is saved again as it was. The hold goes on blocking exercises and corrections until it's rejected.
 - An approval's reply works out `undoes` afresh, so it has a `for_good` even if the hold's is null. The log keeps the null.

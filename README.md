@@ -65,6 +65,8 @@ A change to anyone's options is logged, and its reply has a `change_id` and a `s
 - `for_good` is how many stay undone however much time passes, counting only milestones that are certified. So 0 is just a delay. Those of a removed exercise or grant are undone for good. It's null in entries that were logged before the service worked it out.
 
 ## Deciding a hold
+Whoever entered a correction can't approve it, even if they've since been made a director (403 `own_change`). They may reject it. A director may approve their own change to a certification, since a board may have only one director.
+
 An approval gets 409 `out_of_date`, and changes nothing, in any of these cases. The correction stays held until a director rejects it, and can then be entered again.
 - Since it was held, another change has been applied or approved that bears on a grant in its `undoes`, even if that was then reversed. That's a change to the grant or its exercises, to its holder's arrangements or departure, or to the certification of a milestone that it names.
 - It would now undo more than it showed.
@@ -98,6 +100,7 @@ These hold of every route, including any that's added later (src/main.stet):
 - An exercise is only saved if its grant, read for that same change, has earned it on its date and every later one. One that's earned passes that check.
 - Every change to options is judged on the grants that it bears on, as read before and after it. It's kept exactly when none of them loses more than is allowed, and is otherwise rolled back.
 - No loss is allowed unless a director is approving a change that the log shows as held, on a record that isn't theirs. The log has to have been searched for later changes to the grants that it lists, and none found. Then each grant may lose up to the `options` that the log shows for it, and no more for good than its `for_good`, if it has one. The search itself is only tested. A certification is on nobody's record, so a director may make or decide one that bears on their own grants.
+- Apart from a change to a certification, no loss is allowed by the person whom the log shows as its author.
 - A certification comes from a director, and any other change from an administrator whose record it isn't. Only a director decides a hold, and only an administrator names a milestone. Each role is read in the request's own transaction.
 - No route writes, apart from those and the operator's four.
 
@@ -111,6 +114,7 @@ Postgres refuses a transaction that breaks one of these, whichever program sends
 - An exercise is never altered, and is only deleted if the log has an approved removal of it or of its grant.
 - A change is logged as held if it lists a loss, and otherwise as applied. Its author has the right role, and it isn't to their own record.
 - A log entry is never deleted. It's only altered to decide a hold, once, in the name of a director whose record it isn't.
+- An approval isn't in the name of the change's author, unless it's a change to a certification.
 
 ## What's only tested
 - Reading and saving rows, the replies' JSON, and which grants a change bears on. Random histories are run through the server and compared with a day-by-day model. They have two holders, several grants with any terms, every kind of change, and holds that wait while other changes are made and days pass.

@@ -177,5 +177,13 @@ pub Migrations is db.Schema {
     // A decision records the newest hold that was waiting, which tells the holds that came before
     // it from those that came after. Earlier builds leave it null.
     db.step("order_decisions", "alter table change_log add newest_hold_id bigint").ignorable(),
+    db_rules.on_update(
+      "approval_is_by_another",
+      "change_log",
+      """
+        new.status <> 'approved' or new.decided_by <> new.made_by
+          or new.change ->> 'type' in ('set_certification', 'remove_certification')
+        """,
+    ).ignorable(),
   ]
 }

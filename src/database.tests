@@ -102,3 +102,10 @@ test "a hold is decided once, as it was shown, and by a director whose record it
     expect refusal(approval_of(4, 2)) is none
   })
 }
+
+test "a correction isn't approved by its author" {
+  with_history(() => {
+    _ = refusal("update person set role = 'director' where id = 1")
+    expect breaks("approval_is_by_another", approval_of(4, 1))
+  })
+}

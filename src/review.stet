@@ -162,6 +162,12 @@ fn approve(director: Director, edit tx: Tx, id: Int) -> Receipt {
   me = director.member
   held = find_held(edit tx, me, id)
   change = held.change.value
+
+  // A certification is let off, since a board may have only one director.
+  if held.made_by == me.id and change.target() is not some(:certification(_)) {
+    fail error.forbidden("Another director has to approve what you entered.", code: "own_change")
+  }
+
   scope = change.scope(edit tx, me) catch error.Error { status: 404, .. } {
     fail error.conflict("What it corrects has been removed.", code: "out_of_date")
   }
