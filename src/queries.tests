@@ -1,0 +1,37 @@
+import keys { KeyChecks }
+import server/scenarios { Reply }
+import ./scenes { company, grant_body, parts, with_server }
+
+with scenarios, Keys, KeyChecks = scenes.server_keys()
+
+fn refused_field(reply: Reply) -> Text {
+  expect reply.status() == 400
+  reply.text_at("field")
+}
+
+test "a mistyped or empty date is refused, and isn't taken for today" {
+  page = each("position", "if-left")
+  with_server(() => {
+    firm = company()
+    _ = firm.admin.client.put("/grants/{firm.grant_id}", grant_body(starts_on: "2022-01-01"))
+    (ann, path) = (firm.ann.client, "/people/{firm.ann.id}/{page}")
+    expect refused_field(ann.get("{path}?date=2023-01-01")) == "date"
+    expect refused_field(ann.get("{path}?on=")) == "on"
+    expect refused_field(ann.get("{path}?on")) == "on"
+    expect parts(ann.get("{path}?on=2023-01-01")).0 == 1200
+    expect parts(ann.get(path)).0 == 4800 and parts(ann.get("{path}?")).0 == 4800
+  })
+}
+
+test "a mistyped filter on the log is refused, and its own names aren't" {
+  with_server(() => {
+    firm = company()
+    for left_on in ["2030-01-01", "2031-01-01"] { _ = firm.depart(left_on) }
+    director = firm.director.client
+    expect refused_field(director.get("/changes?person=1")) == "person"
+
+    path = "/changes?person_id={firm.ann.id}&status=applied&limit=2"
+    expect director.get("{path}&after={director.get(path).text_at("next")}").int_at("items.0.id")
+      == 3
+  })
+}
