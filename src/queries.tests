@@ -1,4 +1,5 @@
 import keys { KeyChecks }
+import url
 import server/scenarios { Reply }
 import ./scenes { company, grant_body, parts, with_server }
 
@@ -33,5 +34,32 @@ test "a mistyped filter on the log is refused, and its own names aren't" {
     path = "/changes?person_id={firm.ann.id}&status=applied&limit=2"
     expect director.get("{path}&after={director.get(path).text_at("next")}").int_at("items.0.id")
       == 3
+  })
+}
+
+// Ann is person 3. `names` are those that README.md gives for the route.
+table Route | path: Str            | names: Str                     | good_query: Str {
+  position  | "/people/3/position" | "on"                           | "on=2026-01-01"
+  if_left   | "/people/3/if-left"  | "on"                           | "on=2026-01-01"
+  changes   | "/changes"           | "person_id status after limit" | "status=held"
+}
+
+// These include other routes' names, and near misses.
+const stems: List<Text> = ["on", "On", "o", "person_id", "status", "after", "limit", "id", " "]
+
+test "any name that a route doesn't take is refused, wherever it is in the query" (
+  route: Route,
+  ending: Text,
+) {
+  with_server(() => {
+    ann = company().ann.client
+    for name in stems + stems.map(stem => stem + ending) {
+      if route.names.words().has(name) { continue }
+
+      (sent, good) = (name.percent_encode(), route.good_query)
+      for query in [sent, "{sent}=", "{sent}=1&{good}", "{good}&{sent}=1"] {
+        expect refused_field(ann.get("{route.path}?{query}")) == name
+      }
+    }
   })
 }
