@@ -58,7 +58,9 @@ Every route but `/healthz` needs a bearer token. Employees see their own records
 | Director | `PUT` or `DELETE /milestones/:id/certification` | `achieved_on` |
 | Director | `POST /changes/:id/approve`, `POST /changes/:id/reject` | |
 
-`/people`, `/accounts`, `/milestones` and `/changes` return up to 100 `items`, and a `next` to pass as `?after=`.
+`/people`, `/accounts`, `/milestones` and `/changes` return up to 100 `items`, or fewer with `?limit=`, and a `next` to pass as `?after=`.
+
+On position, if-left and the list of changes, a query name that the route doesn't take gets 400, with that name as its `field`. So does an empty `on`. Other routes ignore names that they don't take.
 
 A change to anyone's options is logged, and its reply has a `change_id` and a `status`. If it's `applied`, the reply is 200, or 201 with the new `id`. If it's `held`, the reply is 202, nothing has changed yet, and `undoes` has an entry for each grant with exercised options at stake:
 - `options` is the most that it would undo as of any date.
@@ -119,7 +121,7 @@ Postgres refuses a transaction that breaks one of these, whichever program sends
 ## What's only tested
 - Reading and saving rows, the replies' JSON, and which grants a change bears on. Random histories are run through the server and compared with a day-by-day model. They have two holders, several grants with any terms, every kind of change, and holds that wait while other changes are made and days pass.
 - Which changes put a hold out of date, including one that an earlier build logged, and that an approval undoes exactly what its hold showed, and not less.
-- What a hold blocks meanwhile, overlapping arrangements, dates that haven't come, and the quotas.
+- What a hold blocks meanwhile, overlapping arrangements, dates that haven't come, mistyped queries, and the quotas.
 - That an employee sees nothing of a colleague's, on every route. A colleague and the operator also get the same replies, byte for byte, whether or not a person's record is added to. That leaves out timing, and the gaps in ids that NOTES.md describes.
 - That six pairs of racing requests end as if one came first. Each pair is run at 71 offsets, and in about 16 orders of its tasks. Also that a hold that races a change to its grant is out of date just if it came first, and that a retry doesn't grant twice.
 - That the built server handles a record at every quota, even if it's overexercised throughout, and a milestone that 1,000 other people share.

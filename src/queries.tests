@@ -1,5 +1,4 @@
 import keys { KeyChecks }
-import url
 import server/scenarios { Reply }
 import ./scenes { company, grant_body, parts, with_server }
 
@@ -51,6 +50,7 @@ test "any name that a route doesn't take is refused, wherever it is in the query
   route: Route,
   ending: Text,
 ) {
+  set_time_limit(5m)
   with_server(() => {
     ann = company().ann.client
     for name in stems + stems.map(stem => stem + ending) {

@@ -12,6 +12,7 @@ import ./access { Director, Member }
 import ./changes { Change, Scope }
 import ./holdings
 import ./outdating
+import ./queries
 import ./undoing { Undone }
 
 pub fn add_routes(edit router: http.Router<Text>) {
@@ -251,7 +252,9 @@ fn list_changes(
   edit tx: Tx,
   filter: Filter,
   paging: owned.Wanted<100>,
+  request: http.Request,
 ) -> Page<Logged> {
+  queries.check_names(request, ["person_id", "status", "after", "limit"])
   var rows = access.changes(me)
   if filter.person_id is some(id) { rows = rows.where("person_id = {id}") }
   if filter.status is some(status) { rows = rows.where("status = {status}") }

@@ -61,7 +61,8 @@ pub fn company() -> Company {
 
 // Returns the person's total earned, unearned and forfeited options, as they see them.
 pub fn Someone.position(self, on: Str = "") -> (Int, Int, Int) {
-  parts(@client.get("/people/{@id}/position?on={on}"))
+  query = if on.is_empty() { "" } else { "?on={on}" }
+  parts(@client.get("/people/{@id}/position{query}"))
 }
 
 pub fn Someone.earned(self, on: Str = "") -> Int { @position(on).0 }

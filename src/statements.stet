@@ -9,6 +9,7 @@ import ./access { Member }
 import ./exercising { Exercise, Holding, exercised_by }
 import ./holdings
 import ./position { Position }
+import ./queries
 import ./schedule
 import ./timeline { last_day }
 import ./vesting { Grant, earned_by }
@@ -21,7 +22,8 @@ pub fn add_routes(edit router: http.Router<Text>) {
 
 // ## Positions
 
-data AsOf is http.Query { on: Date? = none }
+data AsOf { on: Date? = none }
+AsOf is http.Query { null_is_none = false }  // An empty date is refused.
 
 fn AsOf.date(self) -> Date { @on else time.date(Clock.now()) }
 
@@ -37,24 +39,32 @@ pub data Line {
 
 data Statement is Json { on: Date, total: Position, grants: List<Line> }
 
-fn show_position(me: Member, edit tx: Tx, id: Int, as_of: AsOf) -> Statement {
+fn show_position(
+  me: Member,
+  edit tx: Tx,
+  id: Int,
+  as_of: AsOf,
+  request: http.Request,
+) -> Statement {
   claim if succeeds {
     result.on == (as_of.on else result.on)
       and last holdings.of_person(person_id: id) returned held
       and is_statement_of(result, held, :as_recorded)
   }
 
+  queries.check_names(request, ["on"])
   access.check_person(edit tx, me, id)
   statement(holdings.of_person(edit tx, me, id), as_of.date(), :as_recorded)
 }
 
-fn show_if_left(me: Member, edit tx: Tx, id: Int, as_of: AsOf) -> Statement {
+fn show_if_left(me: Member, edit tx: Tx, id: Int, as_of: AsOf, request: http.Request) -> Statement {
   claim if succeeds {
     result.on == (as_of.on else result.on)
       and last holdings.of_person(person_id: id) returned held
       and is_statement_of(result, held, :if_left)
   }
 
+  queries.check_names(request, ["on"])
   access.check_person(edit tx, me, id)
   statement(holdings.of_person(edit tx, me, id), as_of.date(), :if_left)
 }
