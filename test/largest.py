@@ -85,6 +85,14 @@ insert into exercise (grant_id, exercised_on, options)
   from option_grant, generate_series(1, 200) n where person_id = 2000;
 """
 
+# Each of the 1,000 has 100 changes logged to a grant that no hold lists.
+FILL_LOG = """
+insert into change_log (person_id, change, made_by)
+  select id, jsonb_build_object('type', 'amend_grant', 'id', 0, 'grant', jsonb_build_object(
+    'terms', (select to_jsonb(g) - 'id' - 'person_id' from option_grant g where g.id = 1))), 1
+  from person, generate_series(1, 100) where id > 3;
+"""
+
 
 def fill(statements):
     subprocess.run(["psql", "-q", os.environ["DATABASE_URL"], "-c", statements], check=True)
@@ -122,7 +130,15 @@ def check():
         assert call(admin, "POST", path, body, 409)["code"] == "over_quota"
 
     held = call(director, "DELETE", "/milestones/1/certification", status=202)
+    call(admin, "PUT", "/people/1003/departure", {"left_on": "2021-01-01"})
+    refusal = call(director, "POST", f"/changes/{held['change_id']}/approve", status=409)
+    assert refusal["code"] == "out_of_date"
+    call(director, "POST", f"/changes/{held['change_id']}/reject")
+
+    held = call(director, "DELETE", "/milestones/1/certification", status=202)
     assert [each["options"] for each in held["undoes"]] == [1000] * 1000
+    assert [each["for_good"] for each in held["undoes"]] == [0] * 999 + [1000]
+    fill(FILL_LOG)
     call(director, "POST", f"/changes/{held['change_id']}/approve")
 
     held = call(admin, "PUT", "/arrangements/1", leave, 202)
