@@ -22,6 +22,7 @@
 - Each grant names the number of options that a milestone accelerates. They come off the end of the schedule, so the other installments keep their dates and sizes.
 - A leaver has no deadline to exercise. The reason for leaving doesn't matter, and a departure accelerates nothing.
 - An administrator can't change their own record, and a director can't decide a correction to theirs. Milestones are the whole company's, so any director may certify one or decide a correction to one.
+- In rule 12, a person is an id. It's for the operator to see that nobody holds two people's tokens.
 - The operator, whose token is a setting, manages people, roles and tokens, and has no routes for options. A person has one role, and can hold grants in any.
 - Today is the date in UTC. An exercise or a certification can't be dated later. Arrangements and departures can, and the projected schedule follows them. It ignores milestones that aren't certified.
 - A day's work counts once the day is over, so a full-time installment falls on the monthly anniversary, or on the last day of a month that's too short. Someone who leaves on that day keeps it.
@@ -38,5 +39,6 @@
 - While a correction is held, its row can't be corrected again, and nothing is exercised on that person's grants, or on those that name that milestone (409 `awaiting_director`).
 - A change puts a hold out of date even if it alters no figure, as when a grant is saved again as it was. The hold goes on blocking exercises and corrections until it's rejected.
 - An approval's reply works out `undoes` afresh, so it has a `for_good` even if the hold's is null. The log keeps the null.
+- If an earlier build approved a correction that's older than a hold, the log's times say whether that came before the hold or after it. A tie counts as after.
 - The database refuses some edits by hand too. An exercise can't be altered, or deleted without an approval in the log. The log can't be altered or deleted, except to decide a hold.
 - A grant has at most a trillion options, 600 months, 100 accelerations and 200 exercises. A person has at most 100 grants and 500 arrangements.
