@@ -36,7 +36,7 @@ pub data NewGrant { person_id: Int, grant: GrantDetails }
 pub data AmendedGrant { id: Int, grant: GrantDetails }
 pub data NewArrangement { person_id: Int, arrangement: Arrangement }
 pub data AmendedArrangement { id: Int, arrangement: Arrangement }
-pub data NewDeparture { person_id: Int, left_on: Date }
+pub data NewDeparture { person_id: Int, left_on: Date, exercise_until: Date? = none }
 pub data RemovedDeparture { person_id: Int }
 pub data NewCertification { milestone_id: Int, achieved_on: Date }
 pub data RemovedCertification { milestone_id: Int }
@@ -149,9 +149,10 @@ fn add_grant(edit tx: Tx, new: NewGrant) -> Int {
   check_quota(row.required(count), max_grants_per_person)
   id = row.required(tx.execute_one<Int>("""
     insert into {rows}
-      (person_id, options, starts_on, waiting_months, vesting_months, installment_months)
+      (person_id, options, starts_on, waiting_months, vesting_months, installment_months,
+        expires_on, window_days)
     values ({new.person_id}, {terms.options}, {terms.starts_on}, {terms.waiting_months},
-      {terms.vesting_months}, {terms.installment_months})
+      {terms.vesting_months}, {terms.installment_months}, {terms.expires_on}, {terms.window_days})
     returning id
     """))
   set_accelerations(edit tx, id, new.grant)
@@ -164,7 +165,8 @@ fn amend_grant(edit tx: Tx, amended: AmendedGrant) {
     update {access.editable().grants()}
     set options = {terms.options}, starts_on = {terms.starts_on},
       waiting_months = {terms.waiting_months}, vesting_months = {terms.vesting_months},
-      installment_months = {terms.installment_months}
+      installment_months = {terms.installment_months}, expires_on = {terms.expires_on},
+      window_days = {terms.window_days}
     where id = {amended.id}
     """)
   set_accelerations(edit tx, amended.id, amended.grant)
@@ -236,9 +238,10 @@ fn check_no_overlap(edit tx: Tx, id: Int) {
 
 fn set_departure(edit tx: Tx, new: NewDeparture) {
   tx.execute("""
-    insert into {access.editable().departures()} (person_id, left_on)
-    values ({new.person_id}, {new.left_on})
-    on conflict (person_id) do update set left_on = excluded.left_on
+    insert into {access.editable().departures()} (person_id, left_on, exercise_until)
+    values ({new.person_id}, {new.left_on}, {new.exercise_until})
+    on conflict (person_id) do update
+      set left_on = excluded.left_on, exercise_until = excluded.exercise_until
     """)
 }
 

@@ -185,5 +185,19 @@ pub Migrations is db.Schema {
           or new.change ->> 'type' in ('set_certification', 'remove_certification')
         """,
     ).ignorable(),
+
+    // An earlier build would offer options that have lapsed, so these aren't ignorable.
+    db.step(
+      "add_grant_deadlines",
+      """
+        alter table option_grant
+          add expires_on date check (expires_on >= starts_on),
+          add window_days int check (window_days between 0 and 3653)
+        """,
+    ),
+    db.step(
+      "add_agreed_deadline",
+      "alter table departure add exercise_until date check (exercise_until >= left_on)",
+    ),
   ]
 }

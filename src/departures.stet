@@ -16,16 +16,21 @@ pub fn add_routes(edit router: http.Router<Text>) {
   router.change("DELETE /people/:id/departure", remove_departure)
 }
 
-data Departure is Json, Row { left_on: Date }
+// `exercise_until` is an agreed end to the leaver's window, for all of their grants.
+data Departure is Json, Row { left_on: Date, exercise_until: Date? = none }
+  where left_on <= (exercise_until else left_on), "can't have an exercise_until before left_on"
 
 fn show_departure(me: Member, edit tx: Tx, id: Int) -> Departure {
-  error.found(
-    tx.one<Departure>("select left_on from {access.departures(me)} where person_id = {id}")
-  )
+  error.found(tx.one<Departure>("select * from {access.departures(me)} where person_id = {id}"))
 }
 
 fn set_departure(admin: Administrator, edit tx: Tx, id: Int, departure: Departure) -> Receipt {
-  new = NewDeparture { person_id: id, left_on: departure.left_on }
+  new = NewDeparture {
+    person_id: id,
+    left_on: departure.left_on,
+    exercise_until: departure.exercise_until,
+  }
+
   review.submit(edit tx, admin.member, :set_departure(new))
 }
 

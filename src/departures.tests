@@ -39,3 +39,19 @@ test "an administrator moves a departure or removes it, and nobody else can" {
     expect firm.admin.client.delete(path).status() == 404
   })
 }
+
+test "an agreed deadline is read back and logged, and can't come before the departure" {
+  with_server(() => {
+    firm = company()
+    (ann, path) = (firm.ann.client, "/people/{firm.ann.id}/departure")
+    expect firm.depart("2027-01-01", "2026-12-31").status() == 400
+
+    id = firm.depart("2027-01-01", "2027-01-01").int_at("change_id")
+    expect ann.get(path).body == `{"left_on":"2027-01-01","exercise_until":"2027-01-01"}`
+    expect ann.get("/changes/{id}").text_at("change.exercise_until") == "2027-01-01"
+
+    body = each(`{"left_on":"2027-02-01"}`, `{"left_on":"2027-02-01","exercise_until":null}`)
+    expect firm.admin.client.put(path, body).status() == 200
+    expect ann.get(path).body == `{"left_on":"2027-02-01"}`
+  })
+}

@@ -35,6 +35,10 @@ test "terms that make no sense are refused" {
       grant_body(waiting_months: 49),
       grant_body(starts_on: "2025-02-30"),
       grant_body(starts_on: "0000-01-01"),
+      grant_body(starts_on: "2022-01-01", expires_on: "2021-12-31"),
+      grant_body(expires_on: ""),
+      grant_body(window_days: -1),
+      grant_body(window_days: 3654),
     ] {
       expect admin.client.post("/people/{ann.id}/grants", body).status() == 400
     }
@@ -85,5 +89,26 @@ test "an acceleration has to fit its grant, and name a milestone once" {
     }
 
     expect firm.ann.position() == (2600, 2200, 0)
+  })
+}
+
+test "an expiry and a window are read back, and may be null or left out" {
+  with_server(() => {
+    Company { admin, ann, .. } = company()
+    path = "/people/{ann.id}/grants"
+    body = grant_body(expires_on: "2025-01-01", window_days: 3653)
+    expect admin.client.post(path, body).status() == 201
+    expect admin.client.put("/grants/1", grant_body(window_days: 0)).status() == 200
+
+    usual = `{"options":4800,"starts_on":"2025-01-01","waiting_months":12,"vesting_months":48,`
+      + `"installment_months":1`
+    expect ann.client.get(path).json_at("0.terms") == usual + `,"window_days":0}`
+    expect ann.client.get(path).json_at("1.terms")
+      == usual + `,"expires_on":"2025-01-01","window_days":3653}`
+
+    for id, ending in [`}}`, `,"expires_on":null,"window_days":null}}`] {
+      expect admin.client.put("/grants/{id + 1}", `{"terms":` + usual + ending).status() == 200
+      expect ann.client.get(path).json_at("{id}.terms") == usual + "}"
+    }
   })
 }

@@ -40,6 +40,8 @@ pub fn grant_body(
   starts_on: Str = "2025-01-01",
   waiting_months: Int = 12,
   accelerations: List<Trigger> = [],
+  expires_on: Str? = none,
+  window_days: Int? = none,
 ) -> Text {
   terms = json.object()
     .put("options", options)
@@ -47,6 +49,8 @@ pub fn grant_body(
     .put("waiting_months", waiting_months)
     .put("vesting_months", 48)
     .put("installment_months", 1)
+    .put("expires_on", expires_on)
+    .put("window_days", window_days)
   json.object().object("terms", terms).put("accelerations", accelerations).finish()
 }
 
@@ -96,8 +100,9 @@ pub fn Company.arrange(self, body: Str) -> Reply {
   @admin.client.post("/people/{@ann.id}/arrangements", body)
 }
 
-pub fn Company.depart(self, left_on: Str) -> Reply {
-  @admin.client.put("/people/{@ann.id}/departure", json.object().put("left_on", left_on).finish())
+pub fn Company.depart(self, left_on: Str, exercise_until: Str? = none) -> Reply {
+  body = json.object().put("left_on", left_on).put("exercise_until", exercise_until).finish()
+  @admin.client.put("/people/{@ann.id}/departure", body)
 }
 
 pub fn Company.add_milestone(self, name: Str = "Working prototype") -> Int {

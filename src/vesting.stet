@@ -9,6 +9,7 @@ import ./timeline { Percent, Spell, Tenure }
 pub type Options = Int where 1 <= it <= 1_000_000_000_000
 pub type Months = Int where 0 <= it <= 600
 pub type PositiveMonths = Int where 1 <= it <= 600
+pub type WindowDays = Int where 0 <= it <= 3_653
 
 pub data Terms {
   options: Options,
@@ -16,7 +17,11 @@ pub data Terms {
   waiting_months: Months,
   vesting_months: PositiveMonths,  // These include the waiting period.
   installment_months: PositiveMonths,
-} where waiting_months <= vesting_months, "can't have more waiting_months than vesting_months"
+  expires_on: Date? = none,
+  window_days: WindowDays? = none,  // How long a leaver has to exercise.
+}
+  where waiting_months <= vesting_months, "can't have more waiting_months than vesting_months",
+    starts_on <= (expires_on else starts_on), "can't expire before it starts"
 
 pub Terms is Json
 pub Terms is Row
