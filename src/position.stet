@@ -13,19 +13,17 @@ pub type Position {
 
 pub Position is Json
 
-// What's unearned on the day of a departure is forfeited that day.
+// What's unearned on the day of a departure, or of the grant's expiry, is forfeited that day.
 pub fn on(grant: Grant, day: DayNumber) -> Position {
   claim result.granted == grant.terms.options
   claim result.earned == vesting.earned_by(grant, day)
+  claim if vesting.has_ended_by(grant, day) { result.unearned == 0 } else { result.forfeited == 0 }
   claim if grant.left_on is some(left_on) and left_on <= day {
-    result.unearned == 0 and result.earned == vesting.earned_by(grant, left_on)
-  } else {
-    result.forfeited == 0
+    result.earned == vesting.earned_by(grant, left_on)
   }
 
   (granted, earned) = (grant.terms.options, grant.earned(day))
-  has_left = grant.left_on is some(left_on) and left_on <= day
-  forfeited = if has_left { granted - earned } else { 0 }
+  forfeited = if grant.has_ended(day) { granted - earned } else { 0 }
   Position { granted, earned, unearned: granted - earned - forfeited, forfeited }
 }
 

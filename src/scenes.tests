@@ -63,6 +63,22 @@ pub fn company() -> Company {
   Company { admin, director, ann, grant_id }
 }
 
+// The usual grant from 2022, which expires after ten years and gives a leaver 90 days.
+pub fn lapsing_grant(expires_on: Str = "2031-12-31", window_days: Int? = 90) -> Text {
+  grant_body(starts_on: "2022-01-01", expires_on: expires_on, window_days: window_days)
+}
+
+// Here Ann holds that grant.
+pub fn company_with_deadlines() -> Company {
+  firm = company()
+  expect firm.amend_grant(lapsing_grant()).status() == 200
+  firm
+}
+
+pub fn Company.amend_grant(self, body: Str) -> Reply {
+  @admin.client.put("/grants/{@grant_id}", body)
+}
+
 // Returns the person's total earned, unearned and forfeited options, as they see them.
 pub fn Someone.position(self, on: Str = "") -> (Int, Int, Int) {
   query = if on.is_empty() { "" } else { "?on={on}" }
@@ -130,6 +146,12 @@ pub fn Company.exercise(self, exercised_on: Str, options: Int) -> Reply {
 // Returns a figure about the person's first grant, as of today.
 pub fn Someone.figure(self, name: Str) -> Int {
   @client.get("/people/{@id}/position").int_at("grants.0.{name}")
+}
+
+// Returns the figures that `names` lists about the person's first grant.
+pub fn Someone.figures(self, on: Str, names: Str) -> List<Int> {
+  statement = @client.get("/people/{@id}/position?on={on}")
+  names.words().map(name => statement.int_at("grants.0.{name}"))
 }
 
 // `decision` is "approve" or "reject", and `held` is the reply to the correction.

@@ -108,11 +108,11 @@ spec fn is_statement_of(statement: Statement, held: [Holding], outlook: Outlook)
 // What's earned and what's exercised differ by either `exercisable` or `overexercised`.
 spec fn is_line_for(line: Line, holding: Holding, day: Int, outlook: Outlook) -> Bool {
   standing = line.position.value
-  has_left = outlook == :if_left or (holding.grant.left_on is some(left_on) and left_on <= day)
+  has_ended = outlook == :if_left or vesting.has_ended_by(holding.grant, day)
   line.grant_id == holding.id
     and standing.granted == holding.grant.terms.options
     and standing.earned == earned_by(holding.grant, day)
-    and (if has_left { standing.unearned } else { standing.forfeited }) == 0
+    and (if has_ended { standing.unearned } else { standing.forfeited }) == 0
     and line.exercised == exercised_by(holding.exercises, day)
     and line.exercised + line.exercisable == standing.earned + line.overexercised
     and (line.exercisable == 0 or line.overexercised == 0)
@@ -134,7 +134,7 @@ pub proof fn exercisable_is_what_can_be_exercised(line: Line, holding: Holding, 
 
 data Installment { on: Date, options: Size, total: Size, is_projected: Bool }
 
-// `unscheduled` is what no date earns, because of a departure or leave that has no end yet.
+// `unscheduled` is what no date earns, because of a departure, an expiry or leave with no end yet.
 data Schedule is Json { installments: List<Installment>, unscheduled: Size }
 
 fn show_schedule(me: Member, edit tx: Tx, id: Int) -> Schedule {

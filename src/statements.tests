@@ -1,6 +1,8 @@
 import keys { KeyChecks }
 import server/scenarios
-import ./scenes { Company, company, grant_body, join, parts, with_server }
+import ./scenes {
+  Company, company, company_with_deadlines, lapsing_grant, grant_body, join, parts, with_server,
+}
 
 with scenarios, Keys, KeyChecks = scenes.server_keys()
 
@@ -81,5 +83,27 @@ test "records at either end of the calendar are saved, and still add up" {
     expect firm.ann.position("9999-12-31") == (kept, 0, 4800 - kept)
     expect firm.ann.client.get("{path}/schedule").int_at("unscheduled") == 4800 - kept
     expect firm.exercise("2027-03-01", 4800).status() == if kept > 0 { 201 } else { 409 }
+  })
+}
+
+// ## Deadlines
+
+test "a part-timer's schedule ends at expiry, and the rest of that grant is forfeited" {
+  with_server(() => {
+    firm = company_with_deadlines()
+    ann = firm.ann
+    expect firm.arrange(scenes.part_time_body(20, "2022-01-01")).status() == 201
+    reply = ann.client.get("/grants/{firm.grant_id}/schedule")
+    last = "installments.{reply.int_at("installments.size") - 1}"
+    expect reply.text_at("{last}.on") == "2031-08-01" and reply.int_at("{last}.total") == 2300
+    expect reply.int_at("unscheduled") == 2500
+
+    expect ann.position("2031-12-30") == (2300, 2500, 0)
+    expect ann.figures("2031-12-31", "forfeited exercisable") == [2500, 2300]
+    expect firm.amend_grant(lapsing_grant("2032-01-01")).status() == 200
+    expect ann.figures("2032-01-01", "forfeited exercisable") == [2400, 2400]
+
+    _ = firm.admin.client.post("/people/{ann.id}/grants", grant_body(starts_on: "2022-01-01"))
+    expect ann.position("2037-01-01") == (2400 + 3600, 1200, 2400)
   })
 }

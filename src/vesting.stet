@@ -37,11 +37,24 @@ pub data Grant {
   left_on: DayNumber? = none,
 } where tenure.start == terms.starts_on
 
+// Whether the holder has left, or the grant has reached its expiry, by this day.
+pub fn Grant.has_ended(self, day: DayNumber) -> Bool {
+  claim result == has_ended_by(self, day)
+
+  @end() is some(end) and end <= day
+}
+
+// The last day on which anything can be earned.
+fn Grant.end(self) -> DayNumber? {
+  expiry = @terms.expires_on?.day_number() else return @left_on
+  min(expiry, @left_on else expiry)
+}
+
 pub fn Grant.earned(self, day: DayNumber) -> Size {
   claim result == earned_by(self, day)
 
   start = @terms.starts_on.day_number()
-  cutoff = if @left_on is some(left_on) { min(day, left_on) } else { day }
+  cutoff = min(day, @end() else day)
   if cutoff < start { return 0 }
 
   service = @tenure.service(cutoff)
@@ -67,7 +80,22 @@ spec fn Grant.spells(self) -> [Spell] { @tenure.timeline.spells }
 pub spec fn earned_by(grant: Grant, day: Int) -> Int {
   claim 0 <= result <= grant.terms.options
 
-  earned_while_employed(grant, min(day, grant.left_on else day))
+  earned_while_employed(grant, cut_off(grant, day))
+}
+
+pub spec fn has_ended_by(grant: Grant, day: Int) -> Bool {
+  (grant.left_on is some(left_on) and left_on <= day)
+    or (grant.terms.expires_on is some(date) and time.epoch_day(date) <= day)
+}
+
+pub spec fn has_expired_before(terms: Terms, day: Int) -> Bool {
+  terms.expires_on is some(date) and time.epoch_day(date) < day
+}
+
+// Earning stops at a departure, and at expiry.
+spec fn cut_off(grant: Grant, day: Int) -> Int {
+  employed = min(day, grant.left_on else day)
+  if grant.terms.expires_on is some(date) { min(employed, time.epoch_day(date)) } else { employed }
 }
 
 spec fn earned_while_employed(grant: Grant, day: Int) -> Int {
@@ -114,7 +142,7 @@ pub proof fn nothing_is_earned_while_waiting(grant: Grant, day: DayNumber) {
   }
 
   start = terms.starts_on.day_number()
-  cutoff = min(day, grant.left_on else day)
+  cutoff = cut_off(grant, day)
   if start <= cutoff {
     timeline.service_never_falls(grant.spells(), terms.starts_on, cutoff, day)
   }
@@ -126,7 +154,7 @@ pub proof fn earnings_never_fall(grant: Grant, earlier: DayNumber, later: DayNum
 
   (starts_on, spells) = (grant.terms.starts_on, grant.spells())
   start = time.epoch_day(starts_on)
-  (a, b) = (min(earlier, grant.left_on else earlier), min(later, grant.left_on else later))
+  (a, b) = (cut_off(grant, earlier), cut_off(grant, later))
   if start <= a {
     timeline.service_never_falls(spells, starts_on, a, b)
     shares_never_fall(grant.terms, months_worked(grant, a), months_worked(grant, b))
@@ -138,21 +166,39 @@ proof fn shares_never_fall(terms: Terms, fewer: Int, more: Int) {
   claim share_after(terms, fewer) <= share_after(terms, more)
 }
 
-// Someone who stays, and works full time, has earned the whole grant by the end of its term.
+// Nothing is earned after a departure or an expiry, even by a milestone.
+pub proof fn nothing_is_earned_after_the_end(grant: Grant, end: DayNumber, later: DayNumber) {
+  require has_ended_by(grant, end), end <= later
+  claim earned_by(grant, later) == earned_by(grant, end)
+}
+
+// Up to and including its day, an expiry takes nothing away.
+pub proof fn expiry_costs_nothing_until_it_passes(grant: Grant, day: DayNumber) {
+  spec endless = Grant { ..grant, terms: Terms { ..grant.terms, expires_on: none } }
+
+  require not has_expired_before(grant.terms, day)
+
+  claim earned_by(grant, day) == earned_by(endless, day)
+}
+
+// Someone who stays, and works full time, has earned the whole grant by the end of its term, unless
+// it expires before that.
 pub proof fn full_time_earns_everything(grant: Grant, day: DayNumber) {
   spec terms = grant.terms
 
   require grant.spells().is_empty(), grant.left_on is none
 
   claim if terms.starts_on.plus_months(terms.vesting_months) is some(end) {
-    if end.day_number() <= day { grant.earned(day) == terms.options }
+    if end.day_number() <= day and not has_expired_before(terms, end.day_number()) {
+      grant.earned(day) == terms.options
+    }
   }
 
-  timeline.full_time_by_default(grant.spells(), terms.starts_on.day_number(), day)
-  start = terms.starts_on.day_number()
-  if start <= day {
-    timeline.work_is_percent_of_time(grant.spells(), terms.starts_on, start, day, 100)
-    months.parts_round_down(terms.starts_on, day)
+  (start, cutoff) = (terms.starts_on.day_number(), cut_off(grant, day))
+  timeline.full_time_by_default(grant.spells(), start, cutoff)
+  if start <= cutoff {
+    timeline.work_is_percent_of_time(grant.spells(), terms.starts_on, start, cutoff, 100)
+    months.parts_round_down(terms.starts_on, cutoff)
   }
 }
 
@@ -167,7 +213,7 @@ pub proof fn whole_months_earn_their_percent(
   spec (terms, spells) = (grant.terms, grant.spells())
   spec start = terms.starts_on.day_number()
 
-  require grant.accelerations.is_empty(), grant.left_on is none
+  require grant.accelerations.is_empty(), grant.left_on is none, not has_expired_before(terms, day)
   require terms.waiting_months <= whole_months
   require timeline.is_worked_at(spells, start, day, percent)
 
@@ -241,7 +287,7 @@ pub proof fn a_lower_percent_earns_no_sooner(lower: Grant, higher: Grant, day: D
   claim earned_by(lower, day) <= earned_by(higher, day)
   claim has_waited(lower, day) == has_waited(higher, day)
 
-  cutoff = min(day, lower.left_on else day)
+  cutoff = cut_off(lower, day)
   timeline.less_work_is_done(lower.spells(), higher.spells(), lower.terms.starts_on, day)
   timeline.less_work_is_done(lower.spells(), higher.spells(), lower.terms.starts_on, cutoff)
   shares_never_fall(lower.terms, months_worked(lower, cutoff), months_worked(higher, cutoff))

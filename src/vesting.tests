@@ -115,3 +115,15 @@ test "nothing is earned after leaving, even by a milestone" {
   grant = Grant { ..usual_grant(), accelerations, left_on: day("2026-03-01") }
   expect grant.on("2026-03-01") == 1400 and grant.on("2030-01-01") == 1400
 }
+
+test "nothing is earned after expiry, even by a milestone, or after leaving if that's sooner" {
+  grant = Grant {
+    ..usual_grant(),
+    terms: Terms { ..usual_terms(), expires_on: date("2026-03-01") },
+    accelerations: [Acceleration { day: day("2026-03-02"), options: 1000 }],
+  }
+
+  expect grant.on("2026-03-01") == 1400 and grant.on("2030-01-01") == 1400
+  expect Grant { ..grant, left_on: day("2026-06-01") }.on("2030-01-01") == 1400
+  expect Grant { ..grant, left_on: day("2026-02-28") }.on("2030-01-01") == 1300
+}
