@@ -8,6 +8,7 @@ import server/db { Tx }
 import server/row
 import ./access { Member }
 import ./arrangements { Arrangement }
+import ./deadlines
 import ./exercising { Exercise }
 import ./grants { GrantDetails }
 import ./holdings
@@ -259,20 +260,24 @@ fn set_certification(edit tx: Tx, new: NewCertification) {
 // ## Exercises
 
 fn add_exercise(edit tx: Tx, me: Member, new: NewExercise) -> Int {
-  // One that's earned goes on to be saved, unless it's dated ahead or over the quota.
+  // One that's earned and in time goes on to be saved, unless it's dated ahead or over the quota.
   claim after holdings.find returned holding {
-    if exercising.has_room_for(holding, new.options, time.epoch_day(new.exercised_on)) {
+    on = time.epoch_day(new.exercised_on)
+    if exercising.has_room_for(holding, new.options, on)
+        and not deadlines.is_late(holding.grant, on) {
       save_exercise(new: new) called or check_quota failed _
     }
   }
 
   check_has_come(new.exercised_on)
   holding = holdings.find(edit tx, me, new.grant_id)
+  day = new.exercised_on.day_number()
+  if deadlines.has_passed(holding.grant, day) {
+    fail error.conflict("That's after the last day to exercise.", code: "lapsed")
+  }
+
   check_quota(holding.exercises.size, max_exercises_per_grant)
-  if not holding.can_exercise(Exercise {
-    day: new.exercised_on.day_number(),
-    options: new.options,
-  }) {
+  if not holding.can_exercise(Exercise { day, options: new.options }) {
     fail error.conflict("That's more than was earned and unexercised.", code: "not_earned")
   }
 

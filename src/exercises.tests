@@ -3,7 +3,7 @@ import tasks
 import server/db
 import server/scenarios
 import server/test_db
-import ./scenes { company, grant_body, join, part_time_body, with_server }
+import ./scenes { company, company_with_deadlines, grant_body, join, part_time_body, with_server }
 
 with scenarios, Keys, KeyChecks = scenes.server_keys()
 
@@ -33,6 +33,32 @@ test "a leaver can exercise what they kept" {
     _ = firm.depart("2026-01-01")
     expect firm.exercise("2027-03-01", 1201).status() == 409
     expect firm.exercise("2027-03-01", 1200).status() == 201
+  })
+}
+
+test "a leaver's exercise is refused if it's dated after the window, whenever it's entered" {
+  with_server(() => {
+    firm = company_with_deadlines()
+    expect firm.depart("2024-01-01").status() == 200
+    expect firm.exercise("2024-03-31", 400).status() == 201
+    for options in [1, 5000] {
+      reply = firm.exercise("2024-04-01", options)
+      expect reply.status() == 409 and reply.text_at("code") == "lapsed"
+    }
+
+    expect firm.exercise("2024-03-31", 2001).text_at("code") == "not_earned"
+    expect firm.exercise("2027-03-02", 1).text_at("code") == "in_future"
+    expect firm.depart("2024-01-01", "2024-04-01").status() == 200
+    expect firm.exercise("2024-04-01", 1).status() == 201
+  })
+}
+
+test "someone who stays can exercise on the day of expiry, and not after it" {
+  with_server(() => {
+    firm = company()
+    _ = firm.amend_grant(grant_body(expires_on: "2026-06-01"))
+    expect firm.exercise("2026-06-02", 1).text_at("code") == "lapsed"
+    expect firm.exercise("2026-06-01", 1700).status() == 201
   })
 }
 

@@ -1,7 +1,7 @@
 // Reads grants from the database, with all that bears on what they've earned.
 import error
 import sql { Row }
-import time { Date, DayNumber }
+import time { Date }
 import server/db { Tx }
 import ./access { Grants, Member }
 import ./arrangements { Arrangement }
@@ -59,7 +59,8 @@ fn load(edit tx: Tx, me: Member, grants: sql.Rows<Grants>) -> List<Holding> {
         row.terms.starts_on,
       ),
       accelerations: accelerations.get(row.id) else [],
-      left_on: departures.get(row.person_id),
+      left_on: departures.get(row.person_id)?.left_on.day_number(),
+      exercise_until: departures.get(row.person_id)?.exercise_until?.day_number(),
     },
   })
 }
@@ -77,12 +78,12 @@ fn load_timelines(edit tx: Tx, me: Member, people: [Int]) -> Map<Int, Frozen<Tim
   Map.of_pairs(spells.map((id, theirs) => (id, Frozen.of(Timeline(theirs)))))
 }
 
-data DepartureRow is Row { person_id: Int, left_on: Date }
+data DepartureRow is Row { person_id: Int, left_on: Date, exercise_until: Date? }
 
-fn load_departures(edit tx: Tx, me: Member, people: [Int]) -> Map<Int, DayNumber> {
+fn load_departures(edit tx: Tx, me: Member, people: [Int]) -> Map<Int, DepartureRow> {
   rows =
     tx.all<DepartureRow>("select * from {access.departures(me)} where person_id = any({people})")
-  Map.of(rows, row => (row.person_id, row.left_on.day_number()))
+  Map.of(rows, row => (row.person_id, row))
 }
 
 data AccelerationRow is Row { grant_id: Int, achieved_on: Date, options: Options }

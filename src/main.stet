@@ -13,6 +13,7 @@ import ./access { Role }
 import ./arrangements
 import ./changes
 import ./database
+import ./deadlines
 import ./departures
 import ./exercises
 import ./exercising
@@ -32,6 +33,12 @@ claim before changes.save_exercise(_, new) inside changes.Change.apply {
   not changes.save_exercise called
     and last holdings.find(grant_id: new.grant_id) returned holding
     and exercising.has_room_for(holding, new.options, time.epoch_day(new.exercised_on))
+}
+
+// Rule 13. Nor is one saved that's dated after that grant's deadline.
+claim before changes.save_exercise(_, new) inside changes.Change.apply {
+  last holdings.find(grant_id: new.grant_id) returned holding
+    and not deadlines.is_late(holding.grant, time.epoch_day(new.exercised_on))
 }
 
 claim never uses access.Editable.exercises except [changes.save_exercise, changes.remove_exercise]

@@ -29,13 +29,16 @@ pub Terms is Row
 // A certified milestone, and the options that it brings forward.
 pub data Acceleration { day: DayNumber, options: Options }
 
-// All that decides what a grant has earned.
+// All that decides what a grant has earned, and its deadline.
 pub data Grant {
   terms: Terms,
   tenure: Tenure,
   accelerations: List<Acceleration> = [],
   left_on: DayNumber? = none,
-} where tenure.start == terms.starts_on
+  exercise_until: DayNumber? = none,  // The departure's agreed end to the window.
+}
+  where tenure.start == terms.starts_on,
+    exercise_until is not some(until) or (left_on is some(left) and left <= until)
 
 // Whether the holder has left, or the grant has reached its expiry, by this day.
 pub fn Grant.has_ended(self, day: DayNumber) -> Bool {
