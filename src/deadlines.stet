@@ -10,6 +10,15 @@ pub fn of(grant: Grant) -> DayNumber? {
   deadline(grant.terms, grant.left_on, grant.exercise_until)
 }
 
+// This only goes by a departure that has come by this day. Otherwise the holder leaves on it, with
+// no agreed date.
+pub fn if_left_on(grant: Grant, day: DayNumber) -> DayNumber? {
+  claim is_deadline_if_left(result, grant, day)
+
+  if grant.left_on is some(left_on) and left_on <= day { return of(grant) }
+  deadline(grant.terms, day, none)
+}
+
 pub fn has_passed(grant: Grant, day: DayNumber) -> Bool {
   claim result == is_late(grant, day)
 
@@ -51,6 +60,14 @@ pub spec fn is_deadline(
   (terms.expires_on is not none or has_window)
     and not is_past(terms, left_on, agreed, last)
     and (last == last_day or is_past(terms, left_on, agreed, last + 1))
+}
+
+pub spec fn is_deadline_if_left(shown: DayNumber?, grant: Grant, day: DayNumber) -> Bool {
+  if grant.left_on is some(left_on) and left_on <= day {
+    is_deadline(shown, grant.terms, left_on, grant.exercise_until)
+  } else {
+    is_deadline(shown, grant.terms, day, none)
+  }
 }
 
 // ## What follows from it

@@ -243,6 +243,8 @@ fn History.expect_statement(self, holder: Someone, day: Int, is_if_left: Bool) {
       .put("exercised", exercised)
       .put("exercisable", max(earned - exercised, 0))
       .put("overexercised", max(exercised - earned, 0))
+      .put("exercise_by", json.Tree.null)
+      .put("lapsed", 0)
       .finish()
   })
 

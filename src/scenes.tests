@@ -154,6 +154,15 @@ pub fn Someone.figures(self, on: Str, names: Str) -> List<Int> {
   names.words().map(name => statement.int_at("grants.0.{name}"))
 }
 
+// Returns each grant's `exercise_by`, or "null". `page` is "position" or "if-left".
+pub fn Someone.deadlines(self, on: Str, page: Str = "position") -> List<Text> {
+  statement = @client.get("/people/{@id}/{page}?on={on}")
+  List.filled_by(
+    statement.int_at("grants.size"),
+    at => statement.json_at("grants.{at}.exercise_by").replace("\"", ""),
+  )
+}
+
 // `decision` is "approve" or "reject", and `held` is the reply to the correction.
 pub fn Someone.decide(self, decision: Str, held: Reply) -> Reply {
   @client.post("/changes/{held.int_at("change_id")}/{decision}", "")

@@ -6,6 +6,7 @@ import server/db { Tx }
 import server/http
 import server/verbs { Verbs }
 import ./access { Member }
+import ./deadlines
 import ./exercising { Exercise, Holding, exercised_by }
 import ./holdings
 import ./position { Position }
@@ -35,7 +36,11 @@ pub data Line {
   exercised: Size,
   exercisable: Size,
   overexercised: Size,  // Exercised but not earned, as after a correction that a director approved.
+  exercise_by: Date?,
+  lapsed: Size,
 }
+
+pub Line is Json { writes_null = true }
 
 data Statement is Json { on: Date, total: Position, grants: List<Line> }
 
@@ -79,18 +84,23 @@ fn statement(held: [Holding], on: Date, outlook: Outlook) -> Statement {
 fn line_for(holding: Holding, day: DayNumber, outlook: Outlook) -> Line {
   claim is_line_for(result, holding, day, outlook)
 
-  standing = match outlook {
-    :as_recorded => position.on(holding.grant, day)
-    :if_left => position.if_left_on(holding.grant, day)
+  grant = holding.grant
+  (standing, deadline) = match outlook {
+    :as_recorded => (position.on(grant, day), deadlines.of(grant))
+    :if_left => (position.if_left_on(grant, day), deadlines.if_left_on(grant, day))
   }
 
   exercised = holding.exercised(day)
+  unused = max(standing.earned - exercised, 0)
+  lapsed = if deadline is some(last) and last < day { unused } else { 0 }
   Line {
     grant_id: holding.id,
     position: Flat(standing),
     exercised,
-    exercisable: max(standing.earned - exercised, 0),
+    exercisable: unused - lapsed,
     overexercised: max(exercised - standing.earned, 0),
+    exercise_by: deadline.map(last => Date.from_day_number(last)),
+    lapsed,
   }
 }
 
@@ -105,8 +115,8 @@ spec fn is_statement_of(statement: Statement, held: [Holding], outlook: Outlook)
     and statement.total.forfeited == lines.sum(line => line.position.value.forfeited)
 }
 
-// What's earned and what's exercised differ by either `exercisable` or `overexercised`.
-spec fn is_line_for(line: Line, holding: Holding, day: Int, outlook: Outlook) -> Bool {
+// What's earned and isn't exercised is `exercisable` through the deadline, and then `lapsed`.
+spec fn is_line_for(line: Line, holding: Holding, day: DayNumber, outlook: Outlook) -> Bool {
   standing = line.position.value
   has_ended = outlook == :if_left or vesting.has_ended_by(holding.grant, day)
   line.grant_id == holding.id
@@ -114,8 +124,34 @@ spec fn is_line_for(line: Line, holding: Holding, day: Int, outlook: Outlook) ->
     and standing.earned == earned_by(holding.grant, day)
     and (if has_ended { standing.unearned } else { standing.forfeited }) == 0
     and line.exercised == exercised_by(holding.exercises, day)
-    and line.exercised + line.exercisable == standing.earned + line.overexercised
-    and (line.exercisable == 0 or line.overexercised == 0)
+    and line.exercised + line.exercisable + line.lapsed == standing.earned + line.overexercised
+    and (line.exercisable + line.lapsed == 0 or line.overexercised == 0)
+    and (if deadlines.is_late(holding.grant, day) { line.exercisable } else { line.lapsed }) == 0
+    and shows_deadline(line, holding.grant, day, outlook)
+}
+
+spec fn shows_deadline(line: Line, grant: Grant, day: DayNumber, outlook: Outlook) -> Bool {
+  shown = line.exercise_by?.day_number()
+  match outlook {
+    :as_recorded => deadlines.is_deadline(shown, grant.terms, grant.left_on, grant.exercise_until)
+    :if_left => deadlines.is_deadline_if_left(shown, grant, day)
+  }
+}
+
+// Nothing lapses on or before the date that the holder is shown, and nothing is offered after it.
+pub proof fn options_lapse_only_after_the_date_shown(
+  line: Line,
+  holding: Holding,
+  day: DayNumber,
+  outlook: Outlook,
+) {
+  require is_line_for(line, holding, day, outlook)
+
+  claim if line.exercise_by is some(last) and last.day_number() < day {
+    line.exercisable == 0
+  } else {
+    line.lapsed == 0
+  }
 }
 
 // No exercise of more than is shown as `exercisable` passes the check. Any other does, unless
@@ -124,6 +160,7 @@ pub proof fn exercisable_is_what_can_be_exercised(line: Line, holding: Holding, 
   spec is_latest = every each in holding.exercises { each.day <= new.day }
 
   require is_line_for(line, holding, new.day, :as_recorded)
+  require not deadlines.is_late(holding.grant, new.day)
 
   claim if holding.can_exercise(new) returns is_allowed {
     if new.options <= line.exercisable { is_allowed or not is_latest } else { not is_allowed }

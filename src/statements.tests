@@ -63,7 +63,7 @@ test "a past date shows what could be exercised then, whatever was exercised lat
     then = firm.ann.client.get("/people/{firm.ann.id}/position?on=2026-01-01")
     expect then.json_at("grants.0")
       == `{"grant_id":1,"granted":4800,"earned":1200,"unearned":3600,"forfeited":0,`
-        + `"exercised":200,"exercisable":1000,"overexercised":0}`
+        + `"exercised":200,"exercisable":1000,"overexercised":0,"exercise_by":null,"lapsed":0}`
     expect firm.exercise("2026-01-01", 1).text_at("code") == "not_earned"
   })
 }
@@ -100,10 +100,49 @@ test "a part-timer's schedule ends at expiry, and the rest of that grant is forf
 
     expect ann.position("2031-12-30") == (2300, 2500, 0)
     expect ann.figures("2031-12-31", "forfeited exercisable") == [2500, 2300]
+    expect ann.figures("2032-01-01", "exercisable lapsed") == [0, 2300]
     expect firm.amend_grant(lapsing_grant("2032-01-01")).status() == 200
     expect ann.figures("2032-01-01", "forfeited exercisable") == [2400, 2400]
 
     _ = firm.admin.client.post("/people/{ann.id}/grants", grant_body(starts_on: "2022-01-01"))
     expect ann.position("2037-01-01") == (2400 + 3600, 1200, 2400)
+  })
+}
+
+test "a leaver's options lapse after the window, and come back if it's extended" {
+  with_server(() => {
+    firm = company_with_deadlines()
+    (ann, names) = (firm.ann, "earned forfeited exercised exercisable lapsed")
+    _ = firm.depart("2024-01-01")
+    _ = firm.exercise("2024-03-31", 400)
+    expect ann.deadlines("2024-04-01") == ["2024-03-31"]
+    expect ann.figures("2024-03-31", names) == [2400, 2400, 400, 2000, 0]
+    expect ann.figures("2024-04-01", names) == [2400, 2400, 400, 0, 2000]
+    expect ann.client.get("/people/{ann.id}/if-left").int_at("grants.0.lapsed") == 2000
+    expect ann.client.get("/people/{ann.id}/position").json_at("total")
+      == `{"granted":4800,"earned":2400,"unearned":0,"forfeited":2400}`
+
+    expect firm.depart("2024-01-01", "2040-01-01").status() == 200
+    expect ann.deadlines("2024-04-01") == ["2031-12-31"]
+    expect ann.figures("2024-04-01", names) == [2400, 2400, 400, 2000, 0]
+
+    expect firm.depart("2024-01-01").status() == 200
+    expect ann.deadlines("2024-04-01") == ["2024-03-31"]
+    expect ann.figures("2024-04-01", names) == [2400, 2400, 400, 0, 2000]
+  })
+}
+
+test "a position's deadline follows the departure on record, and if-left's only once it has come" {
+  with_server(() => {
+    firm = company_with_deadlines()
+    ann = firm.ann
+    _ = firm.admin.client.post("/people/{ann.id}/grants", grant_body(starts_on: "2022-01-01"))
+    expect ann.deadlines("2024-01-01") == ["2031-12-31", "null"]
+    expect ann.deadlines("2024-01-01", "if-left") == ["2024-03-31", "null"]
+
+    expect firm.depart("2025-01-01", "2025-02-01").status() == 200
+    expect ann.deadlines("2024-01-01") == ["2025-02-01", "2025-02-01"]
+    expect ann.deadlines("2024-01-01", "if-left") == ["2024-03-31", "null"]
+    expect ann.deadlines("2025-01-01", "if-left") == ["2025-02-01", "2025-02-01"]
   })
 }
