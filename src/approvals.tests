@@ -281,3 +281,67 @@ test "a hold that an earlier build logged has no `for_good`, and goes out of dat
     }
   })
 }
+
+// ## Making an exercise late
+
+test "moving a departure so that an exercise is late is held, and if approved its options lapse" {
+  with_server(() => {
+    firm = scenes.company_with_deadlines()
+    (ann, names) = (firm.ann, "earned exercised overexercised exercisable lapsed")
+    _ = firm.depart("2024-01-01")
+    _ = firm.exercise("2024-03-31", 400)
+    held = firm.depart("2023-12-31")
+    expect at_stake(held) == (400, 400) and ann.deadlines("2024-04-01") == ["2024-03-31"]
+    expect firm.exercise("2024-04-01", 1).text_at("code") == "awaiting_director"
+
+    expect firm.director.decide("approve", held).status() == 200
+    expect ann.deadlines("2024-04-01") == ["2024-03-30"]
+    expect ann.figures("2024-03-30", names) == [2300, 0, 0, 2300, 0]
+    expect ann.figures("2024-04-01", names) == [2300, 400, 400, 0, 2300]
+
+    // It has used none of her options, until the deadline moves back.
+    expect firm.exercise("2024-03-30", 2300).status() == 201
+    expect ann.figures("2024-04-01", names) == [2300, 2700, 400, 0, 0]
+    expect firm.depart("2024-02-01").status() == 200
+    expect ann.figures("2024-04-01", names) == [2500, 2700, 200, 0, 0]
+  })
+}
+
+test "a new departure is held if it makes an exercise late, and no option counts twice" {
+  with_server(() => {
+    firm = scenes.company_with_deadlines()
+    _ = firm.exercise("2023-01-01", 1200)
+    _ = firm.exercise("2024-06-01", 600)
+    for left_on in ["2024-01-01", "2023-02-01"] {
+      held = firm.depart(left_on)
+      expect at_stake(held) == (600, 600) and firm.director.decide("reject", held).status() == 200
+    }
+
+    expect firm.depart("2024-01-01", "2024-06-01").status() == 200
+  })
+}
+
+test "an earlier expiry, a shorter window or the loss of an agreed date is held too" {
+  kind = each(0..3)
+  with_server(() => {
+    firm = scenes.company_with_deadlines()
+    _ = firm.depart("2024-01-01", if kind == 2 { "2024-04-01" } else { none })
+    expect firm.exercise(if kind == 2 { "2024-04-01" } else { "2024-03-31" }, 400).status() == 201
+    held = match kind {
+      0 => firm.amend_grant(scenes.lapsing_grant(expires_on: "2024-03-30"))
+      1 => firm.amend_grant(scenes.lapsing_grant(window_days: 89))
+      else => firm.depart("2024-01-01")
+    }
+
+    expect at_stake(held) == (400, 400) and firm.ann.figure("overexercised") == 0
+    expect firm.director.decide("approve", held).status() == 200
+    expect firm.ann.figure("overexercised") == 400 and firm.ann.figure("lapsed") == 2400
+  })
+}
+
+test "a day's leave is a loss for good if the grant expires as the wait ends" {
+  with_exercise(firm => {
+    expect firm.amend_grant(scenes.lapsing_grant(expires_on: "2023-01-01")).status() == 200
+    expect at_stake(firm.enter_leave()) == (1200, 1200)
+  })
+}

@@ -262,9 +262,7 @@ fn set_certification(edit tx: Tx, new: NewCertification) {
 fn add_exercise(edit tx: Tx, me: Member, new: NewExercise) -> Int {
   // One that's earned and in time goes on to be saved, unless it's dated ahead or over the quota.
   claim after holdings.find returned holding {
-    on = time.epoch_day(new.exercised_on)
-    if exercising.has_room_for(holding, new.options, on)
-        and not deadlines.is_late(holding.grant, on) {
+    if exercising.has_room_for(holding, new.options, time.epoch_day(new.exercised_on)) {
       save_exercise(new: new) called or check_quota failed _
     }
   }

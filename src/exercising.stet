@@ -1,5 +1,7 @@
-// Whether exercised options are covered by earned ones.
+// Whether exercised options are covered by earned ones. An exercise that's dated after the
+// deadline, as a correction can leave it, uses none.
 import time { DayNumber }
+import ./deadlines { is_late }
 import ./vesting { Grant, Options, earned_by }
 
 pub data Exercise { day: DayNumber, options: Options }
@@ -18,29 +20,60 @@ pub fn Holding.exercised(self, day: DayNumber) -> Size {
   @exercises.sum(each => if each.day <= day { each.options } else { 0 })
 }
 
-// Whether, with this many more exercised on `from`, all that's exercised is earned from then on.
+pub spec fn in_time_by(holding: Holding, day: Int) -> Int {
+  claim 0 <= result <= exercised_by(holding.exercises, day)
+
+  holding.exercises.sum(each => if each.day <= day and not is_late(holding.grant, each.day) {
+    each.options
+  } else {
+    0
+  })
+}
+
+// The earned options that exercises have used. The rest of what's exercised is `overexercised`.
+pub spec fn used_by(holding: Holding, day: Int) -> Int {
+  min(in_time_by(holding, day), earned_by(holding.grant, day))
+}
+
+// `used` and `unused` add up to what's earned.
+pub data Tally { exercised: Size, used: Size, unused: Size }
+
+pub fn Holding.tally(self, day: DayNumber) -> Tally {
+  claim result.exercised == exercised_by(@exercises, day) and result.used == used_by(self, day)
+  claim result.used + result.unused == earned_by(@grant, day)
+
+  (earned, exercised) = (@grant.earned(day), @exercised(day))
+  in_time = if deadlines.of(@grant) is some(last) and last < day {
+    @exercised(last)
+  } else {
+    exercised
+  }
+
+  used = min(in_time, earned)
+  Tally { exercised, used, unused: earned - used }
+}
+
+// Whether `from` is in time, and with this many more exercised on it, all that's exercised in time
+// is earned from then on.
 pub spec fn has_room_for(holding: Holding, options: Int, from: Int) -> Bool {
-  every day: DayNumber {
+  not is_late(holding.grant, from) and every day: DayNumber {
     if from <= day {
-      exercised_by(holding.exercises, day) + options <= earned_by(holding.grant, day)
+      in_time_by(holding, day) + options <= earned_by(holding.grant, day)
     }
   }
 }
 
 // An exercise that's entered late mustn't use options that a later one already has.
 pub fn Holding.can_exercise(self, new: Exercise) -> Bool {
-  claim result == every day: DayNumber {
-    if new.day <= day {
-      exercised_by(@exercises, day) + new.options <= earned_by(@grant, day)
-    }
-  }
+  claim result == has_room_for(self, new.options, new.day)
 
-  is_allowed = @has_spare(new.options, new.day)
+  is_allowed = not deadlines.has_passed(@grant, new.day)
+    and @has_spare(new.options, new.day)
     and @exercises.all(each => each.day <= new.day or @has_spare(new.options, each.day))
 
   prove every day: DayNumber {
     if is_allowed and new.day <= day {
-      exercised_by(@exercises, day) + new.options <= earned_by(@grant, day)
+      in_time_by(self, day) + new.options <= earned_by(@grant, day)
     }
   } by {
     if new.day <= day {
@@ -52,7 +85,7 @@ pub fn Holding.can_exercise(self, new: Exercise) -> Bool {
 }
 
 fn Holding.has_spare(self, options: Options, day: DayNumber) -> Bool {
-  @exercised(day) + options <= @grant.earned(day)
+  options <= @tally(day).unused
 }
 
 // The last day in `from..=to` that has an exercise, or else `from`. Earnings never fall, so what

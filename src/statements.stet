@@ -7,7 +7,7 @@ import server/http
 import server/verbs { Verbs }
 import ./access { Member }
 import ./deadlines
-import ./exercising { Exercise, Holding, exercised_by }
+import ./exercising { Exercise, Holding, Tally, exercised_by, in_time_by }
 import ./holdings
 import ./position { Position }
 import ./queries
@@ -35,7 +35,7 @@ pub data Line {
   position: Flat<Position>,
   exercised: Size,
   exercisable: Size,
-  overexercised: Size,  // Exercised but not earned, as after a correction that a director approved.
+  overexercised: Size,  // Exercised late or not earned, as after an approved correction.
   exercise_by: Date?,
   lapsed: Size,
 }
@@ -90,15 +90,14 @@ fn line_for(holding: Holding, day: DayNumber, outlook: Outlook) -> Line {
     :if_left => (position.if_left_on(grant, day), deadlines.if_left_on(grant, day))
   }
 
-  exercised = holding.exercised(day)
-  unused = max(standing.earned - exercised, 0)
+  Tally { exercised, used, unused } = holding.tally(day)
   lapsed = if deadline is some(last) and last < day { unused } else { 0 }
   Line {
     grant_id: holding.id,
     position: Flat(standing),
     exercised,
     exercisable: unused - lapsed,
-    overexercised: max(exercised - standing.earned, 0),
+    overexercised: exercised - used,
     exercise_by: deadline.map(last => Date.from_day_number(last)),
     lapsed,
   }
@@ -115,7 +114,8 @@ spec fn is_statement_of(statement: Statement, held: [Holding], outlook: Outlook)
     and statement.total.forfeited == lines.sum(line => line.position.value.forfeited)
 }
 
-// What's earned and isn't exercised is `exercisable` through the deadline, and then `lapsed`.
+// What's earned and isn't exercised in time is `exercisable` through the deadline, and then
+// `lapsed`.
 spec fn is_line_for(line: Line, holding: Holding, day: DayNumber, outlook: Outlook) -> Bool {
   standing = line.position.value
   has_ended = outlook == :if_left or vesting.has_ended_by(holding.grant, day)
@@ -125,7 +125,7 @@ spec fn is_line_for(line: Line, holding: Holding, day: DayNumber, outlook: Outlo
     and (if has_ended { standing.unearned } else { standing.forfeited }) == 0
     and line.exercised == exercised_by(holding.exercises, day)
     and line.exercised + line.exercisable + line.lapsed == standing.earned + line.overexercised
-    and (line.exercisable + line.lapsed == 0 or line.overexercised == 0)
+    and line.exercisable + line.lapsed == max(standing.earned - in_time_by(holding, day), 0)
     and (if deadlines.is_late(holding.grant, day) { line.exercisable } else { line.lapsed }) == 0
     and shows_deadline(line, holding.grant, day, outlook)
 }
@@ -160,7 +160,6 @@ pub proof fn exercisable_is_what_can_be_exercised(line: Line, holding: Holding, 
   spec is_latest = every each in holding.exercises { each.day <= new.day }
 
   require is_line_for(line, holding, new.day, :as_recorded)
-  require not deadlines.is_late(holding.grant, new.day)
 
   claim if holding.can_exercise(new) returns is_allowed {
     if new.options <= line.exercisable { is_allowed or not is_latest } else { not is_allowed }

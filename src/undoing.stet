@@ -1,7 +1,8 @@
 // Which exercised options a change would undo, by comparing grants before and after it.
 import json { Json }
 import time { DayNumber }
-import ./exercising { Holding, exercised_by }
+import ./deadlines
+import ./exercising { Exercise, Holding, exercised_by, in_time_by, used_by }
 import ./timeline { first_day, last_day }
 import ./vesting { earned_by }
 
@@ -16,7 +17,7 @@ pub Undone is Json {
 
 // Returns the grants that lose exercised options, with the most that each loses as of any date.
 pub fn compare(before: [Holding], after: [Holding]) -> List<Undone> {
-  // Nothing is reported if, and only if, no exercise is lost or left unearned.
+  // Nothing is reported if, and only if, no exercise is lost, made late or left unearned.
   claim if every was in before { is_covered(was) } {
     result.is_empty() == every was in before { is_kept_in(was, after) }
   }
@@ -102,10 +103,8 @@ fn loss_ceiling(was: Holding, now: Holding, from: DayNumber, to: DayNumber) -> S
   claim every day in from..=to { loss(was, now, day) <= result }
   claim if from == to { result == loss(was, now, from) }
 
-  exercised = was.exercised(to)
-  erased = exercised - now.exercised(from)
-  unearned = min(exercised, was.grant.earned(to)) - now.grant.earned(from)
-  ceiling = max(max(erased, unearned), 0)
+  (most, least) = (was.tally(to), now.tally(from))
+  ceiling = max(max(most.exercised - least.exercised, most.used - least.used), 0)
 
   prove every day in from..=to { loss(was, now, day) <= ceiling } by {
     vesting.earnings_never_fall(was.grant, day, to)
@@ -118,12 +117,11 @@ fn loss_ceiling(was: Holding, now: Holding, from: DayNumber, to: DayNumber) -> S
 // ## The rule
 
 // The options that had been exercised by this day, and that are now off the record, or were earned
-// and now aren't.
+// and in time, and now aren't both.
 spec fn loss(was: Holding, now: Holding, day: Int) -> Int {
-  exercised = exercised_by(was.exercises, day)
-  erased = exercised - exercised_by(now.exercises, day)
-  unearned = min(exercised, earned_by(was.grant, day)) - earned_by(now.grant, day)
-  max(max(erased, unearned), 0)
+  erased = exercised_by(was.exercises, day) - exercised_by(now.exercises, day)
+  uncovered = used_by(was, day) - used_by(now, day)
+  max(max(erased, uncovered), 0)
 }
 
 // A loss is judged on every date, past and future. A grant that's gone has lost them all.
@@ -170,10 +168,10 @@ pub spec fn is_allowed(before: [Holding], after: [Holding], allowed: [Undone]) -
   }
 }
 
-// Whether every exercised option was earned by the day that it was exercised.
+// Whether every exercised option was earned by the day that it was exercised, and that was in time.
 spec fn is_covered(holding: Holding) -> Bool {
   every day: DayNumber {
-    exercised_by(holding.exercises, day) <= earned_by(holding.grant, day)
+    exercised_by(holding.exercises, day) <= used_by(holding, day)
   }
 }
 
@@ -187,8 +185,7 @@ spec fn keeps_exercises(was: Holding, now: Holding) -> Bool {
 }
 
 spec fn is_kept(was: Holding, now: Holding, day: Int) -> Bool {
-  exercised_by(was.exercises, day)
-    <= min(exercised_by(now.exercises, day), earned_by(now.grant, day))
+  exercised_by(was.exercises, day) <= used_by(now, day)
 }
 
 // ## What follows from it
@@ -216,22 +213,41 @@ pub proof fn the_reported_loss_is_the_worst(
   claim exercised_by(now.exercises, day) >= exercised - most
 
   // On no date, past or future, does the holder end up more overexercised by more than that.
-  claim max(exercised - earned_by(now.grant, day), 0)
-    <= max(exercised - earned_by(was.grant, day), 0) + most
+  claim exercised - used_by(now, day) <= exercised - used_by(was, day) + most
 
-  // A sound grant is never left short by more than that.
+  // A sound grant is never left short by more than that, or with more than that exercised late.
   claim if is_covered(was) { earned_by(now.grant, day) >= exercised - most }
+  claim if is_covered(was) { in_time_by(now, day) >= exercised - most }
+}
+
+// Rule 15. If a change makes an exercise late on a sound grant, all of it is shown as lost for
+// good.
+pub proof fn a_late_exercise_is_lost_for_good(was: Holding, now: Holding, late: Exercise) {
+  require was.id == now.id and was.exercises == now.exercises and is_covered(was)
+  require was.exercises.has(late), deadlines.is_late(now.grant, late.day)
+
+  claim lasting_loss(was, [now]) >= late.options
+  claim not loses_at_most(was, [now], late.options - 1)
+}
+
+// On any grant, it's a loss if the exercises before it ever left an earned option for it to use.
+pub proof fn making_an_exercise_late_is_a_loss(was: Holding, now: Holding, late: Exercise) {
+  require was.id == now.id and was.exercises == now.exercises and was.exercises.has(late)
+  require not deadlines.is_late(was.grant, late.day), deadlines.is_late(now.grant, late.day)
+  require exercised_by(was.exercises, late.day - 1) < earned_by(was.grant, last_day)
+
+  claim lasting_loss(was, [now]) > 0 and not loses_at_most(was, [now], 0)
 }
 
 // So a director can tell a delay from a loss. On a sound grant that keeps its exercises, all but
-// `for_good` of the exercised options are earned again in time, and those never are.
-pub proof fn only_the_lasting_loss_is_never_earned(was: Holding, now: Holding, day: DayNumber) {
+// `for_good` of the exercised options end up earned and in time, and those never do.
+pub proof fn only_the_lasting_loss_is_never_made_up(was: Holding, now: Holding, day: DayNumber) {
   spec (exercised, for_good) = (exercised_by(was.exercises, last_day), lasting_loss(was, [now]))
 
   require was.id == now.id and was.exercises == now.exercises and is_covered(was)
 
-  claim earned_by(now.grant, last_day) >= exercised - for_good
-  claim if for_good > 0 { earned_by(now.grant, day) <= exercised - for_good }
+  claim used_by(now, last_day) >= exercised - for_good
+  claim if for_good > 0 { used_by(now, day) <= exercised - for_good }
 
   vesting.earnings_never_fall(now.grant, day, last_day)
 }

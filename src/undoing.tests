@@ -1,5 +1,4 @@
 import ./examples { day, spell, usual_grant }
-import ./exercising { Exercise }
 import ./vesting { Grant }
 
 // All 1,200 options of the first year were exercised on the day that they were earned.
@@ -63,6 +62,17 @@ test "what was already lost for good isn't counted again" {
   was = Grant { ..usual_grant([spell("2025-01-01", "2025-12-31", 50)]), left_on: day("2026-02-01") }
   expect at_stake(usual_grant(), was) == (600, 500)
   expect at_stake(was, Grant { ..was, left_on: day("2026-01-01") }) == (100, 100)
+}
+
+test "making an exercise late loses for good just what wasn't lost already" {
+  stays = usual_grant([spell("2025-12-31", "2025-12-31", 0)])
+  left = Grant { ..stays, left_on: day("2025-12-31"), exercise_until: day("2025-12-31") }
+  expect at_stake(usual_grant(), left) == (1200, 1200)
+  expect at_stake(stays, left) == (1200, 1200)
+
+  // NOTES.md asks the owner about this.
+  expect undone(exercised(usual_grant([spell("2025-06-01", "9999-12-31", 0)])), [exercised(left)])
+    == 0
 }
 
 test "an allowance covers its own grant, up to its number" {
