@@ -105,3 +105,15 @@ test "a holder sees their exercises but can't enter one, and a colleague can't s
     expect join("bo").client.get(path).status() == 404
   })
 }
+
+test "a whole grant whose exercise was made late can still be exercised in time, once" {
+  with_server(() => {
+    firm = company_with_deadlines()
+    _ = firm.exercise("2027-01-01", 4800)
+    expect firm.director.decide("approve", firm.depart("2026-01-01")).status() == 200
+    expect firm.ann.figures("2026-04-01", "exercisable") == [4800]
+    expect firm.exercise("2026-04-01", 4800).status() == 201
+    expect firm.exercise("2026-04-01", 1).text_at("code") == "not_earned"
+    expect firm.ann.figures("2027-01-01", "exercised overexercised lapsed") == [9600, 4800, 0]
+  })
+}
