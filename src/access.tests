@@ -21,8 +21,9 @@ fn set_up_employee(name: Str) -> Customer {
   spell_id = firm.arrange(part_time_body(50, "2026-06-01", "2026-06-30")).int_at("id")
   _ = firm.admin.client.put("/arrangements/{spell_id}", part_time_body(60, "2026-06-01"))
   _ = firm.exercise("2026-01-01", 1200)
-  _ = firm.depart("2027-06-01")
+  _ = firm.depart("2027-06-01", "2027-09-01")
   expect firm.arrange(leave_body("2025-06-01", "2025-06-30")).status() == 202
+  expect ann.client.get("/lapsing?from=2027-01-01&to=2027-12-31").int_at("items.size") == 1
 
   Customer {
     people: [firm.ann.client],
@@ -48,7 +49,7 @@ fn Company.fill_record(self) -> Reply {
   expect @admin.client.post("/people/{@ann.id}/grants", grant_body(777)).status() == 201
   expect @arrange(part_time_body(50, "2026-06-01")).status() == 201
   expect @exercise("2026-02-01", 77).status() == 201
-  expect @depart("2027-06-01").status() == 200
+  expect @depart("2027-06-01", "2027-09-01").status() == 200
   held = @arrange(leave_body("2025-06-01"))
   expect held.status() == 202
   held
@@ -61,7 +62,8 @@ test "a colleague and the operator can't tell what's in someone's record" {
     (firm, bo) = (company(), join("bo"))
     milestone_id = firm.accelerate()
     _ = firm.certify(milestone_id, "2025-09-01")
-    body = grant_body(accelerations: [Trigger { milestone_id, options: 500 }])
+    body =
+      grant_body(accelerations: [Trigger { milestone_id, options: 500 }], expires_on: "2027-10-01")
     _ = firm.admin.client.post("/people/{bo.id}/grants", body)
 
     _ = worlds.secretly(
@@ -69,7 +71,11 @@ test "a colleague and the operator can't tell what's in someone's record" {
       outsiders: [bo.client, scenes.operator(), anonymous()],
       () => firm.fill_record(),
     )
-    worlds.also_get(["/changes?status=held", "/changes?person_id={firm.ann.id}"])
+    worlds.also_get([
+      "/changes?status=held",
+      "/changes?person_id={firm.ann.id}",
+      "/lapsing?from=2027-01-01&to=2027-12-31&limit=1",
+    ])
   })
 }
 

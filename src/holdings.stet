@@ -19,6 +19,10 @@ pub fn find(edit tx: Tx, me: Member, grant_id: Int) -> Holding {
   error.found(found.pop())
 }
 
+pub fn with_ids(edit tx: Tx, me: Member, grant_ids: [Int]) -> List<Holding> {
+  load(edit tx, me, access.grants(me).where("id = any({grant_ids})"))
+}
+
 // Returns the grants in this scope that have an exercise.
 pub fn exercised_in(edit tx: Tx, me: Member, scope: Scope) -> List<Holding> {
   load(

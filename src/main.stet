@@ -19,6 +19,7 @@ import ./exercises
 import ./exercising
 import ./grants
 import ./holdings
+import ./lapsing
 import ./milestones
 import ./people
 import ./review
@@ -112,6 +113,7 @@ fn add_routes(edit router: http.Router<Text>) {
     exercises.add_routes(edit group)
     review.add_routes(edit group)
     statements.add_routes(edit group)
+    lapsing.add_routes(edit group)
   })
 }
 

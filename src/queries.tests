@@ -41,10 +41,13 @@ table Route | path: Str            | names: Str                     | good_query
   position  | "/people/3/position" | "on"                           | "on=2026-01-01"
   if_left   | "/people/3/if-left"  | "on"                           | "on=2026-01-01"
   changes   | "/changes"           | "person_id status after limit" | "status=held"
+  lapsing   | "/lapsing"           | "from to after limit"          | "from=2026-01-01&to=2026-01-01"
 }
 
 // These include other routes' names, and near misses.
-const stems: List<Text> = ["on", "On", "o", "person_id", "status", "after", "limit", "id", " "]
+const stems: List<Text> = [
+  "on", "On", "o", "person_id", "status", "after", "limit", "from", "id", " ",
+]
 
 test "any name that a route doesn't take is refused, wherever it is in the query" (
   route: Route,

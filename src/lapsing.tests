@@ -1,0 +1,106 @@
+import keys { KeyChecks }
+import sql
+import server/db { Schema }
+import server/scenarios
+import server/test_db
+import ./database
+import ./main
+import ./scenes {
+  Company, Someone, company_with_deadlines, grant_body, join, lapsing_grant, with_server,
+}
+
+with scenarios, Keys, KeyChecks = scenes.server_keys()
+
+// Returns the company as it is for a new holder.
+fn Company.hire(self, name: Str, grant: Str = lapsing_grant()) -> Company {
+  holder = join(name)
+  Company {
+    ..self,
+    ann: holder,
+    grant_id: @admin.client.post("/people/{holder.id}/grants", grant).int_at("id"),
+  }
+}
+
+// Returns the ids of the grants on each page.
+fn Someone.pages(self, query: Str) -> List<List<Int>> {
+  var pages = List<List<Int>>(), after: Text = ""
+  loop {
+    reply = @client.get("/lapsing?{query}&after={after}")
+    pages.push(
+      List.filled_by(reply.int_at("items.size"), at => reply.int_at("items.{at}.grant_id"))
+    )
+    if not reply.contains(`"next":"`) { return pages }
+    after = reply.text_at("next")
+  }
+}
+
+test "officers see everyone whose options lapse in a period, and an employee sees their own" {
+  with_server(() => {
+    firm = company_with_deadlines()
+    _ = firm.depart("2024-01-01")
+    _ = firm.exercise("2024-03-31", 400)
+    (fay, gus) = (firm.hire("fay"), firm.hire("gus"))
+    _ = fay.depart("2023-12-01")
+    _ = gus.depart("2024-01-01")
+    _ = gus.exercise("2024-01-01", 2400)
+
+    (director, period) = (firm.director, "from=2024-02-29&to=2024-03-31")
+    expect director.client.get("/lapsing?{period}").json_at("items")
+      == `[{"person_id":3,"grant_id":1,"exercise_by":"2024-03-31","options":2000},`
+        + `{"person_id":4,"grant_id":2,"exercise_by":"2024-02-29","options":2300}]`
+    expect director.pages("{period}&limit=1") == [[1], [2]]
+    expect director.pages("from=2024-03-01&to=2024-03-31") == [[1]]
+    expect director.pages("from=2024-02-29&to=2024-02-29") == [[2]]
+    expect firm.admin.pages(period) == [[1, 2]]
+    expect fay.ann.pages(period) == [[2]] and gus.ann.pages(period) == [[]]
+  })
+}
+
+test "the whole calendar has every deadline, and no grant that has none" {
+  with_server(() => {
+    firm = company_with_deadlines()
+    _ = firm.hire("stays", grant_body(window_days: 90))
+    _ = firm.hire("has no window", grant_body()).depart("2027-01-01")
+    _ = firm.hire("agreed", grant_body()).depart("2027-01-01", "2027-02-01")
+    _ = firm.hire("leaves last", grant_body(window_days: 3653)).depart("9999-12-01")
+    expect firm.director.pages("from=0000-01-01&to=9999-12-31") == [[1, 4, 5]]
+    expect firm.director.pages("from=9999-12-31&to=9999-12-31") == [[5]]
+  })
+}
+
+// Grants 1 to 450 have lapsed, but only 1, 150 to 249 and 400 had earned anything.
+const many_grants: sql.Sql = """
+  insert into person values (1, 'director', 'director', sha256('director'));
+  insert into option_grant
+    select n, 1, 4800, '2022-01-01', case when n in (1, 400) or n between 150 and 249 then 12 else 24 end,
+      48, 1, '2023-01-01'
+    from generate_series(1, 450) n
+  """
+
+test "a page is full, and the last has no `next`, however many grants are left out" {
+  test_db.run(main.main, database.Migrations.steps, inserts: [many_grants], () => {
+    director = Someone { id: 1, client: scenes.with_token("director", "director") }
+    (period, listed) =
+      ("from=2023-01-01&to=2023-01-01", [1] + List.filled_by(100, at => 150 + at) + [400])
+    expect director.pages(period) == [copy listed[..100], copy listed[100..]]
+    expect director.pages("{period}&limit=51") == [copy listed[..51], copy listed[51..]]
+  })
+}
+
+test "a missing, empty or bad date is refused by name, and so is a period that runs backward" {
+  with_server(() => {
+    ann = company_with_deadlines().ann.client
+    for (query, field) in [
+      ("from=2024-02-29", "to"),
+      ("to=2024-02-29", "from"),
+      ("from=&to=2024-02-29", "from"),
+      ("from=2024-02-29&to=", "to"),
+      ("from=2023-02-29&to=2024-02-29", "from"),
+      ("from=2024-02-29&to=soon", "to"),
+      ("from=2024-02-29&to=2024-02-28", "to"),
+    ] {
+      reply = ann.get("/lapsing?{query}")
+      expect reply.status() == 400 and reply.text_at("field") == field
+    }
+  })
+}
