@@ -5,7 +5,9 @@ import random { Rng }
 import sim
 import server/scenarios { Reply, move_clock }
 import ./grants { Trigger }
-import ./model { Award, Away, Books, Edit, Hold, Loss, Purchase, date, first_today, horizon }
+import ./model {
+  Award, Away, Books, Edit, Hold, Leaving, Loss, Purchase, date, first_today, horizon,
+}
 import ./scenes { Someone, join, leave_body, part_time_body, with_server }
 
 with scenarios, Keys, KeyChecks = scenes.server_keys()
@@ -33,17 +35,36 @@ fn History.any_day(edit self) -> Int {
   max(day - date(day).day + @rng.between(-2, 2), 0)
 }
 
+// Half of these are within a day of an exercise, or of a deadline.
+fn History.any_tense_day(edit self) -> Int {
+  marks = @books.purchases.values().map(each => each.day)
+    + @books.grants.keys().filter_map(id => @books.deadline(id))
+  if @rng.chance(0.5) and @one_of(marks) is some(day) {
+    return (day + @rng.between(-1, 1)).clamp(0, horizon)
+  }
+
+  @any_day()
+}
+
+fn History.any_leaving(edit self) -> Leaving {
+  day = @any_day()
+  Leaving { day, until: if @rng.chance(0.4) { max(day, @any_tense_day()) } else { none } }
+}
+
 fn History.any_award(edit self, holder: Int) -> Award {
   (options, vesting_months) = (@rng.between(1, 5000), @rng.between(1, 30))
   named = @rng.sample(milestone_ids, @rng.below(3))
+  start = min(@any_day(), @any_day())
   Award {
     holder,
     options,
-    start: min(@any_day(), @any_day()),
+    start,
     waiting_months: @rng.between(0, min(vesting_months, 6)),
     vesting_months,
     installment_months: [1, 1, 2, 3, 7][@rng.below(5)],
     bonuses: named.map(milestone => (milestone, @rng.between(1, max(options / 2, 1)))),
+    expiry: if @rng.chance(0.4) { max(start, max(@any_tense_day(), @any_day())) } else { none },
+    window: if @rng.chance(0.6) { [0, 30, 90][@rng.below(3)] } else { none },
   }
 }
 
@@ -59,7 +80,7 @@ fn History.any_away(edit self, person: Int) -> Away {
 
 // Most take all that's left, or one more, so that corrections have something to undo.
 fn History.any_purchase(edit self, grant_id: Int) -> Purchase {
-  day = if @rng.chance(0.2) { @today } else { max(@any_day(), @any_day()) }
+  day = if @rng.chance(0.2) { @today } else { max(@any_tense_day(), @any_day()) }
   spare = @books.spare(grant_id, day)
   Purchase { grant_id, day, options: max([spare, spare, spare / 2, spare + 1][@rng.below(4)], 1) }
 }
@@ -84,7 +105,7 @@ fn History.any_edit(edit self) -> Edit? {
       :amend_away(id, @any_away(@books.aways[id].person))
     }
     10 => :remove_away(try @one_of(@books.aways.keys()))
-    11 => :depart(person, @any_day())
+    11 => :depart(person, @any_leaving())
     12 => :stay(try @one_of(@books.departures.keys()))
     13..=14 => :certify(try @one_of(milestone_ids), @any_day())
     15 => :uncertify(try @one_of(@books.achievements.keys()))
@@ -102,6 +123,8 @@ fn award_body(award: Award) -> Text {
     .put("waiting_months", award.waiting_months)
     .put("vesting_months", award.vesting_months)
     .put("installment_months", award.installment_months)
+    .put("expires_on", award.expiry.map(day => date(day)))
+    .put("window_days", award.window)
   triggers = award.bonuses.map(((milestone_id, options)) => Trigger { milestone_id, options })
   json.object().object("terms", terms).put("accelerations", triggers).finish()
 }
@@ -126,7 +149,13 @@ fn History.send(self, change: Edit) -> Reply {
     :add_away(away) => admin.post("/people/{away.person}/arrangements", away_body(away))
     :amend_away(id, away) => admin.put("/arrangements/{id}", away_body(away))
     :remove_away(id) => admin.delete("/arrangements/{id}")
-    :depart(id, day) => admin.put("/people/{id}/departure", dated("left_on", day))
+    :depart(id, Leaving { day, until }) => admin.put(
+      "/people/{id}/departure",
+      json.object()
+        .put("left_on", date(day))
+        .put("exercise_until", until.map(last => date(last)))
+        .finish(),
+    )
     :stay(id) => admin.delete("/people/{id}/departure")
     :certify(id, day) => director.put("/milestones/{id}/certification", dated("achieved_on", day))
     :uncertify(id) => director.delete("/milestones/{id}/certification")
@@ -230,25 +259,50 @@ fn History.grants_of(self, holder: Someone) -> List<Int> {
 fn History.expect_statement(self, holder: Someone, day: Int, is_if_left: Bool) {
   page = if is_if_left { "if-left" } else { "position" }
   reply = holder.client.get("/people/{holder.id}/{page}?on={date(day)}")
-  has_left = is_if_left or (@books.departures.get(holder.id) is some(left) and left <= day)
+  var leaving: Leaving? = @books.departures.get(holder.id)
+  if is_if_left and (leaving is not some(left) or left.day > day) {
+    leaving = Leaving { day, until: none }
+  }
+
   lines = @grants_of(holder).map(id => {
-    (granted, earned) = (@books.grants[id].options, @books.earnings(id)[day])
-    exercised = @books.exercised(id, day)
+    award = @books.grants[id]
+    (granted, earned) = (award.options, @books.earnings(id)[day])
+    has_ended = [leaving?.day, award.expiry].any(end => end is some(last) and last <= day)
+    (deadline, unused) = (award.deadline(leaving), @books.unused(id, day))
+    has_lapsed = day > (deadline else day)
     json.object()
       .put("grant_id", id)
       .put("granted", granted)
       .put("earned", earned)
-      .put("unearned", if has_left { 0 } else { granted - earned })
-      .put("forfeited", if has_left { granted - earned } else { 0 })
-      .put("exercised", exercised)
-      .put("exercisable", max(earned - exercised, 0))
-      .put("overexercised", max(exercised - earned, 0))
-      .put("exercise_by", json.Tree.null)
-      .put("lapsed", 0)
+      .put("unearned", if has_ended { 0 } else { granted - earned })
+      .put("forfeited", if has_ended { granted - earned } else { 0 })
+      .put("exercised", @books.exercised(id, day))
+      .put("exercisable", if has_lapsed { 0 } else { unused })
+      .put("overexercised", @books.shortfalls(id, day)[day])
+      .put("exercise_by", deadline.map(last => date(last)))
+      .put("lapsed", if has_lapsed { unused } else { 0 })
       .finish()
   })
 
   expect reply.json_at("grants") == "[{lines.join(",")}]"
+}
+
+fn History.expect_warnings(self, reader: Someone, from: Int, to: Int) {
+  ids = if reader.id == @director.id { @books.grants.keys().sorted() } else { @grants_of(reader) }
+  items = ids.filter_map(id => {
+    deadline = try @books.deadline(id)
+    options = @books.unused(id, deadline)
+    if options == 0 or deadline < from or deadline > to { return none }
+    json.object()
+      .put("person_id", @books.grants[id].holder)
+      .put("grant_id", id)
+      .put("exercise_by", date(deadline))
+      .put("options", options)
+      .finish()
+  })
+
+  expect reader.client.get("/lapsing?from={date(from)}&to={date(to)}").json_at("items")
+    == "[{items.join(",")}]"
 }
 
 fn History.expect_schedule(self, holder: Someone, grant_id: Int) {
@@ -292,7 +346,12 @@ test "the server agrees with a day-by-day model" (seed: sim.Seed) {
     for _ in 0..60 {
       history.take_step()
       holder = history.holders[history.rng.below(2)]
-      history.expect_statement(holder, history.any_day(), history.rng.chance(0.2))
+      history.expect_statement(holder, history.any_tense_day(), history.rng.chance(0.2))
+      if history.rng.chance(0.25) {
+        (one, other) = (history.any_tense_day(), history.any_tense_day())
+        reader = if history.rng.chance(0.5) { holder } else { history.director }
+        history.expect_warnings(reader, min(one, other), max(one, other))
+      }
     }
 
     held = history.director.client.get("/changes?status=held")

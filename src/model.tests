@@ -17,7 +17,11 @@ pub data Award {
   vesting_months: Int,
   installment_months: Int,
   bonuses: List<(Int, Int)>,
+  expiry: Int?,
+  window: Int?,
 }
+
+pub data Leaving { day: Int, until: Int? }
 
 // Unpaid leave has a percent of 0.
 pub data Away { person: Int, first: Int, last: Int?, percent: Int }
@@ -28,7 +32,7 @@ pub data Purchase { grant_id: Int, day: Int, options: Int }
 pub data Books {
   grants: Map<Int, Award> = Map(),
   aways: Map<Int, Away> = Map(),
-  departures: Map<Int, Int> = Map(),
+  departures: Map<Int, Leaving> = Map(),
   achievements: Map<Int, Int> = Map(),
   purchases: Map<Int, Purchase> = Map(),
 }
@@ -48,13 +52,13 @@ const month_of_work = 100 * 28 * 29 * 30 * 31
 pub fn Books.earnings(self, grant_id: Int, last: Int = horizon) -> List<Int> {
   award = @grants[grant_id]
   aways = @aways.values().filter(away => away.person == award.holder)
-  left = @departures.get(award.holder) else last
+  left = @departures.get(award.holder)?.day else last
 
   var earnings = List.filled(award.start, 0), earned = 0, worked = 0, leave = 0
   var wait_ends = award.anniversary(award.waiting_months)
   var month = 0, month_began = award.start, month_ends = award.anniversary(1)
   for day in award.start..=last {
-    if wait_ends <= day <= left {
+    if wait_ends <= day <= left and day <= (award.expiry else day) {
       earned = min(award.share(worked / month_of_work) + @bonus(award, day), award.options)
     }
 
@@ -103,19 +107,64 @@ fn Books.purchases_of(self, grant_id: Int) -> List<Purchase> {
   @purchases.values().filter(each => each.grant_id == grant_id)
 }
 
-pub fn Books.exercised(self, grant_id: Int, day: Int) -> Int {
-  @purchases_of(grant_id).filter(each => each.day <= day).sum(each => each.options)
+fn bought_by(purchases: [Purchase], day: Int) -> Int {
+  purchases.sum(each => if each.day <= day { each.options } else { 0 })
 }
 
-// Returns the most that one more exercise on this day can be.
+pub fn Books.exercised(self, grant_id: Int, day: Int) -> Int {
+  bought_by(@purchases_of(grant_id), day)
+}
+
+// Returns the most that one more exercise on this day can be, if it's in time.
 pub fn Books.spare(self, grant_id: Int, from: Int) -> Int {
-  earnings = @earnings(grant_id)
+  (earnings, timely) = (@earnings(grant_id), @in_time(grant_id))
   var spare = earnings[from]
-  for day in from..=horizon {
-    spare = min(spare, earnings[day] - @exercised(grant_id, day))
-  }
+  for day in from..=horizon { spare = min(spare, earnings[day] - bought_by(timely, day)) }
 
   spare
+}
+
+// ## Lapsing
+
+pub fn Award.deadline(self, leaving: Leaving?) -> Int? {
+  var limits = List<Int>()
+  if @expiry is some(day) { limits.push(day) }
+  if leaving is some(left) {
+    if left.until is some(day) {
+      limits.push(day)
+    } else if @window is some(days) {
+      limits.push(left.day + days)
+    }
+  }
+
+  limits.min()
+}
+
+pub fn Books.deadline(self, grant_id: Int) -> Int? {
+  award = @grants[grant_id]
+  award.deadline(@departures.get(award.holder))
+}
+
+fn Books.is_late(self, grant_id: Int, day: Int) -> Bool { day > (@deadline(grant_id) else day) }
+
+fn Books.in_time(self, grant_id: Int) -> List<Purchase> {
+  @purchases_of(grant_id).filter(each => not @is_late(grant_id, each.day))
+}
+
+// Returns the earned options that no exercise has used by this day.
+pub fn Books.unused(self, grant_id: Int, day: Int) -> Int {
+  max(@earnings(grant_id, day)[day] - bought_by(@in_time(grant_id), day), 0)
+}
+
+// Returns what's overexercised on each day up to the last. That's all of each late exercise, and
+// whatever the others weren't earned for.
+pub fn Books.shortfalls(self, grant_id: Int, last: Int) -> List<Int> {
+  (earnings, timely) = (@earnings(grant_id, last), @in_time(grant_id))
+  late = @purchases_of(grant_id).filter(each => @is_late(grant_id, each.day))
+  List.filled_by(
+    last + 1,
+    day => bought_by(late, day) + max(bought_by(timely, day) - earnings[day], 0),
+  )
 }
 
 // ## Changing
@@ -127,7 +176,7 @@ pub type Edit =
   | add_away(Away)
   | amend_away(Int, Away)
   | remove_away(Int)
-  | depart(Int, Int)
+  | depart(Int, Leaving)
   | stay(Int)
   | certify(Int, Int)
   | uncertify(Int)
@@ -146,7 +195,7 @@ pub fn Books.apply(edit self, edit_made: Edit, new_id: Int = 0) {
     :add_away(away) => @aways[new_id] = away
     :amend_away(id, away) => @aways[id] = away
     :remove_away(id) => _ = @aways.swap_remove(id)
-    :depart(person, day) => @departures[person] = day
+    :depart(person, leaving) => @departures[person] = leaving
     :stay(person) => _ = @departures.swap_remove(person)
     :certify(milestone, day) => @achievements[milestone] = day
     :uncertify(milestone) => _ = @achievements.swap_remove(milestone)
@@ -161,6 +210,7 @@ pub fn Books.refusal(self, change: Edit, today: Int) -> Text? {
     :add_away(away) if @has_clash(0, away) => "overlap"
     :amend_away(id, away) if @has_clash(id, away) => "overlap"
     :certify(_, day) | :exercise(Purchase { day, .. }) if day > today => "in_future"
+    :exercise(new) if @is_late(new.grant_id, new.day) => "lapsed"
     :exercise(new) if new.options > @spare(new.grant_id, new.day) => "not_earned"
     else => none
   }
@@ -199,10 +249,9 @@ fn Books.loss(self, grant_id: Int, change: Edit) -> Loss {
   var changed = copy self, most = 0, rise = 0
   changed.apply(change)
   last = max(@settled_by(grant_id), changed.settled_by(grant_id))
-  (before, after) = (@earnings(grant_id, last), changed.earnings(grant_id, last))
+  (before, after) = (@shortfalls(grant_id, last), changed.shortfalls(grant_id, last))
   for day in 0..=last {
-    exercised = bought.sum(each => if each.day <= day { each.options } else { 0 })
-    rise = max(exercised - after[day], 0) - max(exercised - before[day], 0)
+    rise = after[day] - before[day]
     most = max(most, rise)
   }
 

@@ -27,13 +27,23 @@ const company_rows: Sql = """
 
 fn someone(id: Int, name: Str) -> Someone { Someone { id, client: with_token(name, name) } }
 
-type Request = exercise(Int) | depart | uncertify | work_at(Int) | approve | reject
+type Request =
+  | exercise(Int)
+  | depart
+  | uncertify
+  | work_at(Int)
+  | exercise_later
+  | depart_at_once
+  | approve
+  | reject
 
 // A decision is on the second change, which a race's earlier requests have left held.
 fn Company.send(self, request: Request) -> Reply {
   match request {
     :exercise(options) => @exercise("2026-01-01", options)
     :depart => @depart("2025-12-31")
+    :exercise_later => @exercise("2026-01-02", 1200)
+    :depart_at_once => @depart("2026-01-01", exercise_until: "2026-01-01")
     :uncertify => @director.client.delete("/milestones/1/certification")
     :work_at(percent) => @arrange(part_time_body(percent, "2025-01-01"))
     :approve => @director.client.post("/changes/2/approve", "")
@@ -68,6 +78,13 @@ const races: List<Race> = [
     first: :exercise(2200),
     second: :uncertify,
     outcomes: [(201, 202, 2200, 2200), (409, 200, 1200, 0)],
+  },
+
+  // The exercise is earned either way, but the departure would make it late.
+  Race {
+    first: :exercise_later,
+    second: :depart_at_once,
+    outcomes: [(201, 202, 2200, 0), (409, 200, 2200, 0)],
   },
 
   // Either correction is harmless alone, and they write different tables.
