@@ -35,6 +35,14 @@ pub spec fn used_by(holding: Holding, day: Int) -> Int {
   min(in_time_by(holding, day), earned_by(holding.grant, day))
 }
 
+pub proof fn use_never_falls(holding: Holding, earlier: DayNumber, later: DayNumber) {
+  require earlier <= later
+  claim exercised_by(holding.exercises, earlier) <= exercised_by(holding.exercises, later)
+  claim used_by(holding, earlier) <= used_by(holding, later)
+
+  vesting.earnings_never_fall(holding.grant, earlier, later)
+}
+
 // `used` and `unused` add up to what's earned.
 pub data Tally { exercised: Size, used: Size, unused: Size }
 
@@ -77,7 +85,9 @@ pub fn Holding.can_exercise(self, new: Exercise) -> Bool {
     }
   } by {
     if new.day <= day {
-      vesting.earnings_never_fall(@grant, latest_exercise(@exercises, new.day, day), day)
+      spec latest = latest_exercise(@exercises, new.day, day)
+      vesting.earnings_never_fall(@grant, latest, day)
+      prove in_time_by(self, day) == in_time_by(self, latest)
     }
   }
 
@@ -85,6 +95,8 @@ pub fn Holding.can_exercise(self, new: Exercise) -> Bool {
 }
 
 fn Holding.has_spare(self, options: Options, day: DayNumber) -> Bool {
+  claim result == (in_time_by(self, day) + options <= earned_by(@grant, day))
+
   options <= @tally(day).unused
 }
 

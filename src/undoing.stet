@@ -107,8 +107,8 @@ fn loss_ceiling(was: Holding, now: Holding, from: DayNumber, to: DayNumber) -> S
   ceiling = max(max(most.exercised - least.exercised, most.used - least.used), 0)
 
   prove every day in from..=to { loss(was, now, day) <= ceiling } by {
-    vesting.earnings_never_fall(was.grant, day, to)
-    vesting.earnings_never_fall(now.grant, from, day)
+    exercising.use_never_falls(was, day, to)
+    exercising.use_never_falls(now, from, day)
   }
 
   ceiling
@@ -237,6 +237,9 @@ pub proof fn making_an_exercise_late_is_a_loss(was: Holding, now: Holding, late:
   require exercised_by(was.exercises, late.day - 1) < earned_by(was.grant, last_day)
 
   claim lasting_loss(was, [now]) > 0 and not loses_at_most(was, [now], 0)
+
+  prove in_time_by(now, last_day) <= exercised_by(was.exercises, late.day - 1)
+  prove exercised_by(was.exercises, late.day - 1) < in_time_by(was, last_day)
 }
 
 // So a director can tell a delay from a loss. On a sound grant that keeps its exercises, all but
