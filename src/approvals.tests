@@ -345,3 +345,36 @@ test "a day's leave is a loss for good if the grant expires as the wait ends" {
     expect at_stake(firm.enter_leave()) == (1200, 1200)
   })
 }
+
+// A smaller grant and an earlier departure are held for Ann, in changes 1 and 2.
+const rows_without_deadlines: Sql = """
+  insert into person (name, role, token_hash) values
+    ('admin', 'administrator', null), ('director', 'director', sha256('director')), ('ann', 'employee', sha256('ann'));
+  insert into option_grant values (1, 3, 4800, '2022-01-01', 12, 48, 1);
+  insert into departure values (3, '2024-01-01');
+  insert into exercise values (1, 1, '2027-01-01', 2000);
+  insert into change_log (person_id, change, status, undoes, made_by)
+    select 3, change, 'held', jsonb_build_array(jsonb_build_object('grant_id', 1, 'options', 800, 'for_good', 800)), 1
+    from (values
+      (jsonb_build_object('type', 'amend_grant', 'id', 1, 'grant', jsonb_build_object('terms',
+        jsonb_build_object('options', 2400, 'starts_on', '2022-01-01', 'waiting_months', 12,
+          'vesting_months', 48, 'installment_months', 1)))),
+      (jsonb_build_object('type', 'set_departure', 'person_id', 3, 'left_on', '2023-01-01'))
+    ) held (change)
+  """
+
+// The migrations that came before `add_grant_deadlines`.
+const steps_without_deadlines = 21
+
+test "records from before there were deadlines keep their figures and their holds" {
+  (steps, id) = (database.Migrations.steps[..steps_without_deadlines], each(1, 2))
+  test_db.run(main.main, steps, inserts: [rows_without_deadlines], () => {
+    ann = scenes.Someone { id: 3, client: scenes.with_token("ann", "ann") }
+    expect ann.deadlines("9999-12-31") == ["null"]
+    expect ann.figures("9999-12-31", "earned exercisable lapsed") == [2400, 400, 0]
+
+    reply = scenes.with_token("director", "director").post("/changes/{id}/approve", "")
+    expect reply.json_at("undoes") == `[{"grant_id":1,"options":800,"for_good":800}]`
+    expect ann.figures("9999-12-31", "earned overexercised") == [1200, 800]
+  })
+}

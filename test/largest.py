@@ -93,9 +93,31 @@ insert into change_log (person_id, change, made_by)
   from person, generate_series(1, 100) where id > 3;
 """
 
+# Every grant gets a deadline, and then come 100,000 that have nothing left to lapse, and one that has.
+FILL_DEADLINES = """
+update option_grant set expires_on = '2090-01-01', window_days = 3653;
+insert into person (id, name, role) select n, 'Person ' || n, 'employee' from generate_series(3001, 13000) n;
+insert into option_grant
+  (person_id, options, starts_on, waiting_months, vesting_months, installment_months, expires_on)
+  select id, 4800, '2020-01-01', 12, 48, 1, '2030-01-01'
+  from person, generate_series(1, 10) where id > 3000;
+insert into exercise (grant_id, exercised_on, options)
+  select id, '2025-01-01', 4800 from option_grant
+  where person_id > 3000 and id < (select max(id) from option_grant);
+analyze;
+"""
+
 
 def fill(statements):
     subprocess.run(["psql", "-q", os.environ["DATABASE_URL"], "-c", statements], check=True)
+
+
+def lapsing(token, date):
+    items, after = [], ""
+    while after is not None:
+        page = call(token, "GET", f"/lapsing?from={date}&to={date}&after={after}")
+        items, after = items + page["items"], page.get("next")
+    return items
 
 
 def check():
@@ -151,6 +173,21 @@ def check():
     call(admin, "PUT", "/people/2000/departure", {"left_on": "2100-01-01"})
     held = call(admin, "PUT", "/people/2000/departure", {"left_on": "2040-01-01"}, 202)
     assert len(held["undoes"]) == 100
+    call(director, "POST", f"/changes/{held['change_id']}/reject")
+
+    fill(FILL_DEADLINES)
+    assert len(lapsing(director, "2030-01-01")) == 1
+    assert len(lapsing(director, "2090-01-01")) == 999
+    assert lapsing(ann, "2090-01-01") == []
+
+    # This makes the later half of the 20,000 exercises late.
+    departure = {"left_on": "2008-01-01", "exercise_until": "2008-03-20"}
+    held = call(admin, "PUT", "/people/2000/departure", departure, 202)
+    assert len(held["undoes"]) == 100
+    call(director, "POST", f"/changes/{held['change_id']}/approve")
+    for line in call(director, "GET", "/people/2000/position?on=9999-12-31")["grants"]:
+        assert line["exercise_by"] == "2008-03-20"
+        assert line["overexercised"] == MOST_OPTIONS - line["earned"]
 
 
 if not shutil.which("psql"):
