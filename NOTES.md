@@ -1,7 +1,7 @@
 # Notes
 
 ## Open questions
-- Should a change be held if it makes an exercise late, when all of that exercise is already undone for good? A hold measures the rise in `overexercised`, and there is none, so today it applies at once. But the earlier loss may have come from leave with no end yet. Entering the end then no longer makes up that exercise, unless the deadline is moved back too.
+- Should a change be held if it makes an exercise late, when all of that exercise is already undone for good? A hold measures the rise in `overexercised`, and there is none, so today it applies at once. But the earlier loss may have come from leave with no end yet. Entering the end then no longer makes up that exercise, unless the deadline is extended too.
 
 ## Rules that must always hold
 1. My earned, unearned and forfeited options are whole numbers that add up to my grant, on every date.
@@ -27,8 +27,8 @@
 - Rule 7 allows gaps in ids. They count up across the company, so the gaps between my own show how many grants, arrangements, exercises or changes were entered meanwhile, though not whose, or their dates or sizes.
 - An exercise stays on record even if its options are no longer earned, as when a director approves a correction that undoes them. The shortfall is shown as `overexercised`, and later earning covers it first, unless the exercise is dated after the deadline. Buying shares back is left to the company.
 - Each grant names the number of options that a milestone accelerates. They come off the end of the schedule, so the other installments keep their dates and sizes.
-- A grant's deadline is the earlier of its `expires_on` and the end of the leaver's window, and it has none if neither exists. The reason for leaving doesn't matter, and a departure accelerates nothing.
-- An exercise that a correction has made late uses no earned options. So those can still be exercised with a date that's in time, even if that takes `exercised` past the grant's size. If the deadline moves back past the late one, it uses earned options again.
+- The reason for leaving doesn't matter, and a departure accelerates nothing.
+- An exercise that a correction has made late uses no earned options. So those can still be exercised with a date that's in time, even if that takes `exercised` past the grant's size. If the deadline is then extended to cover the late one, that uses earned options again.
 - An exercise that's late gets `in_future` or `awaiting_director` if either applies, and otherwise `lapsed`.
 - A grant or a departure is saved whole, so leaving out `expires_on`, `window_days` or `exercise_until` removes it. One that has no value is left out of replies, as an arrangement's `ends_on` is.
 - `/lapsing` follows the records as they stand, so for a deadline that's still to come, `options` includes what's projected to be earned by then.

@@ -37,7 +37,16 @@ It listens on 127.0.0.1:8080, unless `HOST` or `PORT` is set. `HOSTS` lists the 
 - The shares add up with no rounding, and an installment is earned on the first date by which the days already over add up to its months. So installments keep their sizes, and come later.
 - Nothing is earned until `waiting_months` after `starts_on`, plus a day for each day of unpaid leave. What has built up by then is earned at once.
 - A certified milestone adds the options that the grant names for it, up to the whole grant.
-- On the day of a departure, whatever isn't earned is forfeited.
+- On the day of a departure, or on a grant's `expires_on`, whatever isn't earned is forfeited.
+
+## When options lapse
+- A grant's deadline is the last day on which it can be exercised. It's the earlier of its `expires_on` and the end of the leaver's window, or whichever exists. Leave, part-time work and holds never move it.
+- The window ends `window_days` after `left_on`, or on 9999-12-31 at the latest. A departure's `exercise_until` replaces that for all of the person's grants, even those with no `window_days`.
+- An exercise dated after the deadline gets 409 `lapsed`. One dated in time may be entered afterwards.
+- Each grant in a statement has `exercise_by`, which is its deadline or null. Position goes by the departure on record. If-left does so only if that's on or before its date, and otherwise counts `window_days` from that date.
+- From the day after the deadline, what would have been `exercisable` is `lapsed`. Lapsed options still count as earned.
+- A correction that leaves an exercise dated after the deadline undoes all of it for good, and is held like any other loss. If it's approved, the exercise stays in `exercised`, counts in `overexercised` from its date, and uses no earned options.
+- `/lapsing` lists the grants whose deadline is in a period, in order of `grant_id`. Each item has `person_id`, `grant_id`, `exercise_by` and `options`, which is the grant's `exercisable` on that day. Grants with none are left out.
 
 ## Routes
 Every route but `/healthz` needs a bearer token. Employees see their own records, and administrators and directors see everyone's. A write may have an `Idempotency-Key` header, so that a retry within a day isn't done twice.
@@ -48,19 +57,20 @@ Every route but `/healthz` needs a bearer token. Employees see their own records
 | Operator | `POST` or `DELETE /people/:id/token`, `GET /accounts` | |
 | Any role | `GET /people/:id/position`, `GET /people/:id/if-left` | `?on=` a date, or else today |
 | Any role | `GET /grants/:id/schedule`, `GET /grants/:id/exercises` | |
+| Any role | `GET /lapsing` | `?from=` and `?to=`, which are both included |
 | Any role | `GET /me`, `/people`, `/milestones`, `/people/:id/grants`, `/people/:id/arrangements`, `/people/:id/departure` | |
 | Any role | `GET /changes`, `GET /changes/:id` | The list takes `?status=held` and `?person_id=` |
-| Administrator | `POST /people/:id/grants`, `PUT` or `DELETE /grants/:id` | `terms` and `accelerations`, as above |
+| Administrator | `POST /people/:id/grants`, `PUT` or `DELETE /grants/:id` | `terms` and `accelerations`, as above. The terms may have `expires_on`, not before `starts_on`, and `window_days`, from 0 to 3,653 |
 | Administrator | `POST /people/:id/arrangements`, `PUT` or `DELETE /arrangements/:id` | `kind`, `percent` if it's `part_time`, `starts_on`, and `ends_on` if it's known. Both days are included |
-| Administrator | `PUT` or `DELETE /people/:id/departure` | `left_on` |
+| Administrator | `PUT` or `DELETE /people/:id/departure` | `left_on`, and any agreed `exercise_until`, not before it |
 | Administrator | `POST /grants/:id/exercises`, `DELETE /exercises/:id` | `exercised_on` and `options` |
 | Administrator | `POST /milestones` | `name` |
 | Director | `PUT` or `DELETE /milestones/:id/certification` | `achieved_on` |
 | Director | `POST /changes/:id/approve`, `POST /changes/:id/reject` | |
 
-`/people`, `/accounts`, `/milestones` and `/changes` return up to 100 `items`, or fewer with `?limit=`, and a `next` to pass as `?after=`.
+`/people`, `/accounts`, `/milestones`, `/changes` and `/lapsing` return up to 100 `items`, or fewer with `?limit=`, and a `next` to pass as `?after=`.
 
-On position, if-left and the list of changes, a query name that the route doesn't take gets 400, with that name as its `field`. So does an empty `on`. Other routes ignore names that they don't take.
+On position, if-left, `/lapsing` and the list of changes, a query name that the route doesn't take gets 400, with that name as its `field`. So does an empty `on`, a missing, empty or bad `from` or `to`, and a `to` before `from`. Other routes ignore names that they don't take.
 
 A change to anyone's options is logged, and its reply has a `change_id` and a `status`. If it's `applied`, the reply is 200, or 201 with the new `id`. If it's `held`, the reply is 202, nothing has changed yet, and `undoes` has an entry for each grant with exercised options at stake:
 - `options` is the most that it would undo as of any date.
@@ -85,21 +95,25 @@ These hold of the calculations, for every grant, set of arrangements and date:
 - Whole months at one percent count as exactly that percent of those months' work, whatever day the grant starts, and with or without leave among them. With no part-time spell, each anniversary is one month's work.
 - With the same unpaid leave, a lower percent on any days never earns more by any date, and serves the waiting period on the same day.
 - Nothing is earned before the waiting period's calendar date, plus a day for each day of unpaid leave so far.
-- What's earned never falls as time passes. Someone with no arrangements and no departure has it all by the end of the term.
-- Nothing is forfeited before a departure. From that day on, the leaver has what they had earned on it, and "if left" gives that same number.
+- What's earned never falls as time passes. Someone with no arrangements and no departure has it all by the end of the term, unless the grant expires before that.
+- Nothing is forfeited before a departure or an expiry, and nothing is earned after either. A leaver has what they had earned on the day that they left, and "if left" gives that same number. Up to and including its day, an expiry takes nothing from what's earned.
+- The deadline follows the rules above, and never passes before the holder has left or the grant has expired.
 - A schedule's installments up to any date add up to what's earned on that date.
-- The check on an exercise passes exactly when, on its date and every later one, the exercised options would all be earned.
-- For a grant that isn't overexercised on any date, a change counts as a loss exactly when an exercise is removed, or is no longer earned by its date.
-- For any grant, the loss that's reported is the most exercised options that go off the record, or were earned and no longer are, as of any date, past or future. So no date's `overexercised` rises by more than that.
-- `for_good` is that same loss as of the calendar's last day, and is never more than `options`. If a grant wasn't overexercised and keeps its exercises, that many of them are earned on no date, and the rest are earned again.
+- The check on an exercise passes exactly when it's dated by the deadline and, on its date and every later one, the options exercised in time would all be earned.
+- For a grant that isn't overexercised on any date, a change counts as a loss exactly when an exercise is removed, is made late, or is no longer earned by its date.
+- For any grant, the loss that's reported is the most exercised options that go off the record, or were earned and in time and no longer are, as of any date, past or future. So no date's `overexercised` rises by more than that.
+- `for_good` is that same loss as of the calendar's last day, and is never more than `options`. If a grant wasn't overexercised and keeps its exercises, that many of them stay overexercised, and the rest are made up.
+- On such a grant, all of an exercise that's made late counts in `for_good`. On any grant, making an exercise late is a loss if the grant would ever earn more than was exercised before its date.
 
 These hold of the replies, for the grants that were read from the database:
-- A position or "if left" has those figures for each grant on its date, and their totals. What's earned and what's exercised differ by exactly `exercisable` or `overexercised`, and the other is 0.
+- A position or "if left" has those figures for each grant on its date, and their totals. `earned` plus `overexercised` equals `exercised` plus `exercisable` plus `lapsed`, and the last two add up to the earned options that weren't exercised in time.
+- `exercise_by` is the deadline that applies to that statement. Nothing is `lapsed` on or before it, and nothing is `exercisable` after it.
+- A grant makes an item for `/lapsing` exactly when its deadline is in the period and it has options left on that day. That number is what's lapsed on every later date. Finding the grants, and paging them, are only tested.
 - An exercise of more than that date's `exercisable` fails the check. Any other passes, unless there's an exercise on a later date.
 - A schedule agrees with every date, and its installments and `unscheduled` add up to the grant.
 
 These hold of every route, including any that's added later (src/main.stet):
-- An exercise is only saved if its grant, read for that same change, has earned it on its date and every later one. One that's earned passes that check.
+- An exercise is only saved if its grant, read for that same change, has earned it on its date and every later one, and it isn't dated after the deadline. One that's earned and in time passes that check.
 - Every change to options is judged on the grants that it bears on, as read before and after it. It's kept exactly when none of them loses more than is allowed, and is otherwise rolled back.
 - No loss is allowed unless a director is approving a change that the log shows as held, on a record that isn't theirs. The log has to have been searched for later changes to the grants that it lists, and none found. Then each grant may lose up to the `options` that the log shows for it, and no more for good than its `for_good`, if it has one. The search itself is only tested. A certification is on nobody's record, so a director may make or decide one that bears on their own grants.
 - Apart from a change to a certification, no loss is allowed by the person whom the log shows as its author.
@@ -112,16 +126,17 @@ The proofs know which functions are called and with what, but not what their SQL
 
 ## What's checked at each commit
 Postgres refuses a transaction that breaks one of these, whichever program sends it (src/database.stet). It doesn't work out what's earned.
-- A new exercise isn't dated before its grant starts, and doesn't take the grant's exercises past its size.
+- A new exercise isn't dated before its grant starts or after its deadline, and doesn't take the exercises that are in time past the grant's size.
 - An exercise is never altered, and is only deleted if the log has an approved removal of it or of its grant.
 - A change is logged as held if it lists a loss, and otherwise as applied. Its author has the right role, and it isn't to their own record.
 - A log entry is never deleted. It's only altered to decide a hold, once, in the name of a director whose record it isn't.
 - An approval isn't in the name of the change's author, unless it's a change to a certification.
 
 ## What's only tested
-- Reading and saving rows, the replies' JSON, and which grants a change bears on. Random histories are run through the server and compared with a day-by-day model. They have two holders, several grants with any terms, every kind of change, and holds that wait while other changes are made and days pass.
+- Reading and saving rows, the replies' JSON, and which grants a change bears on. Random histories are run through the server and compared with a day-by-day model. They have two holders, several grants with any terms and deadlines, every kind of change, and holds that wait while other changes are made and days pass.
 - Which changes put a hold out of date, including one that an earlier build logged, and that an approval undoes exactly what its hold showed, and not less.
+- That records and holds from before there were deadlines keep their figures.
 - What a hold blocks meanwhile, overlapping arrangements, dates that haven't come, mistyped queries, and the quotas.
 - That an employee sees nothing of a colleague's, on every route. A colleague and the operator also get the same replies, byte for byte, whether or not a person's record is added to. That leaves out timing, and the gaps in ids that NOTES.md describes.
-- That six pairs of racing requests end as if one came first. Each pair is run at 71 offsets, and in about 16 orders of its tasks. Also that a hold that races a change to its grant is out of date just if it came first, and that a retry doesn't grant twice.
-- That the built server handles a record at every quota, even if it's overexercised throughout, and a milestone that 1,000 other people share, with 100,000 changes logged while its hold waits.
+- That seven pairs of racing requests end as if one came first. Each pair is run at 71 offsets, and in about 16 orders of its tasks. Also that a hold that races a change to its grant is out of date just if it came first, and that a retry doesn't grant twice.
+- That the built server handles a record at every quota, even if it's overexercised throughout, and a milestone that 1,000 other people share, with 100,000 changes logged while its hold waits. Also that `/lapsing` gets past 100,000 grants that have nothing left, which takes about 3 s.

@@ -299,7 +299,7 @@ test "moving a departure so that an exercise is late is held, and if approved it
     expect ann.figures("2024-03-30", names) == [2300, 0, 0, 2300, 0]
     expect ann.figures("2024-04-01", names) == [2300, 400, 400, 0, 2300]
 
-    // It has used none of her options, until the deadline moves back.
+    // It has used none of her options, until the deadline is extended.
     expect firm.exercise("2024-03-30", 2300).status() == 201
     expect ann.figures("2024-04-01", names) == [2300, 2700, 400, 0, 0]
     expect firm.depart("2024-02-01").status() == 200
