@@ -346,6 +346,15 @@ test "a day's leave is a loss for good if the grant expires as the wait ends" {
   })
 }
 
+test "making an exercise late isn't held if all of it is already undone for good" {
+  with_exercise(firm => {
+    held = firm.arrange(leave_body("2022-06-01"))
+    expect at_stake(held) == (1200, 1200) and firm.director.decide("approve", held).status() == 200
+    reply = firm.amend_grant(grant_body(starts_on: "2022-01-01", expires_on: "2022-12-31"))
+    expect reply.text_at("status") == "applied" and firm.ann.holds() == "[]"
+  })
+}
+
 // A smaller grant and an earlier departure are held for Ann, in changes 1 and 2.
 const rows_without_deadlines: Sql = """
   insert into person (name, role, token_hash) values
@@ -376,5 +385,56 @@ test "records from before there were deadlines keep their figures and their hold
     reply = scenes.with_token("director", "director").post("/changes/{id}/approve", "")
     expect reply.json_at("undoes") == `[{"grant_id":1,"options":800,"for_good":800}]`
     expect ann.figures("9999-12-31", "earned overexercised") == [1200, 800]
+  })
+}
+
+// ## What the holder sees meanwhile
+
+// Returns a JSON list of these changes' entries in the log.
+fn Company.entries(self, holds: [Reply]) -> Text {
+  "[{holds.map(held => @logged(held).body).join(",")}]"
+}
+
+// Ann has these `holds` in each of her statements, whatever its date and whoever reads it.
+fn Company.expect_holds(self, expected: Str) {
+  for reader in [@ann, @admin, @director] {
+    for page in ["position", "position?on=2020-01-01", "if-left", "if-left?on=9999-12-31"] {
+      expect reader.client.get("/people/{@ann.id}/{page}").json_at("holds") == expected
+    }
+  }
+}
+
+test "a statement lists no holds if nothing is held" {
+  with_exercise(firm => firm.expect_holds("[]"))
+}
+
+test "a statement lists a held correction as the log has it, and keeps its figures" {
+  with_exercise(firm => {
+    (held, ann) = (firm.enter_leave(), firm.ann)
+    expect ann.figures("2024-01-01", "earned exercisable") == [2400, 1200]
+
+    entry = ann.client.get("/changes/{held.int_at("change_id")}")
+    expect at_stake(entry) == (1200, 0)
+    firm.expect_holds("[{entry.body}]")
+
+    bo = join("bo")
+    expect bo.holds() == "[]"
+    expect firm.admin.client.get("/people/{bo.id}/position").json_at("holds") == "[]"
+  })
+}
+
+test "a hold is listed until it's decided, even if it's out of date" {
+  with_exercise(firm => {
+    (leave, departure) = (firm.enter_leave(), firm.depart("2022-12-31"))
+    expect at_stake(departure) == (1200, 1200)
+    firm.expect_holds(firm.entries([leave, departure]))
+
+    expect firm.director.decide("approve", leave).status() == 200
+    firm.expect_out_of_date(departure)
+    firm.expect_holds(firm.entries([departure]))
+
+    expect firm.director.decide("reject", departure).status() == 200
+    firm.expect_holds("[]")
+    expect firm.exercise("2024-01-01", 1).status() == 201
   })
 }

@@ -227,7 +227,7 @@ fn log_decision(edit tx: Tx, director: Director, id: Int, status: Status, added_
 
 // ## The log
 
-data Logged is Json, Row {
+pub data Logged is Json, Row {
   id: Int,
   person_id: Int?,
   change: json.AsText<Change>,
@@ -263,4 +263,12 @@ fn list_changes(
 
 fn show_change(me: Member, edit tx: Tx, id: Int) -> Logged {
   error.found(tx.find<Logged>(access.changes(me), id))
+}
+
+// Returns the held changes that stop this person's exercises, in order of id.
+pub fn holds_on(edit tx: Tx, me: Member, person_id: Int) -> List<Logged> {
+  tx.all<Logged>("""
+    select * from {access.changes(me)} where status = 'held' and person_id = {person_id}
+    order by id
+    """)
 }

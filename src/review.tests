@@ -77,7 +77,7 @@ fn Company.on_exercise_day(self) -> Text {
   @ann.client.get("/people/{@ann.id}/position?on=2026-01-01").body
 }
 
-test "each kind of correction that undoes an exercise is held, and changes nothing" {
+test "each kind of correction that undoes an exercise is held and listed, and alters no figure" {
   correction = each(Correction.all)
   with_server(() => {
     firm = company_with_exercise()
@@ -90,7 +90,10 @@ test "each kind of correction that undoes an exercise is held, and changes nothi
       .put("for_good", correction.for_good)
       .finish()
     expect reply.json_at("undoes") == "[{entry}]"
-    expect firm.on_exercise_day() == before
+
+    logged = firm.director.client.get("/changes/{reply.int_at("change_id")}")
+    listed = if logged.text_at("change.type").ends_with("certification") { "" } else { logged.body }
+    expect firm.on_exercise_day() == before.replace(`"holds":[]`, "\"holds\":[{listed}]")
 
     held = firm.director.client.get("/changes?status=held")
     expect held.int_at("items.size") == 1 and held.int_at("items.0.id") == reply.int_at("change_id")

@@ -163,6 +163,9 @@ pub fn Someone.deadlines(self, on: Str, page: Str = "position") -> List<Text> {
   )
 }
 
+// Returns the JSON of `holds` in the person's position, as they see it.
+pub fn Someone.holds(self) -> Text { @client.get("/people/{@id}/position").json_at("holds") }
+
 // `decision` is "approve" or "reject", and `held` is the reply to the correction.
 pub fn Someone.decide(self, decision: Str, held: Reply) -> Reply {
   @client.post("/changes/{held.int_at("change_id")}/{decision}", "")

@@ -11,6 +11,7 @@ import ./exercising { Exercise, Holding, Tally, exercised_by, in_time_by }
 import ./holdings
 import ./position { Position }
 import ./queries
+import ./review { Logged }
 import ./schedule
 import ./timeline { last_day }
 import ./vesting { Grant, earned_by }
@@ -42,7 +43,7 @@ pub data Line {
 
 pub Line is Json { writes_null = true }
 
-data Statement is Json { on: Date, total: Position, grants: List<Line> }
+data Statement is Json { on: Date, total: Position, grants: List<Line>, holds: List<Logged> }
 
 fn show_position(
   me: Member,
@@ -59,7 +60,8 @@ fn show_position(
 
   queries.check_names(request, ["on"])
   access.check_person(edit tx, me, id)
-  statement(holdings.of_person(edit tx, me, id), as_of.date(), :as_recorded)
+  holds = review.holds_on(edit tx, me, id)
+  statement(holdings.of_person(edit tx, me, id), holds, as_of.date(), :as_recorded)
 }
 
 fn show_if_left(me: Member, edit tx: Tx, id: Int, as_of: AsOf, request: http.Request) -> Statement {
@@ -71,14 +73,15 @@ fn show_if_left(me: Member, edit tx: Tx, id: Int, as_of: AsOf, request: http.Req
 
   queries.check_names(request, ["on"])
   access.check_person(edit tx, me, id)
-  statement(holdings.of_person(edit tx, me, id), as_of.date(), :if_left)
+  holds = review.holds_on(edit tx, me, id)
+  statement(holdings.of_person(edit tx, me, id), holds, as_of.date(), :if_left)
 }
 
-fn statement(held: [Holding], on: Date, outlook: Outlook) -> Statement {
+fn statement(held: [Holding], take holds: List<Logged>, on: Date, outlook: Outlook) -> Statement {
   claim result.on == on and is_statement_of(result, held, outlook)
 
   grants = held.map(holding => line_for(holding, on.day_number(), outlook))
-  Statement { on, total: position.total(grants.map(line => line.position.value)), grants }
+  Statement { on, total: position.total(grants.map(line => line.position.value)), grants, holds }
 }
 
 fn line_for(holding: Holding, day: DayNumber, outlook: Outlook) -> Line {
