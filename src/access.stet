@@ -85,7 +85,7 @@ fn member(edit tx: Tx, by: SignedIn<Text>) -> Member {
   Member { id, role }
 }
 
-fn Member.sees_everyone(self) -> Bool {
+pub fn Member.sees_everyone(self) -> Bool {
   match @role {
     :employee => false
     :administrator | :director => true
@@ -179,6 +179,18 @@ pub fn changes(me: Member) -> sql.Rows<Changes> {
   claim is_own_for_employee(me, result)
 
   seen_by(me, Changes.rows())
+}
+
+// The held changes to the certification of a milestone that one of this person's grants names.
+// Their `undoes` has other people's grants, so main.stet says who may call this.
+pub fn certification_holds(me: Member, person_id: Int) -> sql.Rows<Changes> {
+  Changes.rows()
+    .where("""
+      status = 'held' and person_id is null and (change ->> 'milestone_id')::bigint in (
+        select milestone_id from {accelerations(me)}
+        where grant_id in (select id from {grants(me)} where person_id = {person_id}))
+      """)
+    .read_only()
 }
 
 pub fn accelerations(me: Member) -> sql.Rows<Accelerations> {

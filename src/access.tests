@@ -93,6 +93,37 @@ test "a held correction to a milestone doesn't show its holders each other's los
   })
 }
 
+// Ann has 1,000 options at stake, Bo has 300, and Cy has none. Their grants are 1, 2 and 3.
+test "in a statement, an employee sees just their own part of a milestone's hold" {
+  page = each("position", "if-left")
+  with_server(() => {
+    (firm, bo, cy) = (company(), join("bo"), join("cy"))
+    milestone_id = firm.accelerate()
+    body = grant_body(accelerations: [Trigger { milestone_id, options: 1000 }])
+    for holder in [bo, cy] {
+      _ = firm.admin.client.post("/people/{holder.id}/grants", body)
+    }
+
+    _ = firm.certify(milestone_id, "2025-09-01")
+    _ = firm.exercise("2026-01-01", 2200)
+    _ = Company { ..firm, grant_id: 2 }.exercise("2026-01-01", 1500)
+
+    held = firm.certify(milestone_id, "2026-06-01")
+    entry = firm.director.client.get("/changes/{held.int_at("change_id")}").body
+    anns = `{"grant_id":1,"options":1000,"for_good":0}`
+    bos = `{"grant_id":2,"options":300,"for_good":0}`
+    expect held.json_at("undoes") == "[{anns},{bos}]"
+
+    for (holder, own) in [(firm.ann, anns), (bo, bos), (cy, "")] {
+      path = "/people/{holder.id}/{page}"
+      expect holder.client.get(path).json_at("holds") == "[{entry.replace("{anns},{bos}", own)}]"
+      for officer in [firm.admin, firm.director] {
+        expect officer.client.get(path).json_at("holds") == "[{entry}]"
+      }
+    }
+  })
+}
+
 test "a former officer can't get a reply again by repeating its request" {
   with_server(() => {
     firm = company()

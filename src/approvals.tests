@@ -7,7 +7,9 @@ import server/test_db
 import ./database
 import ./grants { Trigger }
 import ./main
-import ./scenes { Company, company, grant_body, join, leave_body, part_time_body, with_server }
+import ./scenes {
+  Company, Someone, company, grant_body, join, leave_body, part_time_body, with_server,
+}
 
 with scenarios, Keys, KeyChecks = scenes.server_keys()
 
@@ -436,5 +438,53 @@ test "a hold is listed until it's decided, even if it's out of date" {
     expect firm.director.decide("reject", departure).status() == 200
     firm.expect_holds("[]")
     expect firm.exercise("2024-01-01", 1).status() == 201
+  })
+}
+
+fn Company.uncertify(self) -> Reply { @director.client.delete("/milestones/1/certification") }
+
+fn Company.add_grant(self, holder: Someone, milestone_ids: [Int]) -> Int {
+  named = milestone_ids.map(milestone_id => Trigger { milestone_id, options: 1000 })
+  body = grant_body(4800, "2022-01-01", accelerations: named)
+  @admin.client.post("/people/{holder.id}/grants", body).int_at("id")
+}
+
+test "a held change to a certification is listed once, for those whose grants name the milestone" {
+  with_milestone(firm => {
+    (held, fay) = (firm.uncertify(), join("fay"))
+    expect firm.ann.earned("2024-01-01") == 3400
+    expect firm.logged(held).text_at("change.type") == "remove_certification"
+    expect firm.logged(held).json_at("undoes") == `[{"grant_id":1,"options":1000,"for_good":0}]`
+    firm.expect_holds(firm.entries([held]))
+
+    _ = firm.add_grant(firm.ann, [1])
+    _ = firm.add_grant(fay, [])
+    firm.expect_holds(firm.entries([held]))
+    expect fay.holds() == "[]"
+
+    _ = firm.add_grant(fay, [firm.add_milestone("First sale")])
+    expect fay.holds() == "[]"
+    expect firm.admin.client.get("/people/{fay.id}/position").json_at("holds") == "[]"
+  })
+}
+
+test "holds on a record and on a certification are listed together, in order of id" {
+  with_milestone(firm => {
+    (leave, moved) = (firm.enter_leave(), firm.certify(1, "2023-01-02"))
+    departure = firm.depart("2022-12-31")
+    firm.expect_holds(firm.entries([leave, moved, departure]))
+    expect firm.director.decide(each("approve", "reject"), moved).status() == 200
+    firm.expect_holds(firm.entries([leave, departure]))
+  })
+}
+
+test "a hold on a certification is listed while any grant names it, and shows a removed one" {
+  with_milestone(firm => {
+    (held, admin) = (firm.uncertify(), firm.admin.client)
+    expect firm.director.decide("approve", admin.delete("/grants/1")).status() == 200
+    firm.expect_holds("[]")
+
+    _ = firm.add_grant(firm.ann, [1])
+    firm.expect_holds(firm.entries([held]))
   })
 }

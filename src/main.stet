@@ -98,6 +98,9 @@ claim never uses Db.write except [
 // This has everyone's changes in it, so nothing that shows the log may use it.
 claim never uses access.changes_to_log except [review.log_change, review.log_decision]
 
+// Rule 7. These have other people's losses in them, which `holds_on` keeps from an employee.
+claim never uses access.certification_holds except [review.holds_on]
+
 // ## The server
 
 fn add_routes(edit router: http.Router<Text>) {

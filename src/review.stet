@@ -265,10 +265,31 @@ fn show_change(me: Member, edit tx: Tx, id: Int) -> Logged {
   error.found(tx.find<Logged>(access.changes(me), id))
 }
 
-// Returns the held changes that stop this person's exercises, in order of id.
+// ## What a holder is waiting on
+
+// Returns the held changes that stop this person's exercises, in order of id. One to a
+// certification lists every holder's loss, so an employee is only shown their own.
 pub fn holds_on(edit tx: Tx, me: Member, person_id: Int) -> List<Logged> {
-  tx.all<Logged>("""
+  holds = tx.all<Logged>("""
     select * from {access.changes(me)} where status = 'held' and person_id = {person_id}
+    union all select * from {access.certification_holds(me, person_id)}
     order by id
     """)
+  if me.sees_everyone() or holds.is_empty() { return holds }
+
+  own = own_grant_ids(edit tx, me)
+  holds.map(held => held.narrowed_to(own))
+}
+
+// A hold may list a grant that has since been removed, and the log says whose that was.
+fn own_grant_ids(edit tx: Tx, me: Member) -> List<Int> {
+  tx.all<Int>("""
+    select id from {access.grants(me)} where person_id = {me.id}
+    union select (change ->> 'id')::bigint from {access.changes(me)}
+      where person_id = {me.id} and change ->> 'type' = 'remove_grant'
+    """)
+}
+
+fn Logged.narrowed_to(self, grant_ids: [Int]) -> Logged {
+  Logged { ..self, undoes: json.AsText(@undoes.value.filter(each => grant_ids.has(each.grant_id))) }
 }

@@ -91,9 +91,8 @@ test "each kind of correction that undoes an exercise is held and listed, and al
       .finish()
     expect reply.json_at("undoes") == "[{entry}]"
 
-    logged = firm.director.client.get("/changes/{reply.int_at("change_id")}")
-    listed = if logged.text_at("change.type").ends_with("certification") { "" } else { logged.body }
-    expect firm.on_exercise_day() == before.replace(`"holds":[]`, "\"holds\":[{listed}]")
+    logged = firm.director.client.get("/changes/{reply.int_at("change_id")}").body
+    expect firm.on_exercise_day() == before.replace(`"holds":[]`, "\"holds\":[{logged}]")
 
     held = firm.director.client.get("/changes?status=held")
     expect held.int_at("items.size") == 1 and held.int_at("items.0.id") == reply.int_at("change_id")
