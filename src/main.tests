@@ -22,6 +22,7 @@ data History {
   books: Books = Books {},
   holds: List<Hold> = [],
   today: Int = first_today,
+  granted_to: Map<Int, Int> = Map(),  // Each grant's holder, even once it's removed.
 }
 
 // ## Choosing what happens
@@ -167,11 +168,11 @@ fn History.send(self, change: Edit) -> Reply {
   }
 }
 
-fn undoes(reply: Reply) -> List<Loss> {
-  List.filled_by(reply.int_at("undoes.size"), at => Loss {
-    grant_id: reply.int_at("undoes.{at}.grant_id"),
-    options: reply.int_at("undoes.{at}.options"),
-    for_good: reply.int_at("undoes.{at}.for_good"),
+fn undoes(reply: Reply, path: Str = "undoes") -> List<Loss> {
+  List.filled_by(reply.int_at("{path}.size"), at => Loss {
+    grant_id: reply.int_at("{path}.{at}.grant_id"),
+    options: reply.int_at("{path}.{at}.options"),
+    for_good: reply.int_at("{path}.{at}.for_good"),
   })
 }
 
@@ -184,6 +185,7 @@ fn History.record(edit self, change: Edit, reply: Reply) {
     }
   }
 
+  if change is :add_grant(award) { @granted_to[reply.int_at("id")] = award.holder }
   @books.apply(change, if is_addition(change) { reply.int_at("id") } else { 0 })
 }
 
@@ -191,6 +193,7 @@ fn History.submit(edit self, change: Edit) {
   reply = @send(change)
   if @holds.any(hold => @books.is_blocked(change, hold)) {
     expect reply.text_at("code") == "awaiting_director"
+    if change is :exercise(new) { @expect_forewarned(new.grant_id, reply) }
     return
   }
 
@@ -213,6 +216,21 @@ fn History.submit(edit self, change: Edit) {
     person: @books.person(change),
     losses,
   })
+}
+
+// Whatever the rule for listing holds, the holder is shown the change that a refusal names.
+fn History.expect_forewarned(self, grant_id: Int, refusal: Reply) {
+  holder = @holders.first_where(each => each.id == @granted_to[grant_id]) else panic("no holder")
+  listed = listed_holds(holder.client.get("/people/{holder.id}/position"))
+  expect listed.any(((id, _)) => refusal.contains("decide on change {id} first"))
+}
+
+// Returns the id and the losses of each of a statement's `holds`.
+fn listed_holds(statement: Reply) -> List<(Int, List<Loss>)> {
+  List.filled_by(
+    statement.int_at("holds.size"),
+    at => (statement.int_at("holds.{at}.id"), undoes(statement, "holds.{at}.undoes")),
+  )
 }
 
 // A hold that can't be approved is rejected.
@@ -285,6 +303,11 @@ fn History.expect_statement(self, holder: Someone, day: Int, is_if_left: Bool) {
   })
 
   expect reply.json_at("grants") == "[{lines.join(",")}]"
+
+  waiting = @holds.filter(hold => @books.is_listed(hold, holder.id))
+  expect listed_holds(reply) == waiting.map(
+    hold => (hold.change_id, hold.losses.filter(loss => @granted_to[loss.grant_id] == holder.id))
+  )
 }
 
 fn History.expect_warnings(self, reader: Someone, from: Int, to: Int) {

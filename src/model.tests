@@ -302,6 +302,16 @@ pub fn Books.is_blocked(self, change: Edit, hold: Hold) -> Bool {
     or award.bonuses.any(((milestone, _)) => row_of(hold.change) == ("milestone", milestone))
 }
 
+// Whether this person's statement lists the hold.
+pub fn Books.is_listed(self, hold: Hold, person: Int) -> Bool {
+  match hold.change {
+    :certify(id, _) | :uncertify(id) => @grants.any(
+      (_, award) => award.holder == person and award.bonuses.any(((named, _)) => named == id)
+    )
+    else => hold.person == person
+  }
+}
+
 pub fn Books.bears_on(self, change: Edit, grant_id: Int) -> Bool {
   award = @grants.get(grant_id) else return false
   match change {

@@ -196,3 +196,23 @@ test "a hold that's entered as its grant changes is out of date just if it didn'
     expect firm.director.decide("approve", held).status() == if came_first { 409 } else { 200 }
   })
 }
+
+// Ann's exercise needs the milestone, whose removal is held.
+test "a statement that's read during an approval has the hold or the new figures, and not both or neither" {
+  set_time_limit(5m)
+  lead = 2 * each(-longest_lead / 2..=longest_lead / 2)
+  with_company([:exercise(2200), :uncertify], firm => {
+    set_peer("sql", :slow(round_trip))
+    (status, read) = tasks.all(
+      () => firm.send_after(max(-lead, 0), :approve),
+      () => {
+        wait(round_trip * max(lead, 0))
+        firm.ann.client.get("/people/{firm.ann.id}/position?on=2026-01-01")
+      },
+    )
+
+    shown = (read.int_at("holds.size"), read.int_at("total.earned"))
+    expect status == 200 and shown is (1, 2200) | (0, 1200)
+    if lead.abs() == longest_lead { expect (shown.0 == 0) == (lead > 0) }
+  })
+}
