@@ -107,6 +107,18 @@ insert into exercise (grant_id, exercised_on, options)
 analyze;
 """
 
+# A removal of each certification is held, for 1,100 grants, and so are 1,000 corrections to person 3.
+FILL_HOLDS = """
+insert into change_log (change, status, undoes, made_by)
+  select jsonb_build_object('type', 'remove_certification', 'milestone_id', id), 'held', (
+    select jsonb_agg(jsonb_build_object('grant_id', n, 'options', 1000, 'for_good', 0) order by n)
+    from generate_series(1, 1100) n), 2
+  from milestone;
+insert into change_log (person_id, change, status, undoes, made_by)
+  select person_id, change, 'held', undoes, made_by from change_log, generate_series(1, 1000)
+  where person_id = 3 and change ->> 'type' = 'amend_arrangement';
+"""
+
 
 def fill(statements):
     subprocess.run(["psql", "-q", os.environ["DATABASE_URL"], "-c", statements], check=True)
@@ -161,6 +173,7 @@ def check():
     assert [each["options"] for each in held["undoes"]] == [1000] * 1000
     assert [each["for_good"] for each in held["undoes"]] == [0] * 999 + [1000]
     fill(FILL_LOG)
+    assert [each["undoes"] for each in call(ann, "GET", "/people/3/position")["holds"]] == [[]]
     call(director, "POST", f"/changes/{held['change_id']}/approve")
 
     held = call(admin, "PUT", "/arrangements/1", leave, 202)
@@ -188,6 +201,13 @@ def check():
     for line in call(director, "GET", "/people/2000/position?on=9999-12-31")["grants"]:
         assert line["exercise_by"] == "2008-03-20"
         assert line["overexercised"] == MOST_OPTIONS - line["earned"]
+
+    fill(FILL_HOLDS)
+    for page in ["position", "if-left"]:
+        for reader, shown in [(ann, 100), (director, 1100)]:
+            holds = call(reader, "GET", f"/people/3/{page}")["holds"]
+            assert [len(each["undoes"]) for each in holds] == [shown] * 100 + [100] * 1000
+    assert call(director, "GET", "/people/3001/position")["holds"] == []
 
 
 if not shutil.which("psql"):
