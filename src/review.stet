@@ -270,6 +270,26 @@ fn show_change(me: Member, edit tx: Tx, id: Int) -> Logged {
 // Returns the held changes that stop this person's exercises, in order of id. One to a
 // certification lists every holder's loss, so an employee is only shown their own.
 pub fn holds_on(edit tx: Tx, me: Member, person_id: Int) -> List<Logged> {
+  // No hold that was read is left out, and an officer gets them whole.
+  claim if succeeds {
+    last Tx.all<Logged> returned found
+      and result.size == found.size
+      and (me.role == :employee or result == found)
+      and every at, shown in result { Logged { ..shown, undoes: found[at].undoes } == found[at] }
+  }
+
+  // An employee is shown no loss but their own, and all of those.
+  claim if succeeds and me.role == :employee and not result.is_empty() {
+    last Tx.all<Logged> returned found
+      and last own_grant_ids(_, me) returned own
+      and every at, shown in result {
+        every each: Undone {
+          shown.undoes.value.has(each)
+            == (found[at].undoes.value.has(each) and own.has(each.grant_id))
+        }
+      }
+  }
+
   holds = tx.all<Logged>("""
     select * from {access.changes(me)} where status = 'held' and person_id = {person_id}
     union all select * from {access.certification_holds(me, person_id)}

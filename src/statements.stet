@@ -56,6 +56,7 @@ fn show_position(
     result.on == (as_of.on else result.on)
       and last holdings.of_person(person_id: id) returned held
       and is_statement_of(result, held, :as_recorded)
+      and last review.holds_on(_, me, id) returned result.holds
   }
 
   queries.check_names(request, ["on"])
@@ -69,6 +70,7 @@ fn show_if_left(me: Member, edit tx: Tx, id: Int, as_of: AsOf, request: http.Req
     result.on == (as_of.on else result.on)
       and last holdings.of_person(person_id: id) returned held
       and is_statement_of(result, held, :if_left)
+      and last review.holds_on(_, me, id) returned result.holds
   }
 
   queries.check_names(request, ["on"])
@@ -78,7 +80,7 @@ fn show_if_left(me: Member, edit tx: Tx, id: Int, as_of: AsOf, request: http.Req
 }
 
 fn statement(held: [Holding], take holds: List<Logged>, on: Date, outlook: Outlook) -> Statement {
-  claim result.on == on and is_statement_of(result, held, outlook)
+  claim result.on == on and result.holds == holds and is_statement_of(result, held, outlook)
 
   grants = held.map(holding => line_for(holding, on.day_number(), outlook))
   Statement { on, total: position.total(grants.map(line => line.position.value)), grants, holds }
