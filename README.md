@@ -76,6 +76,12 @@ A change to anyone's options is logged, and its reply has a `change_id` and a `s
 - `options` is the most that it would undo as of any date.
 - `for_good` is how many stay undone however much time passes, counting only milestones that are certified. So 0 is just a delay. Those of a removed exercise or grant are undone for good. It's null in entries that were logged before the service worked it out.
 
+## Holds in a statement
+Position and if-left have `holds`, beside `total` and `grants`. It lists the changes that stop the person's exercises. Those are the held changes to their record, and to the certification of any milestone that one of their grants names.
+- Each item is the change's entry in the log, and they're in order of `id`. With none, it's `[]`.
+- An employee's `undoes` has only their own grants, so for a certification it may be empty. Administrators and directors get the whole entry.
+- It doesn't depend on `on`, and alters no figure. A change is listed until it's approved or rejected, even if it's out of date.
+
 ## Deciding a hold
 Whoever entered a correction can't approve it, even if they've since been made a director (403 `own_change`). They may reject it. A director may approve their own change to a certification, since a board may have only one director.
 
@@ -108,6 +114,7 @@ These hold of the calculations, for every grant, set of arrangements and date:
 These hold of the replies, for the grants that were read from the database:
 - A position or "if left" has those figures for each grant on its date, and their totals. `earned` plus `overexercised` equals `exercised` plus `exercisable` plus `lapsed`, and the last two add up to the earned options that weren't exercised in time.
 - `exercise_by` is the deadline that applies to that statement. Nothing is `lapsed` on or before it, and nothing is `exercisable` after it.
+- A statement's `holds` has each held change that was read for that person, in that order, and its figures come from the grants alone. An administrator or a director gets each entry whole. An employee's differs only in `undoes`, which keeps just the grants that were read as theirs. Finding the holds, and whose each grant is, are only tested.
 - A grant makes an item for `/lapsing` exactly when its deadline is in the period and it has options left on that day. That number is what's lapsed on every later date. Finding the grants, and paging them, are only tested.
 - An exercise of more than that date's `exercisable` fails the check. Any other passes, unless there's an exercise on a later date.
 - A schedule agrees with every date, and its installments and `unscheduled` add up to the grant.
@@ -120,7 +127,7 @@ These hold of every route, including any that's added later (src/main.stet):
 - A certification comes from a director, and any other change from an administrator whose record it isn't. Only a director decides a hold, and only an administrator names a milestone. Each role is read in the request's own transaction.
 - No route writes, apart from those and the operator's four.
 
-It's also proved that the functions in src/access.stet that give an employee grants, arrangements, departures and log entries narrow them by `own_rows`.
+It's also proved that the functions in src/access.stet that give an employee grants, arrangements, departures and log entries narrow them by `own_rows`. The exception is the one for held changes to certifications, which is only used to make `holds`.
 
 The proofs know which functions are called and with what, but not what their SQL does. So they trust that the right rows are read and written, that `Change.scope` finds the grants that a change bears on, and that Postgres rolls back and serializes. They also trust the clock, sign-in, and src/access.stet to be careful with the tables that it hands out. They don't show that an employee's replies are private, and they say nothing of a request that panics.
 
@@ -135,8 +142,9 @@ Postgres refuses a transaction that breaks one of these, whichever program sends
 ## What's only tested
 - Reading and saving rows, the replies' JSON, and which grants a change bears on. Random histories are run through the server and compared with a day-by-day model. They have two holders, several grants with any terms and deadlines, every kind of change, and holds that wait while other changes are made and days pass.
 - Which changes put a hold out of date, including one that an earlier build logged, and that an approval undoes exactly what its hold showed, and not less.
+- That `holds` lists just the changes that it should, including the one that an `awaiting_director` names for an exercise, and that the figures stay the same meanwhile. A statement that's read during an approval has either the hold or the new figures.
 - That records and holds from before there were deadlines keep their figures.
 - What a hold blocks meanwhile, overlapping arrangements, dates that haven't come, mistyped queries, and the quotas.
-- That an employee sees nothing of a colleague's, on every route. A colleague and the operator also get the same replies, byte for byte, whether or not a person's record is added to. That leaves out timing, and the gaps in ids that NOTES.md describes.
+- That an employee sees nothing of a colleague's, on every route. A colleague and the operator also get the same replies, byte for byte, whether or not a person's record is added to. That leaves out timing, and what NOTES.md says that rule 7 allows: gaps in ids, and that a correction to a shared milestone is held.
 - That seven pairs of racing requests end as if one came first. Each pair is run at 71 offsets, and in about 16 orders of its tasks. Also that a hold that races a change to its grant is out of date just if it came first, and that a retry doesn't grant twice.
-- That the built server handles a record at every quota, even if it's overexercised throughout, and a milestone that 1,000 other people share, with 100,000 changes logged while its hold waits. Also that `/lapsing` gets past 100,000 grants that have nothing left, which takes about 3 s.
+- That the built server handles a record at every quota, even if it's overexercised throughout, and a milestone that 1,000 other people share, with 100,000 changes logged while its hold waits, and a statement with 1,100 holds. Also that `/lapsing` gets past 100,000 grants that have nothing left, which takes about 3 s.
