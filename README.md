@@ -95,7 +95,9 @@ An approval gets 409 `out_of_date`, and changes nothing, in any of these cases. 
 - **The operator has to end their token and their role,** since a departure ends neither. Until then, an administrator or a director who has left can still act as one. Use `DELETE /people/:id/token` and `PUT /people/:id`.
 
 ## What's proved
-These hold of the calculations, for every grant, set of arrangements and date:
+Here a "loss" is only of options that have been exercised. Nothing below protects the others: one administrator can cut them, remove them or make them lapse, and that's logged but not held.
+
+**Earning,** for every grant, set of arrangements and date, while those records stay as they are:
 - Earned, unearned and forfeited options are whole numbers, none negative, that add up to the grant.
 - What's earned follows the rules above, counted one day at a time.
 - Whole months at one percent count as exactly that percent of those months' work, whatever day the grant starts, and with or without leave among them. With no part-time spell, each anniversary is one month's work.
@@ -104,32 +106,39 @@ These hold of the calculations, for every grant, set of arrangements and date:
 - What's earned never falls as time passes. Someone with no arrangements and no departure has it all by the end of the term, unless the grant expires before that.
 - Nothing is forfeited before a departure or an expiry, and nothing is earned after either. A leaver has what they had earned on the day that they left, and "if left" gives that same number. Up to and including its day, an expiry takes nothing from what's earned.
 - The deadline follows the rules above, and never passes before the holder has left or the grant has expired.
-- A schedule's installments up to any date add up to what's earned on that date.
-- The check on an exercise passes exactly when it's dated by the deadline and, on its date and every later one, the options exercised in time would all be earned.
-- For a grant that isn't overexercised on any date, a change counts as a loss exactly when an exercise is removed, is made late, or is no longer earned by its date.
-- For any grant, the loss that's reported is the most exercised options that go off the record, or were earned and in time and no longer are, as of any date, past or future. So no date's `overexercised` rises by more than that.
-- `for_good` is that same loss as of the calendar's last day, and is never more than `options`. If a grant wasn't overexercised and keeps its exercises, that many of them stay overexercised, and the rest are made up.
-- On such a grant, all of an exercise that's made late counts in `for_good`. On any grant, making an exercise late is a loss if the grant would ever earn more than was exercised before its date.
 
-These hold of the replies, for the grants that were read from the database:
-- A position or "if left" has those figures for each grant on its date, and their totals. `earned` plus `overexercised` equals `exercised` plus `exercisable` plus `lapsed`, and the last two add up to the earned options that weren't exercised in time.
-- `exercise_by` is the deadline that applies to that statement. Nothing is `lapsed` on or before it, and nothing is `exercisable` after it.
-- A statement's `holds` has each held change that was read for that person, in that order, and its figures come from the grants alone. An administrator or a director gets each entry whole. An employee's differs only in `undoes`, which keeps just the grants that were read as theirs. Finding the holds, and whose each grant is, are only tested.
-- A grant makes an item for `/lapsing` exactly when its deadline is in the period and it has options left on that day. That number is what's lapsed on every later date. Finding the grants, and paging them, are only tested.
+**Exercises:**
+- The check on an exercise passes exactly when it's dated by the deadline, and enough is earned for it and the other exercises, on its date and every later one. No route saves one that fails the check.
+- The check leaves out exercises that a correction has made late. So their options can be exercised again, and `exercised` can pass the grant's size.
 - An exercise of more than that date's `exercisable` fails the check. Any other passes, unless there's an exercise on a later date.
-- A schedule agrees with every date, and its installments and `unscheduled` add up to the grant.
 
-These hold of every route, including any that's added later (src/main.stet):
-- An exercise is only saved if its grant, read for that same change, has earned it on its date and every later one, and it isn't dated after the deadline. One that's earned and in time passes that check.
-- Every change to options is judged on the grants that it bears on, as read before and after it. It's kept exactly when none of them loses more than is allowed, and is otherwise rolled back.
-- No loss is allowed unless a director is approving a change that the log shows as held, on a record that isn't theirs. The log has to have been searched for later changes to the grants that it lists, and none found. Then each grant may lose up to the `options` that the log shows for it, and no more for good than its `for_good`, if it has one. The search itself is only tested. A certification is on nobody's record, so a director may make or decide one that bears on their own grants.
-- Apart from a change to a certification, no loss is allowed by the person whom the log shows as its author.
-- A certification comes from a director, and any other change from an administrator whose record it isn't. Only a director decides a hold, and only an administrator names a milestone. Each role is read in the request's own transaction.
+**What a correction would undo:**
+- On a grant that's never overexercised, a change is a loss exactly when an exercise is removed, is made late, or is no longer earned by its date.
+- On any grant, a hold's `options` is the worst loss as of any date, past or future. No date's `overexercised` rises by more than that.
+- `for_good` is the loss as of the calendar's last day, and is never more than `options`. If the grant was never overexercised and keeps its exercises, that many stay overexercised, and the rest are made up.
+- Making an exercise late is a loss, unless the exercises before its date already take all that the grant will ever earn. If the grant was never overexercised, all of that exercise counts in `for_good`.
+
+**Replies,** for the records that were read from the database:
+- A position or "if left" has the figures above for each grant on its date, and their totals. Held changes play no part in working them out.
+- `earned` plus `overexercised` equals `exercised` plus `exercisable` plus `lapsed`. The last two add up to the earned options that weren't exercised in time.
+- `exercise_by` is the deadline that applies to that statement. Nothing is `lapsed` on or before it, and nothing is `exercisable` after it.
+- `holds` has each held change that was found for that person. An administrator or a director gets each entry whole. An employee's differs only in `undoes`, which keeps just the grants that were found to be theirs. Finding the holds, and whose each grant is, are only tested.
+- A schedule's installments up to any date add up to what's earned on that date. All of them and `unscheduled` add up to the grant.
+- A grant qualifies for `/lapsing` exactly when its deadline is in the period and it has options left on that day. That number is what's lapsed on every later date. That the reply lists each such grant, with its holder, is only tested.
+
+**Who can change what,** on every route, including any that's added later (src/main.stet):
+- Each change is tried, and the grants that it bears on are compared before and after. If it causes a loss, it's rolled back, unless a director is approving it. One that causes none is never held.
+- A director can only approve a change that the log shows as held, and as not being to their own record. Each grant may then lose no more than the hold's `options`, and no more for good than its `for_good`, if it has one.
+- An approval first searches the log for later changes to the grants that the hold lists, and only goes ahead if it finds none. That the search misses nothing is only tested.
+- Whoever the log shows as a correction's author can't approve its loss.
+- Certifications are the exception. They're on nobody's record, so one director may both make and approve a change to one, even if it bears on their own grants.
+- A certification comes from a director, and any other change from an administrator whose record it isn't. Only a director decides a hold, and only an administrator names a milestone. Each goes by the role that the caller has at that moment.
 - No route writes, apart from those and the operator's four.
 
-It's also proved that the functions in src/access.stet that give an employee grants, arrangements, departures and log entries narrow them by `own_rows`. The exception is the one for held changes to certifications, which is only used to make `holds`.
-
-The proofs know which functions are called and with what, but not what their SQL does. So they trust that the right rows are read and written, that `Change.scope` finds the grants that a change bears on, and that Postgres rolls back and serializes. They also trust the clock, sign-in, and src/access.stet to be careful with the tables that it hands out. They don't show that an employee's replies are private, and they say nothing of a request that panics.
+**Where the proofs stop:**
+- They don't see what the SQL does. So it's only tested that the right rows are read and written, that a change is compared on all the grants that it bears on, and that the log has the right holder and author. The same goes for turning a request into a change.
+- Privacy is only tested. It's proved that the usual ways to read grants, arrangements, departures and the log apply an employee's filter (`own_rows` in src/access.stet), but not that the filter is right, or that no reply gets around it.
+- They trust the clock, sign-in, the tables that src/access.stet hands out, and Postgres to roll back and to keep requests apart. They say nothing of a request that panics.
 
 ## What's checked at each commit
 Postgres refuses a transaction that breaks one of these, whichever program sends it (src/database.stet). It doesn't work out what's earned.
