@@ -117,3 +117,44 @@ test "a whole grant whose exercise was made late can still be exercised in time,
     expect firm.ann.figures("2027-01-01", "exercised overexercised lapsed") == [9600, 4800, 0]
   })
 }
+
+test "options whose exercise was made late aren't exercised again" {
+  with_server(() => {
+    (firm, names) = (company(), "exercised overexercised lapsed")
+    endless = grant_body(starts_on: "2022-01-01")
+    _ = firm.amend_grant(endless)
+    expect firm.exercise("2026-06-01", 4800).status() == 201
+    held = firm.amend_grant(grant_body(starts_on: "2022-01-01", expires_on: "2026-05-31"))
+    expect firm.director.decide("approve", held).status() == 200
+
+    for options in [4800, 1] {
+      reply = firm.exercise("2026-05-31", options)
+      expect reply.status() == 409 and reply.text_at("code") == "not_earned"
+    }
+
+    expect firm.ann.figures("2026-06-01", names) == [4800, 4800, 4800]
+    expect firm.amend_grant(endless).status() == 200
+    expect firm.ann.figures("2026-06-01", names) == [4800, 0, 0]
+  })
+}
+
+test "a late exercise leaves the rest to exercise, and is re-dated once its removal is approved" {
+  with_server(() => {
+    (firm, names) = (company_with_deadlines(), "earned exercised overexercised lapsed")
+    _ = firm.depart("2024-01-01")
+    late_id = firm.exercise("2024-03-31", 2000).int_at("id")
+    expect firm.director.decide("approve", firm.depart("2023-12-31")).status() == 200
+    expect firm.ann.deadlines("2024-04-01") == ["2024-03-30"]
+
+    expect firm.exercise("2024-03-31", 1).text_at("code") == "lapsed"
+    reply = firm.exercise("2024-03-30", 301)
+    expect reply.status() == 409 and reply.text_at("code") == "not_earned"
+    expect firm.exercise("2024-03-30", 300).status() == 201
+    expect firm.ann.figures("2024-04-01", names) == [2300, 2300, 2000, 2000]
+
+    removal = firm.admin.client.delete("/exercises/{late_id}")
+    expect firm.director.decide("approve", removal).status() == 200
+    expect firm.exercise("2024-03-30", 2000).status() == 201
+    expect firm.ann.figures("2024-04-01", names) == [2300, 2300, 0, 0]
+  })
+}
