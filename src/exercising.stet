@@ -113,3 +113,16 @@ spec fn latest_exercise(exercises: [Exercise], from: Int, to: Int) -> Int {
   others = latest_exercise(exercises[..exercises.size - 1], from, to)
   if last.day <= to { max(others, last.day) } else { others }
 }
+
+// Rule 5. With an exercise that passes the check, all those on record, late or not, come to no more
+// than the grant, and no more than it has earned by its deadline.
+pub proof fn no_option_is_exercised_twice(holding: Holding, new: Exercise, deadline: DayNumber) {
+  spec (grant, total) = (holding.grant, holding.exercises.sum(each => each.options) + new.options)
+
+  require has_room_for(holding, new.options, new.day)
+
+  claim total <= grant.terms.options
+  claim if deadlines.is_deadline(deadline, grant.terms, grant.left_on, grant.exercise_until) {
+    total <= earned_by(grant, deadline)
+  }
+}
