@@ -8,7 +8,7 @@
 2. I earn nothing before my waiting period is served, and each day of unpaid leave extends it by a day.
 3. Time never takes away what I've earned. If I leave, I keep exactly what I had earned that day.
 4. My projected schedule agrees with what I'm shown for any date.
-5. Nobody exercises options that they haven't earned, or the same options twice.
+5. Nobody exercises options that they haven't earned, or options that another exercise on record has taken, even a late one.
 6. No correction undoes options that I've exercised, unless a director approves it.
 7. Other employees can't see my options. Only administrators enter them, and only directors certify milestones.
 8. Whole months at one percent earn that percent of those months' work, whatever day my grant starts.
@@ -31,7 +31,8 @@
 - An exercise stays on record even if its options are no longer earned, as when a director approves a correction that undoes them. The shortfall is shown as `overexercised`, and later earning covers it first, unless the exercise is dated after the deadline. Buying shares back is left to the company.
 - Each grant names the number of options that a milestone accelerates. They come off the end of the schedule, so the other installments keep their dates and sizes.
 - The reason for leaving doesn't matter, and a departure accelerates nothing.
-- An exercise that a correction has made late uses no earned options. So those can still be exercised with a date that's in time, even if that takes `exercised` past the grant's size. If the deadline is then extended to cover the late one, that uses earned options again.
+- An exercise that a correction has made late uses no earned options in a statement or in `/lapsing`. So its options are shown as `exercisable` through the deadline, and then as `lapsed`, though no new exercise can take them. If the deadline is extended to cover it, it uses earned options again.
+- If an earlier build let options be exercised twice, both exercises stay on record, so `exercised` may be more than the grant.
 - An exercise that's late gets `in_future` or `awaiting_director` if either applies, and otherwise `lapsed`.
 - A grant or a departure is saved whole, so leaving out `expires_on`, `window_days` or `exercise_until` removes it. One that has no value is left out of replies, as an arrangement's `ends_on` is.
 - `/lapsing` follows the records as they stand, so for a deadline that's still to come, `options` includes what's projected to be earned by then.

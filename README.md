@@ -46,6 +46,7 @@ It listens on 127.0.0.1:8080, unless `HOST` or `PORT` is set. `HOSTS` lists the 
 - Each grant in a statement has `exercise_by`, which is its deadline or null. Position goes by the departure on record. If-left does so only if that's on or before its date, and otherwise counts `window_days` from that date.
 - From the day after the deadline, what would have been `exercisable` is `lapsed`. Lapsed options still count as earned.
 - A correction that leaves an exercise dated after the deadline undoes all of it for good, and is held like any other loss. If it's approved, the exercise stays in `exercised`, counts in `overexercised` from its date, and uses no earned options.
+- A new exercise and all of the grant's others, late ones included, have to fit within what's earned by the deadline (409 `not_earned`). To re-date a late one, have its removal approved first.
 - `/lapsing` lists the grants whose deadline is in a period, in order of `grant_id`. Each item has `person_id`, `grant_id`, `exercise_by` and `options`, which is the grant's `exercisable` on that day. Grants with none are left out.
 
 ## Routes
@@ -108,8 +109,8 @@ Here a "loss" is only of options that have been exercised. Nothing below protect
 - The deadline follows the rules above, and never passes before the holder has left or the grant has expired.
 
 **Exercises:**
-- The check on an exercise passes exactly when it's dated by the deadline, and enough is earned for it and the other exercises, on its date and every later one. No route saves one that fails the check.
-- The check leaves out exercises that a correction has made late. So their options can be exercised again, and `exercised` can pass the grant's size.
+- The check on an exercise passes exactly when it's dated by the deadline, and enough is earned for it and the other exercises, late ones included, on its date and every later one. No route saves one that fails the check.
+- When one passes, it and all of the grant's others come to no more than the grant, and no more than is earned by the deadline.
 - An exercise of more than that date's `exercisable` fails the check. Any other passes, unless there's an exercise on a later date.
 
 **What a correction would undo:**
@@ -142,7 +143,7 @@ Here a "loss" is only of options that have been exercised. Nothing below protect
 
 ## What's checked at each commit
 Postgres refuses a transaction that breaks one of these, whichever program sends it (src/database.stet). It doesn't work out what's earned.
-- A new exercise isn't dated before its grant starts or after its deadline, and doesn't take the exercises that are in time past the grant's size.
+- A new exercise isn't dated before its grant starts or after its deadline, and doesn't take the grant's exercises, late ones included, past its size.
 - An exercise is never altered, and is only deleted if the log has an approved removal of it or of its grant.
 - A change is logged as held if it lists a loss, and otherwise as applied. Its author has the right role, and it isn't to their own record.
 - A log entry is never deleted. It's only altered to decide a hold, once, in the name of a director whose record it isn't.

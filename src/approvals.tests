@@ -301,11 +301,12 @@ test "moving a departure so that an exercise is late is held, and if approved it
     expect ann.figures("2024-03-30", names) == [2300, 0, 0, 2300, 0]
     expect ann.figures("2024-04-01", names) == [2300, 400, 400, 0, 2300]
 
-    // It has used none of her options, until the deadline is extended.
-    expect firm.exercise("2024-03-30", 2300).status() == 201
-    expect ann.figures("2024-04-01", names) == [2300, 2700, 400, 0, 0]
+    // It uses none of her earned options until the deadline is extended, but they're kept for it.
+    expect firm.exercise("2024-03-30", 1901).text_at("code") == "not_earned"
+    expect firm.exercise("2024-03-30", 1900).status() == 201
+    expect ann.figures("2024-04-01", names) == [2300, 2300, 400, 0, 400]
     expect firm.depart("2024-02-01").status() == 200
-    expect ann.figures("2024-04-01", names) == [2500, 2700, 200, 0, 0]
+    expect ann.figures("2024-04-01", names) == [2500, 2300, 0, 200, 0]
   })
 }
 

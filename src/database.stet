@@ -199,8 +199,6 @@ pub Migrations is db.Schema {
       "add_agreed_deadline",
       "alter table departure add exercise_until date check (exercise_until >= left_on)",
     ),
-
-    // An exercise that a correction has made late uses none of its grant, so it isn't counted.
     db_rules.on_insert(
       "exercise_fits_grant_in_time",
       "exercise",
@@ -217,5 +215,20 @@ pub Migrations is db.Schema {
         """,
     ),
     db_rules.drop("exercise_fits_grant"),
+
+    // An exercise that a correction has made late still counts toward the grant's size.
+    db_rules.on_insert(
+      "exercise_is_in_time_and_fits",
+      "exercise",
+      """
+        exists (
+          select 1 from option_grant g left join departure d on d.person_id = g.person_id
+          where g.id = new.grant_id and g.starts_on <= new.exercised_on
+            and new.exercised_on <= least(
+              g.expires_on, coalesce(d.exercise_until, d.left_on + g.window_days), 'infinity')
+            and g.options >= (select sum(e.options) from exercise e where e.grant_id = new.grant_id))
+        """,
+    ),
+    db_rules.drop("exercise_fits_grant_in_time"),
   ]
 }

@@ -35,16 +35,16 @@ fn breaks(rule: Str, statement: sql.Statement) -> Bool {
 
 test "exercises never add up to more than their grant, or come before it" {
   with_history(() => {
-    rule = "exercise_fits_grant_in_time"
+    rule = "exercise_is_in_time_and_fits"
     expect breaks(rule, "insert into exercise values (8, 1, '2029-01-01', 3601)")
     expect breaks(rule, "insert into exercise values (8, 1, '2024-12-31', 1)")
     expect refusal("insert into exercise values (8, 1, '2029-01-01', 3600)") is none
   })
 }
 
-test "a new exercise is never after its deadline, and one that was made late leaves its room" {
+test "a new exercise is never after its deadline, and one that was made late still counts" {
   with_history(() => {
-    rule = "exercise_fits_grant_in_time"
+    rule = "exercise_is_in_time_and_fits"
     expect refusal("update option_grant set window_days = 10, expires_on = '2029-01-01'") is none
     expect breaks(rule, "insert into exercise values (8, 1, '2029-01-02', 1)")
     expect refusal("insert into exercise values (8, 1, '2029-01-01', 1)") is none
@@ -55,8 +55,8 @@ test "a new exercise is never after its deadline, and one that was made late lea
 
     expect refusal("update departure set exercise_until = '2027-02-01'") is none
     expect breaks(rule, "insert into exercise values (10, 1, '2027-02-02', 1)")
-    expect breaks(rule, "insert into exercise values (10, 1, '2027-02-01', 3600)")
-    expect refusal("insert into exercise values (10, 1, '2027-02-01', 3599)") is none
+    expect breaks(rule, "insert into exercise values (10, 1, '2027-02-01', 3599)")
+    expect refusal("insert into exercise values (10, 1, '2027-02-01', 3598)") is none
   })
 }
 

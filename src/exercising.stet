@@ -1,7 +1,8 @@
 // Whether exercised options are covered by earned ones. An exercise that's dated after the
-// deadline, as a correction can leave it, uses none.
+// deadline, as a correction can leave it, isn't covered, but no other can take its options.
 import time { DayNumber }
 import ./deadlines { is_late }
+import ./timeline { last_day }
 import ./vesting { Grant, Options, earned_by }
 
 pub data Exercise { day: DayNumber, options: Options }
@@ -61,12 +62,12 @@ pub fn Holding.tally(self, day: DayNumber) -> Tally {
   Tally { exercised, used, unused: earned - used }
 }
 
-// Whether `from` is in time, and with this many more exercised on it, all that's exercised in time
-// is earned from then on.
+// Whether `from` is in time, and with this many more exercised on it, all that's exercised, late or
+// not, is earned from then on.
 pub spec fn has_room_for(holding: Holding, options: Int, from: Int) -> Bool {
   not is_late(holding.grant, from) and every day: DayNumber {
     if from <= day {
-      in_time_by(holding, day) + options <= earned_by(holding.grant, day)
+      exercised_by(holding.exercises, day) + options <= earned_by(holding.grant, day)
     }
   }
 }
@@ -81,13 +82,13 @@ pub fn Holding.can_exercise(self, new: Exercise) -> Bool {
 
   prove every day: DayNumber {
     if is_allowed and new.day <= day {
-      in_time_by(self, day) + new.options <= earned_by(@grant, day)
+      exercised_by(@exercises, day) + new.options <= earned_by(@grant, day)
     }
   } by {
     if new.day <= day {
       spec latest = latest_exercise(@exercises, new.day, day)
       vesting.earnings_never_fall(@grant, latest, day)
-      prove in_time_by(self, day) == in_time_by(self, latest)
+      prove exercised_by(@exercises, day) == exercised_by(@exercises, latest)
     }
   }
 
@@ -95,9 +96,9 @@ pub fn Holding.can_exercise(self, new: Exercise) -> Bool {
 }
 
 fn Holding.has_spare(self, options: Options, day: DayNumber) -> Bool {
-  claim result == (in_time_by(self, day) + options <= earned_by(@grant, day))
+  claim result == (exercised_by(@exercises, day) + options <= earned_by(@grant, day))
 
-  options <= @tally(day).unused
+  @exercised(day) + options <= @grant.earned(day)
 }
 
 // The last day in `from..=to` that has an exercise, or else `from`. Earnings never fall, so what
@@ -125,4 +126,7 @@ pub proof fn no_option_is_exercised_twice(holding: Holding, new: Exercise, deadl
   claim if deadlines.is_deadline(deadline, grant.terms, grant.left_on, grant.exercise_until) {
     total <= earned_by(grant, deadline)
   }
+
+  prove total == exercised_by(holding.exercises, last_day) + new.options
+  prove total <= earned_by(grant, last_day)
 }

@@ -121,7 +121,10 @@ pub fn Books.spare(self, grant_id: Int, from: Int) -> Int {
   var spare = earnings[from]
   for day in from..=horizon { spare = min(spare, earnings[day] - bought_by(timely, day)) }
 
-  spare
+  // It and all the others, late ones included, also have to fit in what's earned by the deadline.
+  deadline = @deadline(grant_id) else return spare
+  taken = @purchases_of(grant_id).sum(each => each.options)
+  min(spare, @earnings(grant_id, deadline)[deadline] - taken)
 }
 
 // ## Lapsing

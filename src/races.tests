@@ -25,8 +25,6 @@ const company_rows: Sql = """
   insert into certification values (1, '2025-09-01')
   """
 
-fn someone(id: Int, name: Str) -> Someone { Someone { id, client: with_token(name, name) } }
-
 type Request =
   | exercise(Int)
   | depart
@@ -47,7 +45,7 @@ fn Company.send(self, request: Request) -> Reply {
     :uncertify => @director.client.delete("/milestones/1/certification")
     :work_at(percent) => @arrange(part_time_body(percent, "2025-01-01"))
     :approve => @director.client.post("/changes/2/approve", "")
-    :reject => someone(4, "other").client.post("/changes/2/reject", "")
+    :reject => with_token("other", "other").post("/changes/2/reject", "")
   }
 }
 
@@ -106,8 +104,7 @@ const races: List<Race> = [
 
 fn with_company(earlier: [Request], scene: fn(Company)) {
   test_db.run(main.main, database.Migrations.steps, inserts: [company_rows], () => {
-    (admin, director, ann) = (someone(1, "admin"), someone(2, "director"), someone(3, "ann"))
-    firm = Company { admin, director, ann, grant_id: 1 }
+    firm = scenes.company_on_record()
     for request in earlier { _ = firm.send(request) }
     scene(firm)
   })

@@ -63,6 +63,16 @@ pub fn company() -> Company {
   Company { admin, director, ann, grant_id }
 }
 
+// For a scene that starts from rows. These are people 1 to 3, and a person's token is their name.
+pub fn company_on_record() -> Company {
+  Company {
+    admin: Someone { id: 1, client: with_token("admin", "admin") },
+    director: Someone { id: 2, client: with_token("director", "director") },
+    ann: Someone { id: 3, client: with_token("ann", "ann") },
+    grant_id: 1,
+  }
+}
+
 // The usual grant from 2022, which expires after ten years and gives a leaver 90 days.
 pub fn lapsing_grant(expires_on: Str = "2031-12-31", window_days: Int? = 90) -> Text {
   grant_body(starts_on: "2022-01-01", expires_on: expires_on, window_days: window_days)
