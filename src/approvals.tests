@@ -204,6 +204,51 @@ test "a hold is out of date if it would now undo options of a grant that it does
   })
 }
 
+// ## A correction that names another milestone
+
+fn naming(milestone_ids: [Int]) -> List<Trigger> {
+  milestone_ids.map(milestone_id => Trigger { milestone_id, options: 1000 })
+}
+
+test "a day's delay doesn't become ten months because the new milestone's certification is gone" {
+  with_milestone(firm => {
+    other = firm.add_milestone("First sale")
+    _ = firm.certify(other, "2023-01-02")
+    _ = firm.depart("2024-01-01")
+    held = firm.amend(4800, naming([other]))
+    expect at_stake(held) == (1000, 0) and firm.uncertify(other).status() == 200
+    firm.expect_out_of_date(held)
+    expect firm.ann.earned("2024-01-01") == 3400
+
+    expect firm.certify(other, "2023-01-02").status() == 200
+    firm.expect_out_of_date(held)
+
+    expect firm.director.decide("reject", held).status() == 200
+    expect firm.director.decide("approve", firm.amend(4800, naming([other]))).status() == 200
+    expect firm.ann.figures("2023-01-01", "overexercised") == [1000]
+    expect firm.ann.figures("2023-01-02", "overexercised") == [0]
+  })
+}
+
+test "certifying the new milestone puts the hold out of date, and certifying a third doesn't" {
+  is_third = each(false, true)
+  with_milestone(firm => {
+    (other, third) = (firm.add_milestone("First sale"), firm.add_milestone("Patent"))
+    _ = firm.depart("2023-01-01")
+    held = firm.amend(4800, naming([other]))
+    expect at_stake(held) == (1000, 1000)
+    expect firm.certify(if is_third { third } else { other }, "2022-09-01").status() == 200
+    if is_third {
+      expect firm.director.decide("approve", held).status() == 200 and firm.ann.earned() == 1200
+      return
+    }
+
+    firm.expect_out_of_date(held)
+    expect firm.director.decide("reject", held).status() == 200
+    expect firm.amend(4800, naming([other])).text_at("status") == "applied"
+  })
+}
+
 // ## A second person
 
 fn Company.make_admin_a_director(self) {
@@ -442,17 +487,14 @@ test "a hold is listed until it's decided, even if it's out of date" {
   })
 }
 
-fn Company.uncertify(self) -> Reply { @director.client.delete("/milestones/1/certification") }
-
 fn Company.add_grant(self, holder: Someone, milestone_ids: [Int]) -> Int {
-  named = milestone_ids.map(milestone_id => Trigger { milestone_id, options: 1000 })
-  body = grant_body(4800, "2022-01-01", accelerations: named)
+  body = grant_body(4800, "2022-01-01", accelerations: naming(milestone_ids))
   @admin.client.post("/people/{holder.id}/grants", body).int_at("id")
 }
 
 test "a held change to a certification is listed once, for those whose grants name the milestone" {
   with_milestone(firm => {
-    (held, fay) = (firm.uncertify(), join("fay"))
+    (held, fay) = (firm.uncertify(1), join("fay"))
     expect firm.ann.earned("2024-01-01") == 3400
     expect firm.logged(held).text_at("change.type") == "remove_certification"
     expect firm.logged(held).json_at("undoes") == `[{"grant_id":1,"options":1000,"for_good":0}]`
@@ -481,7 +523,7 @@ test "holds on a record and on a certification are listed together, in order of 
 
 test "a hold on a certification is listed while any grant names it, and shows a removed one" {
   with_milestone(firm => {
-    (held, admin) = (firm.uncertify(), firm.admin.client)
+    (held, admin) = (firm.uncertify(1), firm.admin.client)
     expect firm.director.decide("approve", admin.delete("/grants/1")).status() == 200
     firm.expect_holds("[]")
 

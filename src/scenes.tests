@@ -140,6 +140,10 @@ pub fn Company.certify(self, milestone_id: Int, achieved_on: Str) -> Reply {
   @director.client.put("/milestones/{milestone_id}/certification", body)
 }
 
+pub fn Company.uncertify(self, milestone_id: Int) -> Reply {
+  @director.client.delete("/milestones/{milestone_id}/certification")
+}
+
 // Has Ann's grant bring 1,000 options forward on a new milestone, whose id this returns.
 pub fn Company.accelerate(self) -> Int {
   milestone_id = @add_milestone()
