@@ -249,6 +249,31 @@ test "certifying the new milestone puts the hold out of date, and certifying a t
   })
 }
 
+type Recertifying = first | moved | removed
+
+const milestone_sets: List<List<Int>> = [[], [1], [2], [1, 2]]
+
+test "a certification's change stops an approval just if the grant names it, before or after" {
+  (before, after) = (milestone_sets[each(0..4)], milestone_sets[each(0..4)])
+  recertifying = each(Recertifying.all)
+  with_exercise(firm => {
+    for name in ["Prototype", "First sale"] { _ = firm.add_milestone(name) }
+    if recertifying != :first { _ = firm.certify(2, "2023-02-01") }
+    _ = firm.amend(4800, naming(before))
+    held = firm.amend(2400, naming(after))
+    changed = if recertifying == :removed {
+      firm.uncertify(2)
+    } else {
+      firm.certify(2, "2023-06-01")
+    }
+
+    expect at_stake(held) == (600, 0) and changed.status() == 200
+
+    if before.has(2) or after.has(2) { return firm.expect_out_of_date(held) }
+    expect firm.director.decide("approve", held).status() == 200
+  })
+}
+
 // ## A second person
 
 fn Company.make_admin_a_director(self) {

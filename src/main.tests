@@ -180,9 +180,7 @@ fn is_addition(change: Edit) -> Bool { change is :add_grant(_) | :add_away(_) | 
 
 fn History.record(edit self, change: Edit, reply: Reply) {
   for edit hold in @holds {
-    if hold.losses.any(loss => @books.bears_on(change, loss.grant_id)) {
-      hold.is_out_of_date = true
-    }
+    if @books.outdates(change, hold) { hold.is_out_of_date = true }
   }
 
   if change is :add_grant(award) { @granted_to[reply.int_at("id")] = award.holder }
@@ -210,11 +208,14 @@ fn History.submit(edit self, change: Edit) {
   }
 
   expect reply.status() == 202
+  var outcome = copy @books
+  outcome.apply(change)
   @holds.push(Hold {
     change_id: reply.int_at("change_id"),
     change,
     person: @books.person(change),
     losses,
+    outcome,
   })
 }
 
@@ -242,9 +243,15 @@ fn History.decide(edit self, hold: Hold, tries_approving: Bool) {
       expect reply.text_at("status") == "approved"
       expect undoes(reply) == @books.losses(hold.change)
 
-      // Whatever the rule for going out of date, an approval does just what the hold showed.
+      // Whatever the rule for going out of date, an approval does just what the hold showed, and
+      // its grants earn on each day what they would have if it hadn't waited.
       expect undoes(reply) == hold.losses
-      return @record(hold.change, reply)
+      @record(hold.change, reply)
+      for loss in hold.losses.filter(each => @books.grants.has(each.grant_id)) {
+        expect @books.earnings(loss.grant_id) == hold.outcome.earnings(loss.grant_id)
+      }
+
+      return
     }
 
     expect reply.text_at("code") == code

@@ -269,6 +269,7 @@ pub data Hold {
   change: Edit,
   person: Int?,
   losses: List<Loss>,
+  outcome: Books,  // What approving it at once would have left.
   is_out_of_date: Bool = false,
 }
 
@@ -315,7 +316,15 @@ pub fn Books.is_listed(self, hold: Hold, person: Int) -> Bool {
   }
 }
 
-pub fn Books.bears_on(self, change: Edit, grant_id: Int) -> Bool {
+// A milestone counts if a grant that the hold lists names it now, or would once it's corrected.
+pub fn Books.outdates(self, change: Edit, hold: Hold) -> Bool {
+  hold.losses.any(
+    loss => @bears_on(change, loss.grant_id)
+      or (change is :certify(_, _) | :uncertify(_) and hold.outcome.bears_on(change, loss.grant_id))
+  )
+}
+
+fn Books.bears_on(self, change: Edit, grant_id: Int) -> Bool {
   award = @grants.get(grant_id) else return false
   match change {
     :add_grant(_) => false
