@@ -14,7 +14,7 @@
 8. Whole months at one percent earn that percent of those months' work, whatever day my grant starts.
 9. Working a lower percent never earns me anything sooner, and never extends my waiting period.
 10. A hold's `for_good` is never more than its `options`.
-11. An approval does just what the hold showed, to grants that nothing has changed since.
+11. An approval does just what the hold showed, to grants that nothing has changed since. That includes any certification that they depend on, before or after the correction.
 12. Apart from a certification, no correction undoes my exercised options on one person's word alone.
 13. No exercise dated after my deadline is accepted, and nothing of mine lapses on or before it.
 14. On every date, `earned` plus `overexercised` equals `exercised` plus `exercisable` plus `lapsed`.

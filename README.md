@@ -87,7 +87,7 @@ Position and if-left have `holds`, beside `total` and `grants`. It lists the cha
 Whoever entered a correction can't approve it, even if they've since been made a director (403 `own_change`). They may reject it. A director may approve their own change to a certification, since a board may have only one director.
 
 An approval gets 409 `out_of_date`, and changes nothing, in any of these cases. The correction stays held until a director rejects it, and can then be entered again.
-- Since it was held, another change has been applied or approved that bears on a grant in its `undoes`, even if that was then reversed. That's a change to the grant or its exercises, to its holder's arrangements or departure, or to the certification of a milestone that it names.
+- Since it was held, another change has been applied or approved that bears on a grant in its `undoes`, even if that was then reversed. That's a change to the grant or its exercises, to its holder's arrangements or departure, or to the certification of a milestone that it names now, or would once it's corrected.
 - It would now undo more than it showed.
 - What it corrects has been removed.
 

@@ -354,6 +354,34 @@ test "a hold that an earlier build logged has no `for_good`, and goes out of dat
   })
 }
 
+// Ann's grant is held to name milestone 2 in place of 1, and 2's certification was then removed.
+const rows_with_new_milestone: Sql = """
+  insert into person (name, role, token_hash) values
+    ('admin', 'administrator', null), ('director', 'director', sha256('director')), ('ann', 'employee', null);
+  insert into option_grant values (1, 3, 4800, '2022-01-01', 12, 48, 1);
+  insert into milestone (name) values ('Prototype'), ('First sale');
+  insert into acceleration values (1, 1, 1000);
+  insert into certification values (1, '2022-09-01');
+  insert into exercise values (1, 1, '2023-01-01', 2200);
+  insert into departure values (3, '2023-02-01');
+  insert into change_log (person_id, change, status, undoes, made_by)
+    select 3, jsonb_build_object('type', 'amend_grant', 'id', 1, 'grant', jsonb_build_object(
+        'terms', to_jsonb(g) - 'id' - 'person_id',
+        'accelerations', jsonb_build_array(jsonb_build_object('milestone_id', 2, 'options', 1000)))),
+      'held', jsonb_build_array(jsonb_build_object('grant_id', 1, 'options', 1000)), 1
+    from option_grant g;
+  insert into change_log (change, made_by)
+    values (jsonb_build_object('type', 'remove_certification', 'milestone_id', 2), 2)
+  """
+
+test "a milestone that an earlier build's hold would name counts too" {
+  steps = database.Migrations.steps[..earlier_steps]
+  test_db.run(main.main, steps, inserts: [rows_with_new_milestone], () => {
+    director = scenes.with_token("director", "director")
+    expect director.post("/changes/1/approve", "").text_at("code") == "out_of_date"
+  })
+}
+
 // ## Making an exercise late
 
 test "moving a departure so that an exercise is late is held, and if approved its options lapse" {

@@ -3,12 +3,23 @@
 import sql
 import server/db { Tx }
 import ./access { Changes, Member }
+import ./changes { Change }
 import ./undoing { Undone }
 
-pub fn has_changed_since(edit tx: Tx, me: Member, hold_id: Int, undoes: [Undone]) -> Bool {
+pub fn has_changed_since(
+  edit tx: Tx,
+  me: Member,
+  hold_id: Int,
+  held: Change,
+  undoes: [Undone],
+) -> Bool {
   grant_ids = undoes.map(each => each.grant_id)
   holders = tx.all<Int>("select person_id from {access.grants(me)} where id = any({grant_ids})")
   if holders.size < grant_ids.size { return true }  // One of them has been removed.
+
+  milestone_ids = named_by(held) + tx.all<Int>(
+    "select distinct milestone_id from {access.accelerations(me)} where grant_id = any({grant_ids})"
+  )
 
   // A removed exercise's row is gone, but its grant is the one that the removal undid. The `else`
   // is for arrangements and departures, which bear on all of a person's grants.
@@ -22,12 +33,17 @@ pub fn has_changed_since(edit tx: Tx, me: Member, hold_id: Int, undoes: [Undone]
       when change ->> 'type' = 'remove_exercise'
         then (undoes -> 0 ->> 'grant_id')::bigint = any({grant_ids})
       when change ->> 'type' in ('set_certification', 'remove_certification')
-        then (change ->> 'milestone_id')::bigint in (
-          select milestone_id from {access.accelerations(me)} where grant_id = any({grant_ids}))
+        then (change ->> 'milestone_id')::bigint = any({milestone_ids})
       else true end
     limit 1
     """)
     is not none
+}
+
+// A corrected grant may name milestones that it doesn't name yet.
+fn named_by(held: Change) -> List<Int> {
+  :amend_grant(amended) = held else return []
+  amended.grant.accelerations.map(each => each.milestone_id)
 }
 
 // Every change reads the waiting holds before it's logged, and transactions are serializable, so

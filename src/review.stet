@@ -173,7 +173,7 @@ fn approve(director: Director, edit tx: Tx, id: Int) -> Receipt {
     fail error.conflict("What it corrects has been removed.", code: "out_of_date")
   }
 
-  if outdating.has_changed_since(edit tx, me, held.id, held.undoes.value) {
+  if outdating.has_changed_since(edit tx, me, held.id, change, held.undoes.value) {
     fail error.conflict("A grant that it lists has changed since it was held.", code: "out_of_date")
   }
 
@@ -203,7 +203,7 @@ pub spec fn is_held_for(me: Member, change: Change, loss: [Undone]) -> Bool {
     and logged.change.value == change
     and logged.undoes.value == loss
     and logged.person_id != me.id
-    and last outdating.has_changed_since(_, me, logged.id, loss) returned false
+    and last outdating.has_changed_since(_, me, logged.id, change, loss) returned false
 }
 
 fn find_held(edit tx: Tx, me: Member, id: Int) -> Logged {
