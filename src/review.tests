@@ -247,3 +247,55 @@ test "a director doesn't decide on their own options" {
     expect firm.ann.decide(each("approve", "reject"), held).text_at("code") == "own_record"
   })
 }
+
+// ## Certifications in an employee's log
+
+fn types(page: Reply) -> List<Text> {
+  List.filled_by(page.int_at("items.size"), at => page.text_at("items.{at}.change.type"))
+}
+
+test "a holder sees who removed their milestone's certification, and only their own loss" {
+  with_server(() => {
+    (firm, eve, fay) = (company(), join("eve"), join("fay"))
+    (ann, admin) = (firm.ann.client, firm.admin.client)
+    trigger = grants.Trigger { milestone_id: firm.add_milestone(), options: 1000 }
+    body = grant_body(starts_on: "2022-01-01", accelerations: [trigger])
+    grant_ids =
+      [eve, fay].map(holder => admin.post("/people/{holder.id}/grants", body).int_at("id"))
+    _ = firm.certify(1, "2022-09-01")
+    for grant_id in grant_ids {
+      _ = Company { ..firm, grant_id }.exercise("2023-01-01", 2200)
+    }
+
+    held = firm.uncertify(1)
+    waiting = eve.client.get("/changes?status=held")
+    expect types(waiting) == ["remove_certification"] and waiting.json_at("items") == eve.holds()
+    expect firm.director.decide("approve", held).status() == 200
+
+    (log, path) = (eve.client.get("/changes"), "/changes/{held.int_at("change_id")}")
+    expect types(log) == ["add_grant", "set_certification", "add_exercise", "remove_certification"]
+    var page = eve.client.get("/changes?limit=1")
+    for at in 0..4 {
+      expect page.json_at("items") == "[{log.json_at("items.{at}")}]"
+      if at < 3 {
+        page = eve.client.get("/changes?limit=1&after={page.text_at("next")}")
+      }
+    }
+
+    expect not page.contains("next")
+
+    removal = eve.client.get(path)
+    expect removal.body == log.json_at("items.3") and removal.text_at("status") == "approved"
+    for name in ["made_by", "decided_by"] { expect removal.int_at(name) == firm.director.id }
+
+    eves = `{"grant_id":2,"options":1000,"for_good":0}`
+    fays = `{"grant_id":3,"options":1000,"for_good":0}`
+    expect removal.json_at("undoes") == "[{eves}]"
+    expect firm.director.client.get(path).json_at("undoes") == "[{eves},{fays}]"
+    expect types(eve.client.get("/changes?person_id={eve.id}")) == ["add_grant", "add_exercise"]
+    expect types(eve.client.get("/changes?person_id={fay.id}")).is_empty()
+
+    // Ann's grant names no milestone.
+    expect types(ann.get("/changes")) == ["add_grant"] and ann.get(path).status() == 404
+  })
+}
