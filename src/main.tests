@@ -14,6 +14,8 @@ with scenarios, Keys, KeyChecks = scenes.server_keys()
 
 const milestone_ids = [1, 2]
 
+data Entry { change: Edit, person: Int?, status: Text, losses: List<Loss> }
+
 data History {
   admin: Someone,
   director: Someone,
@@ -21,6 +23,7 @@ data History {
   rng: Rng,
   books: Books = Books {},
   holds: List<Hold> = [],
+  log: Map<Int, Entry> = Map(),
   today: Int = first_today,
   granted_to: Map<Int, Int> = Map(),  // Each grant's holder, even once it's removed.
 }
@@ -184,7 +187,15 @@ fn History.record(edit self, change: Edit, reply: Reply) {
   }
 
   if change is :add_grant(award) { @granted_to[reply.int_at("id")] = award.holder }
+  before = @holders.map(holder => @earnings_of(holder))
   @books.apply(change, if is_addition(change) { reply.int_at("id") } else { 0 })
+
+  // Whatever the rule for showing changes, a holder can read one that has altered what they earn.
+  for at, holder in @holders {
+    if @earnings_of(holder) != before[at] {
+      expect holder.client.get("/changes/{reply.int_at("change_id")}").status() == 200
+    }
+  }
 }
 
 fn History.submit(edit self, change: Edit) {
@@ -202,6 +213,9 @@ fn History.submit(edit self, change: Edit) {
 
   losses = @books.losses(change)
   expect undoes(reply) == losses
+  (change_id, person) = (reply.int_at("change_id"), @books.person(change))
+  status = if losses.is_empty() { "applied" } else { "held" }
+  @log[change_id] = Entry { change, person, status, losses }
   if losses.is_empty() {
     expect reply.status() == if is_addition(change) { 201 } else { 200 }
     return @record(change, reply)
@@ -210,13 +224,7 @@ fn History.submit(edit self, change: Edit) {
   expect reply.status() == 202
   var outcome = copy @books
   outcome.apply(change)
-  @holds.push(Hold {
-    change_id: reply.int_at("change_id"),
-    change,
-    person: @books.person(change),
-    losses,
-    outcome,
-  })
+  @holds.push(Hold { change_id, change, person, losses, outcome })
 }
 
 // Whatever the rule for listing holds, the holder is shown the change that a refusal names.
@@ -246,6 +254,7 @@ fn History.decide(edit self, hold: Hold, tries_approving: Bool) {
       // Whatever the rule for going out of date, an approval does just what the hold showed, and
       // its grants earn on each day what they would have if it hadn't waited.
       expect undoes(reply) == hold.losses
+      @log[hold.change_id].status = "approved"
       @record(hold.change, reply)
       for loss in hold.losses.filter(each => @books.grants.has(each.grant_id)) {
         expect @books.earnings(loss.grant_id) == hold.outcome.earnings(loss.grant_id)
@@ -258,6 +267,7 @@ fn History.decide(edit self, hold: Hold, tries_approving: Bool) {
   }
 
   expect @director.client.post("{path}/reject", "").text_at("status") == "rejected"
+  @log[hold.change_id].status = "rejected"
 }
 
 fn History.take_step(edit self) {
@@ -279,6 +289,14 @@ fn History.take_step(edit self) {
 
 fn History.grants_of(self, holder: Someone) -> List<Int> {
   @books.grants.keys().filter(id => @books.grants[id].holder == holder.id).sorted()
+}
+
+fn History.earnings_of(self, holder: Someone) -> List<List<Int>> {
+  @grants_of(holder).map(id => @books.earnings(id))
+}
+
+fn History.losses_of(self, holder: Someone, losses: [Loss]) -> List<Loss> {
+  losses.filter(loss => @granted_to[loss.grant_id] == holder.id)
 }
 
 fn History.expect_statement(self, holder: Someone, day: Int, is_if_left: Bool) {
@@ -311,10 +329,26 @@ fn History.expect_statement(self, holder: Someone, day: Int, is_if_left: Bool) {
 
   expect reply.json_at("grants") == "[{lines.join(",")}]"
 
-  waiting = @holds.filter(hold => @books.is_listed(hold, holder.id))
-  expect listed_holds(reply) == waiting.map(
-    hold => (hold.change_id, hold.losses.filter(loss => @granted_to[loss.grant_id] == holder.id))
-  )
+  waiting = @holds.filter(hold => @books.is_shown(hold.change, hold.person, holder.id))
+  expect listed_holds(reply)
+    == waiting.map(hold => (hold.change_id, @losses_of(holder, hold.losses)))
+}
+
+fn History.expect_log(self, holder: Someone) {
+  var items = List<Text>()
+  for id, entry in @log {
+    reply = holder.client.get("/changes/{id}")
+    if not @books.is_shown(entry.change, entry.person, holder.id) {
+      expect reply.status() == 404
+      continue
+    }
+
+    expect reply.text_at("status") == entry.status
+    expect undoes(reply) == @losses_of(holder, entry.losses)
+    items.push(reply.body)
+  }
+
+  expect holder.client.get("/changes").json_at("items") == "[{items.join(",")}]"
 }
 
 fn History.expect_warnings(self, reader: Someone, from: Int, to: Int) {
@@ -390,6 +424,7 @@ test "the server agrees with a day-by-day model" (seed: sim.Seed) {
 
     for holder in history.holders {
       history.expect_statement(holder, history.today, false)
+      history.expect_log(holder)
       for id in history.grants_of(holder) { history.expect_schedule(holder, id) }
     }
   })

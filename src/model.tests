@@ -306,13 +306,13 @@ pub fn Books.is_blocked(self, change: Edit, hold: Hold) -> Bool {
     or award.bonuses.any(((milestone, _)) => row_of(hold.change) == ("milestone", milestone))
 }
 
-// Whether this person's statement lists the hold.
-pub fn Books.is_listed(self, hold: Hold, person: Int) -> Bool {
-  match hold.change {
+// Whether an employee is shown this change, which was to `person`'s record.
+pub fn Books.is_shown(self, change: Edit, person: Int?, employee: Int) -> Bool {
+  match change {
     :certify(id, _) | :uncertify(id) => @grants.any(
-      (_, award) => award.holder == person and award.bonuses.any(((named, _)) => named == id)
+      (_, award) => award.holder == employee and award.bonuses.any(((named, _)) => named == id)
     )
-    else => hold.person == person
+    else => person == employee
   }
 }
 
