@@ -1,8 +1,5 @@
 # Notes
 
-## Open questions
-- May an employee's `holds` show less than the log does? The ticket asks for each change's entry in the log, but a correction to a certification lists every holder's grants and losses in `undoes`, and rule 7 forbids showing those to a colleague. So today an employee's `undoes` has only their own grants, and is empty if none of theirs is at stake. Administrators and directors get the whole entry.
-
 ## Rules that must always hold
 1. My earned, unearned and forfeited options are whole numbers that add up to my grant, on every date.
 2. I earn nothing before my waiting period is served, and each day of unpaid leave extends it by a day.
@@ -21,13 +18,14 @@
 15. No correction undoes my exercised options by making them late, unless a director approves it.
 16. If an exercise of mine would get `awaiting_director`, my statement lists the change that's in the way.
 17. A change that's waiting alters none of my figures.
+18. I can see every change to the certification of my milestones, and nothing of a colleague's grants.
 
 ## Other rules
 - Part-time work slows earning, but only unpaid leave extends the waiting period. So a year at half time serves a one-year wait and earns six months' options.
 - Unpaid leave isn't "a lower percent" in rule 9. It moves the later anniversaries, so it can earn an installment a few days sooner than a very low percent would. With a start on 2025-02-01 and no wait, February on leave earns the first month on March 29, and February at 1% earns it on April 1.
 - Earning stops when a grant expires, so rule 8 is about the months up to then. Lapsed options still count as earned, so rule 3 holds for them.
 - Rule 7 allows gaps in ids. They count up across the company, so the gaps between my own show how many grants, arrangements, exercises or changes were entered meanwhile, though not whose, or their dates or sizes.
-- Rule 7 also allows what rule 16 needs. If a correction to a milestone that my grant names is held, I can tell that somebody's exercised options are at stake, though not whose, or how many.
+- Rule 7 also allows what rules 16 and 18 need. If a correction to a milestone that my grant names is or was held, I can tell from its status that somebody's exercised options were at stake, though not whose, or how many.
 - An exercise stays on record even if its options are no longer earned, as when a director approves a correction that undoes them. The shortfall is shown as `overexercised`, and later earning covers it first, unless the exercise is dated after the deadline. Buying shares back is left to the company.
 - Each grant names the number of options that a milestone accelerates. They come off the end of the schedule, so the other installments keep their dates and sizes.
 - The reason for leaving doesn't matter, and a departure accelerates nothing.
@@ -52,8 +50,8 @@
 - `for_good` is judged on 9999-12-31, where the calendar ends, so leave that has no end yet can undo options for good. Like `options`, it leaves out a shortfall that the grant already had.
 - A change that makes an exercise late applies at once if all of that exercise is already undone for good, since a director has approved that loss. That's so even if the loss came from leave with no end yet. Entering the end then no longer makes up that exercise, unless the deadline is extended too.
 - A change that makes options lapse, or stop being lapsed, isn't held unless it undoes an exercise. So one administrator can shorten a window, even into the past.
-- A director's own change to a certification is held like any other. Employees don't see those changes in the log, since they name other people's grants. They only see them in `holds`.
-- `holds` goes by the milestones that a person's grants name now, whichever grants the hold's `undoes` lists. An employee's `undoes` still has a grant of theirs that has since been removed.
+- A director's own change to a certification is held like any other.
+- `holds` and an employee's log go by the milestones that the person's grants name now, whichever grants a change's `undoes` lists. So once none of them names a milestone, its changes are no longer shown. An employee's `undoes` still has a grant of theirs that has since been removed.
 - While a correction is held, its row can't be corrected again, and nothing is exercised on that person's grants, or on those that name that milestone (409 `awaiting_director`).
 - A change puts a hold out of date even if it alters no figure, as when a grant is saved again as it was. The hold goes on blocking exercises and corrections until it's rejected.
 - An approval's reply works out `undoes` afresh, so it has a `for_good` even if the hold's is null. The log keeps the null.

@@ -77,10 +77,14 @@ A change to anyone's options is logged, and its reply has a `change_id` and a `s
 - `options` is the most that it would undo as of any date.
 - `for_good` is how many stay undone however much time passes, counting only milestones that are certified. So 0 is just a delay. Those of a removed exercise or grant are undone for good. It's null in entries that were logged before the service worked it out.
 
+## An employee's log
+An employee's `/changes` and `/changes/:id` have the changes to their own record, and every change to the certification of a milestone that one of their grants names now, whatever its status or age.
+- Their `undoes` has only their own grants, so for a certification it may be empty even if the change was held. Administrators and directors get the whole entry.
+- `?person_id=` picks only changes to that person's record, so it leaves certifications out.
+
 ## Holds in a statement
 Position and if-left have `holds`, beside `total` and `grants`. It lists the changes that stop the person's exercises. Those are the held changes to their record, and to the certification of any milestone that one of their grants names.
-- Each item is the change's entry in the log, and they're in order of `id`. With none, it's `[]`.
-- An employee's `undoes` has only their own grants, so for a certification it may be empty. Administrators and directors get the whole entry.
+- Each item is the change's entry in the reader's log, and they're in order of `id`. With none, it's `[]`.
 - It doesn't depend on `on`, and alters no figure. A change is listed until it's approved or rejected, even if it's out of date.
 
 ## Deciding a hold
@@ -123,7 +127,7 @@ Here a "loss" is only of options that have been exercised. Nothing below protect
 - A position or "if left" has the figures above for each grant on its date, and their totals. Held changes play no part in working them out.
 - `earned` plus `overexercised` equals `exercised` plus `exercisable` plus `lapsed`. The last two add up to the earned options that weren't exercised in time.
 - `exercise_by` is the deadline that applies to that statement. Nothing is `lapsed` on or before it, and nothing is `exercisable` after it.
-- `holds` has each held change that was found for that person. An administrator or a director gets each entry whole. An employee's differs only in `undoes`, which keeps just the grants that were found to be theirs. Finding the holds, and whose each grant is, are only tested.
+- `holds`, `/changes` and `/changes/:id` have each entry that was found for them. An administrator or a director gets each entry whole. An employee's differs only in `undoes`, which keeps just the grants that were found to be theirs. Finding the entries, and whose each grant is, are only tested.
 - A schedule's installments up to any date add up to what's earned on that date. All of them and `unscheduled` add up to the grant.
 - A grant qualifies for `/lapsing` exactly when its deadline is in the period and it has options left on that day. That number is what's lapsed on every later date. That the reply lists each such grant, with its holder, is only tested.
 
@@ -138,7 +142,7 @@ Here a "loss" is only of options that have been exercised. Nothing below protect
 
 **Where the proofs stop:**
 - They don't see what the SQL does. So it's only tested that the right rows are read and written, that a change is compared on all the grants that it bears on, and that the log has the right holder and author. The same goes for turning a request into a change.
-- Privacy is only tested. It's proved that the usual ways to read grants, arrangements, departures and the log apply an employee's filter (`own_rows` in src/access.stet), but not that the filter is right, or that no reply gets around it.
+- Privacy is only tested. It's proved that the usual ways to read grants, arrangements, departures and changes apply an employee's filter (`own_rows` in src/access.stet), but not that the filter is right, or that no reply gets around it. `/changes` has a wider filter of its own, which is only tested.
 - They trust the clock, sign-in, the tables that src/access.stet hands out, and Postgres to roll back and to keep requests apart. They say nothing of a request that panics.
 
 ## What's checked at each commit
@@ -153,8 +157,9 @@ Postgres refuses a transaction that breaks one of these, whichever program sends
 - Reading and saving rows, the replies' JSON, and which grants a change bears on. Random histories are run through the server and compared with a day-by-day model. They have two holders, several grants with any terms and deadlines, every kind of change, and holds that wait while other changes are made and days pass.
 - Which changes put a hold out of date, including one that an earlier build logged, and that an approval undoes exactly what its hold showed, and not less.
 - That `holds` lists just the changes that it should, including the one that an `awaiting_director` names for an exercise, and that the figures stay the same meanwhile. A statement that's read during an approval has either the hold or the new figures.
-- That records and holds from before there were deadlines keep their figures.
+- That an employee's log has just the changes that it should, including each one that has just altered what they earn.
+- That records and holds from before there were deadlines keep their figures, and so do records that already have options exercised twice.
 - What a hold blocks meanwhile, overlapping arrangements, dates that haven't come, mistyped queries, and the quotas.
-- That an employee sees nothing of a colleague's, on every route. A colleague and the operator also get the same replies, byte for byte, whether or not a person's record is added to. That leaves out timing, and what NOTES.md says that rule 7 allows: gaps in ids, and that a correction to a shared milestone is held.
+- That an employee sees nothing of a colleague's, on every route. A colleague and the operator also get the same replies, byte for byte, whether or not a person's record is added to. That leaves out timing, and what NOTES.md says that rule 7 allows: gaps in ids, and that a correction to a shared milestone was held.
 - That seven pairs of racing requests end as if one came first. Each pair is run at 71 offsets, and in about 16 orders of its tasks. Also that a hold that races a change to its grant is out of date just if it came first, and that a retry doesn't grant twice.
 - That the built server handles a record at every quota, even if it's overexercised throughout, and a milestone that 1,000 other people share, with 100,000 changes logged while its hold waits, and a statement with 1,100 holds. Also that `/lapsing` gets past 100,000 grants that have nothing left, which takes about 3 s.

@@ -181,16 +181,24 @@ pub fn changes(me: Member) -> sql.Rows<Changes> {
   seen_by(me, Changes.rows())
 }
 
-// The held changes to the certification of a milestone that one of this person's grants names.
-// Their `undoes` has other people's grants, so main.stet says who may call this.
+// This adds the changes to the certifications of an employee's milestones. Their `undoes` has other
+// people's grants, so main.stet says who may call this and `certification_holds`.
+pub fn changes_to_show(me: Member) -> sql.Rows<Changes> {
+  if me.sees_everyone() { return changes(me) }
+  Changes.rows().where_any(["person_id = {me.id}", is_to_milestone_of(me, me.id)]).read_only()
+}
+
 pub fn certification_holds(me: Member, person_id: Int) -> sql.Rows<Changes> {
-  Changes.rows()
-    .where("""
-      status = 'held' and person_id is null and (change ->> 'milestone_id')::bigint in (
-        select milestone_id from {accelerations(me)}
-        where grant_id in (select id from {grants(me)} where person_id = {person_id}))
-      """)
-    .read_only()
+  Changes.rows().where("status = 'held'").where(is_to_milestone_of(me, person_id)).read_only()
+}
+
+// Whether a change is to the certification of a milestone that one of this person's grants names.
+fn is_to_milestone_of(me: Member, person_id: Int) -> sql.Where<Changes> {
+  """
+    person_id is null and (change ->> 'milestone_id')::bigint in (
+      select milestone_id from {accelerations(me)}
+      where grant_id in (select id from {grants(me)} where person_id = {person_id}))
+    """
 }
 
 pub fn accelerations(me: Member) -> sql.Rows<Accelerations> {

@@ -79,23 +79,9 @@ test "a colleague and the operator can't tell what's in someone's record" {
   })
 }
 
-test "a held correction to a milestone doesn't show its holders each other's losses" {
-  with_server(() => {
-    firm = company()
-    milestone_id = firm.accelerate()
-    _ = firm.certify(milestone_id, "2025-09-01")
-    _ = firm.exercise("2026-01-01", 2200)
-    log = firm.ann.client.get("/changes").body
-
-    held = firm.certify(milestone_id, "2026-06-01")
-    expect held.status() == 202 and firm.ann.client.get("/changes").body == log
-    expect firm.ann.client.get("/changes/{held.int_at("change_id")}").status() == 404
-  })
-}
-
 // Ann has 1,000 options at stake, Bo has 300, and Cy has none. Their grants are 1, 2 and 3.
-test "in a statement, an employee sees just their own part of a milestone's hold" {
-  page = each("position", "if-left")
+test "in a statement and the log, an employee sees just their own part of a milestone's hold" {
+  (page, decision) = (each("position", "if-left"), each("approve", "reject"))
   with_server(() => {
     (firm, bo, cy) = (company(), join("bo"), join("cy"))
     milestone_id = firm.accelerate()
@@ -109,17 +95,28 @@ test "in a statement, an employee sees just their own part of a milestone's hold
     _ = Company { ..firm, grant_id: 2 }.exercise("2026-01-01", 1500)
 
     held = firm.certify(milestone_id, "2026-06-01")
-    entry = firm.director.client.get("/changes/{held.int_at("change_id")}").body
+    entry_path = "/changes/{held.int_at("change_id")}"
+    entry = firm.director.client.get(entry_path).body
     anns = `{"grant_id":1,"options":1000,"for_good":0}`
     bos = `{"grant_id":2,"options":300,"for_good":0}`
     expect held.json_at("undoes") == "[{anns},{bos}]"
 
-    for (holder, own) in [(firm.ann, anns), (bo, bos), (cy, "")] {
-      path = "/people/{holder.id}/{page}"
-      expect holder.client.get(path).json_at("holds") == "[{entry.replace("{anns},{bos}", own)}]"
+    parts = [(firm.ann, anns), (bo, bos), (cy, "")]
+    for (holder, own) in parts {
+      (path, shown) = ("/people/{holder.id}/{page}", entry.replace("{anns},{bos}", own))
+      expect holder.client.get(path).json_at("holds") == "[{shown}]"
+      expect holder.client.get("/changes?status=held").json_at("items") == "[{shown}]"
+      expect holder.client.get(entry_path).body == shown
       for officer in [firm.admin, firm.director] {
         expect officer.client.get(path).json_at("holds") == "[{entry}]"
       }
+    }
+
+    status = firm.director.decide(decision, held).text_at("status")
+    for (holder, own) in parts {
+      shown = firm.admin.client.get(entry_path).body.replace("{anns},{bos}", own)
+      expect holder.client.get("/changes?status={status}").json_at("items") == "[{shown}]"
+      expect holder.client.get(entry_path).body == shown
     }
   })
 }

@@ -98,7 +98,8 @@ claim never uses Db.write except [
 // This has everyone's changes in it, so nothing that shows the log may use it.
 claim never uses access.changes_to_log except [review.log_change, review.log_decision]
 
-// Rule 7. These have other people's losses in them, which `holds_on` keeps from an employee.
+// Rule 7. These have other people's losses in them, which their callers keep from an employee.
+claim never uses access.changes_to_show except [review.list_changes, review.show_change]
 claim never uses access.certification_holds except [review.holds_on]
 
 // ## The server

@@ -254,40 +254,33 @@ fn list_changes(
   paging: owned.Wanted<100>,
   request: http.Request,
 ) -> Page<Logged> {
+  claim if succeeds {
+    last Tx.page<Logged> returned found
+      and is_view_for(me, result.items, found.items)
+      and result.next == found.next
+  }
+
   queries.check_names(request, ["person_id", "status", "after", "limit"])
-  var rows = access.changes(me)
+  var rows = access.changes_to_show(me)
   if filter.person_id is some(id) { rows = rows.where("person_id = {id}") }
   if filter.status is some(status) { rows = rows.where("status = {status}") }
-  tx.page<Logged>(rows, "id", paging.page())
+  page = tx.page<Logged>(rows, "id", paging.page())
+  Page { items: view_for(edit tx, me, page.items), next: page.next }
 }
 
 fn show_change(me: Member, edit tx: Tx, id: Int) -> Logged {
-  error.found(tx.find<Logged>(access.changes(me), id))
-}
-
-// ## What a holder is waiting on
-
-// Returns the held changes that stop this person's exercises, in order of id. One to a
-// certification lists every holder's loss, so an employee is only shown their own.
-pub fn holds_on(edit tx: Tx, me: Member, person_id: Int) -> List<Logged> {
-  // No hold that was read is left out, and an officer gets them whole.
   claim if succeeds {
-    last Tx.all<Logged> returned found
-      and result.size == found.size
-      and (me.role == :employee or result == found)
-      and every at, shown in result { Logged { ..shown, undoes: found[at].undoes } == found[at] }
+    last Tx.find<Logged> returned some(found) and is_view_for(me, [result], [found])
   }
 
-  // An employee is shown no loss but their own, and all of those.
-  claim if succeeds and me.role == :employee and not result.is_empty() {
-    last Tx.all<Logged> returned found
-      and last own_grant_ids(_, me) returned own
-      and every at, shown in result {
-        every each: Undone {
-          shown.undoes.value.has(each)
-            == (found[at].undoes.value.has(each) and own.has(each.grant_id))
-        }
-      }
+  logged = error.found(tx.find<Logged>(access.changes_to_show(me), id))
+  view_for(edit tx, me, [logged])[0]
+}
+
+// Returns the held changes that stop this person's exercises, in order of id.
+pub fn holds_on(edit tx: Tx, me: Member, person_id: Int) -> List<Logged> {
+  claim if succeeds {
+    last Tx.all<Logged> returned found and is_view_for(me, result, found)
   }
 
   holds = tx.all<Logged>("""
@@ -295,13 +288,20 @@ pub fn holds_on(edit tx: Tx, me: Member, person_id: Int) -> List<Logged> {
     union all select * from {access.certification_holds(me, person_id)}
     order by id
     """)
-  if me.sees_everyone() or holds.is_empty() { return holds }
-
-  own = own_grant_ids(edit tx, me)
-  holds.map(held => held.narrowed_to(own))
+  view_for(edit tx, me, holds)
 }
 
-// A hold may list a grant that has since been removed, and the log says whose that was.
+// ## What an employee is shown
+
+// A change to a certification lists every holder's loss, so an employee is only shown their own.
+fn view_for(edit tx: Tx, me: Member, take entries: List<Logged>) -> List<Logged> {
+  if me.sees_everyone() or entries.is_empty() { return entries }
+
+  own = own_grant_ids(edit tx, me)
+  entries.map(entry => entry.narrowed_to(own))
+}
+
+// An entry may list a grant that has since been removed, and the log says whose that was.
 fn own_grant_ids(edit tx: Tx, me: Member) -> List<Int> {
   tx.all<Int>("""
     select id from {access.grants(me)} where person_id = {me.id}
@@ -312,4 +312,22 @@ fn own_grant_ids(edit tx: Tx, me: Member) -> List<Int> {
 
 fn Logged.narrowed_to(self, grant_ids: [Int]) -> Logged {
   Logged { ..self, undoes: json.AsText(@undoes.value.filter(each => grant_ids.has(each.grant_id))) }
+}
+
+// No entry that was read is left out, and an officer gets them whole.
+spec fn is_view_for(me: Member, view: [Logged], found: [Logged]) -> Bool {
+  if me.role != :employee or found.is_empty() {
+    view == found
+  } else {
+    view.size == found.size
+      and last own_grant_ids(_, me) returned own
+      and every at, shown in view { is_own_part(shown, found[at], own) }
+  }
+}
+
+// An employee is shown no loss but their own, and all of those.
+spec fn is_own_part(shown: Logged, whole: Logged, own: [Int]) -> Bool {
+  Logged { ..shown, undoes: whole.undoes } == whole and every each: Undone {
+    shown.undoes.value.has(each) == (whole.undoes.value.has(each) and own.has(each.grant_id))
+  }
 }
