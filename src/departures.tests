@@ -55,3 +55,20 @@ test "an agreed deadline is read back and logged, and can't come before the depa
     expect ann.get(path).body == `{"left_on":"2027-02-01"}`
   })
 }
+
+test "a new grant that starts after the departure is refused, and nothing is saved or logged" {
+  with_server(() => {
+    firm = company()
+    (admin, path) = (firm.admin.client, "/people/{firm.ann.id}/grants")
+    expect firm.depart("2024-01-01").status() == 200
+    before = [path, "/changes"].map(each => admin.get(each).body)
+
+    reply = admin.post(path, grant_body(starts_on: "2024-01-02"))
+    expect reply.status() == 409 and reply.text_at("code") == "already_left"
+    expect reply.contains("hired again") and reply.contains("new person")
+    expect [path, "/changes"].map(each => admin.get(each).body) == before
+
+    expect admin.post(path, grant_body(starts_on: "2024-01-01")).status() == 201
+    expect firm.amend_grant(grant_body(100, "2025-01-01")).status() == 200
+  })
+}
