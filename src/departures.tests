@@ -1,5 +1,6 @@
 import keys { KeyChecks }
 import server/scenarios
+import ./examples
 import ./scenes { company, grant_body, join, parts, with_server }
 
 with scenarios, Keys, KeyChecks = scenes.server_keys()
@@ -70,5 +71,27 @@ test "a new grant that starts after the departure is refused, and nothing is sav
 
     expect admin.post(path, grant_body(starts_on: "2024-01-01")).status() == 201
     expect firm.amend_grant(grant_body(100, "2025-01-01")).status() == 200
+  })
+}
+
+test "a new grant is refused just if the departure on record, past or to come, ends it unstarted" {
+  (left_on, days_later) = (each("2026-01-01", "2027-03-01", "2030-12-31"), each(-1, 0, 1, 400))
+  exercise_until: Str? = each(none, "2040-01-01")
+  with_server(() => {
+    (firm, bo) = (company(), join("bo"))
+    _ = firm.exercise("2026-01-01", 1200)
+    expect firm.depart(left_on, exercise_until).status() == 200
+    expect firm.depart("2025-01-01").status() == 202  // One that's held isn't on record.
+
+    starts_on = examples.date(left_on).plus_days(days_later) else panic("a bad date")
+    body = grant_body(starts_on: starts_on.text())
+    expect firm.admin.client.post("/people/{bo.id}/grants", body).status() == 201
+
+    reply = firm.admin.client.post("/people/{firm.ann.id}/grants", body)
+    if days_later > 0 {
+      expect reply.text_at("code") == "already_left"
+    } else {
+      expect reply.status() == 201
+    }
   })
 }

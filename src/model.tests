@@ -210,6 +210,8 @@ pub fn Books.apply(edit self, edit_made: Edit, new_id: Int = 0) {
 // Returns the error's code, if the change can't be made at all.
 pub fn Books.refusal(self, change: Edit, today: Int) -> Text? {
   match change {
+    :add_grant(award) if @departures.get(award.holder) is some(left) and left.day < award.start =>
+      "already_left"
     :add_away(away) if @has_clash(0, away) => "overlap"
     :amend_away(id, away) if @has_clash(id, away) => "overlap"
     :certify(_, day) | :exercise(Purchase { day, .. }) if day > today => "in_future"
