@@ -41,7 +41,7 @@
 - A day's work counts once the day is over, so a full-time installment falls on the monthly anniversary, or on the last day of a month that's too short. Someone who leaves on that day keeps it.
 - Paid leave isn't entered, and counts as usual. Unpaid leave may interrupt a part-time spell, but two arrangements of one kind can't overlap (409 `overlap`).
 - A milestone counts if it's achieved during leave, or before the grant starts, but not after a departure or the grant's expiry. Everyone can see the milestones.
-- A departure ends all of the person's grants, even those that start later, so someone who is hired again is added as a new person. It doesn't end their token or their role, which is the operator's job.
+- A departure ends all of the person's grants, even those that start later. Only a new grant gets `already_left`, so entering a departure or correcting a grant can still forfeit all of one. A departure doesn't end their token or their role, which is the operator's job.
 - An employee sees a future departure as soon as it's entered, in their schedule and the log.
 - An administrator enters exercises, and an employee doesn't. One that's entered late can't use options that a later one needs (409 `not_earned`).
 - A statement ignores exercises after its date, so a past date's `exercisable` may include options that have been exercised since.

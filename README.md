@@ -97,6 +97,7 @@ An approval gets 409 `out_of_date`, and changes nothing, in any of these cases. 
 
 ## When someone leaves
 - **Administrators: enter a departure only after the person has been told.** They see it at once, in their schedule and the log, even if it's dated in the future.
+- **Add someone who's hired again as a new person.** A new grant whose `starts_on` is after the `left_on` on record gets 409 `already_left`, even if that departure is still to come.
 - **The operator has to end their token and their role,** since a departure ends neither. Until then, an administrator or a director who has left can still act as one. Use `DELETE /people/:id/token` and `PUT /people/:id`.
 
 ## What's proved

@@ -146,6 +146,7 @@ fn check_has_come(date: Date) {
 
 fn add_grant(edit tx: Tx, new: NewGrant) -> Int {
   (rows, terms) = (access.editable().grants(), new.grant.terms)
+  check_not_left_before(edit tx, new.person_id, terms.starts_on)
   count = tx.one<Int>("select count(*) from {rows} where person_id = {new.person_id}")
   check_quota(row.required(count), max_grants_per_person)
   id = row.required(tx.execute_one<Int>("""
@@ -158,6 +159,18 @@ fn add_grant(edit tx: Tx, new: NewGrant) -> Int {
     """))
   set_accelerations(edit tx, id, new.grant)
   id
+}
+
+// A departure would forfeit all of a grant that starts after it.
+fn check_not_left_before(edit tx: Tx, person_id: Int, starts_on: Date) {
+  rows = access.editable().departures()
+  left_on = tx.one<Date>("select left_on from {rows} where person_id = {person_id}") else return
+  if left_on < starts_on {
+    fail error.conflict(
+      "That starts after their departure. Add someone who's hired again as a new person.",
+      code: "already_left",
+    )
+  }
 }
 
 fn amend_grant(edit tx: Tx, amended: AmendedGrant) {
