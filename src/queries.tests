@@ -1,13 +1,8 @@
 import keys { KeyChecks }
-import server/scenarios { Reply }
-import ./scenes { company, grant_body, parts, with_server }
+import server/scenarios
+import ./scenes { company, grant_body, parts, refused_field, with_server }
 
 with scenarios, Keys, KeyChecks = scenes.server_keys()
-
-fn refused_field(reply: Reply) -> Text {
-  expect reply.status() == 400
-  reply.text_at("field")
-}
 
 test "a mistyped or empty date is refused, and isn't taken for today" {
   page = each("position", "if-left")
@@ -33,6 +28,15 @@ test "a mistyped filter on the log is refused, and its own names aren't" {
     path = "/changes?person_id={firm.ann.id}&status=applied&limit=2"
     expect director.get("{path}&after={director.get(path).text_at("next")}").int_at("items.0.id")
       == 3
+  })
+}
+
+test "an empty filter on the log is refused, and an empty `after` gives the first page" {
+  with_server(() => {
+    director = company().director.client
+    expect director.get("/changes?after=").int_at("items.0.id") == 1
+    expect refused_field(director.get("/changes?person_id=")) == "person_id"
+    expect refused_field(director.get("/changes?status=")) == "status"
   })
 }
 

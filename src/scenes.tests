@@ -105,6 +105,11 @@ pub fn parts(statement: Reply) -> (Int, Int, Int) {
   )
 }
 
+pub fn refused_field(reply: Reply) -> Text {
+  expect reply.status() == 400
+  reply.text_at("field")
+}
+
 pub fn leave_body(starts_on: Str, ends_on: Str? = none) -> Text {
   json.object()
     .put("kind", "unpaid_leave")
