@@ -1,7 +1,7 @@
 import json
 import keys { KeyChecks }
 import server/scenarios { Reply }
-import ./scenes { Company, company, grant_body, operator, refused_field, with_server }
+import ./scenes { Company, company, grant_body, leave_body, operator, refused_field, with_server }
 
 with scenarios, Keys, KeyChecks = scenes.server_keys()
 
@@ -27,5 +27,65 @@ test "a grant or a departure in the year 0000 is refused with its field" {
     expect refused_field(firm.admin.client.post("/people/{firm.ann.id}/grants", body))
       == "terms.starts_on"
     expect refused_field(firm.depart("0000-01-01")) == "left_on"
+  })
+}
+
+table Piece      | chars: Str {
+  space          | " "
+  tab            | "\t"
+  line_break     | "\r\n"
+  no_break_space | "\u{a0}"
+  wide_space     | "\u{3000}"
+  nul            | "\u{0}"
+  letter         | "é"
+}
+
+test "on every route, a name is taken just if it has more than white space, and no NUL" {
+  pieces = [each(Piece.all), each(Piece.all)]
+  with_server(() => {
+    for reply in company().send_name("{pieces[0].chars}{pieces[1].chars}") {
+      if pieces.has(:letter) and not pieces.has(:nul) {
+        expect reply.status() is 201 | 204
+      } else {
+        expect refused_field(reply) == "name"
+      }
+    }
+  })
+}
+
+// Sends this date in each field of each body that has one. Returns each field and its reply.
+fn Company.send_date(self, date: Str) -> List<(Text, Reply)> {
+  (admin, first) = (@admin.client, "0001-01-01")
+  var replies = List<(Text, Reply)>()
+  for (field, body) in [
+    ("terms.starts_on", grant_body(starts_on: date)),
+    ("terms.expires_on", grant_body(starts_on: first, expires_on: date)),
+  ] {
+    replies.push((field, admin.post("/people/{@ann.id}/grants", body)))
+    replies.push((field, @amend_grant(body)))
+  }
+
+  for (field, body) in [("starts_on", leave_body(date)), ("ends_on", leave_body(first, date))] {
+    replies.push((field, @arrange(body)))
+    replies.push((field, admin.put("/arrangements/1", body)))
+  }
+
+  replies.push(("left_on", @depart(date)))
+  replies.push(("exercise_until", @depart(first, date)))
+  replies.push(("achieved_on", @certify(@add_milestone(), date)))
+  replies.push(("exercised_on", @exercise(date, 1)))
+  replies
+}
+
+test "in every body, a date is refused with its field just if it's before the year 0001" {
+  date = each("0000-01-01", "0000-12-31", "0001-01-01")
+  with_server(() => {
+    for (field, reply) in company().send_date(date) {
+      if date.starts_with("0000") {
+        expect refused_field(reply) == field
+      } else {
+        expect reply.status() < 300 or reply.text_at("code") is "overlap" | "not_earned"
+      }
+    }
   })
 }

@@ -70,3 +70,16 @@ test "any name that a route doesn't take is refused, wherever it is in the query
     }
   })
 }
+
+test "an empty value is refused for every name that a route takes, apart from paging" {
+  route = each(Route.all)
+  with_server(() => {
+    director = company().director.client
+    for name in route.names.words().filter(each => each != "after" and each != "limit") {
+      others = route.good_query.split('&').filter(each => not each.starts_with(name)).join("&")
+      for sent in ["{name}", "{name}="] {
+        expect refused_field(director.get("{route.path}?{sent}&{others}")) == name
+      }
+    }
+  })
+}
