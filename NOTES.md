@@ -57,4 +57,5 @@
 - An approval's reply works out `undoes` afresh, so it has a `for_good` even if the hold's is null. The log keeps the null.
 - If an earlier build approved a correction that's older than a hold, the log's times say whether that came before the hold or after it. A tie counts as after.
 - The database refuses some edits by hand too. An exercise can't be altered, or deleted without an approval in the log. The log can't be altered or deleted, except to decide a hold.
+- In a name, white space is any of Unicode's spaces, tabs or line breaks, or a zero-width one.
 - A grant has at most a trillion options, 600 months, 100 accelerations and 200 exercises. A person has at most 100 grants and 500 arrangements.

@@ -71,7 +71,9 @@ Every route but `/healthz` needs a bearer token. Employees see their own records
 
 `/people`, `/accounts`, `/milestones`, `/changes` and `/lapsing` return up to 100 `items`, or fewer with `?limit=`, and a `next` to pass as `?after=`.
 
-On position, if-left, `/lapsing` and the list of changes, a query name that the route doesn't take gets 400, with that name as its `field`. So does an empty `on`, a missing, empty or bad `from` or `to`, and a `to` before `from`. Other routes ignore names that they don't take.
+On position, if-left, `/lapsing` and the list of changes, a query name that the route doesn't take gets 400, with that name as its `field`. So does an empty `on`, `person_id` or `status`, a missing, empty or bad `from` or `to`, and a `to` before `from`. Other routes ignore names that they don't take.
+
+In a body, a name that's only white space or has a NUL gets 400 with its `field`, and so does a date in the year 0000.
 
 A change to anyone's options is logged, and its reply has a `change_id` and a `status`. If it's `applied`, the reply is 200, or 201 with the new `id`. If it's `held`, the reply is 202, nothing has changed yet, and `undoes` has an entry for each grant with exercised options at stake:
 - `options` is the most that it would undo as of any date.

@@ -3,10 +3,11 @@ import json { Json }
 import sql { Row }
 import time { Date }
 import server/db { Tx }
-import server/http
+import server/http { Later }
 import server/verbs { Verbs }
 import ./access { Administrator, Member }
 import ./changes { AmendedArrangement, NewArrangement, Removal }
+import ./inputs
 import ./review { Receipt }
 import ./timeline { Spell }
 
@@ -58,12 +59,19 @@ fn list_arrangements(me: Member, edit tx: Tx, id: Int) -> List<ArrangementView> 
   )
 }
 
+fn read_arrangement(body: Later<json.Doc>, details: Later<Arrangement>) -> Arrangement {
+  inputs.check_dates(body, ["starts_on", "ends_on"])
+  details.read()
+}
+
 fn add_arrangement(
   admin: Administrator,
   edit tx: Tx,
   id: Int,
-  arrangement: Arrangement,
+  body: Later<json.Doc>,
+  details: Later<Arrangement>,
 ) -> Receipt {
+  arrangement = read_arrangement(body, details)
   review.submit(edit tx, admin.member, :add_arrangement(NewArrangement {
     person_id: id,
     arrangement,
@@ -74,8 +82,10 @@ fn amend_arrangement(
   admin: Administrator,
   edit tx: Tx,
   id: Int,
-  arrangement: Arrangement,
+  body: Later<json.Doc>,
+  details: Later<Arrangement>,
 ) -> Receipt {
+  arrangement = read_arrangement(body, details)
   review.submit(edit tx, admin.member, :amend_arrangement(AmendedArrangement { id, arrangement }))
 }
 

@@ -2,12 +2,12 @@
 import error
 import json { Json }
 import sql { Row }
-import time { Date }
 import server/db { Tx }
 import server/http
 import server/verbs { Verbs }
 import ./access { Administrator, Member }
 import ./changes { NewDeparture, RemovedDeparture }
+import ./inputs { StorableDate }
 import ./review { Receipt }
 
 pub fn add_routes(edit router: http.Router<Text>) {
@@ -17,7 +17,7 @@ pub fn add_routes(edit router: http.Router<Text>) {
 }
 
 // `exercise_until` is an agreed end to the leaver's window, for all of their grants.
-data Departure is Json, Row { left_on: Date, exercise_until: Date? = none }
+data Departure is Json, Row { left_on: StorableDate, exercise_until: StorableDate? = none }
   where left_on <= (exercise_until else left_on), "can't have an exercise_until before left_on"
 
 fn show_departure(me: Member, edit tx: Tx, id: Int) -> Departure {

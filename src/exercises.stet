@@ -8,6 +8,7 @@ import server/http
 import server/verbs { Verbs }
 import ./access { Administrator, Member }
 import ./changes { NewExercise, Removal }
+import ./inputs { StorableDate }
 import ./review { Receipt }
 import ./vesting { Options }
 
@@ -26,7 +27,7 @@ fn list_exercises(me: Member, edit tx: Tx, id: Int) -> List<ExerciseView> {
   )
 }
 
-data Details is Json { exercised_on: Date, options: Options }
+data Details is Json { exercised_on: StorableDate, options: Options }
 
 fn add_exercise(admin: Administrator, edit tx: Tx, id: Int, details: Details) -> Receipt {
   new = NewExercise { grant_id: id, exercised_on: details.exercised_on, options: details.options }

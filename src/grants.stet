@@ -2,10 +2,11 @@
 import json { Json }
 import sql { Row }
 import server/db { Tx }
-import server/http
+import server/http { Later }
 import server/verbs { Verbs }
 import ./access { Administrator, Member }
 import ./changes { AmendedGrant, NewGrant, Removal }
+import ./inputs
 import ./review { Receipt }
 import ./vesting { Options, Terms }
 
@@ -47,11 +48,30 @@ fn list_grants(me: Member, edit tx: Tx, id: Int) -> List<GrantView> {
   })
 }
 
-fn add_grant(admin: Administrator, edit tx: Tx, id: Int, take grant: GrantDetails) -> Receipt {
+fn read_grant(body: Later<json.Doc>, details: Later<GrantDetails>) -> GrantDetails {
+  inputs.check_dates(body, ["terms.starts_on", "terms.expires_on"])
+  details.read()
+}
+
+fn add_grant(
+  admin: Administrator,
+  edit tx: Tx,
+  id: Int,
+  body: Later<json.Doc>,
+  details: Later<GrantDetails>,
+) -> Receipt {
+  grant = read_grant(body, details)
   review.submit(edit tx, admin.member, :add_grant(NewGrant { person_id: id, grant }))
 }
 
-fn amend_grant(admin: Administrator, edit tx: Tx, id: Int, take grant: GrantDetails) -> Receipt {
+fn amend_grant(
+  admin: Administrator,
+  edit tx: Tx,
+  id: Int,
+  body: Later<json.Doc>,
+  details: Later<GrantDetails>,
+) -> Receipt {
+  grant = read_grant(body, details)
   review.submit(edit tx, admin.member, :amend_grant(AmendedGrant { id, grant }))
 }
 

@@ -89,3 +89,11 @@ test "in every body, a date is refused with its field just if it's before the ye
     }
   })
 }
+
+test "a field that's sent twice is refused with its name" {
+  with_server(() => {
+    firm = company()
+    body = grant_body().replace(`"options"`, `"options":1,"options"`)
+    expect refused_field(firm.amend_grant(body)) == "terms.options"
+  })
+}

@@ -9,6 +9,7 @@ import server/owned
 import server/verbs { Verbs }
 import ./access { Administrator, Director, Member }
 import ./changes { NewCertification, RemovedCertification }
+import ./inputs { Name, StorableDate }
 import ./review { Receipt }
 
 pub fn add_routes(edit router: http.Router<Text>) {
@@ -28,8 +29,6 @@ fn list_milestones(_: Member, edit tx: Tx, paging: owned.Wanted<100>) -> Page<Mi
   tx.page<Milestone>(rows, "id", paging.page())
 }
 
-type Name = Text where 1 <= it.char_count() <= 200
-
 data NewMilestone is Json { name: Name }
 data Added is Json, Row { id: Int }
 
@@ -41,7 +40,7 @@ fn add_milestone(admin: Administrator, edit tx: Tx, new: NewMilestone) -> Create
   Created(added else fail error.conflict("A milestone has that name.", code: "name_taken"))
 }
 
-data Certification is Json { achieved_on: Date }
+data Certification is Json { achieved_on: StorableDate }
 
 fn certify(director: Director, edit tx: Tx, id: Int, certification: Certification) -> Receipt {
   new = NewCertification { milestone_id: id, achieved_on: certification.achieved_on }

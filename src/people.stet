@@ -9,6 +9,7 @@ import server/owned
 import server/row
 import server/verbs { Verbs }
 import ./access { Member, Operator, Role }
+import ./inputs { Name }
 
 pub fn add_routes(edit router: http.Router<Text>) {
   router.query("GET /me", show_self)
@@ -41,8 +42,6 @@ fn list_accounts(operator: Operator, edit tx: Tx, paging: owned.Wanted<100>) -> 
     """
   tx.page<Account>(rows, "id", paging.page())
 }
-
-type Name = Text where 1 <= it.char_count() <= 200
 
 data Details is Json { name: Name, role: Role }
 data Added is Json, Row { id: Int }

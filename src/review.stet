@@ -245,7 +245,8 @@ fn Logged.scope(self) -> Scope {
   :person(@person_id else panic("only a certification is logged without a person"))
 }
 
-data Filter is http.Query { person_id: Int? = none, status: Status? = none }
+data Filter { person_id: Int? = none, status: Status? = none }
+Filter is http.Query { null_is_none = false }  // An empty value is refused.
 
 fn list_changes(
   me: Member,
