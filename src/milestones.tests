@@ -1,6 +1,7 @@
+import json
 import keys { KeyChecks }
-import server/scenarios
-import ./scenes { company, with_server }
+import server/scenarios { Reply }
+import ./scenes { Company, company, with_server }
 
 with scenarios, Keys, KeyChecks = scenes.server_keys()
 
@@ -38,5 +39,22 @@ test "only an administrator names a milestone, and each name is used once" {
     expect firm.ann.client.post("/milestones", body).status() == 403
     expect firm.admin.client.post("/milestones", body).status() == 201
     expect firm.admin.client.post("/milestones", body).text_at("code") == "name_taken"
+  })
+}
+
+fn Company.name_milestone(self, name: Str) -> Reply {
+  @admin.client.post("/milestones", json.object().put("name", name).finish())
+}
+
+fn is_taken(reply: Reply) -> Bool {
+  reply.status() == 409 and reply.text_at("code") == "name_taken"
+}
+
+test "a name is also taken in another case, or with a space at its end" {
+  with_server(() => {
+    firm = company()
+    expect firm.name_milestone("Prototype").status() == 201
+    for name in ["prototype", "Prototype "] { expect is_taken(firm.name_milestone(name)) }
+    expect firm.name_milestone("Prototype 2").status() == 201
   })
 }
