@@ -1,6 +1,7 @@
 import json
 import keys { KeyChecks }
-import server/scenarios { Reply }
+import tasks
+import server/scenarios { Reply, set_peer }
 import ./scenes { Company, company, with_server }
 
 with scenarios, Keys, KeyChecks = scenes.server_keys()
@@ -56,5 +57,41 @@ test "a name is also taken in another case, or with a space at its end" {
     expect firm.name_milestone("Prototype").status() == 201
     for name in ["prototype", "Prototype "] { expect is_taken(firm.name_milestone(name)) }
     expect firm.name_milestone("Prototype 2").status() == 201
+  })
+}
+
+const pieces: List<Text> = ["", " ", "i", "I", "é", "É"]
+
+test "a name is taken just if it differs from another only in ASCII case, or spaces at its ends" {
+  is_reversed = each(false, true)
+  with_server(() => {
+    firm = company()
+    names = pieces
+      .flat_map(a => pieces.flat_map(b => pieces.map(c => a + b + c)))
+      .filter(name => not name.is_blank())
+    var saved = List<Text>()
+    for name in if is_reversed { names.reversed() } else { names } {
+      reply = firm.name_milestone(name)
+      if saved.any(other => other.trim().equals_no_case_ascii(name.trim())) {
+        expect is_taken(reply)
+      } else {
+        expect reply.status() == 201
+        saved.push(name)
+      }
+    }
+
+    listed = firm.ann.client.get("/milestones")
+    expect List.filled_by(listed.int_at("items.size"), at => listed.text_at("items.{at}.name"))
+      == saved
+  })
+}
+
+test "of several names that look the same and are sent at once, one is saved" {
+  with_server(() => {
+    (firm, names) = (company(), ["Prototype", "Prototype", "prototype", " PROTOTYPE "])
+    set_peer("sql", :slow(10ms))
+    replies = tasks.map_index(names.size, at => firm.name_milestone(names[at]))
+    expect replies.count(reply => is_taken(reply)) == names.size - 1
+    expect firm.ann.client.get("/milestones").int_at("items.size") == 1
   })
 }
