@@ -1,5 +1,8 @@
 # Notes
 
+## Open questions
+- Should a tab or a no-break space at the end of a milestone's name count as a space, for `name_taken`? Today only the plain space does, so "Prototype" followed by either is another name.
+
 ## Rules that must always hold
 1. My earned, unearned and forfeited options are whole numbers that add up to my grant, on every date.
 2. I earn nothing before my waiting period is served, and each day of unpaid leave extends it by a day.
@@ -57,5 +60,5 @@
 - An approval's reply works out `undoes` afresh, so it has a `for_good` even if the hold's is null. The log keeps the null.
 - If an earlier build approved a correction that's older than a hold, the log's times say whether that came before the hold or after it. A tie counts as after.
 - The database refuses some edits by hand too. An exercise can't be altered, or deleted without an approval in the log. The log can't be altered or deleted, except to decide a hold.
-- In a name, white space is any of Unicode's spaces, tabs or line breaks, or a zero-width one.
+- In a name, white space is any of Unicode's spaces, tabs or line breaks, or a zero-width one. A name is saved as it's sent. Those on record stay as they are, even if they'd now be refused, but a person with such a name needs another before their role can change.
 - A grant has at most a trillion options, 600 months, 100 accelerations and 200 exercises. A person has at most 100 grants and 500 arrangements.

@@ -65,7 +65,7 @@ Every route but `/healthz` needs a bearer token. Employees see their own records
 | Administrator | `POST /people/:id/arrangements`, `PUT` or `DELETE /arrangements/:id` | `kind`, `percent` if it's `part_time`, `starts_on`, and `ends_on` if it's known. Both days are included |
 | Administrator | `PUT` or `DELETE /people/:id/departure` | `left_on`, and any agreed `exercise_until`, not before it |
 | Administrator | `POST /grants/:id/exercises`, `DELETE /exercises/:id` | `exercised_on` and `options` |
-| Administrator | `POST /milestones` | `name` |
+| Administrator | `POST /milestones` | `name`. One that differs from another's only in ASCII case, or spaces at its ends, gets 409 `name_taken` |
 | Director | `PUT` or `DELETE /milestones/:id/certification` | `achieved_on` |
 | Director | `POST /changes/:id/approve`, `POST /changes/:id/reject` | |
 

@@ -6,6 +6,7 @@ import time { Date }
 import server/db { Page, Tx }
 import server/http { Created }
 import server/owned
+import server/row
 import server/verbs { Verbs }
 import ./access { Administrator, Director, Member }
 import ./changes { NewCertification, RemovedCertification }
@@ -32,12 +33,28 @@ fn list_milestones(_: Member, edit tx: Tx, paging: owned.Wanted<100>) -> Page<Mi
 data NewMilestone is Json { name: Name }
 data Added is Json, Row { id: Int }
 
-fn add_milestone(admin: Administrator, edit tx: Tx, new: NewMilestone) -> Created<Added> {
-  added = tx.execute_one<Added>("""
-    insert into {access.milestones_to_name(admin)} (name) values ({new.name})
-    on conflict (name) do nothing returning id
+// No unique index can do this, since names that differ only in these ways may already be on record.
+// In the "C" collation, `lower` only changes ASCII letters.
+fn check_name_is_free(edit tx: Tx, name: Str) {
+  other = tx.one<Int>("""
+    select id from {access.milestones()}
+    where lower(btrim(name) collate "C") = lower(btrim({name}) collate "C")
+    limit 1
     """)
-  Created(added else fail error.conflict("A milestone has that name.", code: "name_taken"))
+  if other is not none {
+    fail error.conflict("A milestone has that name.", code: "name_taken")
+  }
+}
+
+fn add_milestone(admin: Administrator, edit tx: Tx, new: NewMilestone) -> Created<Added> {
+  check_name_is_free(edit tx, new.name)
+  Created(
+    row.required(
+      tx.execute_one<Added>(
+        "insert into {access.milestones_to_name(admin)} (name) values ({new.name}) returning id"
+      )
+    )
+  )
 }
 
 data Certification is Json { achieved_on: StorableDate }
