@@ -164,5 +164,5 @@ Postgres refuses a transaction that breaks one of these, whichever program sends
 - That records and holds from before there were deadlines keep their figures, and so do records that already have options exercised twice.
 - What a hold blocks meanwhile, overlapping arrangements, dates that haven't come, mistyped queries, and the quotas.
 - That an employee sees nothing of a colleague's, on every route. A colleague and the operator also get the same replies, byte for byte, whether or not a person's record is added to. That leaves out timing, and what NOTES.md says that rule 7 allows: gaps in ids, and that a correction to a shared milestone was held.
-- That seven pairs of racing requests end as if one came first. Each pair is run at 71 offsets, and in about 16 orders of its tasks. Also that a hold that races a change to its grant is out of date just if it came first, and that a retry doesn't grant twice.
-- That the built server handles a record at every quota, even if it's overexercised throughout, and a milestone that 1,000 other people share, with 100,000 changes logged while its hold waits, and a statement with 1,100 holds. Also that `/lapsing` gets past 100,000 grants that have nothing left, which takes about 3 s.
+- That eight pairs of racing requests end as if one came first. Each pair is run at 71 offsets, and in about 16 orders of its tasks. Also that a hold that races a change to its grant is out of date just if it came first, and that a retry doesn't grant twice.
+- That the built server handles a record at every quota, even if it's overexercised throughout, and a milestone that 1,000 other people share, with 100,000 changes logged while its hold waits, and a statement and an employee's log with 1,100 holds. Also that `/lapsing` gets past 100,000 grants that have nothing left, which takes about 3 s.

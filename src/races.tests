@@ -7,6 +7,7 @@ import server/db { Schema }
 import server/scenarios { Reply, set_peer, wait }
 import server/test_db
 import ./database
+import ./grants { Trigger }
 import ./main
 import ./scenes { Company, Someone, grant_body, leave_body, part_time_body, with_token }
 
@@ -20,15 +21,16 @@ const company_rows: Sql = """
     ('admin', 'administrator'), ('director', 'director'), ('ann', 'employee'), ('other', 'director')
   ) people (name, role);
   insert into option_grant values (1, 3, 4800, '2025-01-01', 12, 48, 1);
-  insert into milestone values (1, 'Working prototype');
+  insert into milestone values (1, 'Working prototype'), (2, 'First sale');
   insert into acceleration values (1, 1, 1000);
-  insert into certification values (1, '2025-09-01')
+  insert into certification values (1, '2025-09-01'), (2, '2026-01-02')
   """
 
 type Request =
   | exercise(Int)
   | depart
-  | uncertify
+  | uncertify(Int)
+  | swap_milestone
   | work_at(Int)
   | exercise_later
   | depart_at_once
@@ -42,7 +44,9 @@ fn Company.send(self, request: Request) -> Reply {
     :depart => @depart("2025-12-31")
     :exercise_later => @exercise("2026-01-02", 1200)
     :depart_at_once => @depart("2026-01-01", exercise_until: "2026-01-01")
-    :uncertify => @director.client.delete("/milestones/1/certification")
+    :uncertify(milestone_id) => @uncertify(milestone_id)
+    :swap_milestone =>
+      @amend_grant(grant_body(accelerations: [Trigger { milestone_id: 2, options: 1000 }]))
     :work_at(percent) => @arrange(part_time_body(percent, "2025-01-01"))
     :approve => @director.client.post("/changes/2/approve", "")
     :reject => with_token("other", "other").post("/changes/2/reject", "")
@@ -74,7 +78,7 @@ const races: List<Race> = [
   },
   Race {
     first: :exercise(2200),
-    second: :uncertify,
+    second: :uncertify(1),
     outcomes: [(201, 202, 2200, 2200), (409, 200, 1200, 0)],
   },
 
@@ -89,16 +93,24 @@ const races: List<Race> = [
   Race {
     earlier: [:exercise(1000)],
     first: :work_at(50),
-    second: :uncertify,
+    second: :uncertify(1),
     outcomes: [(201, 202, 1600, 1000), (202, 200, 1200, 1000)],
   },
 
   // Part time would make the approved loss larger.
   Race {
-    earlier: [:exercise(1500), :uncertify],
+    earlier: [:exercise(1500), :uncertify(1)],
     first: :approve,
     second: :work_at(50),
     outcomes: [(200, 202, 1200, 1500), (409, 201, 1600, 1500)],
+  },
+
+  // The grant only names milestone 2 once the correction is approved.
+  Race {
+    earlier: [:exercise(2200), :swap_milestone],
+    first: :approve,
+    second: :uncertify(2),
+    outcomes: [(200, 202, 1200, 2200), (409, 200, 2200, 2200)],
   },
 ]
 
@@ -198,7 +210,7 @@ test "a hold that's entered as its grant changes is out of date just if it didn'
 test "a statement that's read during an approval has the hold or the new figures, and not both or neither" {
   set_time_limit(5m)
   lead = 2 * each(-longest_lead / 2..=longest_lead / 2)
-  with_company([:exercise(2200), :uncertify], firm => {
+  with_company([:exercise(2200), :uncertify(1)], firm => {
     set_peer("sql", :slow(round_trip))
     (status, read) = tasks.all(
       () => firm.send_after(max(-lead, 0), :approve),

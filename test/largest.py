@@ -107,6 +107,20 @@ insert into exercise (grant_id, exercised_on, options)
 analyze;
 """
 
+# README.md says that a milestone with these holders can be certified.
+FILL_LARGE_HOLDERS = """
+insert into person (id, name, role) select n, 'Person ' || n, 'employee' from generate_series(20001, 20300) n;
+insert into option_grant
+  (person_id, options, starts_on, waiting_months, vesting_months, installment_months)
+  select id, 4800, '2020-01-01', 12, 48, 1 from person, generate_series(1, 4) where id > 20000;
+insert into acceleration select id, 101, 1000 from option_grant where person_id > 20000;
+insert into arrangement (person_id, kind, percent, starts_on, ends_on)
+  select id, 'part_time', 50, date '2020-01-01' + 7 * n, date '2020-01-02' + 7 * n
+  from person, generate_series(1, 260) n where id > 20000;
+insert into exercise (grant_id, exercised_on, options)
+  select id, '2022-01-01', 10 from option_grant where person_id > 20000;
+"""
+
 # A removal of each certification is held, for 1,100 grants, and so are 1,000 corrections to person 3.
 FILL_HOLDS = """
 insert into change_log (change, status, undoes, made_by)
@@ -124,12 +138,16 @@ def fill(statements):
     subprocess.run(["psql", "-q", os.environ["DATABASE_URL"], "-c", statements], check=True)
 
 
-def lapsing(token, date):
+def all_pages(token, path):
     items, after = [], ""
     while after is not None:
-        page = call(token, "GET", f"/lapsing?from={date}&to={date}&after={after}")
+        page = call(token, "GET", f"{path}&after={after}")
         items, after = items + page["items"], page.get("next")
     return items
+
+
+def lapsing(token, date):
+    return all_pages(token, f"/lapsing?from={date}&to={date}")
 
 
 def check():
@@ -174,6 +192,8 @@ def check():
     assert [each["for_good"] for each in held["undoes"]] == [0] * 999 + [1000]
     fill(FILL_LOG)
     assert [each["undoes"] for each in call(ann, "GET", "/people/3/position")["holds"]] == [[]]
+    log = call(ann, "GET", "/changes")["items"]
+    assert [each["status"] for each in log] == ["applied", "rejected", "held"]
     call(director, "POST", f"/changes/{held['change_id']}/approve")
 
     held = call(admin, "PUT", "/arrangements/1", leave, 202)
@@ -202,12 +222,20 @@ def check():
         assert line["exercise_by"] == "2008-03-20"
         assert line["overexercised"] == MOST_OPTIONS - line["earned"]
 
+    call(admin, "POST", "/milestones", {"name": "\U0001F52C" * 200}, 201)
+    fill(FILL_LARGE_HOLDERS)
+    call(director, "PUT", "/milestones/101/certification", {"achieved_on": "2021-01-01"})
+
     fill(FILL_HOLDS)
     for page in ["position", "if-left"]:
         for reader, shown in [(ann, 100), (director, 1100)]:
             holds = call(reader, "GET", f"/people/3/{page}")["holds"]
             assert [len(each["undoes"]) for each in holds] == [shown] * 100 + [100] * 1000
     assert call(director, "GET", "/people/3001/position")["holds"] == []
+
+    holds = call(ann, "GET", "/people/3/position")["holds"]
+    assert all_pages(ann, "/changes?status=held") == holds
+    assert call(ann, "GET", f"/changes/{holds[0]['id']}") == holds[0]
 
 
 if not shutil.which("psql"):
