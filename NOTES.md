@@ -37,7 +37,7 @@
 - An exercise that's late gets `in_future` or `awaiting_director` if either applies, and otherwise `lapsed`.
 - A grant or a departure is saved whole, so leaving out `expires_on`, `window_days` or `exercise_until` removes it. One that has no value is left out of replies, as an arrangement's `ends_on` is.
 - `/lapsing` follows the records as they stand, so for a deadline that's still to come, `options` includes what's projected to be earned by then.
-- An administrator can't change their own record, and a director can't decide a correction to theirs. Milestones are the whole company's, so any director may certify one or decide a correction to one.
+- An administrator can't change their own record, and a director can't decide a correction to theirs. Milestones are the whole company's, so any director may certify one or decide a correction to one, even if their own grant names it.
 - In rule 12, a person is an id. It's for the operator to see that nobody holds two people's tokens.
 - The operator, whose token is a setting, manages people, roles and tokens, and has no routes for options. A person has one role, and can hold grants in any.
 - Today is the date in UTC. An exercise or a certification can't be dated later. Arrangements and departures can, and the projected schedule follows them. It ignores milestones that aren't certified.
@@ -48,7 +48,7 @@
 - An employee sees a future departure as soon as it's entered, in their schedule and the log.
 - An administrator enters exercises, and an employee doesn't. One that's entered late can't use options that a later one needs (409 `not_earned`).
 - A statement ignores exercises after its date, so a past date's `exercisable` may include options that have been exercised since.
-- A correction is held even if it only makes an exercise too early, and the options have been earned since. Removing an exercise, or a grant that has one, is always held.
+- A correction is held even if it only makes an exercise too early, and the options have been earned since. Removing an exercise, or a grant that has one, is always held. One administrator may remove a grant that has none, even if it's fully earned.
 - A loss is judged on every date, past or future. So on an overexercised grant, a change is held if it would raise `overexercised` on any of them. That includes new leave or a departure that comes before the shortfall is made up.
 - `for_good` is judged on 9999-12-31, where the calendar ends, so leave that has no end yet can undo options for good. Like `options`, it leaves out a shortfall that the grant already had.
 - A change that makes an exercise late applies at once if all of that exercise is already undone for good, since a director has approved that loss. That's so even if the loss came from leave with no end yet. Entering the end then no longer makes up that exercise, unless the deadline is extended too.

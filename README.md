@@ -30,6 +30,10 @@ It listens on 127.0.0.1:8080, unless `HOST` or `PORT` is set. `HOSTS` lists the 
     call $ADA POST /people/3/arrangements '{"kind": "unpaid_leave", "starts_on": "2025-06-01", "ends_on": "2025-06-30"}'
     call $DEV POST /changes/5/approve                   # The leave was held, since it extends the wait past the exercise
 
+**Before an upgrade, decide the waiting holds and stop every earlier build.** A hold's figures come from the build that logged it, and a build that's left running goes on applying its own rules.
+
+**A milestone can't be certified if its holders' records are too large.** With 4 exercised grants and 260 arrangements each, it works for 300 holders, in under a second. For 1,000 it gets 500 for lack of memory, and nothing changes.
+
 ## How options are earned
 - A grant earns in installments of `installment_months` of full-time work, over `vesting_months`. The running total is rounded down, and the last installment brings the rest.
 - A grant's months run from one monthly anniversary to the next. Each day of unpaid leave pushes the later anniversaries back a day, and belongs to no month.
@@ -91,6 +95,8 @@ Position and if-left have `holds`, beside `total` and `grants`. It lists the cha
 
 ## Deciding a hold
 Whoever entered a correction can't approve it, even if they've since been made a director (403 `own_change`). They may reject it. A director may approve their own change to a certification, since a board may have only one director.
+
+A director can't approve or reject a hold on their own record (403 `own_record`). So a hold on the only director's record needs the operator to make a second director.
 
 An approval gets 409 `out_of_date`, and changes nothing, in any of these cases. The correction stays held until a director rejects it, and can then be entered again.
 - Since it was held, another change has been applied or approved that bears on a grant in its `undoes`, even if that was then reversed. That's a change to the grant or its exercises, to its holder's arrangements or departure, or to the certification of a milestone that it names now, or would once it's corrected.
@@ -162,7 +168,7 @@ Postgres refuses a transaction that breaks one of these, whichever program sends
 - That `holds` lists just the changes that it should, including the one that an `awaiting_director` names for an exercise, and that the figures stay the same meanwhile. A statement that's read during an approval has either the hold or the new figures.
 - That an employee's log has just the changes that it should, including each one that has just altered what they earn.
 - That records and holds from before there were deadlines keep their figures, and so do records that already have options exercised twice.
-- What a hold blocks meanwhile, overlapping arrangements, dates that haven't come, mistyped queries, and the quotas.
+- What a hold blocks meanwhile, overlapping arrangements, dates that haven't come, grants that start after a departure, milestones' names that are taken, bad names, dates and queries, and the quotas.
 - That an employee sees nothing of a colleague's, on every route. A colleague and the operator also get the same replies, byte for byte, whether or not a person's record is added to. That leaves out timing, and what NOTES.md says that rule 7 allows: gaps in ids, and that a correction to a shared milestone was held.
 - That eight pairs of racing requests end as if one came first. Each pair is run at 71 offsets, and in about 16 orders of its tasks. Also that a hold that races a change to its grant is out of date just if it came first, and that a retry doesn't grant twice.
 - That the built server handles a record at every quota, even if it's overexercised throughout, and a milestone that 1,000 other people share, with 100,000 changes logged while its hold waits, and a statement and an employee's log with 1,100 holds. Also that `/lapsing` gets past 100,000 grants that have nothing left, which takes about 3 s.

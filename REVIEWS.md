@@ -1,4 +1,5 @@
 # Reviews
+The bug that these found has since been fixed, and the owner has settled all of their questions. README.md and NOTES.md say what holds today.
 
 ## 2027-01-07, at 79973aa
 **No bug was found.**
