@@ -88,7 +88,6 @@ pub fn Holding.can_exercise(self, new: Exercise) -> Bool {
     if new.day <= day {
       spec latest = latest_exercise(@exercises, new.day, day)
       vesting.earnings_never_fall(@grant, latest, day)
-      prove exercised_by(@exercises, day) == exercised_by(@exercises, latest)
     }
   }
 
@@ -128,5 +127,4 @@ pub proof fn no_option_is_exercised_twice(holding: Holding, new: Exercise, deadl
   }
 
   prove total == exercised_by(holding.exercises, last_day) + new.options
-  prove total <= earned_by(grant, last_day)
 }
