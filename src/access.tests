@@ -3,19 +3,19 @@ import server/access_test { Customer }
 import server/scenarios { Reply, anonymous }
 import server/two_worlds
 import ./grants { Trigger }
-import ./scenes { Company, company, grant_body, join, leave_body, part_time_body, with_server }
+import ./scenes {
+  Company, company, grant_body, join, leave_body, naming, part_time_body, with_server,
+}
 
 with scenarios, Keys, KeyChecks = scenes.server_keys()
 
 // An employee with one of each kind of record, and a held correction.
 fn set_up_employee(name: Str) -> Customer {
-  (admin, director, ann) = (join("admin", :administrator), join("director", :director), join(name))
-  grant_id = admin.client.post("/people/{ann.id}/grants", grant_body()).int_at("id")
-  firm = Company { admin, director, ann, grant_id }
+  firm = company(name)
+  Company { admin, director, ann, grant_id } = firm
 
   milestones = [1, 2].map(number => firm.add_milestone("Prototype {grant_id}.{number}"))
-  accelerations = milestones.map(milestone_id => Trigger { milestone_id, options: 1000 })
-  _ = firm.admin.client.put("/grants/{grant_id}", grant_body(accelerations: accelerations))
+  _ = firm.amend_grant(grant_body(accelerations: naming(milestones)))
   _ = firm.certify(milestones[0], "2026-06-01")
 
   spell_id = firm.arrange(part_time_body(50, "2026-06-01", "2026-06-30")).int_at("id")
@@ -46,7 +46,7 @@ test "no route shows an employee a colleague's options, or lets one role do anot
 
 // Gives Ann a second grant and one of each other kind of record. Returns a held correction.
 fn Company.fill_record(self) -> Reply {
-  expect @admin.client.post("/people/{@ann.id}/grants", grant_body(777)).status() == 201
+  expect @add_grant(grant_body(777)).status() == 201
   expect @arrange(part_time_body(50, "2026-06-01")).status() == 201
   expect @exercise("2026-02-01", 77).status() == 201
   expect @depart("2027-06-01", "2027-09-01").status() == 200
@@ -64,7 +64,7 @@ test "a colleague and the operator can't tell what's in someone's record" {
     _ = firm.certify(milestone_id, "2025-09-01")
     body =
       grant_body(accelerations: [Trigger { milestone_id, options: 500 }], expires_on: "2027-10-01")
-    _ = firm.admin.client.post("/people/{bo.id}/grants", body)
+    _ = firm.add_grant(body, holder: bo)
 
     _ = worlds.secretly(
       owner: firm.ann.client,
@@ -85,14 +85,12 @@ test "in a statement and the log, an employee sees just their own part of a mile
   with_server(() => {
     (firm, bo, cy) = (company(), join("bo"), join("cy"))
     milestone_id = firm.accelerate()
-    body = grant_body(accelerations: [Trigger { milestone_id, options: 1000 }])
-    for holder in [bo, cy] {
-      _ = firm.admin.client.post("/people/{holder.id}/grants", body)
-    }
+    body = grant_body(accelerations: naming([milestone_id]))
+    for holder in [bo, cy] { _ = firm.add_grant(body, holder) }
 
     _ = firm.certify(milestone_id, "2025-09-01")
     _ = firm.exercise("2026-01-01", 2200)
-    _ = Company { ..firm, grant_id: 2 }.exercise("2026-01-01", 1500)
+    _ = firm.exercise("2026-01-01", 1500, grant_id: 2)
 
     held = firm.certify(milestone_id, "2026-06-01")
     entry_path = "/changes/{held.int_at("change_id")}"

@@ -8,21 +8,18 @@ import ./database
 import ./grants { Trigger }
 import ./main
 import ./scenes {
-  Company, Someone, company, grant_body, join, leave_body, part_time_body, with_server,
+  Company, company, grant_body, grant_from_2022, join, leave_body, naming, part_time_body,
+  with_server,
 }
 
 with scenarios, Keys, KeyChecks = scenes.server_keys()
-
-fn Company.amend(self, options: Int, accelerations: List<Trigger> = []) -> Reply {
-  body = grant_body(options, "2022-01-01", accelerations: accelerations)
-  @admin.client.put("/grants/{@grant_id}", body)
-}
 
 // Ann has 4,800 options from 2022-01-01, and exercised 1,200 on the day that her wait ended.
 fn with_exercise(scene: fn(Company)) {
   with_server(() => {
     firm = company()
-    expect firm.amend(4800).status() == 200 and firm.exercise("2023-01-01", 1200).status() == 201
+    expect firm.amend_grant(grant_from_2022(4800)).status() == 200
+      and firm.exercise("2023-01-01", 1200).status() == 201
     scene(firm)
   })
 }
@@ -44,7 +41,7 @@ fn Company.logged(self, held: Reply) -> Reply {
 
 test "a smaller grant loses for good just the exercised options that it no longer has" {
   with_exercise(firm => {
-    held = firm.amend(1000)
+    held = firm.amend_grant(grant_from_2022(1000))
     expect at_stake(held) == (950, 200) and at_stake(firm.logged(held)) == (950, 200)
     expect at_stake(firm.admin.client.delete("/exercises/1")) == (1200, 1200)
     expect firm.director.decide("approve", held).json_at("undoes") == held.json_at("undoes")
@@ -68,7 +65,7 @@ test "a milestone only makes up a loss once it's certified" {
     }
 
     expect firm.depart("2023-01-02").status() == 200
-    held = firm.amend(2400, [Trigger { milestone_id, options: 1000 }])
+    held = firm.amend_grant(grant_from_2022(2400, naming([milestone_id])))
     expect at_stake(held) == (600, if is_certified { 0 } else { 600 })
   })
 }
@@ -102,9 +99,9 @@ test "a departure doesn't turn a day's delay into a loss, unless a director is s
 
 test "changes to other people, grants and milestones don't put a hold out of date" {
   with_exercise(firm => {
-    (held, admin, bo) = (firm.enter_leave(), firm.admin.client, join("bo"))
-    expect admin.post("/people/{bo.id}/arrangements", leave_body("2022-06-01")).status() == 201
-    expect admin.post("/people/{firm.ann.id}/grants", grant_body()).status() == 201
+    (held, bo) = (firm.enter_leave(), join("bo"))
+    expect firm.arrange(leave_body("2022-06-01"), holder: bo).status() == 201
+    expect firm.add_grant(grant_body()).status() == 201
     expect firm.certify(firm.add_milestone(), "2022-09-01").status() == 200
     expect firm.director.decide("approve", held).status() == 200
     expect firm.ann.earned("2023-01-01") == 0 and firm.ann.earned("2023-01-02") == 1200
@@ -125,7 +122,7 @@ test "approving either of two holds on a grant puts the other out of date" {
 fn with_milestone(scene: fn(Company)) {
   with_server(() => {
     firm = company()
-    _ = firm.amend(4800, [Trigger { milestone_id: firm.add_milestone(), options: 1000 }])
+    _ = firm.amend_grant(grant_from_2022(4800, naming([firm.add_milestone()])))
     _ = firm.certify(1, "2022-09-01")
     expect firm.exercise("2023-01-01", 2200).status() == 201
     scene(firm)
@@ -149,10 +146,13 @@ test "a hold stays out of date once the change is reversed, and still stops exer
   kind = each(0..4)
   with_milestone(firm => {
     (held, admin) = (firm.enter_leave(), firm.admin.client)
-    named: List<Trigger> = [Trigger { milestone_id: 1, options: 1000 }]
+    named = naming([1])
     (made, reversed) = match kind {
       0 => (firm.depart("2030-01-01"), admin.delete("/people/{firm.ann.id}/departure"))
-      1 => (firm.amend(9600, named), firm.amend(4800, named))
+      1 => (
+        firm.amend_grant(grant_from_2022(9600, named)),
+        firm.amend_grant(grant_from_2022(4800, named)),
+      )
       2 => (firm.certify(1, "2022-08-01"), firm.certify(1, "2022-09-01"))
       else => {
         added = firm.arrange(leave_body("2030-01-01"))
@@ -169,24 +169,21 @@ test "a hold stays out of date once the change is reversed, and still stops exer
 test "changes that were refused, rejected or are still held don't put a hold out of date" {
   with_exercise(firm => {
     held = firm.enter_leave()
-    expect firm.amend(4800, [Trigger { milestone_id: 9, options: 1 }]).status() == 400
+    expect firm.amend_grant(grant_from_2022(4800, [Trigger { milestone_id: 9, options: 1 }]))
+        .status()
+      == 400
     expect firm.director.decide("reject", firm.depart("2022-12-31")).status() == 200
-    expect firm.amend(1000).status() == 202
+    expect firm.amend_grant(grant_from_2022(1000)).status() == 202
     expect firm.director.decide("approve", held).status() == 200
   })
-}
-
-// Gives Ann grant 2, which names milestone 1, and exercise 2, of this many of its options.
-fn Company.add_second_grant(self, exercised: Int) {
-  body = grant_body(4800, "2022-01-01", accelerations: [Trigger { milestone_id: 1, options: 1000 }])
-  grant_id = @admin.client.post("/people/{@ann.id}/grants", body).int_at("id")
-  expect Company { ..self, grant_id }.exercise("2023-01-01", exercised).status() == 201
 }
 
 test "removing a grant or its exercise only puts a hold out of date if that lists the grant" {
   (path, is_listed) = (each("/grants/2", "/exercises/2"), each(false, true))
   with_milestone(firm => {
-    firm.add_second_grant(exercised: if is_listed { 2200 } else { 1200 })
+    grant_id = firm.add_grant(grant_from_2022(4800, naming([1]))).int_at("id")
+    exercised = if is_listed { 2200 } else { 1200 }
+    expect firm.exercise("2023-01-01", exercised, grant_id).status() == 201
     held = firm.certify(1, "2023-01-02")
     expect firm.director.decide("approve", firm.admin.client.delete(path)).status() == 200
     if is_listed { return firm.expect_out_of_date(held) }
@@ -196,26 +193,22 @@ test "removing a grant or its exercise only puts a hold out of date if that list
 
 test "a hold is out of date if it would now undo options of a grant that it doesn't list" {
   with_milestone(firm => {
-    firm.add_second_grant(exercised: 1200)
+    grant_id = firm.add_grant(grant_from_2022(4800, naming([1]))).int_at("id")
+    expect firm.exercise("2023-01-01", 1200, grant_id).status() == 201
     held = firm.certify(1, "2023-01-02")
-    second = Company { ..firm, grant_id: 2 }
-    expect second.amend(2400, [Trigger { milestone_id: 1, options: 1000 }]).status() == 200
+    expect firm.amend_grant(grant_from_2022(2400, naming([1])), grant_id).status() == 200
     firm.expect_out_of_date(held)
   })
 }
 
 // ## A correction that names another milestone
 
-fn naming(milestone_ids: [Int]) -> List<Trigger> {
-  milestone_ids.map(milestone_id => Trigger { milestone_id, options: 1000 })
-}
-
 test "a day's delay doesn't become ten months because the new milestone's certification is gone" {
   with_milestone(firm => {
     other = firm.add_milestone("First sale")
     _ = firm.certify(other, "2023-01-02")
     _ = firm.depart("2024-01-01")
-    held = firm.amend(4800, naming([other]))
+    held = firm.amend_grant(grant_from_2022(4800, naming([other])))
     expect at_stake(held) == (1000, 0) and firm.uncertify(other).status() == 200
     firm.expect_out_of_date(held)
     expect firm.ann.earned("2024-01-01") == 3400
@@ -224,7 +217,9 @@ test "a day's delay doesn't become ten months because the new milestone's certif
     firm.expect_out_of_date(held)
 
     expect firm.director.decide("reject", held).status() == 200
-    expect firm.director.decide("approve", firm.amend(4800, naming([other]))).status() == 200
+    expect firm.director.decide("approve", firm.amend_grant(grant_from_2022(4800, naming([other]))))
+        .status()
+      == 200
     expect firm.ann.figures("2023-01-01", "overexercised") == [1000]
     expect firm.ann.figures("2023-01-02", "overexercised") == [0]
   })
@@ -235,7 +230,7 @@ test "certifying the new milestone puts the hold out of date, and certifying a t
   with_milestone(firm => {
     (other, third) = (firm.add_milestone("First sale"), firm.add_milestone("Patent"))
     _ = firm.depart("2023-01-01")
-    held = firm.amend(4800, naming([other]))
+    held = firm.amend_grant(grant_from_2022(4800, naming([other])))
     expect at_stake(held) == (1000, 1000)
     expect firm.certify(if is_third { third } else { other }, "2022-09-01").status() == 200
     if is_third {
@@ -245,7 +240,7 @@ test "certifying the new milestone puts the hold out of date, and certifying a t
 
     firm.expect_out_of_date(held)
     expect firm.director.decide("reject", held).status() == 200
-    expect firm.amend(4800, naming([other])).text_at("status") == "applied"
+    expect firm.amend_grant(grant_from_2022(4800, naming([other]))).text_at("status") == "applied"
   })
 }
 
@@ -259,8 +254,8 @@ test "a certification's change stops an approval just if the grant names it, bef
   with_exercise(firm => {
     for name in ["Prototype", "First sale"] { _ = firm.add_milestone(name) }
     if recertifying != :first { _ = firm.certify(2, "2023-02-01") }
-    _ = firm.amend(4800, naming(before))
-    held = firm.amend(2400, naming(after))
+    _ = firm.amend_grant(grant_from_2022(4800, naming(before)))
+    held = firm.amend_grant(grant_from_2022(2400, naming(after)))
     changed = if recertifying == :removed {
       firm.uncertify(2)
     } else {
@@ -540,11 +535,6 @@ test "a hold is listed until it's decided, even if it's out of date" {
   })
 }
 
-fn Company.add_grant(self, holder: Someone, milestone_ids: [Int]) -> Int {
-  body = grant_body(4800, "2022-01-01", accelerations: naming(milestone_ids))
-  @admin.client.post("/people/{holder.id}/grants", body).int_at("id")
-}
-
 test "a held change to a certification is listed once, for those whose grants name the milestone" {
   with_milestone(firm => {
     (held, fay) = (firm.uncertify(1), join("fay"))
@@ -553,12 +543,13 @@ test "a held change to a certification is listed once, for those whose grants na
     expect firm.logged(held).json_at("undoes") == `[{"grant_id":1,"options":1000,"for_good":0}]`
     firm.expect_holds(firm.entries([held]))
 
-    _ = firm.add_grant(firm.ann, [1])
-    _ = firm.add_grant(fay, [])
+    expect firm.add_grant(grant_from_2022(4800, naming([1]))).status() == 201
+    expect firm.add_grant(grant_from_2022(), holder: fay).status() == 201
     firm.expect_holds(firm.entries([held]))
     expect fay.holds() == "[]"
 
-    _ = firm.add_grant(fay, [firm.add_milestone("First sale")])
+    other = firm.add_milestone("First sale")
+    expect firm.add_grant(grant_from_2022(4800, naming([other])), holder: fay).status() == 201
     expect fay.holds() == "[]"
     expect firm.admin.client.get("/people/{fay.id}/position").json_at("holds") == "[]"
   })
@@ -580,7 +571,7 @@ test "a hold on a certification is listed while any grant names it, and shows a 
     expect firm.director.decide("approve", admin.delete("/grants/1")).status() == 200
     firm.expect_holds("[]")
 
-    _ = firm.add_grant(firm.ann, [1])
+    expect firm.add_grant(grant_from_2022(4800, naming([1]))).status() == 201
     firm.expect_holds(firm.entries([held]))
   })
 }

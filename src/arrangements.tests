@@ -38,7 +38,7 @@ test "leave may interrupt a part-time spell, but another percent may not" {
 test "someone who leaves after a year at half time keeps six months' options" {
   with_server(() => {
     firm = company()
-    _ = firm.admin.client.put("/grants/{firm.grant_id}", grant_body(starts_on: "2025-03-01"))
+    _ = firm.amend_grant(grant_body(starts_on: "2025-03-01"))
     expect firm.arrange(part_time_body(50, "2025-03-01")).status() == 201
     expect firm.ann.earned("2026-02-28") == 0 and firm.ann.earned("2026-03-01") == 600
 

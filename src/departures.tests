@@ -20,7 +20,7 @@ test "a leaver keeps what they were told that they would" {
 test "a departure also ends a grant that hasn't started" {
   with_server(() => {
     firm = company()
-    _ = firm.admin.client.post("/people/{firm.ann.id}/grants", grant_body(480, "2028-01-01", 0))
+    _ = firm.add_grant(grant_body(480, "2028-01-01", 0))
     _ = firm.depart("2027-03-01")
     expect firm.ann.position("2035-01-01") == (2600, 0, 2680)
   })
@@ -64,12 +64,12 @@ test "a new grant that starts after the departure is refused, and nothing is sav
     expect firm.depart("2024-01-01").status() == 200
     before = [path, "/changes"].map(each => admin.get(each).body)
 
-    reply = admin.post(path, grant_body(starts_on: "2024-01-02"))
+    reply = firm.add_grant(grant_body(starts_on: "2024-01-02"))
     expect reply.status() == 409 and reply.text_at("code") == "already_left"
     expect reply.contains("hired again") and reply.contains("new person")
     expect [path, "/changes"].map(each => admin.get(each).body) == before
 
-    expect admin.post(path, grant_body(starts_on: "2024-01-01")).status() == 201
+    expect firm.add_grant(grant_body(starts_on: "2024-01-01")).status() == 201
     expect firm.amend_grant(grant_body(100, "2025-01-01")).status() == 200
   })
 }
@@ -85,9 +85,9 @@ test "a new grant is refused just if the departure on record, past or to come, e
 
     starts_on = examples.date(left_on).plus_days(days_later) else panic("a bad date")
     body = grant_body(starts_on: starts_on.text())
-    expect firm.admin.client.post("/people/{bo.id}/grants", body).status() == 201
+    expect firm.add_grant(body, holder: bo).status() == 201
 
-    reply = firm.admin.client.post("/people/{firm.ann.id}/grants", body)
+    reply = firm.add_grant(body)
     if days_later > 0 {
       expect reply.text_at("code") == "already_left"
     } else {

@@ -68,7 +68,7 @@ test "someone who stays can exercise on the day of expiry, and not after it" {
 test "an exercise on record stays, even if part time hadn't earned it by its date" {
   with_server(() => {
     firm = company()
-    _ = firm.admin.client.put("/grants/{firm.grant_id}", grant_body(waiting_months: 0))
+    _ = firm.amend_grant(grant_body(waiting_months: 0))
     _ = firm.arrange(part_time_body(50, "2025-01-01"))
     expect firm.exercise("2025-12-31", 600).text_at("code") == "not_earned"
     with db.Pool = db.new_pool(), db.Db = test_db.of_scene() {

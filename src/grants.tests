@@ -28,7 +28,7 @@ test "only an administrator enters a grant" {
 
 test "terms that make no sense are refused" {
   with_server(() => {
-    Company { admin, ann, .. } = company()
+    firm = company()
     for body in [
       grant_body(options: 0),
       grant_body().replace("4800", "4800.5"),
@@ -40,17 +40,18 @@ test "terms that make no sense are refused" {
       grant_body(window_days: -1),
       grant_body(window_days: 3654),
     ] {
-      expect admin.client.post("/people/{ann.id}/grants", body).status() == 400
+      expect firm.add_grant(body).status() == 400
     }
   })
 }
 
 test "an administrator corrects a grant, or removes it" {
   with_server(() => {
-    Company { admin, ann, grant_id, .. } = company()
+    firm = company()
+    Company { admin, ann, grant_id, .. } = firm
     path = "/grants/{grant_id}"
     expect ann.client.put(path, grant_body(9600)).status() == 403
-    expect admin.client.put(path, grant_body(480)).status() == 200
+    expect firm.amend_grant(grant_body(480)).status() == 200
     expect ann.position() == (260, 220, 0)
     expect admin.client.delete(path).status() == 200 and ann.position() == (0, 0, 0)
     expect admin.client.delete(path).status() == 404
@@ -60,7 +61,7 @@ test "an administrator corrects a grant, or removes it" {
 test "a milestone accelerates the grants that name it, once it's certified" {
   with_server(() => {
     (firm, bo) = (company(), join("bo"))
-    _ = firm.admin.client.post("/people/{bo.id}/grants", grant_body())
+    _ = firm.add_grant(grant_body(), holder: bo)
     milestone_id = firm.accelerate()
     listed = firm.ann.client.get("/people/{firm.ann.id}/grants")
     expect listed.int_at("0.accelerations.0.options") == 1000 and firm.ann.earned() == 2600
@@ -69,7 +70,7 @@ test "a milestone accelerates the grants that name it, once it's certified" {
     expect firm.ann.earned("2026-06-14") == 1700 and firm.ann.earned("2026-06-15") == 2700
     expect bo.earned("2026-06-15") == 1700
 
-    _ = firm.admin.client.put("/grants/{firm.grant_id}", grant_body())
+    _ = firm.amend_grant(grant_body())
     expect firm.ann.earned("2026-06-15") == 1700
   })
 }
@@ -85,7 +86,7 @@ test "an acceleration has to fit its grant, and name a milestone once" {
     ]
     for accelerations in bad {
       body = grant_body(accelerations: accelerations)
-      expect firm.admin.client.post("/people/{firm.ann.id}/grants", body).status() == 400
+      expect firm.add_grant(body).status() == 400
     }
 
     expect firm.ann.position() == (2600, 2200, 0)
@@ -94,11 +95,11 @@ test "an acceleration has to fit its grant, and name a milestone once" {
 
 test "an expiry and a window are read back, and may be null or left out" {
   with_server(() => {
-    Company { admin, ann, .. } = company()
-    path = "/people/{ann.id}/grants"
+    firm = company()
+    (ann, path) = (firm.ann, "/people/{firm.ann.id}/grants")
     body = grant_body(expires_on: "2025-01-01", window_days: 3653)
-    expect admin.client.post(path, body).status() == 201
-    expect admin.client.put("/grants/1", grant_body(window_days: 0)).status() == 200
+    expect firm.add_grant(body).status() == 201
+    expect firm.amend_grant(grant_body(window_days: 0)).status() == 200
 
     usual = `{"options":4800,"starts_on":"2025-01-01","waiting_months":12,"vesting_months":48,`
       + `"installment_months":1`
@@ -107,7 +108,7 @@ test "an expiry and a window are read back, and may be null or left out" {
       == usual + `,"expires_on":"2025-01-01","window_days":3653}`
 
     for id, ending in [`}}`, `,"expires_on":null,"window_days":null}}`] {
-      expect admin.client.put("/grants/{id + 1}", `{"terms":` + usual + ending).status() == 200
+      expect firm.amend_grant(`{"terms":` + usual + ending, grant_id: id + 1).status() == 200
       expect ann.client.get(path).json_at("{id}.terms") == usual + "}"
     }
   })

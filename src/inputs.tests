@@ -24,8 +24,7 @@ test "a name that's a space, or has a NUL, is refused with its field" {
 test "a grant or a departure in the year 0000 is refused with its field" {
   with_server(() => {
     (firm, body) = (company(), grant_body(starts_on: "0000-01-01"))
-    expect refused_field(firm.admin.client.post("/people/{firm.ann.id}/grants", body))
-      == "terms.starts_on"
+    expect refused_field(firm.add_grant(body)) == "terms.starts_on"
     expect refused_field(firm.depart("0000-01-01")) == "left_on"
   })
 }
@@ -61,7 +60,7 @@ fn Company.send_date(self, date: Str) -> List<(Text, Reply)> {
     ("terms.starts_on", grant_body(starts_on: date)),
     ("terms.expires_on", grant_body(starts_on: first, expires_on: date)),
   ] {
-    replies.push((field, admin.post("/people/{@ann.id}/grants", body)))
+    replies.push((field, @add_grant(body)))
     replies.push((field, @amend_grant(body)))
   }
 

@@ -5,21 +5,9 @@ import server/scenarios
 import server/test_db
 import ./database
 import ./main
-import ./scenes {
-  Company, Someone, company_with_deadlines, grant_body, join, lapsing_grant, with_server,
-}
+import ./scenes { Someone, company_with_deadlines, grant_body, join, lapsing_grant, with_server }
 
 with scenarios, Keys, KeyChecks = scenes.server_keys()
-
-// Returns the company as it is for a new holder.
-fn Company.hire(self, name: Str, grant: Str = lapsing_grant()) -> Company {
-  holder = join(name)
-  Company {
-    ..self,
-    ann: holder,
-    grant_id: @admin.client.post("/people/{holder.id}/grants", grant).int_at("id"),
-  }
-}
 
 // Returns the ids of the grants on each page.
 fn Someone.pages(self, query: Str) -> List<List<Int>> {
@@ -39,10 +27,14 @@ test "officers see everyone whose options lapse in a period, and an employee see
     firm = company_with_deadlines()
     _ = firm.depart("2024-01-01")
     _ = firm.exercise("2024-03-31", 400)
-    (fay, gus) = (firm.hire("fay"), firm.hire("gus"))
-    _ = fay.depart("2023-12-01")
-    _ = gus.depart("2024-01-01")
-    _ = gus.exercise("2024-01-01", 2400)
+    (fay, gus) = (join("fay"), join("gus"))
+    for holder in [fay, gus] {
+      expect firm.add_grant(lapsing_grant(), holder).status() == 201
+    }
+
+    _ = firm.depart("2023-12-01", holder: fay)
+    _ = firm.depart("2024-01-01", holder: gus)
+    _ = firm.exercise("2024-01-01", 2400, grant_id: 3)
 
     (director, period) = (firm.director, "from=2024-02-29&to=2024-03-31")
     expect director.client.get("/lapsing?{period}").json_at("items")
@@ -52,17 +44,23 @@ test "officers see everyone whose options lapse in a period, and an employee see
     expect director.pages("from=2024-03-01&to=2024-03-31") == [[1]]
     expect director.pages("from=2024-02-29&to=2024-02-29") == [[2]]
     expect firm.admin.pages(period) == [[1, 2]]
-    expect fay.ann.pages(period) == [[2]] and gus.ann.pages(period) == [[]]
+    expect fay.pages(period) == [[2]] and gus.pages(period) == [[]]
   })
 }
 
 test "the whole calendar has every deadline, and no grant that has none" {
   with_server(() => {
     firm = company_with_deadlines()
-    _ = firm.hire("stays", grant_body(window_days: 90))
-    _ = firm.hire("has no window", grant_body()).depart("2027-01-01")
-    _ = firm.hire("agreed", grant_body()).depart("2027-01-01", "2027-02-01")
-    _ = firm.hire("leaves last", grant_body(window_days: 3653)).depart("9999-12-01")
+    (stays, no_window) = (join("stays"), join("has no window"))
+    (agreed, leaves_last) = (join("agreed"), join("leaves last"))
+    expect firm.add_grant(grant_body(window_days: 90), holder: stays).int_at("id") == 2
+    expect firm.add_grant(grant_body(), holder: no_window).int_at("id") == 3
+    expect firm.add_grant(grant_body(), holder: agreed).int_at("id") == 4
+    expect firm.add_grant(grant_body(window_days: 3653), holder: leaves_last).int_at("id") == 5
+
+    _ = firm.depart("2027-01-01", holder: no_window)
+    _ = firm.depart("2027-01-01", "2027-02-01", holder: agreed)
+    _ = firm.depart("9999-12-01", holder: leaves_last)
     expect firm.director.pages("from=0000-01-01&to=9999-12-31") == [[1, 4, 5]]
     expect firm.director.pages("from=9999-12-31&to=9999-12-31") == [[5]]
   })

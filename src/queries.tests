@@ -8,7 +8,7 @@ test "a mistyped or empty date is refused, and isn't taken for today" {
   page = each("position", "if-left")
   with_server(() => {
     firm = company()
-    _ = firm.admin.client.put("/grants/{firm.grant_id}", grant_body(starts_on: "2022-01-01"))
+    _ = firm.amend_grant(grant_body(starts_on: "2022-01-01"))
     (ann, path) = (firm.ann.client, "/people/{firm.ann.id}/{page}")
     expect refused_field(ann.get("{path}?date=2023-01-01")) == "date"
     expect refused_field(ann.get("{path}?on=")) == "on"

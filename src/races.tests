@@ -7,9 +7,8 @@ import server/db { Schema }
 import server/scenarios { Reply, set_peer, wait }
 import server/test_db
 import ./database
-import ./grants { Trigger }
 import ./main
-import ./scenes { Company, Someone, grant_body, leave_body, part_time_body, with_token }
+import ./scenes { Company, grant_body, leave_body, naming, part_time_body, with_token }
 
 with scenarios, Keys, KeyChecks = scenes.server_keys()
 
@@ -45,8 +44,7 @@ fn Company.send(self, request: Request) -> Reply {
     :exercise_later => @exercise("2026-01-02", 1200)
     :depart_at_once => @depart("2026-01-01", exercise_until: "2026-01-01")
     :uncertify(milestone_id) => @uncertify(milestone_id)
-    :swap_milestone =>
-      @amend_grant(grant_body(accelerations: [Trigger { milestone_id: 2, options: 1000 }]))
+    :swap_milestone => @amend_grant(grant_body(accelerations: naming([2])))
     :work_at(percent) => @arrange(part_time_body(percent, "2025-01-01"))
     :approve => @director.client.post("/changes/2/approve", "")
     :reject => with_token("other", "other").post("/changes/2/reject", "")
@@ -183,9 +181,7 @@ test "a hold that's entered as its grant changes is out of date just if it didn'
   set_time_limit(5m)
   (is_approval, lead) = (each(false, true), 2 * each(-longest_lead / 2..=longest_lead / 2))
   with_company([:exercise(2200)], firm => {
-    if is_approval {
-      expect firm.admin.client.put("/grants/1", grant_body(400)).status() == 202
-    }
+    if is_approval { expect firm.amend_grant(grant_body(400)).status() == 202 }
 
     set_peer("sql", :slow(round_trip))
     (changed, held) = tasks.all(

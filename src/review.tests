@@ -1,15 +1,18 @@
 import json
 import keys { KeyChecks }
 import server/scenarios { Reply }
-import ./scenes { Company, company, grant_body, join, leave_body, part_time_body, with_server }
-import ./grants
+import ./scenes {
+  Company, company, grant_body, grant_from_2022, join, leave_body, naming, part_time_body,
+  with_server,
+}
 
 with scenarios, Keys, KeyChecks = scenes.server_keys()
 
 test "a holder sees who changed their options, and a colleague doesn't" {
   with_server(() => {
-    (Company { admin, ann, grant_id, .. }, bo) = (company(), join("bo"))
-    id = admin.client.put("/grants/{grant_id}", grant_body(480)).int_at("change_id")
+    (firm, bo) = (company(), join("bo"))
+    Company { admin, ann, grant_id, .. } = firm
+    id = firm.amend_grant(grant_body(480)).int_at("change_id")
     logged = ann.client.get("/changes/{id}")
     expect logged.int_at("made_by") == admin.id and logged.text_at("change.type") == "amend_grant"
     expect logged.int_at("change.grant.terms.options") == 480
@@ -65,7 +68,7 @@ fn Company.correct(self, correction: Correction) -> Reply {
     :late_leave => @arrange(leave_body("2025-06-01", "2025-06-30"))
     :late_part_time => @arrange(part_time_body(50, "2025-01-01", "2025-12-31"))
     :earlier_departure => @depart("2025-12-31")
-    :smaller_grant => @admin.client.put("/grants/{@grant_id}", grant_body(2400))
+    :smaller_grant => @amend_grant(grant_body(2400))
     :removed_grant => @admin.client.delete("/grants/{@grant_id}")
     :later_milestone => @certify(1, "2026-01-02")
     :removed_milestone => @director.client.delete("/milestones/1/certification")
@@ -122,15 +125,12 @@ test "options that are in dispute can't be exercised until a director decides" {
 test "a held correction to a milestone stops exercises on just the grants that name it" {
   with_server(() => {
     (firm, bo) = (company_with_exercise(), join("bo"))
-    trigger = grants.Trigger { milestone_id: 1, options: 1000 }
-    ids = [grant_body(accelerations: [trigger]), grant_body()].map(body => {
-      firm.admin.client.post("/people/{bo.id}/grants", body).int_at("id")
+    ids = [grant_body(accelerations: naming([1])), grant_body()].map(body => {
+      firm.add_grant(body, holder: bo).int_at("id")
     })
 
     _ = firm.correct(:removed_milestone)
-    body = `{"exercised_on":"2027-03-01","options":1}`
-    expect ids.map(id => firm.admin.client.post("/grants/{id}/exercises", body).status())
-      == [409, 201]
+    expect ids.map(id => firm.exercise("2027-03-01", 1, grant_id: id).status()) == [409, 201]
   })
 }
 
@@ -149,7 +149,7 @@ test "what's held can't be corrected again meanwhile, but the rest of the record
 // day's leave in the wait, so they're earned a day after that.
 fn company_with_early_exercise(starts_on: Str, exercised_on: Str) -> Company {
   firm = company()
-  _ = firm.admin.client.put("/grants/{firm.grant_id}", grant_body(starts_on: starts_on))
+  _ = firm.amend_grant(grant_body(starts_on: starts_on))
   expect firm.exercise(exercised_on, 1200).status() == 201
   expect firm.director.decide("approve", firm.arrange(leave_body(starts_on, starts_on))).status()
     == 200
@@ -172,7 +172,7 @@ test "an approved day's delay doesn't let an administrator take the options for 
     reply = if is_departure {
       firm.depart("2026-04-01")
     } else {
-      firm.admin.client.put("/grants/{firm.grant_id}", grant_body(1, "2026-03-01"))
+      firm.amend_grant(grant_body(1, "2026-03-01"))
     }
 
     expect reply.status() == 202 and reply.int_at("undoes.0.options") == 1200
@@ -257,15 +257,11 @@ fn types(page: Reply) -> List<Text> {
 test "a holder sees who removed their milestone's certification, and only their own loss" {
   with_server(() => {
     (firm, eve, fay) = (company(), join("eve"), join("fay"))
-    (ann, admin) = (firm.ann.client, firm.admin.client)
-    trigger = grants.Trigger { milestone_id: firm.add_milestone(), options: 1000 }
-    body = grant_body(starts_on: "2022-01-01", accelerations: [trigger])
-    grant_ids =
-      [eve, fay].map(holder => admin.post("/people/{holder.id}/grants", body).int_at("id"))
+    ann = firm.ann.client
+    body = grant_from_2022(4800, naming([firm.add_milestone()]))
+    grant_ids = [eve, fay].map(holder => firm.add_grant(body, holder).int_at("id"))
     _ = firm.certify(1, "2022-09-01")
-    for grant_id in grant_ids {
-      _ = Company { ..firm, grant_id }.exercise("2023-01-01", 2200)
-    }
+    for grant_id in grant_ids { _ = firm.exercise("2023-01-01", 2200, grant_id) }
 
     held = firm.uncertify(1)
     waiting = eve.client.get("/changes?status=held")

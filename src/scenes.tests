@@ -57,10 +57,11 @@ pub fn grant_body(
 // Ann holds the usual grant, which has earned 2,600 options when a scene begins.
 pub data Company { admin: Someone, director: Someone, ann: Someone, grant_id: Int }
 
-pub fn company() -> Company {
-  (admin, director, ann) = (join("admin", :administrator), join("director", :director), join("ann"))
-  grant_id = admin.client.post("/people/{ann.id}/grants", grant_body()).int_at("id")
-  Company { admin, director, ann, grant_id }
+pub fn company(holder_name: Str = "ann") -> Company {
+  (admin, director, ann) =
+    (join("admin", :administrator), join("director", :director), join(holder_name))
+  firm = Company { admin, director, ann, grant_id: 0 }
+  Company { ..firm, grant_id: firm.add_grant(grant_body()).int_at("id") }
 }
 
 // For a scene that starts from rows. These are people 1 to 3, and a person's token is their name.
@@ -71,6 +72,15 @@ pub fn company_on_record() -> Company {
     ann: Someone { id: 3, client: with_token("ann", "ann") },
     grant_id: 1,
   }
+}
+
+// Each of these milestones brings 1,000 options forward.
+pub fn naming(milestone_ids: [Int]) -> List<Trigger> {
+  milestone_ids.map(milestone_id => Trigger { milestone_id, options: 1000 })
+}
+
+pub fn grant_from_2022(options: Int = 4800, accelerations: List<Trigger> = []) -> Text {
+  grant_body(options, "2022-01-01", accelerations: accelerations)
 }
 
 // The usual grant from 2022, which expires after ten years and gives a leaver 90 days.
@@ -85,9 +95,17 @@ pub fn company_with_deadlines() -> Company {
   firm
 }
 
-pub fn Company.amend_grant(self, body: Str) -> Reply {
-  @admin.client.put("/grants/{@grant_id}", body)
+pub fn Company.add_grant(self, body: Str, holder: Someone? = none) -> Reply {
+  @admin.client.post("{@record_path(holder)}/grants", body)
 }
+
+pub fn Company.amend_grant(self, body: Str, grant_id: Int? = none) -> Reply {
+  @admin.client.put(@grant_path(grant_id), body)
+}
+
+// A change is to Ann's record, or her first grant, unless it names another.
+fn Company.record_path(self, holder: Someone?) -> Text { "/people/{holder?.id else @ann.id}" }
+fn Company.grant_path(self, grant_id: Int?) -> Text { "/grants/{grant_id else @grant_id}" }
 
 // Returns the person's total earned, unearned and forfeited options, as they see them.
 pub fn Someone.position(self, on: Str = "") -> (Int, Int, Int) {
@@ -127,13 +145,18 @@ pub fn part_time_body(percent: Int, starts_on: Str, ends_on: Str? = none) -> Tex
     .finish()
 }
 
-pub fn Company.arrange(self, body: Str) -> Reply {
-  @admin.client.post("/people/{@ann.id}/arrangements", body)
+pub fn Company.arrange(self, body: Str, holder: Someone? = none) -> Reply {
+  @admin.client.post("{@record_path(holder)}/arrangements", body)
 }
 
-pub fn Company.depart(self, left_on: Str, exercise_until: Str? = none) -> Reply {
+pub fn Company.depart(
+  self,
+  left_on: Str,
+  exercise_until: Str? = none,
+  holder: Someone? = none,
+) -> Reply {
   body = json.object().put("left_on", left_on).put("exercise_until", exercise_until).finish()
-  @admin.client.put("/people/{@ann.id}/departure", body)
+  @admin.client.put("{@record_path(holder)}/departure", body)
 }
 
 pub fn Company.add_milestone(self, name: Str = "Working prototype") -> Int {
@@ -152,14 +175,13 @@ pub fn Company.uncertify(self, milestone_id: Int) -> Reply {
 // Has Ann's grant bring 1,000 options forward on a new milestone, whose id this returns.
 pub fn Company.accelerate(self) -> Int {
   milestone_id = @add_milestone()
-  body = grant_body(accelerations: [Trigger { milestone_id, options: 1000 }])
-  expect @admin.client.put("/grants/{@grant_id}", body).status() == 200
+  expect @amend_grant(grant_body(accelerations: naming([milestone_id]))).status() == 200
   milestone_id
 }
 
-pub fn Company.exercise(self, exercised_on: Str, options: Int) -> Reply {
+pub fn Company.exercise(self, exercised_on: Str, options: Int, grant_id: Int? = none) -> Reply {
   body = json.object().put("exercised_on", exercised_on).put("options", options).finish()
-  @admin.client.post("/grants/{@grant_id}/exercises", body)
+  @admin.client.post("{@grant_path(grant_id)}/exercises", body)
 }
 
 // Returns a figure about the person's first grant, as of today.

@@ -1,7 +1,7 @@
 import keys { KeyChecks }
 import server/scenarios
 import ./scenes {
-  Company, company, company_with_deadlines, lapsing_grant, grant_body, join, parts, with_server,
+  Company, company, company_with_deadlines, grant_body, join, lapsing_grant, parts, with_server,
 }
 
 with scenarios, Keys, KeyChecks = scenes.server_keys()
@@ -19,8 +19,9 @@ test "an employee sees what they've earned today, or on any date" {
 
 test "each grant has its own waiting period" {
   with_server(() => {
-    Company { admin, ann, .. } = company()
-    _ = admin.client.post("/people/{ann.id}/grants", grant_body(480, "2026-03-02"))
+    firm = company()
+    ann = firm.ann
+    _ = firm.add_grant(grant_body(480, "2026-03-02"))
     today = ann.client.get("/people/{ann.id}/if-left")
     expect parts(today) == (2600, 0, 2680) and today.int_at("grants.1.forfeited") == 480
     expect parts(ann.client.get("/people/{ann.id}/if-left?on=2027-03-02")) == (2720, 0, 2560)
@@ -74,7 +75,7 @@ test "records at either end of the calendar are saved, and still add up" {
   with_server(() => {
     firm = company()
     path = "/grants/{firm.grant_id}"
-    expect firm.admin.client.put(path, grant_body(starts_on: starts_on)).status() == 200
+    expect firm.amend_grant(grant_body(starts_on: starts_on)).status() == 200
     expect firm.arrange(scenes.leave_body(other, other)).status() == 201
     expect firm.arrange(scenes.part_time_body(1, other)).status() == 201
     expect firm.depart("9999-12-31").status() == 200
@@ -104,7 +105,7 @@ test "a part-timer's schedule ends at expiry, and the rest of that grant is forf
     expect firm.amend_grant(lapsing_grant("2032-01-01")).status() == 200
     expect ann.figures("2032-01-01", "forfeited exercisable") == [2400, 2400]
 
-    _ = firm.admin.client.post("/people/{ann.id}/grants", grant_body(starts_on: "2022-01-01"))
+    _ = firm.add_grant(grant_body(starts_on: "2022-01-01"))
     expect ann.position("2037-01-01") == (2400 + 3600, 1200, 2400)
   })
 }
@@ -136,7 +137,7 @@ test "a position's deadline follows the departure on record, and if-left's only 
   with_server(() => {
     firm = company_with_deadlines()
     ann = firm.ann
-    _ = firm.admin.client.post("/people/{ann.id}/grants", grant_body(starts_on: "2022-01-01"))
+    _ = firm.add_grant(grant_body(starts_on: "2022-01-01"))
     expect ann.deadlines("2024-01-01") == ["2031-12-31", "null"]
     expect ann.deadlines("2024-01-01", "if-left") == ["2024-03-31", "null"]
 
