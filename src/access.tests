@@ -14,7 +14,8 @@ fn set_up_employee(name: Str) -> Customer {
   firm = company(name)
   Company { admin, director, ann, grant_id } = firm
 
-  milestones = [1, 2].map(number => firm.add_milestone("Prototype {grant_id}.{number}"))
+  milestones =
+    [1, 2].map(number => firm.add_milestone("Prototype {grant_id}.{number}").int_at("id"))
   _ = firm.amend_grant(grant_body(accelerations: naming(milestones)))
   _ = firm.certify(milestones[0], "2026-06-01")
 
@@ -125,7 +126,7 @@ test "a former officer can't get a reply again by repeating its request" {
     _ = firm.exercise("2026-01-01", 1200)
     client = firm.admin.client.with_header("idempotency-key", "k")
     expect client.delete("/grants/{firm.grant_id}").int_at("undoes.0.options") == 1200
-    _ = scenes.operator().put("/people/{firm.admin.id}", `{"name":"admin","role":"employee"}`)
+    firm.admin.become(:employee)
     again = client.delete("/grants/{firm.grant_id}")
     expect again.text_at("code") == "already_done" and not again.contains("undoes")
   })

@@ -6,7 +6,9 @@ import server/scenarios
 import server/test_db
 import ./database
 import ./main
-import ./scenes { company, company_with_deadlines, grant_body, join, part_time_body, with_server }
+import ./scenes {
+  company, company_with_deadlines, grant_body, grant_from_2022, join, part_time_body, with_server,
+}
 
 with scenarios, Keys, KeyChecks = scenes.server_keys()
 
@@ -14,7 +16,7 @@ test "exercised options stay earned, and can't be exercised again" {
   with_server(() => {
     firm = company()
     expect firm.exercise("2027-03-01", 2000).status() == 201
-    expect firm.ann.figure("exercised") == 2000 and firm.ann.figure("exercisable") == 600
+    expect firm.ann.figures("exercised exercisable") == [2000, 600]
     expect firm.ann.position() == (2600, 2200, 0)
     expect firm.exercise("2026-01-01", 601).text_at("code") == "not_earned"
     expect firm.exercise("2026-01-01", 600).status() == 201
@@ -81,7 +83,7 @@ test "an exercise on record stays, even if part time hadn't earned it by its dat
     then = firm.ann.client.get("/people/{firm.ann.id}/position?on=2025-12-31")
     expect then.int_at("grants.0.earned") == 500 and then.int_at("grants.0.exercised") == 600
     expect then.int_at("grants.0.overexercised") == 100
-    expect firm.ann.figure("overexercised") == 0 and firm.ann.figure("exercisable") == 700
+    expect firm.ann.figures("overexercised exercisable") == [0, 700]
     expect firm.exercise("2026-01-01", 1).text_at("code") == "not_earned"
 
     // The shortfall holds up no other change, and what has made it up is protected.
@@ -94,7 +96,7 @@ test "exercises that are entered at once don't share options" {
   with_server(() => {
     firm = company()
     statuses = tasks.map_index(4, _ => firm.exercise("2027-03-01", 1000).status())
-    expect statuses.sorted() == [201, 201, 409, 409] and firm.ann.figure("exercised") == 2000
+    expect statuses.sorted() == [201, 201, 409, 409] and firm.ann.figures("exercised") == [2000]
   })
 }
 
@@ -114,16 +116,17 @@ test "a whole grant whose exercise was made late is shown as exercisable, but ha
     firm = company_with_deadlines()
     _ = firm.exercise("2027-01-01", 4800)
     expect firm.director.decide("approve", firm.depart("2026-01-01")).status() == 200
-    expect firm.ann.figures("2026-04-01", "exercisable") == [4800]
+    expect firm.ann.figures("exercisable", on: "2026-04-01") == [4800]
     expect firm.exercise("2026-04-01", 1).text_at("code") == "not_earned"
-    expect firm.ann.figures("2027-01-01", "exercised overexercised lapsed") == [4800, 4800, 4800]
+    expect firm.ann.figures("exercised overexercised lapsed", on: "2027-01-01")
+      == [4800, 4800, 4800]
   })
 }
 
 test "options whose exercise was made late aren't exercised again" {
   with_server(() => {
     (firm, names) = (company(), "exercised overexercised lapsed")
-    endless = grant_body(starts_on: "2022-01-01")
+    endless = grant_from_2022()
     _ = firm.amend_grant(endless)
     expect firm.exercise("2026-06-01", 4800).status() == 201
     held = firm.amend_grant(grant_body(starts_on: "2022-01-01", expires_on: "2026-05-31"))
@@ -134,9 +137,9 @@ test "options whose exercise was made late aren't exercised again" {
       expect reply.status() == 409 and reply.text_at("code") == "not_earned"
     }
 
-    expect firm.ann.figures("2026-06-01", names) == [4800, 4800, 4800]
+    expect firm.ann.figures(names, on: "2026-06-01") == [4800, 4800, 4800]
     expect firm.amend_grant(endless).status() == 200
-    expect firm.ann.figures("2026-06-01", names) == [4800, 0, 0]
+    expect firm.ann.figures(names, on: "2026-06-01") == [4800, 0, 0]
   })
 }
 
@@ -152,12 +155,12 @@ test "a late exercise leaves the rest to exercise, and is re-dated once its remo
     reply = firm.exercise("2024-03-30", 301)
     expect reply.status() == 409 and reply.text_at("code") == "not_earned"
     expect firm.exercise("2024-03-30", 300).status() == 201
-    expect firm.ann.figures("2024-04-01", names) == [2300, 2300, 2000, 2000]
+    expect firm.ann.figures(names, on: "2024-04-01") == [2300, 2300, 2000, 2000]
 
     removal = firm.admin.client.delete("/exercises/{late_id}")
     expect firm.director.decide("approve", removal).status() == 200
     expect firm.exercise("2024-03-30", 2000).status() == 201
-    expect firm.ann.figures("2024-04-01", names) == [2300, 2300, 0, 0]
+    expect firm.ann.figures(names, on: "2024-04-01") == [2300, 2300, 0, 0]
   })
 }
 
@@ -183,7 +186,7 @@ test "a record that already has options exercised twice keeps its figures, and t
   test_db.run(main.main, steps, inserts: [first_exercise, second_exercise], () => {
     firm = scenes.company_on_record()
     (ann, names) = (firm.ann, "earned exercised overexercised exercisable lapsed")
-    expect ann.figures("2024-04-01", names) == [2300, 2700, 400, 0, 0]
+    expect ann.figures(names, on: "2024-04-01") == [2300, 2700, 400, 0, 0]
     expect ann.client.get("/lapsing?from=2024-01-01&to=2024-12-31").json_at("items") == "[]"
     expect firm.exercise("2024-03-30", 1).text_at("code") == "not_earned"
 
@@ -192,6 +195,6 @@ test "a record that already has options exercised twice keeps its figures, and t
     expect firm.director.decide("reject", held).status() == 200
 
     expect firm.depart("2024-02-01").status() == 200
-    expect ann.figures("2024-04-01", names) == [2400, 2700, 300, 0, 0]
+    expect ann.figures(names, on: "2024-04-01") == [2400, 2700, 300, 0, 0]
   })
 }

@@ -78,7 +78,7 @@ test "a milestone accelerates the grants that name it, once it's certified" {
 test "an acceleration has to fit its grant, and name a milestone once" {
   with_server(() => {
     firm = company()
-    fair = Trigger { milestone_id: firm.add_milestone(), options: 4800 }
+    fair = Trigger { milestone_id: firm.add_milestone().int_at("id"), options: 4800 }
     bad: List<List<Trigger>> = [
       [Trigger { ..fair, options: 4801 }],
       [Trigger { ..fair, milestone_id: 99 }],

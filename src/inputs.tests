@@ -71,7 +71,7 @@ fn Company.send_date(self, date: Str) -> List<(Text, Reply)> {
 
   replies.push(("left_on", @depart(date)))
   replies.push(("exercise_until", @depart(first, date)))
-  replies.push(("achieved_on", @certify(@add_milestone(), date)))
+  replies.push(("achieved_on", @certify(@add_milestone().int_at("id"), date)))
   replies.push(("exercised_on", @exercise(date, 1)))
   replies
 }

@@ -1,4 +1,3 @@
-import json
 import keys { KeyChecks }
 import sql { Sql }
 import tasks
@@ -7,14 +6,14 @@ import server/scenarios { Reply, set_peer }
 import server/test_db
 import ./database
 import ./main
-import ./scenes { Company, company, with_server }
+import ./scenes { company, with_server }
 
 with scenarios, Keys, KeyChecks = scenes.server_keys()
 
 test "a director certifies a milestone, and can take that back" {
   with_server(() => {
     firm = company()
-    id = firm.add_milestone()
+    id = firm.add_milestone().int_at("id")
     expect firm.certify(id, "2027-03-01").status() == 200
     expect firm.ann.client.get("/milestones").text_at("items.0.achieved_on") == "2027-03-01"
 
@@ -27,7 +26,7 @@ test "a director certifies a milestone, and can take that back" {
 test "nobody but a director certifies, and not in advance" {
   with_server(() => {
     firm = company()
-    id = firm.add_milestone()
+    id = firm.add_milestone().int_at("id")
     for client in [firm.admin.client, firm.ann.client] {
       path = "/milestones/{id}/certification"
       expect client.put(path, `{"achieved_on":"2026-01-01"}`).status() == 403
@@ -48,10 +47,6 @@ test "only an administrator names a milestone, and each name is used once" {
   })
 }
 
-fn Company.name_milestone(self, name: Str) -> Reply {
-  @admin.client.post("/milestones", json.object().put("name", name).finish())
-}
-
 fn is_taken(reply: Reply) -> Bool {
   reply.status() == 409 and reply.text_at("code") == "name_taken"
 }
@@ -59,9 +54,9 @@ fn is_taken(reply: Reply) -> Bool {
 test "a name is also taken in another case, or with a space at its end" {
   with_server(() => {
     firm = company()
-    expect firm.name_milestone("Prototype").status() == 201
-    for name in ["prototype", "Prototype "] { expect is_taken(firm.name_milestone(name)) }
-    expect firm.name_milestone("Prototype 2").status() == 201
+    expect firm.add_milestone("Prototype").status() == 201
+    for name in ["prototype", "Prototype "] { expect is_taken(firm.add_milestone(name)) }
+    expect firm.add_milestone("Prototype 2").status() == 201
   })
 }
 
@@ -76,7 +71,7 @@ test "a name is taken just if it differs from another only in ASCII case, or spa
       .filter(name => not name.is_blank())
     var saved = List<Text>()
     for name in if is_reversed { names.reversed() } else { names } {
-      reply = firm.name_milestone(name)
+      reply = firm.add_milestone(name)
       if saved.any(other => other.trim().equals_no_case_ascii(name.trim())) {
         expect is_taken(reply)
       } else {
@@ -95,7 +90,7 @@ test "of several names that look the same and are sent at once, one is saved" {
   with_server(() => {
     (firm, names) = (company(), ["Prototype", "Prototype", "prototype", " PROTOTYPE "])
     set_peer("sql", :slow(10ms))
-    replies = tasks.map_index(names.size, at => firm.name_milestone(names[at]))
+    replies = tasks.map_index(names.size, at => firm.add_milestone(names[at]))
     expect replies.count(reply => is_taken(reply)) == names.size - 1
     expect firm.ann.client.get("/milestones").int_at("items.size") == 1
   })
@@ -109,7 +104,7 @@ const rows_with_like_names: Sql = """
 test "names that are on record stay as they are, and are taken" {
   test_db.run(main.main, database.Migrations.steps, inserts: [rows_with_like_names], () => {
     firm = scenes.company_on_record()
-    expect is_taken(firm.name_milestone("Prototype"))
+    expect is_taken(firm.add_milestone("Prototype"))
     expect firm.admin.client.get("/milestones").json_at("items")
       == `[{"id":1,"name":"prototype"},{"id":2,"name":"Prototype "},{"id":3,"name":" "}]`
   })

@@ -1,6 +1,6 @@
 import keys { KeyChecks }
 import server/scenarios
-import ./scenes { company, grant_body, parts, refused_field, with_server }
+import ./scenes { company, grant_from_2022, parts, refused_field, with_server }
 
 with scenarios, Keys, KeyChecks = scenes.server_keys()
 
@@ -8,7 +8,7 @@ test "a mistyped or empty date is refused, and isn't taken for today" {
   page = each("position", "if-left")
   with_server(() => {
     firm = company()
-    _ = firm.amend_grant(grant_body(starts_on: "2022-01-01"))
+    _ = firm.amend_grant(grant_from_2022())
     (ann, path) = (firm.ann.client, "/people/{firm.ann.id}/{page}")
     expect refused_field(ann.get("{path}?date=2023-01-01")) == "date"
     expect refused_field(ann.get("{path}?on=")) == "on"

@@ -2,8 +2,8 @@ import json
 import keys { KeyChecks }
 import server/scenarios { Reply }
 import ./scenes {
-  Company, company, grant_body, grant_from_2022, join, leave_body, naming, part_time_body,
-  with_server,
+  Company, company, company_with_exercise, company_with_milestone, grant_body, grant_from_2022,
+  join, leave_body, naming, part_time_body, with_server,
 }
 
 with scenarios, Keys, KeyChecks = scenes.server_keys()
@@ -44,14 +44,6 @@ test "a retry doesn't grant twice, even if a reply is lost" {
 
 // ## Holding
 
-// Ann exercised all that she had on 2026-01-01, which was 1,200 options and 1,000 for a milestone.
-fn company_with_exercise() -> Company {
-  firm = company()
-  _ = firm.certify(firm.accelerate(), "2025-09-01")
-  expect firm.exercise("2026-01-01", 2200).status() == 201
-  firm
-}
-
 table Correction    | undone: Int | for_good: Int {
   late_leave        | 2200        | 0
   late_part_time    | 600         | 0
@@ -83,7 +75,7 @@ fn Company.on_exercise_day(self) -> Text {
 test "each kind of correction that undoes an exercise is held and listed, and alters no figure" {
   correction = each(Correction.all)
   with_server(() => {
-    firm = company_with_exercise()
+    firm = company_with_milestone(starts_in: 2025)
     before = firm.on_exercise_day()
     reply = firm.correct(correction)
     expect reply.status() == 202 and reply.text_at("status") == "held"
@@ -94,7 +86,7 @@ test "each kind of correction that undoes an exercise is held and listed, and al
       .finish()
     expect reply.json_at("undoes") == "[{entry}]"
 
-    logged = firm.director.client.get("/changes/{reply.int_at("change_id")}").body
+    logged = firm.director.entry(reply).body
     expect firm.on_exercise_day() == before.replace(`"holds":[]`, "\"holds\":[{logged}]")
 
     held = firm.director.client.get("/changes?status=held")
@@ -105,7 +97,7 @@ test "each kind of correction that undoes an exercise is held and listed, and al
 
 test "a correction that only takes unexercised options applies at once" {
   with_server(() => {
-    firm = company_with_exercise()
+    firm = company_with_milestone(starts_in: 2025)
     expect firm.arrange(leave_body("2026-01-01", "2026-12-31")).text_at("status") == "applied"
     expect firm.depart("2026-01-01").text_at("status") == "applied"
     expect firm.ann.position() == (2200, 0, 2600)
@@ -114,7 +106,7 @@ test "a correction that only takes unexercised options applies at once" {
 
 test "options that are in dispute can't be exercised until a director decides" {
   with_server(() => {
-    firm = company_with_exercise()
+    firm = company_with_milestone(starts_in: 2025)
     held = firm.correct(each(Correction.all))
     expect firm.exercise("2027-03-01", 1).text_at("code") == "awaiting_director"
     _ = firm.director.decide("reject", held)
@@ -124,7 +116,7 @@ test "options that are in dispute can't be exercised until a director decides" {
 
 test "a held correction to a milestone stops exercises on just the grants that name it" {
   with_server(() => {
-    (firm, bo) = (company_with_exercise(), join("bo"))
+    (firm, bo) = (company_with_milestone(starts_in: 2025), join("bo"))
     ids = [grant_body(accelerations: naming([1])), grant_body()].map(body => {
       firm.add_grant(body, holder: bo).int_at("id")
     })
@@ -136,7 +128,7 @@ test "a held correction to a milestone stops exercises on just the grants that n
 
 test "what's held can't be corrected again meanwhile, but the rest of the record can" {
   with_server(() => {
-    firm = company_with_exercise()
+    firm = company_with_milestone(starts_in: 2025)
     held = firm.correct(:earlier_departure)
     expect firm.depart("2027-01-01").text_at("code") == "awaiting_director"
     expect firm.arrange(leave_body("2026-06-01", "2026-06-30")).status() == 201
@@ -148,11 +140,9 @@ test "what's held can't be corrected again meanwhile, but the rest of the record
 // Ann exercised her first 1,200 options on the day that her wait ended. A director then approved a
 // day's leave in the wait, so they're earned a day after that.
 fn company_with_early_exercise(starts_on: Str, exercised_on: Str) -> Company {
-  firm = company()
-  _ = firm.amend_grant(grant_body(starts_on: starts_on))
-  expect firm.exercise(exercised_on, 1200).status() == 201
-  expect firm.director.decide("approve", firm.arrange(leave_body(starts_on, starts_on))).status()
-    == 200
+  firm = company_with_exercise(starts_on, exercised_on)
+  held = firm.arrange(leave_body(starts_on, starts_on))
+  expect firm.director.decide("approve", held).status() == 200
   firm
 }
 
@@ -185,7 +175,7 @@ test "an approved day's delay doesn't let an administrator take the options for 
 test "a held correction applies if it's approved, and not if it's rejected" {
   (correction, decision) = (each(Correction.all), each("approve", "reject"))
   with_server(() => {
-    firm = company_with_exercise()
+    firm = company_with_milestone(starts_in: 2025)
     before = firm.on_exercise_day()
     held = firm.correct(correction)
     expect firm.admin.decide(decision, held).status() == 403
@@ -193,7 +183,7 @@ test "a held correction applies if it's approved, and not if it's rejected" {
     expect firm.director.decide(decision, held).status() == 200
     expect (firm.on_exercise_day() == before) == (decision == "reject")
 
-    logged = firm.admin.client.get("/changes/{held.int_at("change_id")}")
+    logged = firm.admin.entry(held)
     expect logged.int_at("decided_by") == firm.director.id
     expect firm.director.decide("approve", held).text_at("code") == "not_held"
   })
@@ -204,7 +194,7 @@ test "what an approved correction undoes is shown, and later earning makes it up
     firm = company()
     _ = firm.exercise("2027-03-01", 2600)
     _ = firm.director.decide("approve", firm.arrange(leave_body("2026-06-01", "2026-06-30")))
-    expect firm.ann.position() == (2400, 2400, 0) and firm.ann.figure("overexercised") == 200
+    expect firm.ann.position() == (2400, 2400, 0) and firm.ann.figures("overexercised") == [200]
     expect firm.exercise("2026-01-01", 1).text_at("code") == "not_earned"
 
     later = firm.ann.client.get("/people/{firm.ann.id}/position?on=2027-03-31")
@@ -232,7 +222,7 @@ test "an approval doesn't cover a loss that has grown since the hold" {
 
 test "a correction to something that has since been removed is out of date" {
   with_server(() => {
-    firm = company_with_exercise()
+    firm = company_with_milestone(starts_in: 2025)
     held = firm.correct(:removed_exercise)
     _ = firm.director.decide("approve", firm.correct(:removed_grant))
     expect firm.director.decide("approve", held).text_at("code") == "out_of_date"
@@ -241,9 +231,9 @@ test "a correction to something that has since been removed is out of date" {
 
 test "a director doesn't decide on their own options" {
   with_server(() => {
-    firm = company_with_exercise()
+    firm = company_with_milestone(starts_in: 2025)
     held = firm.correct(:late_leave)
-    _ = scenes.operator().put("/people/{firm.ann.id}", `{"name":"ann","role":"director"}`)
+    firm.ann.become(:director)
     expect firm.ann.decide(each("approve", "reject"), held).text_at("code") == "own_record"
   })
 }
@@ -258,7 +248,7 @@ test "a holder sees who removed their milestone's certification, and only their 
   with_server(() => {
     (firm, eve, fay) = (company(), join("eve"), join("fay"))
     ann = firm.ann.client
-    body = grant_from_2022(4800, naming([firm.add_milestone()]))
+    body = grant_from_2022(4800, naming([firm.add_milestone().int_at("id")]))
     grant_ids = [eve, fay].map(holder => firm.add_grant(body, holder).int_at("id"))
     _ = firm.certify(1, "2022-09-01")
     for grant_id in grant_ids { _ = firm.exercise("2023-01-01", 2200, grant_id) }

@@ -34,6 +34,11 @@ pub fn join(name: Str, role: Role = :employee) -> Someone {
   Someone { id, client: with_token(name, token) }
 }
 
+pub fn Someone.become(self, role: Role) {
+  body = json.object().put("name", @client.get("/me").text_at("name")).put("role", role).finish()
+  expect operator().put("/people/{@id}", body).status() == 204
+}
+
 // 100 options a month for four years, after a wait of one.
 pub fn grant_body(
   options: Int = 4800,
@@ -95,6 +100,26 @@ pub fn company_with_deadlines() -> Company {
   firm
 }
 
+// Here Ann exercised her first 1,200 options on the day that her wait ended.
+pub fn company_with_exercise(
+  starts_on: Str = "2022-01-01",
+  wait_ends: Str = "2023-01-01",
+) -> Company {
+  firm = company()
+  expect firm.amend_grant(grant_body(starts_on: starts_on)).status() == 200
+  expect firm.exercise(wait_ends, 1200).status() == 201
+  firm
+}
+
+// Here she exercised 1,000 more that day, for milestone 1. It's certified for the September before.
+pub fn company_with_milestone(starts_in: Int = 2022) -> Company {
+  firm = company()
+  milestone_id = firm.accelerate(starts_on: "{starts_in}-01-01")
+  expect firm.certify(milestone_id, "{starts_in}-09-01").status() == 200
+  expect firm.exercise("{starts_in + 1}-01-01", 2200).status() == 201
+  firm
+}
+
 pub fn Company.add_grant(self, body: Str, holder: Someone? = none) -> Reply {
   @admin.client.post("{@record_path(holder)}/grants", body)
 }
@@ -107,11 +132,14 @@ pub fn Company.amend_grant(self, body: Str, grant_id: Int? = none) -> Reply {
 fn Company.record_path(self, holder: Someone?) -> Text { "/people/{holder?.id else @ann.id}" }
 fn Company.grant_path(self, grant_id: Int?) -> Text { "/grants/{grant_id else @grant_id}" }
 
-// Returns the person's total earned, unearned and forfeited options, as they see them.
-pub fn Someone.position(self, on: Str = "") -> (Int, Int, Int) {
+// Returns the person's own statement, for today if there's no date.
+fn Someone.statement(self, on: Str = "", page: Str = "position") -> Reply {
   query = if on.is_empty() { "" } else { "?on={on}" }
-  parts(@client.get("/people/{@id}/position{query}"))
+  @client.get("/people/{@id}/{page}{query}")
 }
+
+// Returns the person's total earned, unearned and forfeited options, as they see them.
+pub fn Someone.position(self, on: Str = "") -> (Int, Int, Int) { parts(@statement(on)) }
 
 pub fn Someone.earned(self, on: Str = "") -> Int { @position(on).0 }
 
@@ -159,8 +187,8 @@ pub fn Company.depart(
   @admin.client.put("{@record_path(holder)}/departure", body)
 }
 
-pub fn Company.add_milestone(self, name: Str = "Working prototype") -> Int {
-  @admin.client.post("/milestones", json.object().put("name", name).finish()).int_at("id")
+pub fn Company.add_milestone(self, name: Str = "Working prototype") -> Reply {
+  @admin.client.post("/milestones", json.object().put("name", name).finish())
 }
 
 pub fn Company.certify(self, milestone_id: Int, achieved_on: Str) -> Reply {
@@ -173,9 +201,10 @@ pub fn Company.uncertify(self, milestone_id: Int) -> Reply {
 }
 
 // Has Ann's grant bring 1,000 options forward on a new milestone, whose id this returns.
-pub fn Company.accelerate(self) -> Int {
-  milestone_id = @add_milestone()
-  expect @amend_grant(grant_body(accelerations: naming([milestone_id]))).status() == 200
+pub fn Company.accelerate(self, starts_on: Str = "2025-01-01") -> Int {
+  milestone_id = @add_milestone().int_at("id")
+  body = grant_body(starts_on: starts_on, accelerations: naming([milestone_id]))
+  expect @amend_grant(body).status() == 200
   milestone_id
 }
 
@@ -184,20 +213,15 @@ pub fn Company.exercise(self, exercised_on: Str, options: Int, grant_id: Int? = 
   @admin.client.post("{@grant_path(grant_id)}/exercises", body)
 }
 
-// Returns a figure about the person's first grant, as of today.
-pub fn Someone.figure(self, name: Str) -> Int {
-  @client.get("/people/{@id}/position").int_at("grants.0.{name}")
-}
-
 // Returns the figures that `names` lists about the person's first grant.
-pub fn Someone.figures(self, on: Str, names: Str) -> List<Int> {
-  statement = @client.get("/people/{@id}/position?on={on}")
+pub fn Someone.figures(self, names: Str, on: Str = "") -> List<Int> {
+  statement = @statement(on)
   names.words().map(name => statement.int_at("grants.0.{name}"))
 }
 
 // Returns each grant's `exercise_by`, or "null". `page` is "position" or "if-left".
 pub fn Someone.deadlines(self, on: Str, page: Str = "position") -> List<Text> {
-  statement = @client.get("/people/{@id}/{page}?on={on}")
+  statement = @statement(on, page)
   List.filled_by(
     statement.int_at("grants.size"),
     at => statement.json_at("grants.{at}.exercise_by").replace("\"", ""),
@@ -205,7 +229,12 @@ pub fn Someone.deadlines(self, on: Str, page: Str = "position") -> List<Text> {
 }
 
 // Returns the JSON of `holds` in the person's position, as they see it.
-pub fn Someone.holds(self) -> Text { @client.get("/people/{@id}/position").json_at("holds") }
+pub fn Someone.holds(self) -> Text { @statement().json_at("holds") }
+
+// Returns a change's entry in this person's log, given the reply to the change.
+pub fn Someone.entry(self, receipt: Reply) -> Reply {
+  @client.get("/changes/{receipt.int_at("change_id")}")
+}
 
 // `decision` is "approve" or "reject", and `held` is the reply to the correction.
 pub fn Someone.decide(self, decision: Str, held: Reply) -> Reply {

@@ -1,7 +1,8 @@
 import keys { KeyChecks }
 import server/scenarios
 import ./scenes {
-  Company, company, company_with_deadlines, grant_body, join, lapsing_grant, parts, with_server,
+  Company, company, company_with_deadlines, grant_body, grant_from_2022, join, lapsing_grant, parts,
+  with_server,
 }
 
 with scenarios, Keys, KeyChecks = scenes.server_keys()
@@ -100,12 +101,12 @@ test "a part-timer's schedule ends at expiry, and the rest of that grant is forf
     expect reply.int_at("unscheduled") == 2500
 
     expect ann.position("2031-12-30") == (2300, 2500, 0)
-    expect ann.figures("2031-12-31", "forfeited exercisable") == [2500, 2300]
-    expect ann.figures("2032-01-01", "exercisable lapsed") == [0, 2300]
+    expect ann.figures("forfeited exercisable", on: "2031-12-31") == [2500, 2300]
+    expect ann.figures("exercisable lapsed", on: "2032-01-01") == [0, 2300]
     expect firm.amend_grant(lapsing_grant("2032-01-01")).status() == 200
-    expect ann.figures("2032-01-01", "forfeited exercisable") == [2400, 2400]
+    expect ann.figures("forfeited exercisable", on: "2032-01-01") == [2400, 2400]
 
-    _ = firm.add_grant(grant_body(starts_on: "2022-01-01"))
+    _ = firm.add_grant(grant_from_2022())
     expect ann.position("2037-01-01") == (2400 + 3600, 1200, 2400)
   })
 }
@@ -117,19 +118,19 @@ test "a leaver's options lapse after the window, and come back if it's extended"
     _ = firm.depart("2024-01-01")
     _ = firm.exercise("2024-03-31", 400)
     expect ann.deadlines("2024-04-01") == ["2024-03-31"]
-    expect ann.figures("2024-03-31", names) == [2400, 2400, 400, 2000, 0]
-    expect ann.figures("2024-04-01", names) == [2400, 2400, 400, 0, 2000]
+    expect ann.figures(names, on: "2024-03-31") == [2400, 2400, 400, 2000, 0]
+    expect ann.figures(names, on: "2024-04-01") == [2400, 2400, 400, 0, 2000]
     expect ann.client.get("/people/{ann.id}/if-left").int_at("grants.0.lapsed") == 2000
     expect ann.client.get("/people/{ann.id}/position").json_at("total")
       == `{"granted":4800,"earned":2400,"unearned":0,"forfeited":2400}`
 
     expect firm.depart("2024-01-01", "2040-01-01").status() == 200
     expect ann.deadlines("2024-04-01") == ["2031-12-31"]
-    expect ann.figures("2024-04-01", names) == [2400, 2400, 400, 2000, 0]
+    expect ann.figures(names, on: "2024-04-01") == [2400, 2400, 400, 2000, 0]
 
     expect firm.depart("2024-01-01").status() == 200
     expect ann.deadlines("2024-04-01") == ["2024-03-31"]
-    expect ann.figures("2024-04-01", names) == [2400, 2400, 400, 0, 2000]
+    expect ann.figures(names, on: "2024-04-01") == [2400, 2400, 400, 0, 2000]
   })
 }
 
@@ -137,7 +138,7 @@ test "a position's deadline follows the departure on record, and if-left's only 
   with_server(() => {
     firm = company_with_deadlines()
     ann = firm.ann
-    _ = firm.add_grant(grant_body(starts_on: "2022-01-01"))
+    _ = firm.add_grant(grant_from_2022())
     expect ann.deadlines("2024-01-01") == ["2031-12-31", "null"]
     expect ann.deadlines("2024-01-01", "if-left") == ["2024-03-31", "null"]
 
