@@ -1,12 +1,7 @@
 // What a hold shows a director, and when they may approve it.
 import keys { KeyChecks }
-import sql { Sql }
-import server/db { Schema }
 import server/scenarios { Reply }
-import server/test_db
-import ./database
 import ./grants { Trigger }
-import ./main
 import ./scenes {
   Company, company_with_deadlines, company_with_exercise, company_with_milestone, grant_body,
   grant_from_2022, join, lapsing_grant, leave_body, naming, part_time_body, with_server,
@@ -283,88 +278,6 @@ test "whoever entered a correction can reject it" {
   })
 }
 
-// ## Holds from an earlier build
-
-// Each of four holders has the leave held, at noon, in changes 11 to 14. The first then left. The
-// next two had part time held earlier, which was approved after noon for one, and before it for the
-// other. A person's token is their name.
-const earlier_rows: Sql = """
-  insert into person (id, name, role, token_hash)
-    values (5, 'admin', 'administrator', null), (6, 'director', 'director', sha256('director'));
-  insert into person select n, n, 'employee' from generate_series(1, 4) n;
-  insert into option_grant select n, n, 4800, '2022-01-01', 12, 48, 1 from generate_series(1, 4) n;
-  insert into exercise select id, id, '2023-01-01', 1200 from option_grant;
-  insert into departure values (1, '2023-01-01');
-  insert into arrangement (person_id, kind, percent, starts_on, ends_on)
-    select n, 'part_time', 50, '2022-07-01', '2022-07-31' from generate_series(2, 3) n;
-
-  insert into change_log (id, person_id, change, status, undoes, made_by, made_at)
-    select first_id + n, n,
-      jsonb_build_object('type', 'add_arrangement', 'person_id', n, 'arrangement',
-        jsonb_build_object('kind', kind, 'percent', percent, 'starts_on', first, 'ends_on', last)),
-      'held', jsonb_build_array(jsonb_build_object('grant_id', n, 'options', options)),
-      5, made_at::timestamptz
-    from generate_series(1, 4) n, (values
-      (0, 'part_time', 50, '2022-07-01', '2022-07-31', 100, '2027-01-01 10:00Z'),
-      (10, 'unpaid_leave', null, '2022-06-01', '2022-06-01', 1200, '2027-01-01 12:00Z')
-    ) held (first_id, kind, percent, first, last, options, made_at)
-    where kind = 'unpaid_leave' or n in (2, 3);
-  update change_log set status = 'approved', decided_by = 6, decided_at = '2027-01-01 13:00Z'
-    where id = 2;
-  update change_log set status = 'approved', decided_by = 6, decided_at = '2027-01-01 11:00Z'
-    where id = 3;
-  insert into change_log (id, person_id, change, made_by) values
-    (15, 1, jsonb_build_object('type', 'set_departure', 'person_id', 1, 'left_on', '2023-01-01'), 5)
-  """
-
-// The migrations that came before `order_decisions`.
-const earlier_steps = 19
-
-test "a hold that an earlier build logged has no `for_good`, and goes out of date like any other" {
-  steps = database.Migrations.steps[..earlier_steps]
-  test_db.run(main.main, steps, inserts: [earlier_rows], () => {
-    director = scenes.with_token("director", "director")
-    expect director.get("/changes/11").json_at("undoes")
-      == `[{"grant_id":1,"options":1200,"for_good":null}]`
-    for id in [11, 12] {
-      expect director.post("/changes/{id}/approve", "").text_at("code") == "out_of_date"
-    }
-
-    for id in [13, 14] {
-      expect director.post("/changes/{id}/approve", "").status() == 200
-      expect director.get("/changes/{id}").json_at("undoes.0.for_good") == "null"
-    }
-  })
-}
-
-// Ann's grant is held to name milestone 2 in place of 1, and 2's certification was then removed.
-const rows_with_new_milestone: Sql = """
-  insert into person (name, role, token_hash) values
-    ('admin', 'administrator', null), ('director', 'director', sha256('director')), ('ann', 'employee', null);
-  insert into option_grant values (1, 3, 4800, '2022-01-01', 12, 48, 1);
-  insert into milestone (name) values ('Prototype'), ('First sale');
-  insert into acceleration values (1, 1, 1000);
-  insert into certification values (1, '2022-09-01');
-  insert into exercise values (1, 1, '2023-01-01', 2200);
-  insert into departure values (3, '2023-02-01');
-  insert into change_log (person_id, change, status, undoes, made_by)
-    select 3, jsonb_build_object('type', 'amend_grant', 'id', 1, 'grant', jsonb_build_object(
-        'terms', to_jsonb(g) - 'id' - 'person_id',
-        'accelerations', jsonb_build_array(jsonb_build_object('milestone_id', 2, 'options', 1000)))),
-      'held', jsonb_build_array(jsonb_build_object('grant_id', 1, 'options', 1000)), 1
-    from option_grant g;
-  insert into change_log (change, made_by)
-    values (jsonb_build_object('type', 'remove_certification', 'milestone_id', 2), 2)
-  """
-
-test "a milestone that an earlier build's hold would name counts too" {
-  steps = database.Migrations.steps[..earlier_steps]
-  test_db.run(main.main, steps, inserts: [rows_with_new_milestone], () => {
-    director = scenes.with_token("director", "director")
-    expect director.post("/changes/1/approve", "").text_at("code") == "out_of_date"
-  })
-}
-
 // ## Making an exercise late
 
 test "moving a departure so that an exercise is late is held, and if approved its options lapse" {
@@ -438,39 +351,6 @@ test "making an exercise late isn't held if all of it is already undone for good
     expect at_stake(held) == (1200, 1200) and firm.director.decide("approve", held).status() == 200
     reply = firm.amend_grant(grant_body(starts_on: "2022-01-01", expires_on: "2022-12-31"))
     expect reply.text_at("status") == "applied" and firm.ann.holds() == "[]"
-  })
-}
-
-// A smaller grant and an earlier departure are held for Ann, in changes 1 and 2.
-const rows_without_deadlines: Sql = """
-  insert into person (name, role, token_hash) values
-    ('admin', 'administrator', null), ('director', 'director', sha256('director')), ('ann', 'employee', sha256('ann'));
-  insert into option_grant values (1, 3, 4800, '2022-01-01', 12, 48, 1);
-  insert into departure values (3, '2024-01-01');
-  insert into exercise values (1, 1, '2027-01-01', 2000);
-  insert into change_log (person_id, change, status, undoes, made_by)
-    select 3, change, 'held', jsonb_build_array(jsonb_build_object('grant_id', 1, 'options', 800, 'for_good', 800)), 1
-    from (values
-      (jsonb_build_object('type', 'amend_grant', 'id', 1, 'grant', jsonb_build_object('terms',
-        jsonb_build_object('options', 2400, 'starts_on', '2022-01-01', 'waiting_months', 12,
-          'vesting_months', 48, 'installment_months', 1)))),
-      (jsonb_build_object('type', 'set_departure', 'person_id', 3, 'left_on', '2023-01-01'))
-    ) held (change)
-  """
-
-// The migrations that came before `add_grant_deadlines`.
-const steps_without_deadlines = 21
-
-test "records from before there were deadlines keep their figures and their holds" {
-  (steps, id) = (database.Migrations.steps[..steps_without_deadlines], each(1, 2))
-  test_db.run(main.main, steps, inserts: [rows_without_deadlines], () => {
-    ann = scenes.Someone { id: 3, client: scenes.with_token("ann", "ann") }
-    expect ann.deadlines("9999-12-31") == ["null"]
-    expect ann.figures("earned exercisable lapsed", on: "9999-12-31") == [2400, 400, 0]
-
-    reply = scenes.with_token("director", "director").post("/changes/{id}/approve", "")
-    expect reply.json_at("undoes") == `[{"grant_id":1,"options":800,"for_good":800}]`
-    expect ann.figures("earned overexercised", on: "9999-12-31") == [1200, 800]
   })
 }
 

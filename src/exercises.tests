@@ -1,11 +1,8 @@
 import keys { KeyChecks }
-import sql { Sql }
 import tasks
-import server/db { Schema }
+import server/db
 import server/scenarios
 import server/test_db
-import ./database
-import ./main
 import ./scenes {
   company, company_with_deadlines, grant_body, grant_from_2022, join, part_time_body, with_server,
 }
@@ -161,40 +158,5 @@ test "a late exercise leaves the rest to exercise, and is re-dated once its remo
     expect firm.director.decide("approve", removal).status() == 200
     expect firm.exercise("2024-03-30", 2000).status() == 201
     expect firm.ann.figures(names, on: "2024-04-01") == [2300, 2300, 0, 0]
-  })
-}
-
-// Ann earned 2,300. A correction made her first exercise late, and she then exercised all 2,300.
-const first_exercise: Sql = """
-  insert into person (name, role, token_hash) values
-    ('admin', 'administrator', sha256('admin')), ('director', 'director', sha256('director')),
-    ('ann', 'employee', sha256('ann'));
-  insert into option_grant values (1, 3, 2400, '2022-01-01', 12, 24, 1, null, 90);
-  insert into exercise (grant_id, exercised_on, options) values (1, '2024-03-31', 400)
-  """
-
-const second_exercise: Sql = """
-  insert into departure values (3, '2023-12-31');
-  insert into exercise (grant_id, exercised_on, options) values (1, '2024-03-30', 2300)
-  """
-
-// The migrations that came before `exercise_is_in_time_and_fits`.
-const earlier_steps = 25
-
-test "a record that already has options exercised twice keeps its figures, and takes no more" {
-  steps = database.Migrations.steps[..earlier_steps]
-  test_db.run(main.main, steps, inserts: [first_exercise, second_exercise], () => {
-    firm = scenes.company_on_record()
-    (ann, names) = (firm.ann, "earned exercised overexercised exercisable lapsed")
-    expect ann.figures(names, on: "2024-04-01") == [2300, 2700, 400, 0, 0]
-    expect ann.client.get("/lapsing?from=2024-01-01&to=2024-12-31").json_at("items") == "[]"
-    expect firm.exercise("2024-03-30", 1).text_at("code") == "not_earned"
-
-    held = firm.depart("2023-11-30", exercise_until: "2024-03-30")
-    expect held.json_at("undoes") == `[{"grant_id":1,"options":100,"for_good":100}]`
-    expect firm.director.decide("reject", held).status() == 200
-
-    expect firm.depart("2024-02-01").status() == 200
-    expect ann.figures(names, on: "2024-04-01") == [2400, 2700, 300, 0, 0]
   })
 }

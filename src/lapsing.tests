@@ -1,10 +1,7 @@
 import keys { KeyChecks }
 import sql
-import server/db { Schema }
 import server/scenarios
-import server/test_db
-import ./database
-import ./main
+import ./fixtures { with_rows }
 import ./scenes { Someone, company_with_deadlines, grant_body, join, lapsing_grant, with_server }
 
 with scenarios, Keys, KeyChecks = scenes.server_keys()
@@ -68,16 +65,15 @@ test "the whole calendar has every deadline, and no grant that has none" {
 
 // Grants 1 to 450 have lapsed, but only 1, 150 to 249 and 400 had earned anything.
 const many_grants: sql.Sql = """
-  insert into person values (1, 'director', 'director', sha256('director'));
   insert into option_grant
-    select n, 1, 4800, '2022-01-01', case when n in (1, 400) or n between 150 and 249 then 12 else 24 end,
+    select n, 3, 4800, '2022-01-01', case when n in (1, 400) or n between 150 and 249 then 12 else 24 end,
       48, 1, '2023-01-01'
     from generate_series(1, 450) n
   """
 
 test "a page is full, and the last has no `next`, however many grants are left out" {
-  test_db.run(main.main, database.Migrations.steps, inserts: [many_grants], () => {
-    director = Someone { id: 1, client: scenes.with_token("director", "director") }
+  with_rows(:current, [many_grants], firm => {
+    director = firm.director
     (period, listed) =
       ("from=2023-01-01&to=2023-01-01", [1] + List.filled_by(100, at => 150 + at) + [400])
     expect director.pages(period) == [copy listed[..100], copy listed[100..]]

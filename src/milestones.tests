@@ -1,11 +1,8 @@
 import keys { KeyChecks }
 import sql { Sql }
 import tasks
-import server/db { Schema }
 import server/scenarios { Reply, set_peer }
-import server/test_db
-import ./database
-import ./main
+import ./fixtures { with_rows }
 import ./scenes { company, with_server }
 
 with scenarios, Keys, KeyChecks = scenes.server_keys()
@@ -97,13 +94,11 @@ test "of several names that look the same and are sent at once, one is saved" {
 }
 
 const rows_with_like_names: Sql = """
-  insert into person (name, role, token_hash) values ('admin', 'administrator', sha256('admin'));
   insert into milestone (name) values ('prototype'), ('Prototype '), (' ')
   """
 
 test "names that are on record stay as they are, and are taken" {
-  test_db.run(main.main, database.Migrations.steps, inserts: [rows_with_like_names], () => {
-    firm = scenes.company_on_record()
+  with_rows(:current, [rows_with_like_names], firm => {
     expect is_taken(firm.add_milestone("Prototype"))
     expect firm.admin.client.get("/milestones").json_at("items")
       == `[{"id":1,"name":"prototype"},{"id":2,"name":"Prototype "},{"id":3,"name":" "}]`

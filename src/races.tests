@@ -3,22 +3,15 @@
 import keys { KeyChecks }
 import sql { Sql }
 import tasks
-import server/db { Schema }
 import server/scenarios { Reply, set_peer, wait }
-import server/test_db
-import ./database
-import ./main
-import ./scenes { Company, grant_body, leave_body, naming, part_time_body, with_token }
+import ./fixtures { other_director, with_rows }
+import ./scenes { Company, grant_body, leave_body, naming, part_time_body }
 
 with scenarios, Keys, KeyChecks = scenes.server_keys()
 
-// Starting from rows keeps each run short. A person's token is their name. By 2026-01-01, Ann has
-// earned 1,200 options, and 1,000 for a milestone.
+// Starting from rows keeps each run short. By 2026-01-01, Ann has earned 1,200 options, and 1,000
+// for a milestone.
 const company_rows: Sql = """
-  insert into person (name, role, token_hash)
-  select name, role, sha256(convert_to(name, 'UTF8')) from (values
-    ('admin', 'administrator'), ('director', 'director'), ('ann', 'employee'), ('other', 'director')
-  ) people (name, role);
   insert into option_grant values (1, 3, 4800, '2025-01-01', 12, 48, 1);
   insert into milestone values (1, 'Working prototype'), (2, 'First sale');
   insert into acceleration values (1, 1, 1000);
@@ -47,7 +40,7 @@ fn Company.send(self, request: Request) -> Reply {
     :swap_milestone => @amend_grant(grant_body(accelerations: naming([2])))
     :work_at(percent) => @arrange(part_time_body(percent, "2025-01-01"))
     :approve => @director.client.post("/changes/2/approve", "")
-    :reject => with_token("other", "other").post("/changes/2/reject", "")
+    :reject => other_director().client.post("/changes/2/reject", "")
   }
 }
 
@@ -113,8 +106,7 @@ const races: List<Race> = [
 ]
 
 fn with_company(earlier: [Request], scene: fn(Company)) {
-  test_db.run(main.main, database.Migrations.steps, inserts: [company_rows], () => {
-    firm = scenes.company_on_record()
+  with_rows(:current, [company_rows], firm => {
     for request in earlier { _ = firm.send(request) }
     scene(firm)
   })

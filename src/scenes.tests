@@ -69,16 +69,6 @@ pub fn company(holder_name: Str = "ann") -> Company {
   Company { ..firm, grant_id: firm.add_grant(grant_body()).int_at("id") }
 }
 
-// For a scene that starts from rows. These are people 1 to 3, and a person's token is their name.
-pub fn company_on_record() -> Company {
-  Company {
-    admin: Someone { id: 1, client: with_token("admin", "admin") },
-    director: Someone { id: 2, client: with_token("director", "director") },
-    ann: Someone { id: 3, client: with_token("ann", "ann") },
-    grant_id: 1,
-  }
-}
-
 // Each of these milestones brings 1,000 options forward.
 pub fn naming(milestone_ids: [Int]) -> List<Trigger> {
   milestone_ids.map(milestone_id => Trigger { milestone_id, options: 1000 })
