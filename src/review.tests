@@ -2,8 +2,8 @@ import json
 import keys { KeyChecks }
 import server/scenarios { Reply }
 import ./scenes {
-  Company, company, company_with_exercise, company_with_milestone, grant_body, grant_from_2022,
-  join, leave_body, naming, part_time_body, with_server,
+  Company, Correction, company, company_with_exercise, company_with_milestone, grant_body,
+  grant_from_2022, join, leave_body, naming, with_server,
 }
 
 with scenarios, Keys, KeyChecks = scenes.server_keys()
@@ -43,34 +43,6 @@ test "a retry doesn't grant twice, even if a reply is lost" {
 }
 
 // ## Holding
-
-table Correction    | undone: Int | for_good: Int {
-  late_leave        | 2200        | 0
-  late_part_time    | 600         | 0
-  earlier_departure | 2200        | 2200
-  smaller_grant     | 1600        | 0
-  removed_grant     | 2200        | 2200
-  later_milestone   | 1000        | 0
-  removed_milestone | 1000        | 0
-  removed_exercise  | 2200        | 2200
-}
-
-fn Company.correct(self, correction: Correction) -> Reply {
-  match correction {
-    :late_leave => @arrange(leave_body("2025-06-01", "2025-06-30"))
-    :late_part_time => @arrange(part_time_body(50, "2025-01-01", "2025-12-31"))
-    :earlier_departure => @depart("2025-12-31")
-    :smaller_grant => @amend_grant(grant_body(2400))
-    :removed_grant => @admin.client.delete("/grants/{@grant_id}")
-    :later_milestone => @certify(1, "2026-01-02")
-    :removed_milestone => @director.client.delete("/milestones/1/certification")
-    :removed_exercise => @admin.client.delete("/exercises/1")
-  }
-}
-
-fn Company.on_exercise_day(self) -> Text {
-  @ann.client.get("/people/{@ann.id}/position?on=2026-01-01").body
-}
 
 test "each kind of correction that undoes an exercise is held and listed, and alters no figure" {
   correction = each(Correction.all)
@@ -199,33 +171,6 @@ test "what an approved correction undoes is shown, and later earning makes it up
 
     later = firm.ann.client.get("/people/{firm.ann.id}/position?on=2027-03-31")
     expect later.int_at("grants.0.overexercised") == 0 and later.int_at("grants.0.exercisable") == 0
-  })
-}
-
-test "an approval doesn't cover a loss that has grown since the hold" {
-  with_server(() => {
-    firm = company()
-    _ = firm.exercise("2026-01-01", 1000)
-    _ = firm.certify(firm.accelerate(), "2025-09-01")
-    expect firm.correct(:late_part_time).status() == 201
-
-    held = firm.correct(:removed_milestone)
-    expect held.int_at("undoes.0.options") == 400
-    slower =
-      firm.admin.client.put("/arrangements/1", part_time_body(25, "2025-01-01", "2025-12-31"))
-    expect slower.status() == 200
-    expect firm.director.decide("approve", held).text_at("code") == "out_of_date"
-    expect firm.ann.earned("2026-01-01") == 1300
-    expect firm.director.decide("reject", held).status() == 200
-  })
-}
-
-test "a correction to something that has since been removed is out of date" {
-  with_server(() => {
-    firm = company_with_milestone(starts_in: 2025)
-    held = firm.correct(:removed_exercise)
-    _ = firm.director.decide("approve", firm.correct(:removed_grant))
-    expect firm.director.decide("approve", held).text_at("code") == "out_of_date"
   })
 }
 

@@ -39,6 +39,8 @@ pub fn Someone.become(self, role: Role) {
   expect operator().put("/people/{@id}", body).status() == 204
 }
 
+// ## Bodies
+
 // 100 options a month for four years, after a wait of one.
 pub fn grant_body(
   options: Int = 4800,
@@ -59,6 +61,39 @@ pub fn grant_body(
   json.object().object("terms", terms).put("accelerations", accelerations).finish()
 }
 
+pub fn grant_from_2022(options: Int = 4800, accelerations: List<Trigger> = []) -> Text {
+  grant_body(options, "2022-01-01", accelerations: accelerations)
+}
+
+// The usual grant from 2022, which expires after ten years and gives a leaver 90 days.
+pub fn lapsing_grant(expires_on: Str = "2031-12-31", window_days: Int? = 90) -> Text {
+  grant_body(starts_on: "2022-01-01", expires_on: expires_on, window_days: window_days)
+}
+
+// Each of these milestones brings 1,000 options forward.
+pub fn naming(milestone_ids: [Int]) -> List<Trigger> {
+  milestone_ids.map(milestone_id => Trigger { milestone_id, options: 1000 })
+}
+
+pub fn leave_body(starts_on: Str, ends_on: Str? = none) -> Text {
+  json.object()
+    .put("kind", "unpaid_leave")
+    .put("starts_on", starts_on)
+    .put("ends_on", ends_on)
+    .finish()
+}
+
+pub fn part_time_body(percent: Int, starts_on: Str, ends_on: Str? = none) -> Text {
+  json.object()
+    .put("kind", "part_time")
+    .put("percent", percent)
+    .put("starts_on", starts_on)
+    .put("ends_on", ends_on)
+    .finish()
+}
+
+// ## Companies
+
 // Ann holds the usual grant, which has earned 2,600 options when a scene begins.
 pub data Company { admin: Someone, director: Someone, ann: Someone, grant_id: Int }
 
@@ -67,20 +102,6 @@ pub fn company(holder_name: Str = "ann") -> Company {
     (join("admin", :administrator), join("director", :director), join(holder_name))
   firm = Company { admin, director, ann, grant_id: 0 }
   Company { ..firm, grant_id: firm.add_grant(grant_body()).int_at("id") }
-}
-
-// Each of these milestones brings 1,000 options forward.
-pub fn naming(milestone_ids: [Int]) -> List<Trigger> {
-  milestone_ids.map(milestone_id => Trigger { milestone_id, options: 1000 })
-}
-
-pub fn grant_from_2022(options: Int = 4800, accelerations: List<Trigger> = []) -> Text {
-  grant_body(options, "2022-01-01", accelerations: accelerations)
-}
-
-// The usual grant from 2022, which expires after ten years and gives a leaver 90 days.
-pub fn lapsing_grant(expires_on: Str = "2031-12-31", window_days: Int? = 90) -> Text {
-  grant_body(starts_on: "2022-01-01", expires_on: expires_on, window_days: window_days)
 }
 
 // Here Ann holds that grant.
@@ -110,57 +131,19 @@ pub fn company_with_milestone(starts_in: Int = 2022) -> Company {
   firm
 }
 
+// ## Making changes
+
+// A change is to Ann's record, or her first grant, unless it names another.
+fn Company.record_path(self, holder: Someone?) -> Text { "/people/{holder?.id else @ann.id}" }
+
+fn Company.grant_path(self, grant_id: Int?) -> Text { "/grants/{grant_id else @grant_id}" }
+
 pub fn Company.add_grant(self, body: Str, holder: Someone? = none) -> Reply {
   @admin.client.post("{@record_path(holder)}/grants", body)
 }
 
 pub fn Company.amend_grant(self, body: Str, grant_id: Int? = none) -> Reply {
   @admin.client.put(@grant_path(grant_id), body)
-}
-
-// A change is to Ann's record, or her first grant, unless it names another.
-fn Company.record_path(self, holder: Someone?) -> Text { "/people/{holder?.id else @ann.id}" }
-fn Company.grant_path(self, grant_id: Int?) -> Text { "/grants/{grant_id else @grant_id}" }
-
-// Returns the person's own statement, for today if there's no date.
-fn Someone.statement(self, on: Str = "", page: Str = "position") -> Reply {
-  query = if on.is_empty() { "" } else { "?on={on}" }
-  @client.get("/people/{@id}/{page}{query}")
-}
-
-// Returns the person's total earned, unearned and forfeited options, as they see them.
-pub fn Someone.position(self, on: Str = "") -> (Int, Int, Int) { parts(@statement(on)) }
-
-pub fn Someone.earned(self, on: Str = "") -> Int { @position(on).0 }
-
-pub fn parts(statement: Reply) -> (Int, Int, Int) {
-  (
-    statement.int_at("total.earned"),
-    statement.int_at("total.unearned"),
-    statement.int_at("total.forfeited"),
-  )
-}
-
-pub fn refused_field(reply: Reply) -> Text {
-  expect reply.status() == 400
-  reply.text_at("field")
-}
-
-pub fn leave_body(starts_on: Str, ends_on: Str? = none) -> Text {
-  json.object()
-    .put("kind", "unpaid_leave")
-    .put("starts_on", starts_on)
-    .put("ends_on", ends_on)
-    .finish()
-}
-
-pub fn part_time_body(percent: Int, starts_on: Str, ends_on: Str? = none) -> Text {
-  json.object()
-    .put("kind", "part_time")
-    .put("percent", percent)
-    .put("starts_on", starts_on)
-    .put("ends_on", ends_on)
-    .finish()
 }
 
 pub fn Company.arrange(self, body: Str, holder: Someone? = none) -> Reply {
@@ -203,6 +186,27 @@ pub fn Company.exercise(self, exercised_on: Str, options: Int, grant_id: Int? = 
   @admin.client.post("{@grant_path(grant_id)}/exercises", body)
 }
 
+// ## Reading replies
+
+// Returns the person's own statement, for today if there's no date.
+fn Someone.statement(self, on: Str = "", page: Str = "position") -> Reply {
+  query = if on.is_empty() { "" } else { "?on={on}" }
+  @client.get("/people/{@id}/{page}{query}")
+}
+
+// Returns the person's total earned, unearned and forfeited options, as they see them.
+pub fn Someone.position(self, on: Str = "") -> (Int, Int, Int) { parts(@statement(on)) }
+
+pub fn Someone.earned(self, on: Str = "") -> Int { @position(on).0 }
+
+pub fn parts(statement: Reply) -> (Int, Int, Int) {
+  (
+    statement.int_at("total.earned"),
+    statement.int_at("total.unearned"),
+    statement.int_at("total.forfeited"),
+  )
+}
+
 // Returns the figures that `names` lists about the person's first grant.
 pub fn Someone.figures(self, names: Str, on: Str = "") -> List<Int> {
   statement = @statement(on)
@@ -226,7 +230,62 @@ pub fn Someone.entry(self, receipt: Reply) -> Reply {
   @client.get("/changes/{receipt.int_at("change_id")}")
 }
 
+pub fn refused_field(reply: Reply) -> Text {
+  expect reply.status() == 400
+  reply.text_at("field")
+}
+
+// ## Holds
+
 // `decision` is "approve" or "reject", and `held` is the reply to the correction.
 pub fn Someone.decide(self, decision: Str, held: Reply) -> Reply {
   @client.post("/changes/{held.int_at("change_id")}/{decision}", "")
+}
+
+// For a grant from 2022, this makes an exercise on the day that the wait ended a day too early.
+pub fn Company.enter_leave(self) -> Reply { @arrange(leave_body("2022-06-01", "2022-06-01")) }
+
+// Each kind of correction to `company_with_milestone(starts_in: 2025)`, and what it would undo.
+pub table Correction | undone: Int | for_good: Int {
+  late_leave         | 2200        | 0
+  late_part_time     | 600         | 0
+  earlier_departure  | 2200        | 2200
+  smaller_grant      | 1600        | 0
+  removed_grant      | 2200        | 2200
+  later_milestone    | 1000        | 0
+  removed_milestone  | 1000        | 0
+  removed_exercise   | 2200        | 2200
+}
+
+pub fn Company.correct(self, correction: Correction) -> Reply {
+  match correction {
+    :late_leave => @arrange(leave_body("2025-06-01", "2025-06-30"))
+    :late_part_time => @arrange(part_time_body(50, "2025-01-01", "2025-12-31"))
+    :earlier_departure => @depart("2025-12-31")
+    :smaller_grant => @amend_grant(grant_body(2400))
+    :removed_grant => @admin.client.delete("/grants/{@grant_id}")
+    :later_milestone => @certify(1, "2026-01-02")
+    :removed_milestone => @director.client.delete("/milestones/1/certification")
+    :removed_exercise => @admin.client.delete("/exercises/1")
+  }
+}
+
+pub fn Company.on_exercise_day(self) -> Text {
+  @ann.client.get("/people/{@ann.id}/position?on=2026-01-01").body
+}
+
+// Returns `options` and `for_good`, for a hold on one grant.
+pub fn at_stake(held: Reply) -> (Int, Int) {
+  expect held.text_at("status") == "held" and held.int_at("undoes.size") == 1
+  (held.int_at("undoes.0.options"), held.int_at("undoes.0.for_good"))
+}
+
+// The approval is refused, and leaves the log and Ann's options as they were.
+pub fn Company.expect_out_of_date(self, held: Reply) {
+  paths = ["/changes", "/people/{@ann.id}/position?on=2023-01-01"]
+  before = paths.map(path => @director.client.get(path).body)
+  reply = @director.decide("approve", held)
+  expect reply.status() == 409 and reply.text_at("code") == "out_of_date"
+  expect paths.map(path => @director.client.get(path).body) == before
+  expect @director.entry(held).text_at("status") == "held"
 }
