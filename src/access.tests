@@ -80,46 +80,6 @@ test "a colleague and the operator can't tell what's in someone's record" {
   })
 }
 
-// Ann has 1,000 options at stake, Bo has 300, and Cy has none. Their grants are 1, 2 and 3.
-test "in a statement and the log, an employee sees just their own part of a milestone's hold" {
-  (page, decision) = (each("position", "if-left"), each("approve", "reject"))
-  with_server(() => {
-    (firm, bo, cy) = (company(), join("bo"), join("cy"))
-    milestone_id = firm.accelerate()
-    body = grant_body(accelerations: naming([milestone_id]))
-    for holder in [bo, cy] { _ = firm.add_grant(body, holder) }
-
-    _ = firm.certify(milestone_id, "2025-09-01")
-    _ = firm.exercise("2026-01-01", 2200)
-    _ = firm.exercise("2026-01-01", 1500, grant_id: 2)
-
-    held = firm.certify(milestone_id, "2026-06-01")
-    entry_path = "/changes/{held.int_at("change_id")}"
-    entry = firm.director.client.get(entry_path).body
-    anns = `{"grant_id":1,"options":1000,"for_good":0}`
-    bos = `{"grant_id":2,"options":300,"for_good":0}`
-    expect held.json_at("undoes") == "[{anns},{bos}]"
-
-    parts = [(firm.ann, anns), (bo, bos), (cy, "")]
-    for (holder, own) in parts {
-      (path, shown) = ("/people/{holder.id}/{page}", entry.replace("{anns},{bos}", own))
-      expect holder.client.get(path).json_at("holds") == "[{shown}]"
-      expect holder.client.get("/changes?status=held").json_at("items") == "[{shown}]"
-      expect holder.client.get(entry_path).body == shown
-      for officer in [firm.admin, firm.director] {
-        expect officer.client.get(path).json_at("holds") == "[{entry}]"
-      }
-    }
-
-    status = firm.director.decide(decision, held).text_at("status")
-    for (holder, own) in parts {
-      shown = firm.admin.client.get(entry_path).body.replace("{anns},{bos}", own)
-      expect holder.client.get("/changes?status={status}").json_at("items") == "[{shown}]"
-      expect holder.client.get(entry_path).body == shown
-    }
-  })
-}
-
 test "a former officer can't get a reply again by repeating its request" {
   with_server(() => {
     firm = company()

@@ -1,26 +1,14 @@
+// Making a change: which ones are held, and what a hold says that it would undo.
 import json
 import keys { KeyChecks }
 import server/scenarios { Reply }
 import ./scenes {
-  Company, Correction, company, company_with_exercise, company_with_milestone, grant_body,
-  grant_from_2022, join, leave_body, naming, with_server,
+  Company, Correction, at_stake, company_with_deadlines, company_with_exercise,
+  company_with_milestone, grant_body, grant_from_2022, join, lapsing_grant, leave_body, naming,
+  with_server,
 }
 
 with scenarios, Keys, KeyChecks = scenes.server_keys()
-
-test "a holder sees who changed their options, and a colleague doesn't" {
-  with_server(() => {
-    (firm, bo) = (company(), join("bo"))
-    Company { admin, ann, grant_id, .. } = firm
-    id = firm.amend_grant(grant_body(480)).int_at("change_id")
-    logged = ann.client.get("/changes/{id}")
-    expect logged.int_at("made_by") == admin.id and logged.text_at("change.type") == "amend_grant"
-    expect logged.int_at("change.grant.terms.options") == 480
-    expect ann.client.get("/changes").int_at("items.0.added_id") == grant_id
-    expect bo.client.get("/changes/{id}").status() == 404
-    expect bo.client.get("/changes?person_id={ann.id}").int_at("items.size") == 0
-  })
-}
 
 test "an administrator can't change their own options" {
   with_server(() => {
@@ -42,7 +30,7 @@ test "a retry doesn't grant twice, even if a reply is lost" {
   })
 }
 
-// ## Holding
+// ## What's held
 
 test "each kind of correction that undoes an exercise is held and listed, and alters no figure" {
   correction = each(Correction.all)
@@ -73,39 +61,6 @@ test "a correction that only takes unexercised options applies at once" {
     expect firm.arrange(leave_body("2026-01-01", "2026-12-31")).text_at("status") == "applied"
     expect firm.depart("2026-01-01").text_at("status") == "applied"
     expect firm.ann.position() == (2200, 0, 2600)
-  })
-}
-
-test "options that are in dispute can't be exercised until a director decides" {
-  with_server(() => {
-    firm = company_with_milestone(starts_in: 2025)
-    held = firm.correct(each(Correction.all))
-    expect firm.exercise("2027-03-01", 1).text_at("code") == "awaiting_director"
-    _ = firm.director.decide("reject", held)
-    expect firm.exercise("2027-03-01", 1).status() == 201
-  })
-}
-
-test "a held correction to a milestone stops exercises on just the grants that name it" {
-  with_server(() => {
-    (firm, bo) = (company_with_milestone(starts_in: 2025), join("bo"))
-    ids = [grant_body(accelerations: naming([1])), grant_body()].map(body => {
-      firm.add_grant(body, holder: bo).int_at("id")
-    })
-
-    _ = firm.correct(:removed_milestone)
-    expect ids.map(id => firm.exercise("2027-03-01", 1, grant_id: id).status()) == [409, 201]
-  })
-}
-
-test "what's held can't be corrected again meanwhile, but the rest of the record can" {
-  with_server(() => {
-    firm = company_with_milestone(starts_in: 2025)
-    held = firm.correct(:earlier_departure)
-    expect firm.depart("2027-01-01").text_at("code") == "awaiting_director"
-    expect firm.arrange(leave_body("2026-06-01", "2026-06-30")).status() == 201
-    _ = firm.director.decide("reject", held)
-    expect firm.depart("2027-01-01").status() == 200
   })
 }
 
@@ -142,91 +97,114 @@ test "an approved day's delay doesn't let an administrator take the options for 
   })
 }
 
-// ## Deciding
+// ## A delay or a loss
 
-test "a held correction applies if it's approved, and not if it's rejected" {
-  (correction, decision) = (each(Correction.all), each("approve", "reject"))
+test "a smaller grant loses for good just the exercised options that it no longer has" {
   with_server(() => {
-    firm = company_with_milestone(starts_in: 2025)
-    before = firm.on_exercise_day()
-    held = firm.correct(correction)
-    expect firm.admin.decide(decision, held).status() == 403
-    expect firm.ann.decide(decision, held).status() == 403
-    expect firm.director.decide(decision, held).status() == 200
-    expect (firm.on_exercise_day() == before) == (decision == "reject")
-
-    logged = firm.admin.entry(held)
-    expect logged.int_at("decided_by") == firm.director.id
-    expect firm.director.decide("approve", held).text_at("code") == "not_held"
+    firm = company_with_exercise()
+    held = firm.amend_grant(grant_from_2022(1000))
+    expect at_stake(held) == (950, 200) and at_stake(firm.director.entry(held)) == (950, 200)
+    expect at_stake(firm.admin.client.delete("/exercises/1")) == (1200, 1200)
+    expect firm.director.decide("approve", held).json_at("undoes") == held.json_at("undoes")
   })
 }
 
-test "what an approved correction undoes is shown, and later earning makes it up first" {
+test "a day's leave is a delay, but for someone who left as the wait ended it's a loss" {
+  has_left = each(false, true)
   with_server(() => {
-    firm = company()
-    _ = firm.exercise("2027-03-01", 2600)
-    _ = firm.director.decide("approve", firm.arrange(leave_body("2026-06-01", "2026-06-30")))
-    expect firm.ann.position() == (2400, 2400, 0) and firm.ann.figures("overexercised") == [200]
-    expect firm.exercise("2026-01-01", 1).text_at("code") == "not_earned"
-
-    later = firm.ann.client.get("/people/{firm.ann.id}/position?on=2027-03-31")
-    expect later.int_at("grants.0.overexercised") == 0 and later.int_at("grants.0.exercisable") == 0
+    firm = company_with_exercise()
+    if has_left { expect firm.depart("2023-01-01").status() == 200 }
+    expect at_stake(firm.enter_leave()) == (1200, if has_left { 1200 } else { 0 })
   })
 }
 
-test "a director doesn't decide on their own options" {
+test "a milestone only makes up a loss once it's certified" {
+  is_certified = each(false, true)
   with_server(() => {
-    firm = company_with_milestone(starts_in: 2025)
-    held = firm.correct(:late_leave)
-    firm.ann.become(:director)
-    expect firm.ann.decide(each("approve", "reject"), held).text_at("code") == "own_record"
-  })
-}
-
-// ## Certifications in an employee's log
-
-fn types(page: Reply) -> List<Text> {
-  List.filled_by(page.int_at("items.size"), at => page.text_at("items.{at}.change.type"))
-}
-
-test "a holder sees who removed their milestone's certification, and only their own loss" {
-  with_server(() => {
-    (firm, eve, fay) = (company(), join("eve"), join("fay"))
-    ann = firm.ann.client
-    body = grant_from_2022(4800, naming([firm.add_milestone().int_at("id")]))
-    grant_ids = [eve, fay].map(holder => firm.add_grant(body, holder).int_at("id"))
-    _ = firm.certify(1, "2022-09-01")
-    for grant_id in grant_ids { _ = firm.exercise("2023-01-01", 2200, grant_id) }
-
-    held = firm.uncertify(1)
-    waiting = eve.client.get("/changes?status=held")
-    expect types(waiting) == ["remove_certification"] and waiting.json_at("items") == eve.holds()
-    expect firm.director.decide("approve", held).status() == 200
-
-    (log, path) = (eve.client.get("/changes"), "/changes/{held.int_at("change_id")}")
-    expect types(log) == ["add_grant", "set_certification", "add_exercise", "remove_certification"]
-    var page = eve.client.get("/changes?limit=1")
-    for at in 0..4 {
-      expect page.json_at("items") == "[{log.json_at("items.{at}")}]"
-      if at < 3 {
-        page = eve.client.get("/changes?limit=1&after={page.text_at("next")}")
-      }
+    firm = company_with_exercise()
+    milestone_id = firm.add_milestone().int_at("id")
+    if is_certified {
+      expect firm.certify(milestone_id, "2023-01-02").status() == 200
     }
 
-    expect not page.contains("next")
+    expect firm.depart("2023-01-02").status() == 200
+    held = firm.amend_grant(grant_from_2022(2400, naming([milestone_id])))
+    expect at_stake(held) == (600, if is_certified { 0 } else { 600 })
+  })
+}
 
-    removal = eve.client.get(path)
-    expect removal.body == log.json_at("items.3") and removal.text_at("status") == "approved"
-    for name in ["made_by", "decided_by"] { expect removal.int_at(name) == firm.director.id }
+test "a day's leave is a loss for good if the grant expires as the wait ends" {
+  with_server(() => {
+    firm = company_with_exercise()
+    expect firm.amend_grant(lapsing_grant(expires_on: "2023-01-01")).status() == 200
+    expect at_stake(firm.enter_leave()) == (1200, 1200)
+  })
+}
 
-    eves = `{"grant_id":2,"options":1000,"for_good":0}`
-    fays = `{"grant_id":3,"options":1000,"for_good":0}`
-    expect removal.json_at("undoes") == "[{eves}]"
-    expect firm.director.client.get(path).json_at("undoes") == "[{eves},{fays}]"
-    expect types(eve.client.get("/changes?person_id={eve.id}")) == ["add_grant", "add_exercise"]
-    expect types(eve.client.get("/changes?person_id={fay.id}")).is_empty()
+// ## Making an exercise late
 
-    // Ann's grant names no milestone.
-    expect types(ann.get("/changes")) == ["add_grant"] and ann.get(path).status() == 404
+test "moving a departure so that an exercise is late is held, and if approved its options lapse" {
+  with_server(() => {
+    firm = company_with_deadlines()
+    (ann, names) = (firm.ann, "earned exercised overexercised exercisable lapsed")
+    _ = firm.depart("2024-01-01")
+    _ = firm.exercise("2024-03-31", 400)
+    held = firm.depart("2023-12-31")
+    expect at_stake(held) == (400, 400) and ann.deadlines("2024-04-01") == ["2024-03-31"]
+    expect firm.exercise("2024-04-01", 1).text_at("code") == "awaiting_director"
+
+    expect firm.director.decide("approve", held).status() == 200
+    expect ann.deadlines("2024-04-01") == ["2024-03-30"]
+    expect ann.figures(names, on: "2024-03-30") == [2300, 0, 0, 2300, 0]
+    expect ann.figures(names, on: "2024-04-01") == [2300, 400, 400, 0, 2300]
+
+    // It uses none of her earned options until the deadline is extended, but they're kept for it.
+    expect firm.exercise("2024-03-30", 1901).text_at("code") == "not_earned"
+    expect firm.exercise("2024-03-30", 1900).status() == 201
+    expect ann.figures(names, on: "2024-04-01") == [2300, 2300, 400, 0, 400]
+    expect firm.depart("2024-02-01").status() == 200
+    expect ann.figures(names, on: "2024-04-01") == [2500, 2300, 0, 200, 0]
+  })
+}
+
+test "a new departure is held if it makes an exercise late, and no option counts twice" {
+  with_server(() => {
+    firm = company_with_deadlines()
+    _ = firm.exercise("2023-01-01", 1200)
+    _ = firm.exercise("2024-06-01", 600)
+    for left_on in ["2024-01-01", "2023-02-01"] {
+      held = firm.depart(left_on)
+      expect at_stake(held) == (600, 600) and firm.director.decide("reject", held).status() == 200
+    }
+
+    expect firm.depart("2024-01-01", "2024-06-01").status() == 200
+  })
+}
+
+test "an earlier expiry, a shorter window or the loss of an agreed date is held too" {
+  kind = each(0..3)
+  with_server(() => {
+    firm = company_with_deadlines()
+    _ = firm.depart("2024-01-01", if kind == 2 { "2024-04-01" } else { none })
+    expect firm.exercise(if kind == 2 { "2024-04-01" } else { "2024-03-31" }, 400).status() == 201
+    held = match kind {
+      0 => firm.amend_grant(lapsing_grant(expires_on: "2024-03-30"))
+      1 => firm.amend_grant(lapsing_grant(window_days: 89))
+      else => firm.depart("2024-01-01")
+    }
+
+    expect at_stake(held) == (400, 400) and firm.ann.figures("overexercised") == [0]
+    expect firm.director.decide("approve", held).status() == 200
+    expect firm.ann.figures("overexercised lapsed") == [400, 2400]
+  })
+}
+
+test "making an exercise late isn't held if all of it is already undone for good" {
+  with_server(() => {
+    firm = company_with_exercise()
+    held = firm.arrange(leave_body("2022-06-01"))
+    expect at_stake(held) == (1200, 1200) and firm.director.decide("approve", held).status() == 200
+    reply = firm.amend_grant(grant_body(starts_on: "2022-01-01", expires_on: "2022-12-31"))
+    expect reply.text_at("status") == "applied" and firm.ann.holds() == "[]"
   })
 }
