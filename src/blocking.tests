@@ -3,7 +3,7 @@ import keys { KeyChecks }
 import server/scenarios { Reply }
 import ./scenes {
   Company, Correction, at_stake, company_with_exercise, company_with_milestone, grant_body,
-  grant_from_2022, join, leave_body, naming, with_server,
+  grant_from_2022, join, leave_body, naming, refused_with, with_server,
 }
 
 with scenarios, Keys, KeyChecks = scenes.server_keys()
@@ -40,6 +40,27 @@ test "what's held can't be corrected again meanwhile, but the rest of the record
     expect firm.arrange(leave_body("2026-06-01", "2026-06-30")).status() == 201
     _ = firm.director.decide("reject", held)
     expect firm.depart("2027-01-01").status() == 200
+  })
+}
+
+test "a hold on a milestone stops one of a person's grants, and a hold on their record stops all" {
+  with_server(() => {
+    firm = company_with_milestone()
+    second = firm.add_grant(grant_from_2022()).int_at("id")
+    removal = firm.uncertify(1)
+    expect removal.status() == 202 and firm.ann.holds() == firm.entries([removal])
+    expect refused_with(firm.exercise("2024-01-01", 1)) == "409 awaiting_director"
+    expect firm.exercise("2024-01-01", 1, grant_id: second).status() == 201
+
+    leave = firm.enter_leave()
+    expect at_stake(leave) == (2200, 0) and leave.int_at("undoes.0.grant_id") == firm.grant_id
+
+    // A refusal names the oldest hold that's in the way.
+    for (grant_id, held) in [(firm.grant_id, removal), (second, leave)] {
+      reply = firm.exercise("2024-01-01", 1, grant_id)
+      expect refused_with(reply) == "409 awaiting_director"
+      expect reply.contains("decide on change {held.int_at("change_id")} first")
+    }
   })
 }
 

@@ -1,7 +1,10 @@
 // What each reader is shown of the log.
 import keys { KeyChecks }
 import server/scenarios { Reply }
-import ./scenes { Company, company, grant_body, grant_from_2022, join, naming, with_server }
+import ./access { Role }
+import ./scenes {
+  Company, company, company_with_milestone, grant_body, grant_from_2022, join, naming, with_server,
+}
 
 with scenarios, Keys, KeyChecks = scenes.server_keys()
 
@@ -101,6 +104,24 @@ test "in a statement and the log, an employee sees just their own part of a mile
       shown = firm.admin.client.get(entry_path).body.replace("{anns},{bos}", own)
       expect holder.client.get("/changes?status={status}").json_at("items") == "[{shown}]"
       expect holder.client.get(entry_path).body == shown
+    }
+  })
+}
+
+test "how much of a hold someone sees follows the role that they have now" {
+  with_server(() => {
+    firm = company_with_milestone()
+    grant_id = firm.add_grant(grant_from_2022(4800, naming([1])), holder: join("bo")).int_at("id")
+    expect firm.exercise("2023-01-01", 1500, grant_id).status() == 201
+
+    (held, ann) = (firm.uncertify(1), firm.ann)
+    anns = `{"grant_id":1,"options":1000,"for_good":0}`
+    bos = `{"grant_id":2,"options":300,"for_good":0}`
+    for role in [Role.employee, Role.administrator, Role.employee] {
+      ann.become(role)
+      shown = if role == :employee { "[{anns}]" } else { "[{anns},{bos}]" }
+      expect ann.entry(held).json_at("undoes") == shown
+      expect ann.client.get("/people/{ann.id}/if-left").json_at("holds.0.undoes") == shown
     }
   })
 }

@@ -2,7 +2,8 @@
 import keys { KeyChecks }
 import server/scenarios { Reply }
 import ./scenes {
-  Correction, company, company_with_exercise, company_with_milestone, leave_body, with_server,
+  Correction, company, company_with_exercise, company_with_milestone, leave_body, refused_with,
+  with_server,
 }
 
 with scenarios, Keys, KeyChecks = scenes.server_keys()
@@ -65,5 +66,23 @@ test "whoever entered a correction can reject it" {
     held = firm.enter_leave()
     firm.admin.become(:director)
     expect firm.admin.decide("reject", held).text_at("status") == "rejected"
+  })
+}
+
+test "a rejection undoes nothing, leaves the loss in the log, and is final" {
+  with_server(() => {
+    firm = company_with_exercise()
+    held = firm.enter_leave()
+    reply = firm.director.decide("reject", held)
+    expect reply.text_at("status") == "rejected" and reply.json_at("undoes") == "[]"
+
+    entry = firm.director.entry(held)
+    expect entry.text_at("status") == "rejected"
+    expect entry.json_at("undoes") == `[{"grant_id":1,"options":1200,"for_good":0}]`
+    expect refused_with(firm.director.decide("reject", held)) == "409 not_held"
+
+    firm.ann.become(:director)
+    expect refused_with(firm.ann.decide("approve", held)) == "403 own_record"
+    expect firm.director.client.post("/changes/99/approve", "").status() == 404
   })
 }

@@ -1,6 +1,6 @@
 import keys { KeyChecks }
 import server/scenarios
-import ./scenes { Company, company, grant_body, join, with_server }
+import ./scenes { Company, company, grant_body, grant_from_2022, join, naming, with_server }
 
 with scenarios, Keys, KeyChecks = scenes.server_keys()
 
@@ -72,6 +72,21 @@ test "a milestone accelerates the grants that name it, once it's certified" {
 
     _ = firm.amend_grant(grant_body())
     expect firm.ann.earned("2026-06-15") == 1700
+  })
+}
+
+test "accelerations are listed in order of milestone, and logged as they were sent" {
+  with_server(() => {
+    (firm, bo) = (company(), join("bo"))
+    for name in ["A", "B"] { expect firm.add_milestone(name).status() == 201 }
+    _ = firm.certify(1, "2022-09-01")
+
+    sent = [Trigger { milestone_id: 2, options: 500 }] + naming([1])
+    added = firm.add_grant(grant_from_2022(4800, sent), holder: bo)
+    (a, b) = (`{"milestone_id":1,"options":1000}`, `{"milestone_id":2,"options":500}`)
+    expect bo.client.get("/people/{bo.id}/grants").json_at("0.accelerations") == "[{a},{b}]"
+    expect bo.entry(added).json_at("change.grant.accelerations") == "[{b},{a}]"
+    expect bo.earned("2023-01-01") == 2200
   })
 }
 

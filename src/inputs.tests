@@ -1,7 +1,10 @@
 import json
 import keys { KeyChecks }
 import server/scenarios { Reply }
-import ./scenes { Company, company, grant_body, leave_body, operator, refused_field, with_server }
+import ./scenes {
+  Company, Someone, company, grant_body, grant_from_2022, lapsing_grant, leave_body, operator,
+  refused_field, refused_with, with_server,
+}
 
 with scenarios, Keys, KeyChecks = scenes.server_keys()
 
@@ -85,6 +88,35 @@ test "in every body, a date is refused with its field just if it's before the ye
       } else {
         expect reply.status() < 300 or reply.text_at("code") is "overlap" | "not_earned"
       }
+    }
+  })
+}
+
+test "the year 0000 is refused after the caller's role is checked, and before the holder is" {
+  with_server(() => {
+    (firm, bad) = (company(), lapsing_grant(expires_on: "0000-06-01"))
+    nobody = Someone { ..firm.ann, id: 99 }
+    for holder in [firm.ann, nobody, firm.admin] {
+      expect refused_field(firm.add_grant(bad, holder)) == "terms.expires_on"
+    }
+
+    expect firm.add_grant(grant_from_2022(), holder: nobody).status() == 404
+    expect refused_with(firm.add_grant(grant_from_2022(), holder: firm.admin)) == "403 own_record"
+    expect firm.ann.client.post("/people/{firm.ann.id}/grants", bad).status() == 403
+  })
+}
+
+test "in a grant or an arrangement, a date in the year 0000 is reported before any other field" {
+  with_server(() => {
+    firm = company()
+    expect firm.add_grant(grant_body(0, "0000-06-01")).body
+      == `{"error":"terms.starts_on: can't be in the year 0000","field":"terms.starts_on"}`
+    for (body, field) in [
+      (`{"ends_on":"0000-06-01","starts_on":"0000-06-01"}`, "starts_on"),
+      (`{"starts_on":"soon","ends_on":"0000-06-01"}`, "ends_on"),
+      (`{"percent":0,"kind":"0000-06-01"}`, "percent"),  // A kind isn't a date.
+    ] {
+      expect refused_field(firm.arrange(body)) == field
     }
   })
 }

@@ -57,6 +57,18 @@ test "a name is also taken in another case, or with a space at its end" {
   })
 }
 
+test "only a plain space is ignored at a name's ends, and a name is saved as it's sent" {
+  with_server(() => {
+    firm = company()
+    for at, name in [" Prototype ", "Prototype\t", "Prototype\u{a0}"] {
+      expect firm.add_milestone(name).status() == 201
+      expect firm.ann.client.get("/milestones").text_at("items.{at}.name") == name
+    }
+
+    expect is_taken(firm.add_milestone("Prototype"))
+  })
+}
+
 const pieces: List<Text> = ["", " ", "i", "I", "é", "É"]
 
 test "a name is taken just if it differs from another only in ASCII case, or spaces at its ends" {

@@ -1,6 +1,6 @@
 import keys { KeyChecks }
 import server/scenarios
-import ./scenes { company, grant_from_2022, parts, refused_field, with_server }
+import ./scenes { company, grant_from_2022, join, parts, refused_field, with_server }
 
 with scenarios, Keys, KeyChecks = scenes.server_keys()
 
@@ -15,6 +15,17 @@ test "a mistyped or empty date is refused, and isn't taken for today" {
     expect refused_field(ann.get("{path}?on")) == "on"
     expect parts(ann.get("{path}?on=2023-01-01")).0 == 1200
     expect parts(ann.get(path)).0 == 4800 and parts(ann.get("{path}?")).0 == 4800
+  })
+}
+
+test "a colleague looks like nobody, whether or not the date's name is mistyped" {
+  page = each("position", "if-left")
+  with_server(() => {
+    (ann, bo) = (company().ann.client, join("bo"))
+    for id in [bo.id, 99] {
+      expect ann.get("/people/{id}/{page}?on=2024-01-01").status() == 404
+      expect refused_field(ann.get("/people/{id}/{page}?date=2024-01-01")) == "date"
+    }
   })
 }
 

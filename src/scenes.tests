@@ -230,6 +230,9 @@ pub fn Someone.entry(self, receipt: Reply) -> Reply {
   @client.get("/changes/{receipt.int_at("change_id")}")
 }
 
+// Returns a refusal's status and code, as in "409 not_held".
+pub fn refused_with(reply: Reply) -> Text { "{reply.status()} {reply.text_at("code")}" }
+
 pub fn refused_field(reply: Reply) -> Text {
   expect reply.status() == 400
   reply.text_at("field")
