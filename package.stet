@@ -9,6 +9,7 @@ limits src/main.stet
   only src/access may use server/tables
   nobody may use db.unchecked
 
-  // No route can change options without going through review.submit.
+  // No route can change options without going through review.submit, or a director's approval.
   only src/changes may use src/access.editable
-  only src/review may use src/changes.Change.apply, src/access.changes_to_log
+  only src/review may use src/changes.Change.apply
+  only src/review, src/decisions may use src/review.attempt, src/access.changes_to_log

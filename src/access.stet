@@ -230,7 +230,7 @@ pub fn milestones_to_name(_: Administrator) -> sql.Writable<Milestones, sql.Ever
   Milestones.rows()
 }
 
-// package.stet lets only review.stet call this.
+// package.stet lets only review.stet and decisions.stet call this.
 pub fn changes_to_log() -> sql.Writable<Changes, sql.Everyone> { Changes.rows() }
 
 // The right to change what people's options are worked out from. package.stet keeps it to

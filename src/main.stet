@@ -11,9 +11,11 @@ import server/db { Db, Tx }
 import server/http
 import ./access { Role }
 import ./arrangements
+import ./change_log
 import ./changes
 import ./database
 import ./deadlines
+import ./decisions
 import ./departures
 import ./exercises
 import ./exercising
@@ -49,10 +51,11 @@ claim never uses access.Editable.exercises except [changes.save_exercise, change
 claim before review.attempt(_, me, change, scope, allowed) inside db.change {
   last changes.Change.scope(change) returned found
     and found == scope
-    and (allowed.is_empty() or (me.role == :director and review.is_held_for(me, change, allowed)))
+    and (allowed.is_empty()
+      or (me.role == :director and decisions.is_held_for(me, change, allowed)))
 }
 
-claim never uses review.attempt except [review.submit, review.approve]
+claim never uses review.attempt except [review.submit, decisions.approve]
 claim never uses changes.Change.apply except [review.attempt]
 claim never uses access.editable except [changes.Change.apply]
 
@@ -64,7 +67,7 @@ claim before review.submit(_, me, change) inside db.change {
     and me.role == if is_certification { Role.director } else { Role.administrator }
 }
 
-claim before review.log_decision(_, director, _, _, _) inside db.change {
+claim before decisions.log_decision(_, director, _, _, _) inside db.change {
   last access.member returned director.member and director.member.role == :director
 }
 
@@ -78,7 +81,7 @@ claim before review.attempt(_, me, change, _, allowed) inside db.change {
   is_certification = change is :set_certification(_) | :remove_certification(_)
   allowed.is_empty()
     or is_certification
-    or (last review.show_change returned logged
+    or (last decisions.find_entry returned logged
       and logged.change.value == change
       and logged.made_by != me.id)
 }
@@ -86,8 +89,8 @@ claim before review.attempt(_, me, change, _, allowed) inside db.change {
 // No other route writes. Those in people.stet are the operator's.
 claim never uses Db.write except [
   review.submit,
-  review.approve,
-  review.reject,
+  decisions.approve,
+  decisions.reject,
   milestones.add_milestone,
   people.add_person,
   people.change_person,
@@ -96,11 +99,11 @@ claim never uses Db.write except [
 ]
 
 // This has everyone's changes in it, so nothing that shows the log may use it.
-claim never uses access.changes_to_log except [review.log_change, review.log_decision]
+claim never uses access.changes_to_log except [review.log_change, decisions.log_decision]
 
 // Rule 7. These have other people's losses in them, which their callers keep from an employee.
-claim never uses access.changes_to_show except [review.list_changes, review.show_change]
-claim never uses access.certification_holds except [review.holds_on]
+claim never uses access.changes_to_show except [change_log.list_changes, change_log.show_change]
+claim never uses access.certification_holds except [change_log.holds_on]
 
 // ## The server
 
@@ -115,7 +118,8 @@ fn add_routes(edit router: http.Router<Text>) {
     departures.add_routes(edit group)
     milestones.add_routes(edit group)
     exercises.add_routes(edit group)
-    review.add_routes(edit group)
+    change_log.add_routes(edit group)
+    decisions.add_routes(edit group)
     statements.add_routes(edit group)
     lapsing.add_routes(edit group)
   })

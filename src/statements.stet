@@ -6,12 +6,12 @@ import server/db { Tx }
 import server/http
 import server/verbs { Verbs }
 import ./access { Member }
+import ./change_log { Logged }
 import ./deadlines
 import ./exercising { Exercise, Holding, Tally, exercised_by, in_time_by }
 import ./holdings
 import ./position { Position }
 import ./queries
-import ./review { Logged }
 import ./schedule
 import ./timeline { last_day }
 import ./vesting { Grant, earned_by }
@@ -56,12 +56,12 @@ fn show_position(
     result.on == (as_of.on else result.on)
       and last holdings.of_person(person_id: id) returned held
       and is_statement_of(result, held, :as_recorded)
-      and last review.holds_on(_, me, id) returned result.holds
+      and last change_log.holds_on(_, me, id) returned result.holds
   }
 
   queries.check_names(request, ["on"])
   access.check_person(edit tx, me, id)
-  holds = review.holds_on(edit tx, me, id)
+  holds = change_log.holds_on(edit tx, me, id)
   statement(holdings.of_person(edit tx, me, id), holds, as_of.date(), :as_recorded)
 }
 
@@ -70,12 +70,12 @@ fn show_if_left(me: Member, edit tx: Tx, id: Int, as_of: AsOf, request: http.Req
     result.on == (as_of.on else result.on)
       and last holdings.of_person(person_id: id) returned held
       and is_statement_of(result, held, :if_left)
-      and last review.holds_on(_, me, id) returned result.holds
+      and last change_log.holds_on(_, me, id) returned result.holds
   }
 
   queries.check_names(request, ["on"])
   access.check_person(edit tx, me, id)
-  holds = review.holds_on(edit tx, me, id)
+  holds = change_log.holds_on(edit tx, me, id)
   statement(holdings.of_person(edit tx, me, id), holds, as_of.date(), :if_left)
 }
 
