@@ -163,6 +163,10 @@ pub fn grants(me: Member) -> sql.Rows<Grants> {
   seen_by(me, Grants.rows())
 }
 
+pub fn grants_of(me: Member, person_id: Int) -> sql.Rows<Grants> {
+  grants(me).where("person_id = {person_id}")
+}
+
 pub fn arrangements(me: Member) -> sql.Rows<Arrangements> {
   claim is_own_for_employee(me, result)
 
@@ -185,19 +189,21 @@ pub fn changes(me: Member) -> sql.Rows<Changes> {
 // people's grants, so main.stet says who may call this and `certification_holds`.
 pub fn changes_to_show(me: Member) -> sql.Rows<Changes> {
   if me.sees_everyone() { return changes(me) }
-  Changes.rows().where_any(["person_id = {me.id}", is_to_milestone_of(me, me.id)]).read_only()
+  Changes.rows()
+    .where_any(["person_id = {me.id}", is_to_milestone_of(me, grants_of(me, me.id))])
+    .read_only()
 }
 
-pub fn certification_holds(me: Member, person_id: Int) -> sql.Rows<Changes> {
-  Changes.rows().where("status = 'held'").where(is_to_milestone_of(me, person_id)).read_only()
+pub fn certification_holds(me: Member, grant_rows: sql.Rows<Grants>) -> sql.Rows<Changes> {
+  Changes.rows().where("status = 'held'").where(is_to_milestone_of(me, grant_rows)).read_only()
 }
 
-// Whether a change is to the certification of a milestone that one of this person's grants names.
-fn is_to_milestone_of(me: Member, person_id: Int) -> sql.Where<Changes> {
+// Whether a change is to the certification of a milestone that one of these grants names.
+fn is_to_milestone_of(me: Member, grant_rows: sql.Rows<Grants>) -> sql.Where<Changes> {
   """
     person_id is null and (change ->> 'milestone_id')::bigint in (
       select milestone_id from {accelerations(me)}
-      where grant_id in (select id from {grants(me)} where person_id = {person_id}))
+      where grant_id in (select id from {grant_rows}))
     """
 }
 

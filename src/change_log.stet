@@ -7,7 +7,8 @@ import server/http
 import server/owned
 import server/verbs { Verbs }
 import ./access { Member }
-import ./changes { Change, Scope }
+import ./blocking
+import ./changes { Change }
 import ./queries
 import ./undoing { Undone }
 
@@ -31,11 +32,6 @@ pub data Logged is Json, Row {
   made_at: Moment,
   decided_by: Int?,
   decided_at: Moment?,
-}
-
-pub fn Logged.scope(self) -> Scope {
-  if @change.value.target() is some(:certification(id)) { return :milestone(id) }
-  :person(@person_id else panic("only a certification is logged without a person"))
 }
 
 data Filter { person_id: Int? = none, status: Status? = none }
@@ -71,17 +67,14 @@ fn show_change(me: Member, edit tx: Tx, id: Int) -> Logged {
   view_for(edit tx, me, [logged])[0]
 }
 
-// Returns the held changes that stop this person's exercises, in order of id.
+// Returns the holds that stop any of this person's exercises, as their statement shows them.
 pub fn holds_on(edit tx: Tx, me: Member, person_id: Int) -> List<Logged> {
   claim if succeeds {
-    last Tx.all<Logged> returned found and is_view_for(me, result, found)
+    last blocking.holds_on_exercises(_, me, person_id) returned found
+      and is_view_for(me, result, found)
   }
 
-  holds = tx.all<Logged>("""
-    select * from {access.changes(me)} where status = 'held' and person_id = {person_id}
-    union all select * from {access.certification_holds(me, person_id)}
-    order by id
-    """)
+  holds = blocking.holds_on_exercises(edit tx, me, person_id, access.grants_of(me, person_id))
   view_for(edit tx, me, holds)
 }
 

@@ -26,6 +26,7 @@ import ./milestones
 import ./people
 import ./review
 import ./statements
+import ./blocking
 
 // ## Rules for every route
 // These cover routes that are added later. A proof knows which functions are called, and with what,
@@ -103,7 +104,12 @@ claim never uses access.changes_to_log except [review.log_change, decisions.log_
 
 // Rule 7. These have other people's losses in them, which their callers keep from an employee.
 claim never uses access.changes_to_show except [change_log.list_changes, change_log.show_change]
-claim never uses access.certification_holds except [change_log.holds_on]
+claim never uses access.certification_holds except [blocking.holds_on_exercises]
+
+claim never uses blocking.holds_on_exercises except [
+  change_log.holds_on,
+  blocking.check_not_blocked,
+]
 
 // ## The server
 

@@ -46,10 +46,10 @@ fn named_by(held: Change) -> List<Int> {
   amended.grant.accelerations.map(each => each.milestone_id)
 }
 
-// Every change reads the waiting holds before it's logged, and transactions are serializable, so
-// one that a hold didn't see has a higher id. But a change may also be entered before a hold and
-// approved after it. Clocks can put overlapping requests in the wrong order, so times are only
-// compared for an approval that has no `newest_hold_id`.
+// Before it's logged, every change reads the holds that it could put out of date, in blocking.stet.
+// Transactions are serializable, so one that a hold didn't see has a higher id. But a change may
+// also be entered before a hold and approved after it. Clocks can put overlapping requests in the
+// wrong order, so times are only compared for an approval that has no `newest_hold_id`.
 fn took_effect_since(me: Member, hold_id: Int) -> sql.Rows<Changes> {
   access.changes(me).where("""
     (status in ('applied', 'approved') and id > {hold_id})

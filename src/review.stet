@@ -6,7 +6,8 @@ import server/db { Tx }
 import server/http
 import server/row
 import ./access { Member }
-import ./change_log { Logged, Status }
+import ./blocking { check_not_blocked }
+import ./change_log { Status }
 import ./changes { Change, Scope }
 import ./holdings
 import ./outdating
@@ -43,7 +44,7 @@ pub fn submit(edit tx: Tx, me: Member, change: Change) -> Receipt {
 
   scope = change.scope(edit tx, me)
   check_not_own(me, scope.person_id())
-  check_not_blocked(edit tx, me, change)
+  check_not_blocked(edit tx, me, change, scope)
 
   tried = attempt(edit tx, me, change, scope, allowed: [])
   status: Status = if tried.is_applied { :applied } else { :held }
@@ -70,25 +71,6 @@ fn log_change(
 pub fn check_not_own(me: Member, person_id: Int?) {
   if person_id == me.id {
     fail error.forbidden("Someone else has to handle your own options.", code: "own_record")
-  }
-}
-
-// Options that are in dispute aren't exercised. Nor is the same row corrected again, since an
-// approval would then overwrite the newer correction.
-fn check_not_blocked(edit tx: Tx, me: Member, change: Change) {
-  for held in tx.all<Logged>("select * from {access.changes(me)} where status = 'held'") {
-    is_blocked = if change is :add_exercise(new) {
-      holdings.is_in(edit tx, me, new.grant_id, held.scope())
-    } else {
-      change.target() is some(target) and held.change.value.target() == target
-    }
-
-    if is_blocked {
-      fail error.conflict(
-        "A director has to decide on change {held.id} first.",
-        code: "awaiting_director",
-      )
-    }
   }
 }
 
