@@ -13,3 +13,6 @@ limits src/main.stet
   only src/changes may use src/access.editable
   only src/review may use src/changes.Change.apply
   only src/review, src/decisions may use src/review.attempt, src/access.changes_to_log
+
+  // Handlers take typed inputs, and don't read a request by hand.
+  only src/inputs may use http.Request.any_sent

@@ -3,11 +3,11 @@ import json { Json }
 import sql { Row }
 import time { Date }
 import server/db { Tx }
-import server/http { Later }
+import server/http
 import server/verbs { Verbs }
 import ./access { Administrator, Member }
 import ./changes { AmendedArrangement, NewArrangement, Removal }
-import ./inputs
+import ./inputs { Storable }
 import ./review { Receipt }
 import ./timeline { Spell }
 
@@ -59,34 +59,24 @@ fn list_arrangements(me: Member, edit tx: Tx, id: Int) -> List<ArrangementView> 
   )
 }
 
-fn read_arrangement(body: Later<json.Doc>, details: Later<Arrangement>) -> Arrangement {
-  inputs.check_dates(body, ["starts_on", "ends_on"])
-  details.read()
-}
-
 fn add_arrangement(
   admin: Administrator,
   edit tx: Tx,
   id: Int,
-  body: Later<json.Doc>,
-  details: Later<Arrangement>,
+  body: Storable<Arrangement>,
 ) -> Receipt {
-  arrangement = read_arrangement(body, details)
-  review.submit(edit tx, admin.member, :add_arrangement(NewArrangement {
-    person_id: id,
-    arrangement,
-  }))
+  new = NewArrangement { person_id: id, arrangement: body.value }
+  review.submit(edit tx, admin.member, :add_arrangement(new))
 }
 
 fn amend_arrangement(
   admin: Administrator,
   edit tx: Tx,
   id: Int,
-  body: Later<json.Doc>,
-  details: Later<Arrangement>,
+  body: Storable<Arrangement>,
 ) -> Receipt {
-  arrangement = read_arrangement(body, details)
-  review.submit(edit tx, admin.member, :amend_arrangement(AmendedArrangement { id, arrangement }))
+  amended = AmendedArrangement { id, arrangement: body.value }
+  review.submit(edit tx, admin.member, :amend_arrangement(amended))
 }
 
 fn remove_arrangement(admin: Administrator, edit tx: Tx, id: Int) -> Receipt {

@@ -2,11 +2,11 @@
 import json { Json }
 import sql { Row }
 import server/db { Tx }
-import server/http { Later }
+import server/http
 import server/verbs { Verbs }
 import ./access { Administrator, Member }
 import ./changes { AmendedGrant, NewGrant, Removal }
-import ./inputs
+import ./inputs { Storable }
 import ./review { Receipt }
 import ./vesting { Options, Terms }
 
@@ -48,31 +48,19 @@ fn list_grants(me: Member, edit tx: Tx, id: Int) -> List<GrantView> {
   })
 }
 
-fn read_grant(body: Later<json.Doc>, details: Later<GrantDetails>) -> GrantDetails {
-  inputs.check_dates(body, ["terms.starts_on", "terms.expires_on"])
-  details.read()
-}
-
-fn add_grant(
-  admin: Administrator,
-  edit tx: Tx,
-  id: Int,
-  body: Later<json.Doc>,
-  details: Later<GrantDetails>,
-) -> Receipt {
-  grant = read_grant(body, details)
-  review.submit(edit tx, admin.member, :add_grant(NewGrant { person_id: id, grant }))
+fn add_grant(admin: Administrator, edit tx: Tx, id: Int, body: Storable<GrantDetails>) -> Receipt {
+  new = NewGrant { person_id: id, grant: body.value }
+  review.submit(edit tx, admin.member, :add_grant(new))
 }
 
 fn amend_grant(
   admin: Administrator,
   edit tx: Tx,
   id: Int,
-  body: Later<json.Doc>,
-  details: Later<GrantDetails>,
+  body: Storable<GrantDetails>,
 ) -> Receipt {
-  grant = read_grant(body, details)
-  review.submit(edit tx, admin.member, :amend_grant(AmendedGrant { id, grant }))
+  amended = AmendedGrant { id, grant: body.value }
+  review.submit(edit tx, admin.member, :amend_grant(amended))
 }
 
 fn remove_grant(admin: Administrator, edit tx: Tx, id: Int) -> Receipt {

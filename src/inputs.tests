@@ -121,6 +121,17 @@ test "in a grant or an arrangement, a date in the year 0000 is reported before a
   })
 }
 
+data Visit { note: Text, on: Date? }
+type Visits = List<Visit> where it.size <= 9
+data Diary { visits: Visits }
+
+fn check_as<T: HasDates>(body: Str) { T.check_dates(json.parse(body).root()) }
+
+test "a date is found wherever a type has one, and text that only looks like one is left alone" {
+  body = `{"visits":[{"note":"0000-06-01"},{"on":"0000-06-01"}]}`
+  expect check_as<Diary>(body) fails json.Error { path: "visits[1].on", .. }
+}
+
 test "a field that's sent twice is refused with its name" {
   with_server(() => {
     firm = company()
