@@ -2,7 +2,7 @@ import keys { KeyChecks }
 import server/access_test { Customer }
 import server/scenarios { Reply, anonymous }
 import server/two_worlds
-import ./grants { Trigger }
+import ./grants { Acceleration }
 import ./scenes {
   Company, company, grant_body, join, leave_body, naming, part_time_body, with_server,
 }
@@ -63,8 +63,10 @@ test "a colleague and the operator can't tell what's in someone's record" {
     (firm, bo) = (company(), join("bo"))
     milestone_id = firm.accelerate()
     _ = firm.certify(milestone_id, "2025-09-01")
-    body =
-      grant_body(accelerations: [Trigger { milestone_id, options: 500 }], expires_on: "2027-10-01")
+    body = grant_body(
+      accelerations: [Acceleration { milestone_id, options: 500 }],
+      expires_on: "2027-10-01",
+    )
     _ = firm.add_grant(body, holder: bo)
 
     _ = worlds.secretly(

@@ -2,7 +2,6 @@
 // is a value so that review.stet can log it, or hold it until a director decides.
 import error
 import json { Json }
-import sql { Row }
 import time { Date }
 import server/db { Tx }
 import server/row
@@ -10,7 +9,7 @@ import ./access { Member }
 import ./arrangements { Arrangement }
 import ./deadlines
 import ./exercising { Exercise }
-import ./grants { GrantDetails }
+import ./grants { AccelerationRow, GrantDetails }
 import ./holdings
 import ./vesting { Options }
 
@@ -186,8 +185,6 @@ fn amend_grant(edit tx: Tx, amended: AmendedGrant) {
   set_accelerations(edit tx, amended.id, amended.grant)
 }
 
-data AccelerationRow is Row { grant_id: Int, milestone_id: Int, options: Int }
-
 fn set_accelerations(edit tx: Tx, grant_id: Int, grant: GrantDetails) {
   named = grant.accelerations.map(each => each.milestone_id)
   known = tx.all<Int>("select id from {access.milestones()} where id = any({named})")
@@ -200,11 +197,8 @@ fn set_accelerations(edit tx: Tx, grant_id: Int, grant: GrantDetails) {
 
   rows = access.editable().accelerations()
   tx.execute("delete from {rows} where grant_id = {grant_id}")
-  _ = tx.insert_all(rows, grant.accelerations.map(each => AccelerationRow {
-    grant_id,
-    milestone_id: each.milestone_id,
-    options: each.options,
-  }))
+  added = grant.accelerations.map(acceleration => AccelerationRow { grant_id, acceleration })
+  _ = tx.insert_all(rows, added)
 }
 
 // ## Arrangements

@@ -115,8 +115,10 @@ pub Migrations is db.Schema {
         """,
     ),
 
-    // Postgres checks these at each commit, whoever writes. They cover what a proof can't: a slip
-    // in a statement, or another program. What's earned is only worked out by the server.
+    // Postgres checks each rule at every commit, whoever writes. They cover what a proof can't: a
+    // slip in a statement, or another program. What's earned is only worked out by the server.
+
+    // This one is dropped below. Today's rule on new exercises is `exercise_is_in_time_and_fits`.
     db_rules.on_insert(
       "exercise_fits_grant",
       "exercise",
@@ -127,6 +129,8 @@ pub Migrations is db.Schema {
             and g.options >= (select sum(e.options) from exercise e where e.grant_id = new.grant_id))
         """,
     ).ignorable(),
+
+    // These are in force.
     db_rules.on_update("exercise_is_final", "exercise", "false").ignorable(),
     db_rules.on_delete(
       "exercise_removal_is_approved",
@@ -199,6 +203,8 @@ pub Migrations is db.Schema {
       "add_agreed_deadline",
       "alter table departure add exercise_until date check (exercise_until >= left_on)",
     ),
+
+    // This replaced `exercise_fits_grant`, and is dropped in its turn below.
     db_rules.on_insert(
       "exercise_fits_grant_in_time",
       "exercise",
@@ -216,7 +222,8 @@ pub Migrations is db.Schema {
     ),
     db_rules.drop("exercise_fits_grant"),
 
-    // An exercise that a correction has made late still counts toward the grant's size.
+    // This is today's rule on new exercises. One that a correction has made late still counts
+    // toward the grant's size.
     db_rules.on_insert(
       "exercise_is_in_time_and_fits",
       "exercise",

@@ -41,7 +41,7 @@ test "what an approved correction undoes is shown, and later earning makes it up
 test "a director doesn't decide on their own options" {
   with_server(() => {
     firm = company_with_milestone(starts_in: 2025)
-    held = firm.correct(:late_leave)
+    held = firm.correct(:backdated_leave)
     firm.ann.become(:director)
     expect firm.ann.decide(each("approve", "reject"), held).text_at("code") == "own_record"
   })

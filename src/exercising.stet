@@ -72,7 +72,7 @@ pub spec fn has_room_for(holding: Holding, options: Int, from: Int) -> Bool {
   }
 }
 
-// An exercise that's entered late mustn't use options that a later one already has.
+// A backdated exercise mustn't use options that a later one already has.
 pub fn Holding.can_exercise(self, new: Exercise) -> Bool {
   claim result == has_room_for(self, new.options, new.day)
 

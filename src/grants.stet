@@ -18,33 +18,36 @@ pub fn add_routes(edit router: http.Router<Text>) {
 }
 
 // The options that a grant brings forward once this milestone is certified.
-pub data Trigger { milestone_id: Int, options: Options }
-pub Trigger is Json
-pub Trigger is Row
+pub data Acceleration { milestone_id: Int, options: Options }
+pub Acceleration is Json
+pub Acceleration is Row
 
-pub type Triggers = List<Trigger> where it.size <= 100
+pub data AccelerationRow is Row { grant_id: Int, acceleration: Acceleration }
 
-pub data GrantDetails { terms: Terms, accelerations: Triggers = [] }
+pub type AccelerationList = List<Acceleration> where it.size <= 100
+
+pub data GrantDetails { terms: Terms, accelerations: AccelerationList = [] }
   where accelerations.all(each => each.options <= terms.options),
     "can't accelerate more options than it has"
 
 pub GrantDetails is Json
 
 data GrantRow is Row { id: Int, terms: Terms }
-data TriggerRow is Row { grant_id: Int, trigger: Trigger }
-data GrantView is Json { id: Int, terms: Terms, accelerations: List<Trigger> }
+data GrantView is Json { id: Int, terms: Terms, accelerations: List<Acceleration> }
 
 fn list_grants(me: Member, edit tx: Tx, id: Int) -> List<GrantView> {
   access.check_person(edit tx, me, id)
   rows = tx.all<GrantRow>("select * from {access.grants(me)} where person_id = {id} order by id")
-  triggers = tx.all<TriggerRow>("""
+  accelerations = tx.all<AccelerationRow>("""
     select * from {access.accelerations(me)} where grant_id = any({rows.map(row => row.id)})
     order by milestone_id
     """)
   rows.map(row => GrantView {
     id: row.id,
     terms: row.terms,
-    accelerations: triggers.filter(each => each.grant_id == row.id).map(each => each.trigger),
+    accelerations: accelerations
+      .filter(each => each.grant_id == row.id)
+      .map(each => each.acceleration),
   })
 }
 

@@ -81,7 +81,7 @@ test "accelerations are listed in order of milestone, and logged as they were se
     for name in ["A", "B"] { expect firm.add_milestone(name).status() == 201 }
     _ = firm.certify(1, "2022-09-01")
 
-    sent = [Trigger { milestone_id: 2, options: 500 }] + naming([1])
+    sent = [Acceleration { milestone_id: 2, options: 500 }] + naming([1])
     added = firm.add_grant(grant_from_2022(4800, sent), holder: bo)
     (a, b) = (`{"milestone_id":1,"options":1000}`, `{"milestone_id":2,"options":500}`)
     expect bo.client.get("/people/{bo.id}/grants").json_at("0.accelerations") == "[{a},{b}]"
@@ -93,10 +93,10 @@ test "accelerations are listed in order of milestone, and logged as they were se
 test "an acceleration has to fit its grant, and name a milestone once" {
   with_server(() => {
     firm = company()
-    fair = Trigger { milestone_id: firm.add_milestone().int_at("id"), options: 4800 }
-    bad: List<List<Trigger>> = [
-      [Trigger { ..fair, options: 4801 }],
-      [Trigger { ..fair, milestone_id: 99 }],
+    fair = Acceleration { milestone_id: firm.add_milestone().int_at("id"), options: 4800 }
+    bad: List<List<Acceleration>> = [
+      [Acceleration { ..fair, options: 4801 }],
+      [Acceleration { ..fair, milestone_id: 99 }],
       [fair, fair],
     ]
     for accelerations in bad {

@@ -8,7 +8,7 @@ import ./arrangements { Arrangement }
 import ./changes { Scope }
 import ./exercising { Exercise, Holding }
 import ./timeline { Spell, Tenure, Timeline }
-import ./vesting { Acceleration, Grant, Options, Terms }
+import ./vesting { CertifiedAcceleration, Grant, Options, Terms }
 
 pub fn of_person(edit tx: Tx, me: Member, person_id: Int) -> List<Holding> {
   load(edit tx, me, grants_in(me, :person(person_id)))
@@ -51,7 +51,7 @@ fn load(edit tx: Tx, me: Member, grants: sql.Rows<Grants>) -> List<Holding> {
   (ids, people) = (rows.map(row => row.id), rows.map(row => row.person_id))
   timelines = load_timelines(edit tx, me, people)
   departures = load_departures(edit tx, me, people)
-  accelerations = load_accelerations(edit tx, me, ids)
+  accelerations = load_certified_accelerations(edit tx, me, ids)
   exercises = load_exercises(edit tx, me, ids)
   rows.map(row => Holding {
     id: row.id,
@@ -90,18 +90,21 @@ fn load_departures(edit tx: Tx, me: Member, people: [Int]) -> Map<Int, Departure
   Map.of(rows, row => (row.person_id, row))
 }
 
-data AccelerationRow is Row { grant_id: Int, achieved_on: Date, options: Options }
+data CertifiedAccelerationRow is Row { grant_id: Int, achieved_on: Date, options: Options }
 
-// Only those whose milestone is certified count.
-fn load_accelerations(edit tx: Tx, me: Member, grants: [Int]) -> Map<Int, List<Acceleration>> {
-  var by_grant = Map<Int, List<Acceleration>>()
-  rows = tx.all<AccelerationRow>("""
+fn load_certified_accelerations(
+  edit tx: Tx,
+  me: Member,
+  grants: [Int],
+) -> Map<Int, List<CertifiedAcceleration>> {
+  var by_grant = Map<Int, List<CertifiedAcceleration>>()
+  rows = tx.all<CertifiedAccelerationRow>("""
     select grant_id, achieved_on, options
     from {access.accelerations(me)} join {access.certifications()} using (milestone_id)
     where grant_id = any({grants})
     """)
   for row in rows {
-    acceleration = Acceleration { day: row.achieved_on.day_number(), options: row.options }
+    acceleration = CertifiedAcceleration { day: row.achieved_on.day_number(), options: row.options }
     by_grant.get_or_insert(row.grant_id, []).push(acceleration)
   }
 

@@ -4,7 +4,7 @@ import keys { KeyChecks }
 import random { Rng }
 import sim
 import server/scenarios { Reply, move_clock }
-import ./grants { Trigger }
+import ./grants { Acceleration }
 import ./model {
   Award, Away, Books, Edit, Hold, Leaving, Loss, Purchase, date, first_today, horizon,
 }
@@ -129,8 +129,9 @@ fn award_body(award: Award) -> Text {
     .put("installment_months", award.installment_months)
     .put("expires_on", award.expiry.map(day => date(day)))
     .put("window_days", award.window)
-  triggers = award.bonuses.map(((milestone_id, options)) => Trigger { milestone_id, options })
-  json.object().object("terms", terms).put("accelerations", triggers).finish()
+  accelerations =
+    award.bonuses.map(((milestone_id, options)) => Acceleration { milestone_id, options })
+  json.object().object("terms", terms).put("accelerations", accelerations).finish()
 }
 
 fn away_body(away: Away) -> Text {

@@ -1,7 +1,7 @@
 // When an approval gets `out_of_date`.
 import keys { KeyChecks }
 import server/scenarios { Reply }
-import ./grants { Trigger }
+import ./grants { Acceleration }
 import ./scenes {
   at_stake, company, company_with_exercise, company_with_milestone, grant_body, grant_from_2022,
   join, leave_body, naming, part_time_body, with_server,
@@ -93,7 +93,7 @@ test "changes that were refused, rejected or are still held don't put a hold out
   with_server(() => {
     firm = company_with_exercise()
     held = firm.enter_leave()
-    expect firm.amend_grant(grant_from_2022(4800, [Trigger { milestone_id: 9, options: 1 }]))
+    expect firm.amend_grant(grant_from_2022(4800, [Acceleration { milestone_id: 9, options: 1 }]))
         .status()
       == 400
     expect firm.director.decide("reject", firm.depart("2022-12-31")).status() == 200
@@ -132,7 +132,7 @@ test "an approval doesn't cover a loss that has grown since the hold" {
     firm = company()
     _ = firm.exercise("2026-01-01", 1000)
     _ = firm.certify(firm.accelerate(), "2025-09-01")
-    expect firm.correct(:late_part_time).status() == 201
+    expect firm.correct(:backdated_part_time).status() == 201
 
     held = firm.correct(:removed_milestone)
     expect held.int_at("undoes.0.options") == 400

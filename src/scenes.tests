@@ -7,7 +7,7 @@ import server/scenarios { Reply, TestClient, as_user }
 import server/test_db
 import ./access { Role }
 import ./database
-import ./grants { Trigger }
+import ./grants { Acceleration }
 import ./main
 
 const operator_token: Str = "the operator's token for tests"
@@ -46,7 +46,7 @@ pub fn grant_body(
   options: Int = 4800,
   starts_on: Str = "2025-01-01",
   waiting_months: Int = 12,
-  accelerations: List<Trigger> = [],
+  accelerations: List<Acceleration> = [],
   expires_on: Str? = none,
   window_days: Int? = none,
 ) -> Text {
@@ -61,7 +61,7 @@ pub fn grant_body(
   json.object().object("terms", terms).put("accelerations", accelerations).finish()
 }
 
-pub fn grant_from_2022(options: Int = 4800, accelerations: List<Trigger> = []) -> Text {
+pub fn grant_from_2022(options: Int = 4800, accelerations: List<Acceleration> = []) -> Text {
   grant_body(options, "2022-01-01", accelerations: accelerations)
 }
 
@@ -71,8 +71,8 @@ pub fn lapsing_grant(expires_on: Str = "2031-12-31", window_days: Int? = 90) -> 
 }
 
 // Each of these milestones brings 1,000 options forward.
-pub fn naming(milestone_ids: [Int]) -> List<Trigger> {
-  milestone_ids.map(milestone_id => Trigger { milestone_id, options: 1000 })
+pub fn naming(milestone_ids: [Int]) -> List<Acceleration> {
+  milestone_ids.map(milestone_id => Acceleration { milestone_id, options: 1000 })
 }
 
 pub fn leave_body(starts_on: Str, ends_on: Str? = none) -> Text {
@@ -249,21 +249,21 @@ pub fn Someone.decide(self, decision: Str, held: Reply) -> Reply {
 pub fn Company.enter_leave(self) -> Reply { @arrange(leave_body("2022-06-01", "2022-06-01")) }
 
 // Each kind of correction to `company_with_milestone(starts_in: 2025)`, and what it would undo.
-pub table Correction | undone: Int | for_good: Int {
-  late_leave         | 2200        | 0
-  late_part_time     | 600         | 0
-  earlier_departure  | 2200        | 2200
-  smaller_grant      | 1600        | 0
-  removed_grant      | 2200        | 2200
-  later_milestone    | 1000        | 0
-  removed_milestone  | 1000        | 0
-  removed_exercise   | 2200        | 2200
+pub table Correction  | undone: Int | for_good: Int {
+  backdated_leave     | 2200        | 0
+  backdated_part_time | 600         | 0
+  earlier_departure   | 2200        | 2200
+  smaller_grant       | 1600        | 0
+  removed_grant       | 2200        | 2200
+  later_milestone     | 1000        | 0
+  removed_milestone   | 1000        | 0
+  removed_exercise    | 2200        | 2200
 }
 
 pub fn Company.correct(self, correction: Correction) -> Reply {
   match correction {
-    :late_leave => @arrange(leave_body("2025-06-01", "2025-06-30"))
-    :late_part_time => @arrange(part_time_body(50, "2025-01-01", "2025-12-31"))
+    :backdated_leave => @arrange(leave_body("2025-06-01", "2025-06-30"))
+    :backdated_part_time => @arrange(part_time_body(50, "2025-01-01", "2025-12-31"))
     :earlier_departure => @depart("2025-12-31")
     :smaller_grant => @amend_grant(grant_body(2400))
     :removed_grant => @admin.client.delete("/grants/{@grant_id}")

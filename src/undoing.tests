@@ -70,7 +70,7 @@ test "making an exercise late loses for good just what wasn't lost already" {
   expect at_stake(usual_grant(), left) == (1200, 1200)
   expect at_stake(stays, left) == (1200, 1200)
 
-  // NOTES.md asks the owner about this.
+  // Leave with no end has already undone all of it for good, so nothing more is lost.
   expect undone(exercised(usual_grant([spell("2025-06-01", "9999-12-31", 0)])), [exercised(left)])
     == 0
 }

@@ -27,13 +27,13 @@ pub Terms is Json
 pub Terms is Row
 
 // A certified milestone, and the options that it brings forward.
-pub data Acceleration { day: DayNumber, options: Options }
+pub data CertifiedAcceleration { day: DayNumber, options: Options }
 
 // All that decides what a grant has earned, and its deadline.
 pub data Grant {
   terms: Terms,
   tenure: Tenure,
-  accelerations: List<Acceleration> = [],
+  accelerations: List<CertifiedAcceleration> = [],
   left_on: DayNumber? = none,
   exercise_until: DayNumber? = none,  // The departure's agreed end to the window.
 }
@@ -83,7 +83,7 @@ spec fn Grant.spells(self) -> [Spell] { @tenure.timeline.spells }
 pub spec fn earned_by(grant: Grant, day: Int) -> Int {
   claim 0 <= result <= grant.terms.options
 
-  earned_while_employed(grant, cut_off(grant, day))
+  earned_without_cut_off(grant, cut_off(grant, day))
 }
 
 pub spec fn has_ended_by(grant: Grant, day: Int) -> Bool {
@@ -101,7 +101,7 @@ spec fn cut_off(grant: Grant, day: Int) -> Int {
   if grant.terms.expires_on is some(date) { min(employed, time.epoch_day(date)) } else { employed }
 }
 
-spec fn earned_while_employed(grant: Grant, day: Int) -> Int {
+spec fn earned_without_cut_off(grant: Grant, day: Int) -> Int {
   if not has_waited(grant, day) { return 0 }
   min(
     share_after(grant.terms, months_worked(grant, day)) + accelerated_by(grant, day),

@@ -64,7 +64,6 @@ test "leave pushes back an anniversary that falls on a short month's last day" {
   expect grant.on("2029-02-09") == 4700 and grant.on("2029-02-10") == 4800
 }
 
-// NOTES.md asks the owner about this.
 test "leave moves a short month onto later days, so it can earn sooner than a very low percent" {
   (leave, part_time) = (spell("2025-02-01", "2025-02-28", 0), spell("2025-02-01", "2025-02-28", 1))
   away = grant_from("2025-02-01", [leave], waiting_months: 0)
@@ -103,7 +102,7 @@ test "installments round down, and a short last one brings the rest" {
 test "a milestone waits for the waiting period, and shortens the schedule" {
   grant = Grant {
     ..usual_grant(),
-    accelerations: [Acceleration { day: day("2025-06-01"), options: 1000 }],
+    accelerations: [CertifiedAcceleration { day: day("2025-06-01"), options: 1000 }],
   }
 
   expect grant.on("2025-12-31") == 0 and grant.on("2026-01-01") == 2200
@@ -111,7 +110,7 @@ test "a milestone waits for the waiting period, and shortens the schedule" {
 }
 
 test "nothing is earned after leaving, even by a milestone" {
-  accelerations = [Acceleration { day: day("2026-03-02"), options: 1000 }]
+  accelerations = [CertifiedAcceleration { day: day("2026-03-02"), options: 1000 }]
   grant = Grant { ..usual_grant(), accelerations, left_on: day("2026-03-01") }
   expect grant.on("2026-03-01") == 1400 and grant.on("2030-01-01") == 1400
 }
@@ -120,7 +119,7 @@ test "nothing is earned after expiry, even by a milestone, or after leaving if t
   grant = Grant {
     ..usual_grant(),
     terms: Terms { ..usual_terms(), expires_on: date("2026-03-01") },
-    accelerations: [Acceleration { day: day("2026-03-02"), options: 1000 }],
+    accelerations: [CertifiedAcceleration { day: day("2026-03-02"), options: 1000 }],
   }
 
   expect grant.on("2026-03-01") == 1400 and grant.on("2030-01-01") == 1400
