@@ -3,7 +3,7 @@ import format { Flat }
 import json { Json }
 import time { Date, DayNumber }
 import server/db { Tx }
-import server/http
+import server/http { Request }
 import server/verbs { Verbs }
 import ./access { Member }
 import ./change_log { Logged }
@@ -45,38 +45,38 @@ pub Line is Json { writes_null = true }
 
 data Statement is Json { on: Date, total: Position, grants: List<Line>, holds: List<Logged> }
 
-fn show_position(
+fn show_position(me: Member, edit tx: Tx, id: Int, as_of: AsOf, request: Request) -> Statement {
+  claim if succeeds { is_reply_for(result, me, id, as_of, :as_recorded) }
+
+  show_statement(me, edit tx, id, as_of, request, :as_recorded)
+}
+
+fn show_if_left(me: Member, edit tx: Tx, id: Int, as_of: AsOf, request: Request) -> Statement {
+  claim if succeeds { is_reply_for(result, me, id, as_of, :if_left) }
+
+  show_statement(me, edit tx, id, as_of, request, :if_left)
+}
+
+fn show_statement(
   me: Member,
   edit tx: Tx,
   id: Int,
   as_of: AsOf,
-  request: http.Request,
+  request: Request,
+  outlook: Outlook,
 ) -> Statement {
-  claim if succeeds {
-    result.on == (as_of.on else result.on)
-      and last holdings.of_person(person_id: id) returned held
-      and is_statement_of(result, held, :as_recorded)
-      and last change_log.holds_on(_, me, id) returned result.holds
-  }
-
   queries.check_names(request, ["on"])
   access.check_person(edit tx, me, id)
   holds = change_log.holds_on(edit tx, me, id)
-  statement(holdings.of_person(edit tx, me, id), holds, as_of.date(), :as_recorded)
+  statement(holdings.of_person(edit tx, me, id), holds, as_of.date(), outlook)
 }
 
-fn show_if_left(me: Member, edit tx: Tx, id: Int, as_of: AsOf, request: http.Request) -> Statement {
-  claim if succeeds {
-    result.on == (as_of.on else result.on)
-      and last holdings.of_person(person_id: id) returned held
-      and is_statement_of(result, held, :if_left)
-      and last change_log.holds_on(_, me, id) returned result.holds
-  }
-
-  queries.check_names(request, ["on"])
-  access.check_person(edit tx, me, id)
-  holds = change_log.holds_on(edit tx, me, id)
-  statement(holdings.of_person(edit tx, me, id), holds, as_of.date(), :if_left)
+// Whether it's for the date that was asked about, and of the grants and holds that were read.
+spec fn is_reply_for(reply: Statement, me: Member, id: Int, as_of: AsOf, outlook: Outlook) -> Bool {
+  reply.on == (as_of.on else reply.on)
+    and last holdings.of_person(person_id: id) returned held
+    and is_statement_of(reply, held, outlook)
+    and last change_log.holds_on(_, me, id) returned reply.holds
 }
 
 fn statement(held: [Holding], take holds: List<Logged>, on: Date, outlook: Outlook) -> Statement {
