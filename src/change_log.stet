@@ -91,7 +91,7 @@ fn view_for(edit tx: Tx, me: Member, take entries: List<Logged>) -> List<Logged>
 // An entry may list a grant that has since been removed, and the log says whose that was.
 fn own_grant_ids(edit tx: Tx, me: Member) -> List<Int> {
   tx.all<Int>("""
-    select id from {access.grants(me)} where person_id = {me.id}
+    select id from {access.grants_of(me, me.id)}
     union select (change ->> 'id')::bigint from {access.changes(me)}
       where person_id = {me.id} and change ->> 'type' = 'remove_grant'
     """)

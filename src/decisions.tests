@@ -1,6 +1,6 @@
 // Who may approve or reject a hold, and what that does. outdating.tests covers `out_of_date`.
 import keys { KeyChecks }
-import server/scenarios { Reply }
+import server/scenarios
 import ./scenes {
   Correction, company, company_with_exercise, company_with_milestone, leave_body, refused_with,
   with_server,

@@ -37,7 +37,7 @@ data GrantView is Json { id: Int, terms: Terms, accelerations: List<Acceleration
 
 fn list_grants(me: Member, edit tx: Tx, id: Int) -> List<GrantView> {
   access.check_person(edit tx, me, id)
-  rows = tx.all<GrantRow>("select * from {access.grants(me)} where person_id = {id} order by id")
+  rows = tx.all<GrantRow>("select * from {access.grants_of(me, id)} order by id")
   accelerations = tx.all<AccelerationRow>("""
     select * from {access.accelerations(me)} where grant_id = any({rows.map(row => row.id)})
     order by milestone_id

@@ -32,10 +32,6 @@ pub fn exercised_in(edit tx: Tx, me: Member, scope: Scope) -> List<Holding> {
   )
 }
 
-pub fn is_in(edit tx: Tx, me: Member, grant_id: Int, scope: Scope) -> Bool {
-  tx.one<Int>("select id from {grants_in(me, scope)} where id = {grant_id}") is not none
-}
-
 fn grants_in(me: Member, scope: Scope) -> sql.Rows<Grants> {
   access.grants(me).where(match scope {
     :person(id) => "person_id = {id}"

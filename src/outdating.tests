@@ -1,6 +1,6 @@
 // When an approval gets `out_of_date`.
 import keys { KeyChecks }
-import server/scenarios { Reply }
+import server/scenarios
 import ./grants { Acceleration }
 import ./scenes {
   at_stake, company, company_with_exercise, company_with_milestone, grant_body, grant_from_2022,

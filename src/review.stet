@@ -10,7 +10,6 @@ import ./blocking { check_not_blocked }
 import ./change_log { Status }
 import ./changes { Change, Scope }
 import ./holdings
-import ./outdating
 import ./undoing { Undone }
 
 // `id` is that of the grant or other row that the change added.

@@ -1,7 +1,7 @@
 // Making a change: which ones are held, and what a hold says that it would undo.
 import json
 import keys { KeyChecks }
-import server/scenarios { Reply }
+import server/scenarios
 import ./scenes {
   Company, Correction, at_stake, company_with_deadlines, company_with_exercise,
   company_with_milestone, grant_body, grant_from_2022, join, lapsing_grant, leave_body, naming,
