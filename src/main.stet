@@ -39,7 +39,7 @@ claim before changes.save_exercise(_, new) inside changes.Change.apply {
     and exercising.has_room_for(holding, new.options, time.epoch_day(new.exercised_on))
 }
 
-// Rule 13. Nor is one saved that's dated after that grant's deadline.
+// Nor is one saved that's dated after that grant's deadline.
 claim before changes.save_exercise(_, new) inside changes.Change.apply {
   last holdings.find(grant_id: new.grant_id) returned holding
     and not deadlines.is_late(holding.grant, time.epoch_day(new.exercised_on))
@@ -76,7 +76,7 @@ claim before access.milestones_to_name(admin) inside db.change {
   last access.member returned admin.member and admin.member.role == :administrator
 }
 
-// Rule 12. Apart from a certification, a loss is only allowed by someone other than its author,
+// Rule 6. Apart from a certification, a loss is only allowed by someone other than its author,
 // whatever roles either has had.
 claim before review.attempt(_, me, change, _, allowed) inside db.change {
   is_certification = change is :set_certification(_) | :remove_certification(_)

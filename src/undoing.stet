@@ -220,8 +220,7 @@ pub proof fn the_reported_loss_is_the_worst(
   claim if is_covered(was) { in_time_by(now, day) >= exercised - most }
 }
 
-// Rule 15. If a change makes an exercise late on a sound grant, all of it is shown as lost for
-// good.
+// Rule 6. If a change makes an exercise late on a sound grant, all of it is shown as lost for good.
 pub proof fn a_late_exercise_is_lost_for_good(was: Holding, now: Holding, late: Exercise) {
   require was.id == now.id and was.exercises == now.exercises and is_covered(was)
   require was.exercises.has(late), deadlines.is_late(now.grant, late.day)
